@@ -1,0 +1,17 @@
+# Notes
+
+## Open questions about the spec
+The spec is silent on these, so each has an answer for now.
+- **Which output type?** Squared distances and nearest cells are both `u32`. That holds a grid whose far corners are under 65,536 units apart.
+- **What is nearest when nothing is marked?** Nothing is, so measuring is refused, and no number stands for "infinitely far".
+- **Is the edge of the map a wall?** No. There are no cells beyond it, marked or unmarked.
+- **What exactly is the ridge?** Wherever two cells side by side have different walls nearest, it takes the one that's closer to midway. The caller says how far apart two marked cells must be to count as different walls.
+
+## Rules that must always hold
+1. Every squared distance is exact: it's the distance to the cell that's named as nearest, and no marked cell is closer.
+2. A tie always goes the same way: to the topmost of the nearest cells, and then to the leftmost.
+3. Growing a shape marks precisely the cells within the radius, and shrinking clears precisely those within the radius of an unmarked cell.
+4. A grid whose distances could overflow is refused, one whose distances can't isn't refused for its size, and a refused call leaves my grids untouched.
+5. Closing cracks never removes a wall, and rounding off never adds one.
+6. The ridge runs midway between walls, and never through one.
+7. The time grows in step with the number of cells, whatever the mask and the radius.
