@@ -1,0 +1,3 @@
+// Exact distances from the marked cells of a mask.
+
+import ./grid

@@ -1,0 +1,59 @@
+// The shape of a map, and the reasons for refusing one.
+
+pub type Spacing = u32 where it >= 1
+
+// A map's size in cells, and how far apart their centers are, in any unit that you like. Masks and
+// outputs are stored row by row, so the cell at (x, y) has the index `y * width + x`.
+pub data Grid { width: u32, height: u32, spacing_x: Spacing = 1, spacing_y: Spacing = 1 }
+
+// Why a call did nothing. A call that's refused leaves its outputs as they were.
+pub type Refusal =
+  // An input or an output doesn't have exactly one item for each cell.
+  | wrong_size(cells: u64, items: Size)
+  // The squared distance between the grid's far corners doesn't fit in a u32.
+  | could_overflow
+
+Refusal is Shown {
+  fn text(self) -> Text {
+    match self {
+      :wrong_size(cells, items) => "the grid has {cells} cells, but a slice has {items} items"
+      :could_overflow => "the grid's squared distances could overflow 32 bits"
+    }
+  }
+}
+
+// The squared distance between two cells that are `across` columns and `down` rows apart.
+pub spec fn Grid.squared_offset(self, across: Int, down: Int) -> Int {
+  (across * @spacing_x) * (across * @spacing_x) + (down * @spacing_y) * (down * @spacing_y)
+}
+
+// Whether some two cells are too far apart for a u32 to hold their squared distance.
+pub spec fn Grid.overflows(self) -> Bool {
+  @width > 0 and @height > 0 and @squared_offset(@width - 1, @height - 1) > 4_294_967_295
+}
+
+// Whether every squared distance on this grid fits in a u32, whichever cells are marked.
+export fn Grid.is_measurable(self) -> Bool {
+  claim result == not @overflows()
+  claim never panics
+
+  if @width == 0 or @height == 0 { return true }
+  across = u64(@width - 1) * u64(@spacing_x)
+  down = u64(@height - 1) * u64(@spacing_y)
+
+  // The sides are tested first, since their squares could overflow even a u64.
+  across < 1 << 16 and down < 1 << 16 and across * across + down * down < 1 << 32
+}
+
+// The harm that the refusal is there to stop: no two cells of an accepted grid are too far apart.
+pub proof fn no_distance_overflows(grid: Grid, across: Size, down: Size) {
+  require grid.is_measurable(), across < grid.width, down < grid.height
+  claim grid.squared_offset(across, down) <= 4_294_967_295
+}
+
+pub fn Grid.check_size(self, items: Size) fails Refusal {
+  claim fails == (items != @width * @height)
+
+  cells = u64(@width) * u64(@height)
+  if u64(items) != cells { fail :wrong_size(cells, items) }
+}

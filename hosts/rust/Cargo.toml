@@ -1,0 +1,7 @@
+[package]
+name = "levels"
+version = "0.1.0"
+edition = "2021"
+
+[dependencies]
+stet_distances = { path = "../../dist/rust" }
