@@ -1,3 +1,49 @@
-// Exact distances from the marked cells of a mask.
+// Exact distances from the marked cells of a mask. A mask has a byte for each cell, and any byte
+// but 0 marks it.
 
-import ./grid
+import ./columns
+import ./grid { Grid, Refusal }
+import ./rows
+
+// Whether `found` is the marked cell that's nearest to `cell`, and has the lowest index of a tie.
+spec fn is_nearest(grid: Grid, mask: [u8], cell: Int, found: Int) -> Bool {
+  least = grid.squared_distance(cell, found)
+  0 <= found < mask.size and mask[found] != 0 and every other, mark in mask {
+    if mark != 0 {
+      (least, found) <= (grid.squared_distance(cell, other), other)
+    }
+  }
+}
+
+// For each cell, writes the index of the nearest marked cell to `nearest`, and the exact squared
+// distance between their centers to `squared`. Of several that are equally near, it takes the
+// topmost, and then the leftmost.
+export fn measure(grid: Grid, mask: [u8], edit squared: [u32], edit nearest: [u32]) fails Refusal {
+  spec cells = grid.width * grid.height
+  claim succeeds
+    == (not grid.overflows()
+      and mask.size == cells
+      and squared.size == cells
+      and nearest.size == cells
+      and (cells == 0 or mask.any(mark => mark != 0)))
+  claim if fails { squared == old squared and nearest == old nearest }
+  tested claim if succeeds {
+    every cell, found in nearest {
+      is_nearest(grid, mask, cell, found) and squared[cell] == grid.squared_distance(cell, found)
+    }
+  }
+
+  if not grid.is_measurable() { fail :could_overflow }
+  grid.check_size(mask.size)
+  grid.check_size(squared.size)
+  grid.check_size(nearest.size)
+  if mask.is_empty() { return }
+  if not mask.any(mark => mark != 0) { fail :nothing_marked }
+
+  var has_mark = List<Bool>()
+  for y in 0..grid.height {
+    has_mark.push(rows.sweep(mask.chunk(y, grid.width), edit nearest.chunk(y, grid.width)))
+  }
+
+  columns.sweep(grid, has_mark, edit squared, edit nearest)
+}

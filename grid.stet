@@ -12,12 +12,15 @@ pub type Refusal =
   | wrong_size(cells: u64, items: Size)
   // The squared distance between the grid's far corners doesn't fit in a u32.
   | could_overflow
+  // The mask has cells, but none is marked, so there's nothing to measure to.
+  | nothing_marked
 
 Refusal is Shown {
   fn text(self) -> Text {
     match self {
       :wrong_size(cells, items) => "the grid has {cells} cells, but a slice has {items} items"
       :could_overflow => "the grid's squared distances could overflow 32 bits"
+      :nothing_marked => "the mask has no marked cell to measure to"
     }
   }
 }
@@ -25,6 +28,12 @@ Refusal is Shown {
 // The squared distance between two cells that are `across` columns and `down` rows apart.
 pub spec fn Grid.squared_offset(self, across: Int, down: Int) -> Int {
   (across * @spacing_x) * (across * @spacing_x) + (down * @spacing_y) * (down * @spacing_y)
+}
+
+// The squared distance between the cells with these indexes.
+pub spec fn Grid.squared_distance(self, from: Int, to: Int) -> Int {
+  if @width == 0 { return 0 }
+  @squared_offset(to % @width - from % @width, to / @width - from / @width)
 }
 
 // Whether some two cells are too far apart for a u32 to hold their squared distance.

@@ -1,9 +1,37 @@
 //! What a caller in Rust sees of each export.
 
-use stet_distances::Grid;
+use stet_distances::{measure, stet::Error, Grid, Refusal};
 
 #[test]
 fn a_grid_says_whether_it_can_be_measured() {
     assert!(Grid::with_defaults(65_536, 1).is_measurable().unwrap());
     assert!(!Grid::with_defaults(65_537, 1).is_measurable().unwrap());
+}
+
+#[test]
+fn measuring_fills_the_callers_grids() {
+    let grid = Grid { width: 3, height: 2, spacing_x: 2, spacing_y: 3 };
+    let (mut squared, mut nearest) = ([7; 6], [7; 6]);
+    measure(&grid, &[1, 0, 0, 0, 0, 255], &mut squared, &mut nearest).unwrap();
+    assert_eq!(squared, [0, 4, 9, 9, 4, 0]);
+    assert_eq!(nearest, [0, 0, 5, 0, 5, 5]);
+}
+
+#[test]
+fn a_grid_that_could_overflow_is_refused_untouched() {
+    let grid = Grid { width: 2, height: 1, spacing_x: 65_536, spacing_y: 1 };
+    let (mut squared, mut nearest) = ([7; 2], [8; 2]);
+    let error = measure(&grid, &[1, 0], &mut squared, &mut nearest).unwrap_err();
+    assert!(matches!(error, Error::Failed(Refusal::CouldOverflow)));
+    assert_eq!(error.to_string(), "the grid's squared distances could overflow 32 bits");
+    assert_eq!((squared, nearest), ([7; 2], [8; 2]));
+}
+
+#[test]
+fn a_spacing_of_zero_is_rejected_untouched() {
+    let grid = Grid { width: 2, height: 1, spacing_x: 0, spacing_y: 1 };
+    let (mut squared, mut nearest) = ([7; 2], [8; 2]);
+    let error = measure(&grid, &[1, 0], &mut squared, &mut nearest).unwrap_err();
+    assert!(matches!(error, Error::Call(_)));
+    assert_eq!((squared, nearest), ([7; 2], [8; 2]));
 }
