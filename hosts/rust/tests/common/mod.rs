@@ -1,0 +1,73 @@
+//! Generated maps, and distances worked out the plain way.
+
+use stet_distances::{measure, Grid};
+
+/// A xorshift generator, so that each run tries the same maps.
+pub struct Rng(pub u64);
+
+impl Rng {
+    pub fn below(&mut self, limit: u32) -> u32 {
+        self.0 ^= self.0 << 13;
+        self.0 ^= self.0 >> 7;
+        self.0 ^= self.0 << 17;
+        ((self.0 >> 32) % u64::from(limit)) as u32
+    }
+}
+
+pub fn cells(grid: &Grid) -> usize {
+    grid.width as usize * grid.height as usize
+}
+
+pub fn squared_distance(grid: &Grid, from: usize, to: usize) -> u128 {
+    let width = grid.width as usize;
+    let across = (from % width).abs_diff(to % width) as u128 * u128::from(grid.spacing_x);
+    let down = (from / width).abs_diff(to / width) as u128 * u128::from(grid.spacing_y);
+    across * across + down * down
+}
+
+pub fn marked_cells(mask: &[u8]) -> Vec<usize> {
+    (0..mask.len()).filter(|&cell| mask[cell] != 0).collect()
+}
+
+/// The squared distance and the index of the nearest mark, found by trying them all.
+pub fn search(grid: &Grid, marks: &[usize], cell: usize) -> Option<(u128, usize)> {
+    marks.iter().map(|&mark| (squared_distance(grid, cell, mark), mark)).min()
+}
+
+pub fn measured(grid: &Grid, mask: &[u8]) -> (Vec<u32>, Vec<u32>) {
+    let (mut squared, mut nearest) = (vec![7; mask.len()], vec![7; mask.len()]);
+    measure(grid, mask, &mut squared, &mut nearest).unwrap();
+    (squared, nearest)
+}
+
+/// A grid of up to 100 cells a side. Some have spacings that use nearly all of a u32's range.
+pub fn random_grid(rng: &mut Rng) -> Grid {
+    let (width, height) = (1 + rng.below(100), 1 + rng.below(100));
+    let (spacing_x, spacing_y) = match rng.below(4) {
+        0 => (1, 1),
+        1 => (1 + rng.below(4), 1 + rng.below(4)),
+        2 => (1 + rng.below(400), 1 + rng.below(400)),
+        _ => (46_340 / (width - 1).max(1), 46_340 / (height - 1).max(1)),
+    };
+    Grid { width, height, spacing_x, spacing_y }
+}
+
+/// Noise, a lattice full of ties, a ring, a sloping line or solid blocks, with at least one mark.
+pub fn random_mask(rng: &mut Rng, grid: &Grid) -> Vec<u8> {
+    let (kind, a, b) = (rng.below(5), 1 + rng.below(40), 1 + rng.below(40));
+    let mut mask = Vec::new();
+    for y in 0..grid.height {
+        for x in 0..grid.width {
+            let is_marked = match kind {
+                0 => rng.below(1 + a * a / 4) == 0,
+                1 => x % a == 0 && y % b == 0,
+                2 => (x.abs_diff(a).pow(2) + y.abs_diff(a).pow(2)).abs_diff(b * b) <= b,
+                3 => (x * a).abs_diff(y * b) < 20,
+                _ => (x / a + y / b) % 3 == 0,
+            };
+            mask.push(if is_marked { 1 + rng.below(255) as u8 } else { 0 });
+        }
+    }
+    mask[rng.below(grid.width * grid.height) as usize] = 1;
+    mask
+}
