@@ -2,7 +2,7 @@
 // but 0 marks it.
 
 import ./columns
-import ./grid { Grid, Refusal }
+import ./grid { Grid, Length, Refusal }
 import ./rows
 
 // Whether `found` is the marked cell that's nearest to `cell`, and has the lowest index of a tie.
@@ -46,4 +46,24 @@ export fn measure(grid: Grid, mask: [u8], edit squared: [u32], edit nearest: [u3
   }
 
   columns.sweep(grid, has_mark, edit squared, edit nearest)
+}
+
+// Writes 1 to `out` for each cell whose measured distance is at most `radius`, and 0 for the rest.
+// That grows the measured shape, so one call of `measure` serves any number of radii.
+export fn mark_within(squared: [u32], radius: Length, edit out: [u8]) fails Refusal {
+  claim succeeds == (out.size == squared.size)
+  claim if fails { out == old out }
+  claim if succeeds {
+    every cell, distance in squared {
+      out[cell] == if distance <= radius.square() { 1 } else { 0 }
+    }
+  }
+
+  claim never panics
+
+  if out.size != squared.size { fail :wrong_size(u64(squared.size), out.size) }
+
+  // A radius that's beyond a u32's range takes in every cell, just as the largest u32 does.
+  limit = u32(min(radius.square(), u32.max_value()))
+  for cell, distance in squared { out[cell] = u8(Int(distance <= limit)) }
 }

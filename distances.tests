@@ -64,3 +64,22 @@ test "generated masks" {
     expect measured(samples.generated(outline, u32(seed))) succeeds
   }
 }
+
+fn within(radius: Length) -> [u8; 5] {
+  var out = [u8(7); 5]
+  mark_within([0, 2, 4, 5, u32.max_value()], radius, edit out) catch e { panic("{e}") }
+  out
+}
+
+test within {
+  :units(0)      => [1, 0, 0, 0, 0]
+  :units(2)      => [1, 1, 1, 0, 0]
+  :squared(3)    => [1, 1, 0, 0, 0]
+  :units(65_536) => [1, 1, 1, 1, 1]
+}
+
+test "distances can only be marked on a mask of their own size" {
+  var out = [u8(7); 2]
+  expect mark_within([0], :units(1), edit out) fails :wrong_size(1, 2)
+  expect out == [7, 7]
+}

@@ -1,10 +1,27 @@
-// The shape of a map, and the reasons for refusing one.
+// The shape of a map, lengths on it, and the reasons for refusing one.
 
 pub type Spacing = u32 where it >= 1
 
 // A map's size in cells, and how far apart their centers are, in any unit that you like. Masks and
 // outputs are stored row by row, so the cell at (x, y) has the index `y * width + x`.
 pub data Grid { width: u32, height: u32, spacing_x: Spacing = 1, spacing_y: Spacing = 1 }
+
+// A length, in the unit of the grid's spacings.
+pub type Length =
+  // A whole number of units.
+  | units(u32)
+  // Any other length, by its square. Squared distances are whole, so round it down: 1.5 is 2.
+  | squared(u64)
+
+pub fn Length.square(self) -> u64 {
+  claim if self is :units(n) { result == n * n }
+  claim if self is :squared(n) { result == n }
+
+  match self {
+    :units(n) => u64(n) * u64(n)
+    :squared(n) => n
+  }
+}
 
 // Why a call did nothing. A call that's refused leaves its outputs as they were.
 pub type Refusal =

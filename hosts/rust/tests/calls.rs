@@ -1,6 +1,6 @@
 //! What a caller in Rust sees of each export.
 
-use stet_distances::{measure, stet::Error, Grid, Refusal};
+use stet_distances::{mark_within, measure, stet::Error, Grid, Length, Refusal};
 
 #[test]
 fn a_grid_says_whether_it_can_be_measured() {
@@ -34,4 +34,13 @@ fn a_spacing_of_zero_is_rejected_untouched() {
     let error = measure(&grid, &[1, 0], &mut squared, &mut nearest).unwrap_err();
     assert!(matches!(error, Error::Call(_)));
     assert_eq!((squared, nearest), ([7; 2], [8; 2]));
+}
+
+#[test]
+fn measured_distances_serve_several_radii() {
+    let mut out = [7; 4];
+    mark_within(&[0, 1, 2, 4], &Length::Units(1), &mut out).unwrap();
+    assert_eq!(out, [1, 1, 0, 0]);
+    mark_within(&[0, 1, 2, 4], &Length::Squared(2), &mut out).unwrap();
+    assert_eq!(out, [1, 1, 1, 0]);
 }
