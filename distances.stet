@@ -4,6 +4,7 @@
 import ./columns
 import ./grid { Grid, Length, Refusal }
 import ./rows
+import ./shapes
 
 // Whether `found` is the marked cell that's nearest to `cell`, and has the lowest index of a tie.
 spec fn is_nearest(grid: Grid, mask: [u8], cell: Int, found: Int) -> Bool {

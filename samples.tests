@@ -45,3 +45,8 @@ pub fn generated(outline: Outline, seed: u32) -> Sample {
   mask[rng.below(mask.size)] = 1
   Sample { grid, mask }
 }
+
+// Draws ones as # and zeros as dots, so that a test can compare pictures.
+pub fn picture(grid: Grid, mask: [u8]) -> Text {
+  mask.chunks(grid.width).map(row => row.map(mark => [".", "#"][mark]).join("")).join("\n")
+}

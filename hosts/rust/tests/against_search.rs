@@ -3,7 +3,7 @@
 mod common;
 
 use common::*;
-use stet_distances::Grid;
+use stet_distances::{grow, mark_within, shrink, Grid, Length};
 
 fn assert_exact(grid: &Grid, mask: &[u8], cells: impl Iterator<Item = usize>) {
     let (squared, nearest) = measured(grid, mask);
@@ -46,5 +46,47 @@ fn measuring_the_widest_and_tallest_grids() {
             marks.into_iter().for_each(|cell| mask[cell] = 1);
             assert_exact(&grid, &mask, (0..last).step_by(1009).chain([last]));
         }
+    }
+}
+
+/// Whether each cell has one of `sources` within the radius.
+fn near(grid: &Grid, sources: &[usize], squared_radius: u64) -> Vec<bool> {
+    let is_near = |cell, source| squared_distance(grid, cell, source) <= squared_radius.into();
+    (0..cells(grid)).map(|cell| sources.iter().any(|&source| is_near(cell, source))).collect()
+}
+
+#[test]
+fn growing_and_shrinking_generated_maps() {
+    let mut rng = Rng(3);
+    for _ in 0..300 {
+        let grid = random_grid(&mut rng);
+        let mask = random_mask(&mut rng, &grid);
+        let (squared, _) = measured(&grid, &mask);
+        let unmarked: Vec<usize> = (0..mask.len()).filter(|&cell| mask[cell] == 0).collect();
+
+        // A radius that some cell is exactly at, or only just outside.
+        let some_distance = squared[rng.below(grid.width * grid.height) as usize];
+        let limit = u64::from(some_distance.saturating_sub(rng.below(2)));
+        let radius = Length::Squared(limit);
+        let grown = near(&grid, &marked_cells(&mask), limit).into_iter().map(u8::from);
+        let shrunk = near(&grid, &unmarked, limit).into_iter().map(|is_near| u8::from(!is_near));
+
+        let mut out = vec![7; mask.len()];
+        grow(&grid, &mask, &radius, &mut out).unwrap();
+        assert!(grown.clone().eq(out.iter().copied()), "growing {grid:?} by {radius:?}");
+        shrink(&grid, &mask, &radius, &mut out).unwrap();
+        assert!(shrunk.eq(out.iter().copied()), "shrinking {grid:?} by {radius:?}");
+        mark_within(&squared, &radius, &mut out).unwrap();
+        assert!(grown.eq(out), "marking {grid:?} within {radius:?}");
+    }
+}
+
+#[test]
+fn growing_a_grid_that_is_too_long_to_measure() {
+    for grid in [Grid::with_defaults(200_000, 2), Grid::with_defaults(2, 200_000)] {
+        let (mut mask, mut out) = (vec![0; 400_000], vec![7; 400_000]);
+        mask[1] = 1;
+        grow(&grid, &mask, &Length::Units(150_000), &mut out).unwrap();
+        assert!(near(&grid, &[1], 150_000 * 150_000).into_iter().map(u8::from).eq(out));
     }
 }

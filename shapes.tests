@@ -1,0 +1,73 @@
+// The claims on each function judge every call that's made here, against a search of all the cells.
+
+import ./samples { Outline, Sample, drawn }
+
+type Operation = grow | shrink
+
+fn applied(operation: Operation, sample: Sample, radius: Length) -> List<u8> {
+  var out = List.filled(sample.mask.size, u8(7))
+  apply(operation, sample, radius, edit out)
+  out
+}
+
+fn apply(operation: Operation, sample: Sample, radius: Length, edit out: [u8]) {
+  match operation {
+    :grow => grow(sample.grid, sample.mask, radius, edit out)
+    :shrink => shrink(sample.grid, sample.mask, radius, edit out)
+  }
+}
+
+fn redrawn(operation: Operation, sample: Sample, radius: Length) -> Text {
+  samples.picture(sample.grid, applied(operation, sample, radius))
+}
+
+test "growing takes in the cells at exactly the radius, and none beyond" {
+  dot = drawn("....\n.#..\n....")
+  expect redrawn(:grow, dot, :units(0)) == "....\n.#..\n...."
+  expect redrawn(:grow, dot, :units(1)) == ".#..\n###.\n.#.."
+  expect redrawn(:grow, dot, :squared(3)) == "###.\n###.\n###."
+  expect redrawn(:grow, dot, :units(2)) == "###.\n####\n###."
+}
+
+test "a radius is in the units of the spacings" {
+  expect redrawn(:grow, drawn("....\n#...", 2, 5), :units(5)) == "#...\n###."
+}
+
+test "shrinking wears a shape away from unmarked cells, and not from the edge" {
+  expect redrawn(:shrink, drawn("####\n####\n###."), :units(1)) == "####\n###.\n##.."
+}
+
+test "an empty mask stays empty and a full one stays full" {
+  operation = each(Operation.all)
+  expect redrawn(operation, drawn("..\n.."), :units(9)) == "..\n.."
+  expect redrawn(operation, drawn("##\n##"), :units(9)) == "##\n##"
+  expect applied(operation, Sample { grid: Grid { width: 0, height: 3 }, mask: [] }, :units(9))
+    == []
+}
+
+test "the largest spacings and radii don't overflow" {
+  most = u32.max_value()
+  corner = drawn("#..\n...", most, most)
+  expect redrawn(:grow, corner, :units(most - 1)) == "#..\n..."
+  expect redrawn(:grow, corner, :units(most)) == "##.\n#.."
+  expect redrawn(:grow, corner, :squared(u64.max_value())) == "##.\n#.."
+  expect redrawn(:grow, drawn("#.\n.."), :squared(u64.max_value())) == "##\n##"
+}
+
+test "a refused call leaves the output as it was" {
+  operation = each(Operation.all)
+  grid = Grid { width: 2, height: 1 }
+  var out = [u8(7); 2]
+  expect apply(operation, Sample { grid, mask: [1] }, :units(1), edit out) fails :wrong_size(2, 1)
+  expect apply(operation, drawn("#.."), :units(1), edit out) fails :wrong_size(3, 2)
+  expect out == [7, 7]
+}
+
+test "generated masks" {
+  set_max_claim_steps(1_000_000_000)
+  (operation, outline) = (each(Operation.all), each(Outline.all))
+  for seed in 0..30 {
+    sample = samples.generated(outline, u32(seed))
+    expect applied(operation, sample, :squared(u64(seed * seed / 8))) succeeds
+  }
+}
