@@ -41,3 +41,31 @@ export fn shrink(grid: Grid, mask: [u8], radius: Length, edit out: [u8]) fails R
   grid.check_size(out.size)
   spread(grid, mask, :unmarked, radius.square(), edit out)
 }
+
+// Fills each gap that a disk of this radius can't get into, by growing the shape and then shrinking
+// it. No marked cell is lost.
+export fn close_cracks(grid: Grid, mask: [u8], radius: Length, edit out: [u8]) fails Refusal {
+  claim succeeds == sizes_match(grid, mask, old out)
+  claim if fails { out == old out }
+  tested claim if succeeds {
+    every cell, mark in mask { mark == 0 or out[cell] == 1 }
+  }
+
+  var grown = List.filled(mask.size, u8(0))
+  grow(grid, mask, radius, edit grown)
+  shrink(grid, grown, radius, edit out)
+}
+
+// Removes the corners, spikes and specks that a disk of this radius doesn't fit in, by shrinking
+// the shape and then growing it. No cell is newly marked.
+export fn round_off(grid: Grid, mask: [u8], radius: Length, edit out: [u8]) fails Refusal {
+  claim succeeds == sizes_match(grid, mask, old out)
+  claim if fails { out == old out }
+  tested claim if succeeds {
+    every cell, mark in mask { mark != 0 or out[cell] == 0 }
+  }
+
+  var shrunk = List.filled(mask.size, u8(0))
+  shrink(grid, mask, radius, edit shrunk)
+  grow(grid, shrunk, radius, edit out)
+}

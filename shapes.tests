@@ -2,7 +2,7 @@
 
 import ./samples { Outline, Sample, drawn }
 
-type Operation = grow | shrink
+type Operation = grow | shrink | close_cracks | round_off
 
 fn applied(operation: Operation, sample: Sample, radius: Length) -> List<u8> {
   var out = List.filled(sample.mask.size, u8(7))
@@ -14,6 +14,8 @@ fn apply(operation: Operation, sample: Sample, radius: Length, edit out: [u8]) {
   match operation {
     :grow => grow(sample.grid, sample.mask, radius, edit out)
     :shrink => shrink(sample.grid, sample.mask, radius, edit out)
+    :close_cracks => close_cracks(sample.grid, sample.mask, radius, edit out)
+    :round_off => round_off(sample.grid, sample.mask, radius, edit out)
   }
 }
 
@@ -35,6 +37,40 @@ test "a radius is in the units of the spacings" {
 
 test "shrinking wears a shape away from unmarked cells, and not from the edge" {
   expect redrawn(:shrink, drawn("####\n####\n###."), :units(1)) == "####\n###.\n##.."
+}
+
+test "closing fills a crack of up to twice the radius, and leaves a doorway" {
+  expect redrawn(:close_cracks, drawn("#.#..#...#"), :units(1)) == "######...#"
+  expect redrawn(:close_cracks, drawn(".#...#.."), :units(1)) == "##...#.."
+}
+
+test "rounding off takes a block's corners, and a speck" {
+  block = drawn("""
+    ........
+    .####...
+    .####.#.
+    .####...
+    ........
+    """)
+
+  expect redrawn(:round_off, block, :units(1)) == """
+    ........
+    ..##....
+    .####...
+    ..##....
+    ........
+    """
+}
+
+test "closing or rounding off a second time changes nothing" {
+  set_max_claim_steps(1_000_000_000)
+  operation = each(Operation.close_cracks, Operation.round_off)
+  for seed in 0..30 {
+    sample = samples.generated(:square, u32(seed))
+    radius = Length.squared(u64(seed % 10))
+    once = applied(operation, sample, radius)
+    expect applied(operation, Sample { ..sample, mask: once }, radius) == once
+  }
 }
 
 test "an empty mask stays empty and a full one stays full" {

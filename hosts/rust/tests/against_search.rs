@@ -3,7 +3,7 @@
 mod common;
 
 use common::*;
-use stet_distances::{grow, mark_within, shrink, Grid, Length};
+use stet_distances::{close_cracks, grow, mark_within, round_off, shrink, Grid, Length};
 
 fn assert_exact(grid: &Grid, mask: &[u8], cells: impl Iterator<Item = usize>) {
     let (squared, nearest) = measured(grid, mask);
@@ -88,5 +88,32 @@ fn growing_a_grid_that_is_too_long_to_measure() {
         mask[1] = 1;
         grow(&grid, &mask, &Length::Units(150_000), &mut out).unwrap();
         assert!(near(&grid, &[1], 150_000 * 150_000).into_iter().map(u8::from).eq(out));
+    }
+}
+
+/// Whether each cell is in some disk, centered on a cell, that has none of `obstacles` in it.
+fn in_a_clear_disk(grid: &Grid, obstacles: &[usize], squared_radius: u64) -> Vec<bool> {
+    let is_blocked = near(grid, obstacles, squared_radius);
+    let centers: Vec<usize> = (0..cells(grid)).filter(|&cell| !is_blocked[cell]).collect();
+    near(grid, &centers, squared_radius)
+}
+
+#[test]
+fn closing_and_rounding_off_generated_maps() {
+    let mut rng = Rng(4);
+    for _ in 0..100 {
+        let grid = random_grid(&mut rng);
+        let mask = random_mask(&mut rng, &grid);
+        let unmarked: Vec<usize> = (0..mask.len()).filter(|&cell| mask[cell] == 0).collect();
+        let limit = u64::from(rng.below(30)) * u64::from(grid.spacing_x).pow(2);
+
+        let mut out = vec![7; mask.len()];
+        close_cracks(&grid, &mask, &Length::Squared(limit), &mut out).unwrap();
+        let stays_open = in_a_clear_disk(&grid, &marked_cells(&mask), limit);
+        assert!(stays_open.iter().map(|is_open| u8::from(!is_open)).eq(out.clone()), "{grid:?}");
+
+        round_off(&grid, &mask, &Length::Squared(limit), &mut out).unwrap();
+        let stays_marked = in_a_clear_disk(&grid, &unmarked, limit);
+        assert!(stays_marked.into_iter().map(u8::from).eq(out), "{grid:?}");
     }
 }
