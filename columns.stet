@@ -8,13 +8,13 @@
 import masks
 import ./envelope { Envelope, Candidate }
 import ./grid { Grid }
+import ./packed { column_of, pack, row_of, squared_between, squared_gap }
 
 const lanes = 32
 
 type Lanes = [u32; lanes]
 
-// A marked cell is packed as `y << 16 | x`, so the lower number of two is the one that wins a tie.
-// The corner that this would stand for is too far away to be on a measurable grid.
+// As a packed cell, this is too far from the first to be on a measurable grid.
 const no_cell = u32.max_value()
 
 // How many rows above and below a candidate to look for a pair that hides it.
@@ -32,7 +32,7 @@ type Strip {
   // For each row, the candidates' columns and their squared distances within the row.
   offers: List<Lanes>,
   gaps: List<Lanes>,
-  // For each row, the candidate that takes over as the nearest there, or `no_cell`.
+  // For each row, the packed cell that takes over as the nearest there, or `no_cell`.
   takeovers: List<Lanes>,
 }
 
@@ -61,15 +61,6 @@ pub fn sweep(grid: Grid, has_mark: [Bool], edit squared: [u32], edit nearest: [u
 
     strip.store(edit squared, edit nearest)
   }
-}
-
-inline fn pack(x: u32, y: u32) -> u32 { (y <<% 16) | x }
-
-// The square of the distance between two columns or two rows. The difference wraps if it's
-// negative, but the square fits in a u32 on a measurable grid, so it comes out exact.
-inline fn squared_gap(from: u32, to: u32, spacing: u32) -> u32 {
-  length = (to -% from) *% spacing
-  length *% length
 }
 
 inline fn Strip.width(self) -> Int { min(lanes, Int(@grid.width) - @left) }
@@ -164,10 +155,8 @@ simd fn Strip.store(edit self, edit squared: [u32], edit nearest: [u32]) {
 
     for k in 0..lanes { takeovers[k] = no_cell }
     for k in 0..lanes {
-      (x, owner_y) = (owner[k] & 0xffff, owner[k] >> 16)
-      distance[k] =
-        squared_gap(left +% u32(k), x, grid.spacing_x) +% squared_gap(row, owner_y, grid.spacing_y)
-      cell[k] = owner_y *% grid.width +% x
+      distance[k] = squared_between(grid, pack(left +% u32(k), row), owner[k])
+      cell[k] = row_of(owner[k]) *% grid.width +% column_of(owner[k])
     }
 
     if has_mark {
