@@ -3,6 +3,7 @@
 
 import ./columns
 import ./grid { Grid, Length, Refusal }
+import ./ridge
 import ./rows
 import ./shapes
 
@@ -64,7 +65,6 @@ export fn mark_within(squared: [u32], radius: Length, edit out: [u8]) fails Refu
 
   if out.size != squared.size { fail :wrong_size(u64(squared.size), out.size) }
 
-  // A radius that's beyond a u32's range takes in every cell, just as the largest u32 does.
-  limit = u32(min(radius.square(), u32.max_value()))
+  limit = radius.square_in_u32()
   for cell, distance in squared { out[cell] = u8(Int(distance <= limit)) }
 }

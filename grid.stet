@@ -23,6 +23,10 @@ pub fn Length.square(self) -> u64 {
   }
 }
 
+// The square, for comparing with a measured distance. None of those is over the largest u32, so a
+// length that's beyond it compares just as that does.
+pub fn Length.square_in_u32(self) -> u32 { u32(min(@square(), u32.max_value())) }
+
 // Why a call did nothing. A call that's refused leaves its outputs as they were.
 pub type Refusal =
   // An input or an output doesn't have exactly one item for each cell.
@@ -31,6 +35,8 @@ pub type Refusal =
   | could_overflow
   // The mask has cells, but none is marked, so there's nothing to measure to.
   | nothing_marked
+  // This index was given as a nearest cell, but it's past the end of the grid.
+  | no_such_cell(u32)
 
 Refusal is Shown {
   fn text(self) -> Text {
@@ -38,6 +44,7 @@ Refusal is Shown {
       :wrong_size(cells, items) => "the grid has {cells} cells, but a slice has {items} items"
       :could_overflow => "the grid's squared distances could overflow 32 bits"
       :nothing_marked => "the mask has no marked cell to measure to"
+      :no_such_cell(index) => "the grid has no cell {index}"
     }
   }
 }

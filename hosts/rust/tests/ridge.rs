@@ -1,0 +1,88 @@
+//! Compares the ridge with its definition, and checks that it's of use to a level builder.
+
+mod common;
+
+use common::*;
+use stet_distances::{trace_ridge, Grid, Length};
+
+fn traced(grid: &Grid, nearest: &[u32], squared_gap: u64) -> Vec<u8> {
+    let mut out = vec![7; nearest.len()];
+    trace_ridge(grid, nearest, &Length::Squared(squared_gap), &mut out).unwrap();
+    out
+}
+
+/// Each pair of cells that share a side, with the upper or left one first.
+fn neighbors(grid: &Grid) -> impl Iterator<Item = (usize, usize)> {
+    let (width, count) = (grid.width as usize, cells(grid));
+    let across = (1..count).filter(move |cell| cell % width != 0).map(|cell| (cell - 1, cell));
+    across.chain((width..count).map(move |cell| (cell - width, cell)))
+}
+
+fn plain_ridge(grid: &Grid, nearest: &[u32], squared_gap: u64) -> Vec<u8> {
+    let in_cells = Grid::with_defaults(grid.width, grid.height);
+    let mut out = vec![0; nearest.len()];
+    for (first, second) in neighbors(grid) {
+        let (a, b) = (nearest[first] as usize, nearest[second] as usize);
+        let touch = squared_distance(&in_cells, a, b) <= 2;
+        if !touch && squared_distance(grid, a, b) > squared_gap.into() {
+            let off_midway =
+                |cell| squared_distance(grid, cell, a).abs_diff(squared_distance(grid, cell, b));
+            out[if off_midway(first) <= off_midway(second) { first } else { second }] = 1;
+        }
+    }
+    out
+}
+
+#[test]
+fn the_ridge_of_generated_maps() {
+    let mut rng = Rng(5);
+    for _ in 0..500 {
+        let grid = random_grid(&mut rng);
+        let mask = random_mask(&mut rng, &grid);
+        let (_, nearest) = measured(&grid, &mask);
+        let gap = u64::from(rng.below(6) * grid.spacing_x).pow(2);
+        let ridge = traced(&grid, &nearest, gap);
+        assert!(ridge == plain_ridge(&grid, &nearest, gap), "{grid:?}");
+        assert!(ridge.iter().zip(&mask).all(|(&on_ridge, &wall)| on_ridge == 0 || wall == 0));
+    }
+}
+
+#[test]
+fn the_ridge_of_the_widest_and_tallest_grids() {
+    let mut rng = Rng(6);
+    for grid in [Grid::with_defaults(65_536, 9), Grid::with_defaults(9, 65_536)] {
+        let mut mask: Vec<u8> = (0..cells(&grid)).map(|_| u8::from(rng.below(40) == 0)).collect();
+        mask[cells(&grid) - 1] = 1;
+        let (_, nearest) = measured(&grid, &mask);
+        assert!(traced(&grid, &nearest, 0) == plain_ridge(&grid, &nearest, 0), "{grid:?}");
+    }
+}
+
+#[test]
+fn the_ridge_between_two_posts_is_unbroken_and_midway() {
+    let mut rng = Rng(7);
+    for _ in 0..500 {
+        let grid = random_grid(&mut rng);
+        let [a, b] = [(); 2].map(|_| rng.below(grid.width * grid.height) as usize);
+        if squared_distance(&Grid::with_defaults(grid.width, grid.height), a, b) <= 2 {
+            continue;
+        }
+        let mut mask = vec![0; cells(&grid)];
+        (mask[a], mask[b]) = (1, 1);
+        let ridge = traced(&grid, &measured(&grid, &mask).1, 0);
+
+        // No step gets from one post's side to the other's without touching the ridge.
+        let side = |cell| squared_distance(&grid, cell, a).cmp(&squared_distance(&grid, cell, b));
+        for (first, second) in neighbors(&grid) {
+            let crosses = side(first).is_ne() && side(first) == side(second).reverse();
+            assert!(!crosses || ridge[first] + ridge[second] > 0, "{grid:?}");
+        }
+
+        // A cell that's within half a step of midway is within a step of equally far from both.
+        let step = f64::from(grid.spacing_x.max(grid.spacing_y));
+        for cell in marked_cells(&ridge) {
+            let distance = |post| (squared_distance(&grid, cell, post) as f64).sqrt();
+            assert!((distance(a) - distance(b)).abs() <= step + 1e-6, "{grid:?}");
+        }
+    }
+}

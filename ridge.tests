@@ -1,0 +1,83 @@
+import ./distances { measure }
+import ./samples { Outline, Sample, drawn }
+
+fn nearest_cells(sample: Sample) -> List<u32> {
+  var squared = List.filled(sample.mask.size, u32(0))
+  var nearest = List.filled(sample.mask.size, u32(0))
+  measure(sample.grid, sample.mask, edit squared, edit nearest)
+  nearest
+}
+
+fn traced(sample: Sample, min_gap: Length) -> List<u8> {
+  var out = List.filled(sample.mask.size, u8(7))
+  trace_ridge(sample.grid, nearest_cells(sample), min_gap, edit out)
+  out
+}
+
+fn ridge_picture(walls: Str, min_gap: u32 = 0) -> Text {
+  samples.picture(drawn(walls).grid, traced(drawn(walls), :units(min_gap)))
+}
+
+test "a corridor's ridge is its middle cell, or the upper or left of two" {
+  expect ridge_picture("#.#...#....#") == ".#..#...#..."
+  expect ridge_picture("##\n..\n##") == "..\n##\n.."
+  expect ridge_picture("##\n..\n..\n##") == "..\n##\n..\n.."
+}
+
+test "one wall has no ridge" {
+  expect ridge_picture(each("####\n....\n....", "#...\n.#..\n..#.")) == "....\n....\n...."
+}
+
+test "walls have to be more than the gap apart" {
+  expect ridge_picture("#.#...#", 3) == "....#.."
+  expect ridge_picture("#.#...#", 4) == "......."
+}
+
+test "a gap prunes the branches into a room's corners" {
+  room = "#########\n" + "#.......#\n".repeat(5) + "#########"
+  expect ridge_picture(room, 0).count("#") > ridge_picture(room, 5).count("#")
+  expect ridge_picture(room, 5)
+    == ".........\n".repeat(3) + "...###...\n" + ".........\n".repeat(2) + "........."
+}
+
+test "the ridge is never on a wall" {
+  set_max_claim_steps(1_000_000_000)
+  outline = each(Outline.all)
+  for seed in 0..30 {
+    sample = samples.generated(outline, u32(seed))
+    for cell, mark in traced(sample, :units(0)) { expect mark == 0 or sample.mask[cell] == 0 }
+  }
+}
+
+test "a refused call leaves the output as it was" {
+  var out = [u8(7); 2]
+  grid = Grid { width: 2, height: 1 }
+  too_wide = Grid { ..grid, spacing_x: 65_536 }
+  expect trace_ridge(too_wide, [0, 0], :units(0), edit out) fails :could_overflow
+  expect trace_ridge(grid, [0], :units(0), edit out) fails :wrong_size(2, 1)
+  expect trace_ridge(grid, [0, 0], :units(0), edit out[..1]) fails :wrong_size(2, 1)
+  expect trace_ridge(grid, [0, 2], :units(0), edit out) fails :no_such_cell(2)
+  expect out == [7, 7]
+}
+
+test "a grid with no cells has no ridge" {
+  expect traced(Sample { grid: Grid { width: 0, height: 3 }, mask: [] }, :units(0)) == []
+}
+
+test "nearest cells that weren't measured cause no panic" (cells: [u8; 12], gap: u8) {
+  var out = [u8(7); 12]
+  trace_ridge(
+    Grid { width: 4, height: 3 },
+    cells.map(cell => u32(cell % 12)),
+    :squared(gap),
+    edit out,
+  )
+  expect out.all(mark => mark <= 1)
+}
+
+test "an index is split into its column and row" (width: u16, x: u16, y: u16) {
+  columns = u32(width) + 1
+  var cells = [u32(0)]
+  pack_cells(columns, [u32(y) * columns + u32(x) % columns], edit cells)
+  expect column_of(cells[0]) == u32(x) % columns and row_of(cells[0]) == y
+}
