@@ -1,0 +1,122 @@
+//! A small level-building tool. It reads a map in which # is a wall and . is floor, and prints
+//! what one of the library's calls makes of it.
+
+use std::error::Error;
+use std::process::ExitCode;
+use stet_distances::{self as distances, Grid, Length};
+
+const USAGE: &str = "usage: levels MAP distances
+       levels MAP grow|shrink|close|round RADIUS
+       levels MAP ridge MIN_GAP";
+
+type Result<T> = std::result::Result<T, Box<dyn Error>>;
+
+struct Level {
+    grid: Grid,
+    walls: Vec<u8>,
+}
+
+impl Level {
+    fn parse(text: &str) -> Result<Level> {
+        let width = text.lines().next().map_or(0, str::len);
+        if width == 0 {
+            return Err("the map's first line is empty".into());
+        }
+        let mut walls = Vec::new();
+        for (index, line) in text.lines().enumerate() {
+            if line.len() != width || !line.bytes().all(|cell| cell == b'#' || cell == b'.') {
+                return Err(format!("line {} should be {width} cells of # or .", index + 1).into());
+            }
+            walls.extend(line.bytes().map(|cell| u8::from(cell == b'#')));
+        }
+        let grid = Grid::with_defaults(width.try_into()?, (walls.len() / width).try_into()?);
+        Ok(Level { grid, walls })
+    }
+
+    /// Each cell's squared distance from a wall, and that wall's index.
+    fn measure(&self) -> Result<(Vec<u32>, Vec<u32>)> {
+        let (mut squared, mut nearest) = (vec![0; self.walls.len()], vec![0; self.walls.len()]);
+        distances::measure(&self.grid, &self.walls, &mut squared, &mut nearest)?;
+        Ok((squared, nearest))
+    }
+
+    /// Draws each floor cell as its distance from a wall, rounded down, or as + from 10 up.
+    fn draw_distances(&self) -> Result<String> {
+        let (squared, _) = self.measure()?;
+        Ok(self.draw(|cell| match (1..=10).take_while(|n| n * n <= squared[cell]).count() {
+            0 => '#',
+            10 => '+',
+            distance => char::from(b'0' + distance as u8),
+        }))
+    }
+
+    fn draw_ridge(&self, min_gap: &Length) -> Result<String> {
+        let (_, nearest) = self.measure()?;
+        let mut ridge = vec![0; nearest.len()];
+        distances::trace_ridge(&self.grid, &nearest, min_gap, &mut ridge)?;
+        Ok(self.draw(|cell| if ridge[cell] == 1 { 'o' } else { symbol(self.walls[cell]) }))
+    }
+
+    fn draw_reshaped(&self, command: &str, radius: &Length) -> Result<String> {
+        let reshape = match command {
+            "grow" => distances::grow,
+            "shrink" => distances::shrink,
+            "close" => distances::close_cracks,
+            "round" => distances::round_off,
+            _ => return Err(USAGE.into()),
+        };
+        let mut walls = vec![0; self.walls.len()];
+        reshape(&self.grid, &self.walls, radius, &mut walls)?;
+        Ok(self.draw(|cell| symbol(walls[cell])))
+    }
+
+    fn draw(&self, symbol_at: impl Fn(usize) -> char) -> String {
+        let width = self.grid.width as usize;
+        let rows = (0..self.walls.len()).step_by(width);
+        rows.flat_map(|start| (start..start + width).map(&symbol_at).chain(['\n'])).collect()
+    }
+}
+
+fn symbol(wall: u8) -> char {
+    if wall == 0 {
+        '.'
+    } else {
+        '#'
+    }
+}
+
+/// Reads a number of cells, such as 2 or 1.5.
+fn parse_length(text: &str) -> Result<Length> {
+    match text.parse::<f64>() {
+        Ok(cells) if (0.0..=f64::from(u32::MAX)).contains(&cells) => {
+            Ok(Length::Squared((cells * cells) as u64))
+        }
+        _ => Err(format!("{text} isn't a length from 0 to {}", u32::MAX).into()),
+    }
+}
+
+fn run(args: &[&str]) -> Result<String> {
+    let read = |path: &str| {
+        Level::parse(&std::fs::read_to_string(path).map_err(|error| format!("{path}: {error}"))?)
+    };
+    match *args {
+        [path, "distances"] => read(path)?.draw_distances(),
+        [path, "ridge", min_gap] => read(path)?.draw_ridge(&parse_length(min_gap)?),
+        [path, command, radius] => read(path)?.draw_reshaped(command, &parse_length(radius)?),
+        _ => Err(USAGE.into()),
+    }
+}
+
+fn main() -> ExitCode {
+    let args: Vec<String> = std::env::args().skip(1).collect();
+    match run(&args.iter().map(String::as_str).collect::<Vec<_>>()) {
+        Ok(picture) => {
+            print!("{picture}");
+            ExitCode::SUCCESS
+        }
+        Err(error) => {
+            eprintln!("{error}");
+            ExitCode::FAILURE
+        }
+    }
+}

@@ -1,0 +1,40 @@
+//! Runs the level-building tool.
+
+use std::process::Command;
+
+const CELLAR: &str = "maps/cellar.txt";
+
+/// What the tool prints, or its complaint if it fails.
+fn levels(args: &[&str]) -> Result<String, String> {
+    let output = Command::new(env!("CARGO_BIN_EXE_levels")).args(args).output().unwrap();
+    let text = |bytes| String::from_utf8(bytes).unwrap();
+    if output.status.success() {
+        Ok(text(output.stdout))
+    } else {
+        Err(text(output.stderr))
+    }
+}
+
+#[test]
+fn each_command_draws_the_row_with_the_crack() {
+    for (args, row) in [
+        (&[CELLAR, "distances"][..], "#12333333333211111233333211111233321#"),
+        (&[CELLAR, "grow", "1"], "##............###.........###......##"),
+        (&[CELLAR, "shrink", "1"], "....................................."),
+        (&[CELLAR, "close", "1.5"], "#.............###...................#"),
+        (&[CELLAR, "round", "0"], "#...................................#"),
+        (&[CELLAR, "ridge", "0"], "#..o.......ooooooooo...o.......o.o..#"),
+        (&[CELLAR, "ridge", "3"], "#..o.......o.......o...o.......o.o..#"),
+    ] {
+        assert_eq!(levels(args).unwrap().lines().nth(3), Some(row), "{args:?}");
+    }
+}
+
+#[test]
+fn bad_input_is_reported() {
+    assert!(levels(&[]).unwrap_err().starts_with("usage:"));
+    assert!(levels(&[CELLAR, "paint", "1"]).unwrap_err().starts_with("usage:"));
+    assert!(levels(&[CELLAR, "grow", "-1"]).unwrap_err().starts_with("-1 isn't a length"));
+    assert!(levels(&["Cargo.toml", "distances"]).unwrap_err().starts_with("line 1 should be"));
+    assert!(levels(&["missing.txt", "distances"]).unwrap_err().starts_with("missing.txt: "));
+}
