@@ -20,21 +20,99 @@ pub simd fn sweep(marks: [u8], edit nearest: [u32]) -> Bool {
   }
 
   first = marks.find_where(mark => mark != 0) else return false
-  last = marks.find_last_where(mark => mark != 0) else return false
-  nearest[..first].fill(u32(first))
-  nearest[last..].fill(u32(last))
+  last = sweep_right(marks, u32(first), edit nearest)
+  sweep_left(marks, last, edit nearest)
+  true
+}
 
-  var left = u32(first)
-  for x in first..last {
-    left = if marks[x] != 0 { u32(x) } else { left }
+// A row is swept a block at a time, by looking up the block's marks in a table. The cells after the
+// last whole block are swept one by one.
+const block = 8
+const no_mark = u32.max_value()
+
+// For each block's bits and each of its cells, the offset of the closest mark at or before that
+// cell, and at or after it.
+const marks_before: [[u32; block]; 256] = offsets_table(:before)
+const marks_after: [[u32; block]; 256] = offsets_table(:after)
+
+type Side = before | after
+
+fn offsets_table(side: Side) -> [[u32; block]; 256] {
+  var offsets = [[no_mark; block]; 256]
+  for bits, edit row in offsets {
+    set = List.filled_by(block, k => u32(k)).filter(k => (bits >> k) & 1 == 1)
+    for k, edit offset in row {
+      closest = match side {
+        :before => set.last_where(other => other <= k)
+        :after => set.first_where(other => other >= k)
+      }
+
+      offset = closest else no_mark
+    }
+  }
+
+  offsets
+}
+
+inline fn bits_at(marks: [u8], at: Size) -> u8 {
+  require at + block <= marks.size
+
+  var bits: u8 = 0
+  for k in 0..block {
+    bits |= if marks[at + k] != 0 { u8(1) << k } else { 0 }
+  }
+
+  bits
+}
+
+// Writes the closest mark at or before each cell, or `first` if there's none, and returns the last.
+inline fn sweep_right(marks: [u8], first: u32, edit nearest: [u32]) -> u32 {
+  require nearest.size == marks.size, marks.size <= u32.max_value()
+
+  blocks = marks.size / block
+  var left = first
+  for number in 0..blocks {
+    at = number * block
+    offsets = marks_before[bits_at(marks, at)]
+    for k in 0..block {
+      nearest[at + k] = if offsets[k] == no_mark { left } else { u32(at) +% offsets[k] }
+    }
+
+    left = if offsets[block - 1] == no_mark { left } else { u32(at) +% offsets[block - 1] }
+  }
+
+  for x in blocks * block..marks.size {
+    if marks[x] != 0 { left = u32(x) }
     nearest[x] = left
   }
 
-  var right = u32(last)
-  for x in reverse first..last {
-    right = if marks[x] != 0 { u32(x) } else { right }
-    nearest[x] = if Int(nearest[x]) + Int(right) < 2 * x { right } else { nearest[x] }
+  left
+}
+
+// Replaces each of those with the closest mark after the cell, where that's nearer.
+inline fn sweep_left(marks: [u8], last: u32, edit nearest: [u32]) {
+  require nearest.size == marks.size, marks.size <= u32.max_value()
+
+  blocks = marks.size / block
+  var right = last
+  for x in reverse blocks * block..marks.size {
+    if marks[x] != 0 { right = u32(x) }
+    nearest[x] = nearer(u32(x), nearest[x], right)
   }
 
-  true
+  for number in reverse 0..blocks {
+    at = number * block
+    offsets = marks_after[bits_at(marks, at)]
+    for k in 0..block {
+      after = if offsets[k] == no_mark { right } else { u32(at) +% offsets[k] }
+      nearest[at + k] = nearer(u32(at + k), nearest[at + k], after)
+    }
+
+    right = if offsets[0] == no_mark { right } else { u32(at) +% offsets[0] }
+  }
+}
+
+// Outside the row's first and last marks, a difference wraps, but `left` and `right` are the same.
+inline fn nearer(x: u32, left: u32, right: u32) -> u32 {
+  if right -% x < x -% left { right } else { left }
 }

@@ -16,9 +16,22 @@ test swept {
 }
 
 // The claim on `sweep` judges each of these calls.
+test "every row of a block and a half" {
+  for bits in 0..1 << 12 {
+    var nearest = [u32(0); 12]
+    expect sweep(List.filled_by(12, x => u8((bits >> x) & 1)), edit nearest) == (bits != 0)
+  }
+}
+
 test "rows with gaps of any length, and marks of any value" (runs: [(u8, u8)]) {
   var marks = List<u8>()
   for (length, mark) in runs.first_items(6) { marks.grow_by(length % 80, mark) }
   var nearest = List.filled(marks.size, u32(0))
   expect sweep(marks, edit nearest) == marks.any(mark => mark != 0)
+
+  // The longest of these rows take the claim too many steps, so they're searched here as well.
+  marked = List.filled_by(marks.size, x => x).filter(x => marks[x] != 0)
+  for x, found in nearest {
+    expect found == (marked.min_by(other => (other - x).abs()) else 0)
+  }
 }

@@ -4,8 +4,11 @@
 // The row sweep's distance fixes how many rows a candidate reaches, so a column needs just a
 // countdown. No squared distance is stored, so none can overflow.
 
+import cpu/simd
 import ./grid { Grid }
 import ./rows
+
+const lanes = 8
 
 // Which of a mask's cells spread. The others are the ones that may change.
 pub type Source = marked | unmarked
@@ -82,11 +85,26 @@ simd fn invert(row: [u8], edit inverted: [u8]) {
   for x, mark in row { inverted[x] = u8(Int(mark == 0)) }
 }
 
+// Raises each column's countdown to the reach of its nearest source in this row.
 simd fn renew(reaches: [u32], nearest: [u32], edit rows_left: [u32]) {
-  require nearest.size == rows_left.size
+  require nearest.size == rows_left.size, reaches.size == rows_left.size
 
-  for x, edit count in rows_left { count = max(count, reaches[(Int(nearest[x]) - x).abs()]) }
+  simd.enable_gathers()
+  blocks = rows_left.size / lanes
+  var gaps = [u32(0); lanes], reach = [u32(0); lanes]
+  for block in 0..blocks {
+    at = block * lanes
+    for k in 0..lanes { gaps[k] = gap(u32.wrap(at + k), nearest[at + k]) }
+    for k in 0..lanes { reach[k] = reaches[gaps[k]] }
+    for k in 0..lanes { rows_left[at + k] = max(rows_left[at + k], reach[k]) }
+  }
+
+  for x in blocks * lanes..rows_left.size {
+    rows_left[x] = max(rows_left[x], reaches[gap(u32(x), nearest[x])])
+  }
 }
+
+inline fn gap(a: u32, b: u32) -> u32 { max(a, b) - min(a, b) }
 
 // On the way down, notes which cells are reached from above.
 simd fn Wave.start_row(self, edit out: [u8]) {
