@@ -1,5 +1,8 @@
 //! Generated maps, and distances worked out the plain way.
 
+// Each test file uses only some of these.
+#![allow(dead_code)]
+
 use stet_distances::{measure, Grid};
 
 /// A xorshift generator, so that each run tries the same maps.

@@ -1,0 +1,75 @@
+//! Runs every call on large grids.
+
+mod common;
+
+use common::*;
+use std::time::{Duration, Instant};
+use stet_distances::{self as distances, Grid, Length};
+
+/// Each map takes under half a second. Work that grew with the square of the long side, or with the
+/// radius, would take minutes.
+#[test]
+fn long_grids_take_linear_time() {
+    let patterns: [fn(u32, u32) -> bool; 3] =
+        [|_, _| true, |x, y| x == 0 || y == 0, |x, y| (x + y) % 64 == 0];
+    for grid in [Grid::with_defaults(64, 60_000), Grid::with_defaults(60_000, 64)] {
+        for is_wall in patterns {
+            let wall_at = |cell| u8::from(is_wall(cell % grid.width, cell / grid.width));
+            let mask: Vec<u8> = (0..grid.width * grid.height).map(wall_at).collect();
+            let (mut out, radius) = (vec![0; mask.len()], Length::Units(30_000));
+
+            let start = Instant::now();
+            let (_, nearest) = measured(&grid, &mask);
+            distances::trace_ridge(&grid, &nearest, &Length::Units(0), &mut out).unwrap();
+            distances::close_cracks(&grid, &mask, &radius, &mut out).unwrap();
+            distances::round_off(&grid, &mask, &radius, &mut out).unwrap();
+            assert!(start.elapsed() < Duration::from_secs(15), "{grid:?}");
+        }
+    }
+}
+
+/// Puts a post in each of two far corners of a square, and checks a sample of each call's cells.
+fn check_two_posts(side: u32) {
+    let grid = Grid::with_defaults(side, side);
+    let posts = [0, cells(&grid) - 1];
+    let sample = || (0..posts[1]).step_by(4099).chain([posts[1]]);
+    let closest = |cell| search(&grid, &posts, cell).unwrap();
+    let radius = Length::Units(side / 2);
+    let is_within = |cell| u8::from(closest(cell).0 <= u128::from(side / 2).pow(2));
+    let new_mask = || {
+        let mut mask = vec![0; cells(&grid)];
+        posts.iter().for_each(|&post| mask[post] = 1);
+        mask
+    };
+
+    // The mask's memory is used again for the outputs, so that the largest grid fits.
+    let mut out = new_mask();
+    let (squared, nearest) = measured(&grid, &out);
+    assert!(sample().all(|cell| (squared[cell].into(), nearest[cell] as usize) == closest(cell)));
+    distances::mark_within(&squared, &radius, &mut out).unwrap();
+    assert!(sample().all(|cell| out[cell] == is_within(cell)));
+
+    distances::trace_ridge(&grid, &nearest, &Length::Units(0), &mut out).unwrap();
+    let other_diagonal = (1..=side as usize).map(|row| row * (side as usize - 1));
+    assert!(marked_cells(&out).into_iter().eq(other_diagonal));
+    drop((squared, nearest));
+
+    let mask = new_mask();
+    distances::grow(&grid, &mask, &radius, &mut out).unwrap();
+    assert!(sample().all(|cell| out[cell] == is_within(cell)));
+    distances::close_cracks(&grid, &mask, &radius, &mut out).unwrap();
+    assert!(out == mask);
+    distances::round_off(&grid, &mask, &radius, &mut out).unwrap();
+    assert!(!out.contains(&1));
+}
+
+#[test]
+fn a_large_square() {
+    check_two_posts(4001);
+}
+
+#[test]
+#[ignore = "needs 20 GB of memory, so slow/largest.sh runs it"]
+fn the_largest_square_that_can_be_measured() {
+    check_two_posts(46_341);
+}
