@@ -15,3 +15,14 @@ The spec is silent on these, so each has an answer for now.
 5. Closing cracks never removes a wall, and rounding off never adds one.
 6. The ridge runs midway between walls, and never through one.
 7. The time grows in step with the number of cells, whatever the mask and the radius.
+
+## Other rules that a user would notice
+- An output mask holds only 0 and 1, whichever bytes marked the input.
+- A grid with no cells is accepted, and there's nothing to write.
+- A spacing of 0 is rejected by the crate as a bad argument, before the call begins.
+- A grid that could overflow is refused even if this mask's own distances would fit.
+- Since the edge isn't a wall, a full mask never shrinks, and a ridge can run off the map.
+- No disk is centered beyond the edge, so closing fills a gap between a wall and the edge if it's no wider than the radius.
+- Marked cells that touch, even at a corner, are one wall to the ridge, whatever the gap.
+- Where midway falls exactly between two cells, the ridge takes the upper or left one.
+- `trace_ridge` only checks that its indexes are on the grid. If they aren't what `measure` wrote, its output means nothing.

@@ -44,6 +44,13 @@ test "closing fills a crack of up to twice the radius, and leaves a doorway" {
   expect redrawn(:close_cracks, drawn(".#...#.."), :units(1)) == "##...#.."
 }
 
+test "a crack in a thin wall is sealed by a disk with flat sides, and not by one with a tip" {
+  floor = "........\n".repeat(3)
+  cracked = "{floor}##.##..#\n{floor}".trim()
+  expect redrawn(:close_cracks, drawn(cracked), :squared(2)) == "{floor}########\n{floor}".trim()
+  expect redrawn(:close_cracks, drawn(cracked), :units(1)) == cracked
+}
+
 test "rounding off takes a block's corners, and a speck" {
   block = drawn("""
     ........
