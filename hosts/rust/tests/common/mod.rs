@@ -3,6 +3,8 @@
 // Each test file uses only some of these.
 #![allow(dead_code)]
 
+pub mod terrain;
+
 use stet_distances::{measure, Grid};
 
 /// A xorshift generator, so that each run tries the same maps.
