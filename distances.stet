@@ -1,6 +1,7 @@
 // Exact distances from the marked cells of a mask. A mask has a byte for each cell, and any byte
 // but 0 marks it.
 
+import cpu/simd512
 import ./columns
 import ./grid { Grid, Length, Refusal }
 import ./ridge
@@ -55,16 +56,38 @@ export fn measure(grid: Grid, mask: [u8], edit squared: [u32], edit nearest: [u3
 export fn mark_within(squared: [u32], radius: Length, edit out: [u8]) fails Refusal {
   claim succeeds == (out.size == squared.size)
   claim if fails { out == old out }
-  claim if succeeds {
+  tested claim if succeeds {
     every cell, distance in squared {
       out[cell] == if distance <= radius.square() { 1 } else { 0 }
     }
   }
 
-  claim never panics
+  tested claim never panics
 
   if out.size != squared.size { fail :wrong_size(u64(squared.size), out.size) }
 
   limit = radius.square_in_u32()
-  for cell, distance in squared { out[cell] = u8(Int(distance <= limit)) }
+  out.parallel_chunks(cells_per_pass, (start, edit chunk) => {
+    mark_at_most(squared[start..start + chunk.size], limit, edit chunk)
+  })
+}
+
+const cells_per_pass = 1 << 16
+
+// The processor's own prefetching stops at the end of each page.
+const prefetch_cells = 1024
+
+simd fn mark_at_most(squared: [u32], limit: u32, edit out: [u8]) {
+  require out.size == squared.size
+
+  simd512.enable()
+  blocks = out.size / 64
+  for block in 0..blocks {
+    at = block * 64
+    for line in 0..4 { squared.prefetch(at + prefetch_cells + line * 16) }
+    out.prefetch(at + prefetch_cells)
+    for k in 0..64 { out[at + k] = u8(Int(squared[at + k] <= limit)) }
+  }
+
+  for cell in blocks * 64..out.size { out[cell] = u8(Int(squared[cell] <= limit)) }
 }

@@ -78,6 +78,13 @@ test within {
   :units(65_536) => [1, 1, 1, 1, 1]
 }
 
+test "distances are marked in whole blocks and after them" {
+  squared = List.filled_by(each(63, 64, 65, 200), cell => u32(cell * 7 % 11))
+  var out = List.filled(squared.size, u8(7))
+  mark_within(squared, :units(2), edit out)
+  expect out == squared.map(distance => u8(Int(distance <= 4)))
+}
+
 test "distances can only be marked on a mask of their own size" {
   var out = [u8(7); 2]
   expect mark_within([0], :units(1), edit out) fails :wrong_size(1, 2)
