@@ -1,0 +1,98 @@
+//! Compares the built library with plain sweeps, on maps that are too large to search.
+
+mod common;
+
+use common::{terrain::Terrain, *};
+use stet_distances::{close_cracks, grow, mark_within, round_off, shrink, Grid, Length};
+
+/// Each cell's squared distance and nearest source, or None if there are no sources.
+fn plain_sweeps(grid: &Grid, is_source: impl Fn(usize) -> bool) -> Vec<Option<(u128, usize)>> {
+    let (width, count) = (grid.width as usize, cells(grid));
+    let offer = |cell, source: Option<usize>| source.map(|s| (squared_distance(grid, cell, s), s));
+    let nearer = |a: Option<(u128, usize)>, b| a.into_iter().chain(b).min();
+
+    let mut in_row = vec![None; count];
+    for row in (0..count).step_by(width) {
+        let mut passed = None;
+        for cell in (row..row + width).chain((row..row + width).rev()) {
+            passed = if is_source(cell) { Some(cell) } else { passed };
+            in_row[cell] = nearer(in_row[cell], offer(cell, passed));
+        }
+    }
+    if in_row.iter().all(Option::is_none) {
+        return in_row;
+    }
+
+    let search_column = |cell: usize| {
+        let mut best = in_row[cell];
+        for rows in 1..grid.height as usize {
+            let down = (rows as u128 * u128::from(grid.spacing_y)).pow(2);
+            if best.is_some_and(|(least, _)| least < down) {
+                break;
+            }
+            for other in [cell.wrapping_sub(rows * width), cell + rows * width] {
+                if let Some(&Some((across, source))) = in_row.get(other) {
+                    best = nearer(best, Some((across + down, source)));
+                }
+            }
+        }
+        best
+    };
+    (0..count).map(search_column).collect()
+}
+
+/// The mask after the cells that are `value` have spread over the radius.
+fn plain_spread(grid: &Grid, mask: &[u8], value: u8, squared_radius: u64) -> Vec<u8> {
+    let is_reached = |(squared, _)| squared <= squared_radius.into();
+    let found = plain_sweeps(grid, |cell| u8::from(mask[cell] != 0) == value);
+    found.into_iter().map(|it| if it.is_some_and(is_reached) { value } else { 1 - value }).collect()
+}
+
+fn assert_measures(grid: &Grid, mask: &[u8]) {
+    let (squared, nearest) = measured(grid, mask);
+    for (cell, expected) in plain_sweeps(grid, |cell| mask[cell] != 0).into_iter().enumerate() {
+        let found = (u128::from(squared[cell]), nearest[cell] as usize);
+        assert_eq!(Some(found), expected, "cell {cell} of {grid:?}");
+    }
+}
+
+fn assert_shapes(grid: &Grid, mask: &[u8], limit: u64) {
+    let (radius, mut out) = (Length::Squared(limit), vec![7; mask.len()]);
+    let (grown, shrunk) = (plain_spread(grid, mask, 1, limit), plain_spread(grid, mask, 0, limit));
+    grow(grid, mask, &radius, &mut out).unwrap();
+    assert!(out == grown, "growing {grid:?} by {radius:?}");
+    shrink(grid, mask, &radius, &mut out).unwrap();
+    assert!(out == shrunk, "shrinking {grid:?} by {radius:?}");
+    mark_within(&measured(grid, mask).0, &radius, &mut out).unwrap();
+    assert!(out == grown, "marking {grid:?} within {radius:?}");
+    round_off(grid, mask, &radius, &mut out).unwrap();
+    assert!(out == plain_spread(grid, &shrunk, 1, limit), "rounding {grid:?} by {radius:?}");
+    close_cracks(grid, mask, &radius, &mut out).unwrap();
+    assert!(out == plain_spread(grid, &grown, 0, limit), "closing {grid:?} by {radius:?}");
+}
+
+#[test]
+fn measuring_a_games_maps() {
+    let mut rng = Rng(8);
+    for (width, height, spacing_x, spacing_y) in
+        [(2048, 600, 1, 1), (1031, 777, 2, 3), (333, 1290, 9, 1), (515, 515, 1, 12)]
+    {
+        let grid = Grid { width, height, spacing_x, spacing_y };
+        for terrain in Terrain::ALL {
+            assert_measures(&grid, &terrain.generate(&mut rng, &grid));
+        }
+    }
+}
+
+#[test]
+fn shaping_a_games_maps() {
+    let mut rng = Rng(9);
+    for (width, height, spacing_x, spacing_y, limit) in
+        [(1024, 600, 1, 1, 2), (447, 700, 2, 3, 64), (600, 513, 1, 1, 1600)]
+    {
+        let grid = Grid { width, height, spacing_x, spacing_y };
+        for terrain in Terrain::ALL {
+            assert_shapes(&grid, &terrain.generate(&mut rng, &grid), limit);
+        }
+    }
+}
