@@ -90,3 +90,12 @@ pub fn Grid.check_size(self, items: Size) fails Refusal {
   cells = u64(@width) * u64(@height)
   if u64(items) != cells { fail :wrong_size(cells, items) }
 }
+
+// How many rows above or below a cell are within a radius of it, this many columns to the side. It
+// counts no more than the grid could have.
+pub fn Grid.rows_within(self, squared_radius: u64, columns: Size) -> u32 {
+  require @height > 0
+
+  across = u64(columns) * u64(@spacing_x)
+  u32(min((squared_radius - across * across).isqrt() / u64(@spacing_y), u64(@height - 1)))
+}

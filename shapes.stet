@@ -2,8 +2,9 @@
 // the new shape, and 0 for any other. There are no cells beyond the grid's edge, so the edge
 // neither grows into a shape nor wears it away.
 
+import ./disk { Disk }
 import ./grid { Grid, Length, Refusal }
-import ./spread { spread }
+import ./spread { Source, spread }
 
 spec fn sizes_match(grid: Grid, mask: [u8], out: [u8]) -> Bool {
   mask.size == grid.width * grid.height and out.size == mask.size
@@ -24,9 +25,7 @@ export fn grow(grid: Grid, mask: [u8], radius: Length, edit out: [u8]) fails Ref
     every cell, mark in out { mark == Int(is_near(grid, mask, cell, radius, true)) }
   }
 
-  grid.check_size(mask.size)
-  grid.check_size(out.size)
-  spread(grid, mask, :marked, radius.square(), edit out)
+  reshape(grid, mask, radius, :marked, and_back: false, edit out)
 }
 
 // Keeps precisely the cells that are more than `radius` from every unmarked cell.
@@ -37,9 +36,7 @@ export fn shrink(grid: Grid, mask: [u8], radius: Length, edit out: [u8]) fails R
     every cell, mark in out { mark == Int(not is_near(grid, mask, cell, radius, false)) }
   }
 
-  grid.check_size(mask.size)
-  grid.check_size(out.size)
-  spread(grid, mask, :unmarked, radius.square(), edit out)
+  reshape(grid, mask, radius, :unmarked, and_back: false, edit out)
 }
 
 // Fills each gap that a disk of this radius can't get into, by growing the shape and then shrinking
@@ -51,9 +48,7 @@ export fn close_cracks(grid: Grid, mask: [u8], radius: Length, edit out: [u8]) f
     every cell, mark in mask { mark == 0 or out[cell] == 1 }
   }
 
-  var grown = List.filled(mask.size, u8(0))
-  grow(grid, mask, radius, edit grown)
-  shrink(grid, grown, radius, edit out)
+  reshape(grid, mask, radius, :marked, and_back: true, edit out)
 }
 
 // Removes the corners, spikes and specks that a disk of this radius doesn't fit in, by shrinking
@@ -65,7 +60,26 @@ export fn round_off(grid: Grid, mask: [u8], radius: Length, edit out: [u8]) fail
     every cell, mark in mask { mark != 0 or out[cell] == 0 }
   }
 
-  var shrunk = List.filled(mask.size, u8(0))
-  shrink(grid, mask, radius, edit shrunk)
-  grow(grid, shrunk, radius, edit out)
+  reshape(grid, mask, radius, :unmarked, and_back: true, edit out)
+}
+
+// Spreads the `source` cells over the radius, and then the other kind if `and_back`.
+fn reshape(grid: Grid, mask: [u8], radius: Length, source: Source, and_back: Bool, edit out: [u8])
+    fails Refusal {
+  claim succeeds == sizes_match(grid, mask, old out)
+  claim if fails { out == old out }
+
+  grid.check_size(mask.size)
+  grid.check_size(out.size)
+  if mask.is_empty() { return }
+
+  if Disk.of(grid, radius.square()) is some(disk) {
+    disk.spread(grid, mask, source, and_back, edit out)
+  } else if and_back {
+    var halfway = List.filled(mask.size, u8(0))
+    spread(grid, mask, source, radius.square(), edit halfway)
+    spread(grid, halfway, source.opposite(), radius.square(), edit out)
+  } else {
+    spread(grid, mask, source, radius.square(), edit out)
+  }
 }

@@ -114,3 +114,12 @@ test "generated masks" {
     expect applied(operation, sample, :squared(u64(seed * seed / 8))) succeeds
   }
 }
+
+test "a radius of more than 63 columns" {
+  set_max_claim_steps(1_000_000_000)
+  floor = ".".repeat(66)
+  expect redrawn(:grow, drawn("#{floor}"), :units(64)) == "#".repeat(65) + ".."
+  expect redrawn(:shrink, drawn("#".repeat(66) + "."), :units(64)) == "##" + ".".repeat(65)
+  expect redrawn(:close_cracks, drawn("#.#{floor}"), :units(64)) == "###{floor}"
+  expect redrawn(:round_off, drawn("#.#{floor}"), :units(64)) == "...{floor}"
+}

@@ -1,4 +1,4 @@
-// Spreads a mask's marked cells, or its unmarked ones, over everything within a radius.
+// Spreads a mask's marked cells, or its unmarked ones, over everything within a radius of any size.
 //
 // This has the same two sweeps as measuring, but only asks whether a distance is within the radius.
 // The row sweep's distance fixes how many rows a candidate reaches, so a column needs just a
@@ -12,6 +12,10 @@ const lanes = 8
 
 // Which of a mask's cells spread. The others are the ones that may change.
 pub type Source = marked | unmarked
+
+pub fn Source.opposite(self) -> Source {
+  if self is :marked { :unmarked } else { :marked }
+}
 
 // Writes the mask as it is after the spread, in ones and zeros.
 pub fn spread(grid: Grid, mask: [u8], source: Source, squared_radius: u64, edit out: [u8]) {
@@ -45,10 +49,8 @@ fn reaches(grid: Grid, squared_radius: u64) -> List<u32> {
   var counts = List.filled(grid.width, u32(0))
   radius = squared_radius.isqrt()
   for columns, edit count in counts {
-    across = u64(columns) * u64(grid.spacing_x)
-    if across > radius { break }
-    other_rows = (squared_radius - across * across).isqrt() / u64(grid.spacing_y)
-    count = u32(min(other_rows + 1, u64(grid.height)))
+    if u64(columns) * u64(grid.spacing_x) > radius { break }
+    count = grid.rows_within(squared_radius, columns) + 1
   }
 
   counts

@@ -96,3 +96,17 @@ fn shaping_a_games_maps() {
         }
     }
 }
+
+/// A disk of up to 63 columns and 127 rows from its center is spread in bits.
+#[test]
+fn shaping_by_disks_on_each_side_of_the_largest_in_bits() {
+    let mut rng = Rng(10);
+    for (width, spacing_x, radius) in [(193, 1, 63), (193, 1, 64), (99, 3, 127), (99, 3, 128)] {
+        let grid = Grid { width, height: 500, spacing_x, spacing_y: 1 };
+        for wall in [0, 1] {
+            let mut mask = vec![1 - wall; cells(&grid)];
+            (0..5).for_each(|_| mask[rng.below(width * grid.height) as usize] = wall);
+            assert_shapes(&grid, &mask, radius * radius);
+        }
+    }
+}

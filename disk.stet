@@ -1,0 +1,176 @@
+// Spreads cells over a small disk, with a bit for each cell.
+//
+// A disk is a set of columns that get taller toward its middle. So going from its edge inward, the
+// rows that each column covers are merged, and the result is shifted left and right into place. The
+// work grows with the radius, so larger disks are left to the countdown in spread.stet.
+
+import cpu/simd512
+import ./bits { first_bits, load_word, store_word }
+import ./grid { Grid }
+import ./spread { Source }
+
+// A shift has to stay within the next word.
+const max_columns = 63
+const max_rows = 127
+
+// How many words are spread at once.
+const lanes = 16
+
+type Words = [u64; lanes]
+
+// Each thread takes bands of at least this many cells.
+const cells_per_band = 1 << 18
+
+// For each number of columns from the center, how many rows the disk reaches above and below it.
+pub type Disk { heights: List<u8> } where 1 <= heights.size <= max_columns + 1
+
+// The part of a disk that can matter on this grid, or none if that's too large.
+pub fn Disk.of(grid: Grid, squared_radius: u64) -> Disk? {
+  require grid.width > 0, grid.height > 0
+
+  columns = min(squared_radius.isqrt() / u64(grid.spacing_x), u64(grid.width - 1))
+  if columns > max_columns or grid.rows_within(squared_radius, 0) > max_rows { return none }
+  Disk { heights: List.filled_by(Int(columns) + 1, x => u8(grid.rows_within(squared_radius, x))) }
+}
+
+fn Disk.columns(self) -> Size { @heights.size - 1 }
+fn Disk.rows(self) -> Size { @heights[0] }
+
+// Spreads the mask's `source` cells, and then the other kind if `and_back`. It writes the result
+// in ones and zeros.
+pub fn Disk.spread(self, grid: Grid, mask: [u8], source: Source, and_back: Bool, edit out: [u8]) {
+  require mask.size == grid.width * grid.height, out.size == mask.size, not mask.is_empty()
+
+  width = Size(grid.width)
+  margin = if and_back { 2 * @rows() } else { @rows() }
+  band_rows = max(cells_per_band.ceil_div(width), 8 * margin)
+  out.parallel_chunks(band_rows * width, (start, edit cells) => {
+    var band = Band.new(grid, self, start / width - margin, cells.size / width + 2 * margin)
+    band.load(mask, source)
+    band.spread(self)
+    if and_back {
+      band.invert()
+      band.spread(self)
+    }
+
+    band.store((source is :marked) != and_back, edit cells)
+  })
+}
+
+// Some rows of the grid, with a bit set for each source. A row above or below the grid has none.
+// Each row ends with spare bits, which catch whatever spreads off either side.
+type Band {
+  grid: Grid,
+  top: Int,
+  rows: Size,
+  // The number of words in a row, and the index of the first row's first word.
+  stride: Size,
+  start: Size = 0,
+  words: List<u64>,
+}
+
+fn Band.new(grid: Grid, disk: Disk, top: Int, rows: Size) -> Band {
+  stride = (Int(grid.width) + disk.columns()).ceil_div(64)
+  Band { grid, top, rows, stride, words: List.filled(rows * stride + 2 * lanes, u64(0)) }
+}
+
+inline fn Band.row(self, y: Int) -> edit [u64] {
+  at = @start + (y - @top) * @stride
+  @words[at..at + @stride]
+}
+
+inline fn clear_spare_bits(edit row: [u64], width: Size) {
+  for i in width / 64..row.size { row[i] &= first_bits(width - i * 64) }
+}
+
+simd fn Band.load(edit self, mask: [u8], source: Source) {
+  simd512.enable()
+  width = Size(@grid.width)
+  flip = if source is :marked { 0 } else { u64.max_value() }
+  for y in max(@top, 0)..min(@top + @rows, Int(@grid.height)) {
+    edit row = @row(y)
+    for i in 0..width.ceil_div(64) { row[i] = load_word(mask, y * width + i * 64) ^ flip }
+    clear_spare_bits(edit row, width)
+  }
+}
+
+// Makes sources of the cells that aren't.
+simd fn Band.invert(edit self) {
+  simd512.enable()
+  for edit word in @words { word = ~word }
+  for y in @top..@top + @rows {
+    clear_spare_bits(edit @row(y), if 0 <= y < @grid.height { Size(@grid.width) } else { 0 })
+  }
+}
+
+// Writes 1 for each source and 0 for the rest, or the reverse. A row's last word runs on into the
+// next row, which is then written over it.
+simd fn Band.store(self, sources_are_marked: Bool, edit out: [u8]) {
+  simd512.enable()
+  width = Size(@grid.width)
+  flip = if sources_are_marked { 0 } else { u64.max_value() }
+  for y in 0..@rows {
+    row = @row(@top + y)
+    for i in 0..width.ceil_div(64) { store_word(row[i] ^ flip, edit out, y * width + i * 64) }
+  }
+}
+
+// Spreads the sources, and drops the rows at each end that the disk reaches from outside the band.
+// The result is written in place, behind the words that are still to be read.
+simd fn Band.spread(edit self, disk: Disk) {
+  simd512.enable()
+  stride = @stride
+  @top += disk.rows()
+  @rows -= 2 * disk.rows()
+
+  edit words = @words[@start..]
+  var last_over = [u64(0); lanes], last_own = [u64(0); lanes]
+  for at in 0..@rows * stride + 1 by lanes {
+    // What each word spreads into itself, into the word before it, and into the word after it.
+    var own = [u64(0); lanes], under = [u64(0); lanes], over = [u64(0); lanes]
+
+    var above = at + disk.rows() * stride, below = above, height: u8 = 0
+    var column = words_at(words, above)
+    for columns, needed in reverse disk.heights {
+      while height < needed {
+        (height, above, below) = (height + 1, above - stride, below + stride)
+        (upper, lower) = (words_at(words, above), words_at(words, below))
+        for k in 0..lanes { column[k] |= upper[k] | lower[k] }
+      }
+
+      if columns == 0 { break }
+      for k in 0..lanes {
+        own[k] |= (column[k] <<% columns) | (column[k] >> columns)
+        under[k] |= column[k] <<% (64 - columns)
+        over[k] |= column[k] >> (64 - columns)
+      }
+    }
+
+    // A word is finished only when the next one has spread into it, so they all move up by one.
+    from_before = moved_up(last_over, over)
+    for k in 0..lanes { own[k] |= column[k] | from_before[k] }
+    finished = moved_up(last_own, own)
+    edit result = words[at..at + lanes]
+    for k in 0..lanes { result[k] = finished[k] | under[k] }
+    (last_over, last_own) = (over, own)
+  }
+
+  @start += 1
+}
+
+inline fn words_at(words: [u64], at: Int) -> Words {
+  part = words[at..at + lanes]
+  var found = [u64(0); lanes]
+  for k in 0..lanes { found[k] = part[k] }
+  found
+}
+
+// The last of `before`, and then all but the last of `words`.
+inline fn moved_up(before: Words, words: Words) -> Words {
+  var moved = [u64(0); lanes]
+  for k in 0..lanes {
+    moved[k] = if k == 0 { before[lanes - 1] } else { words[k - 1] }
+  }
+
+  moved
+}
