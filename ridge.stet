@@ -1,7 +1,13 @@
 // Traces the ridge that runs midway between walls.
+//
+// Most cells have nearly the same wall as their neighbors. A quick test in 16 bits passes over
+// those, and leaves a few blocks of pairs to be judged in full.
 
+import masks
+import parallel
+import cpu/simd512
+import ./bits { first_bits, store_word }
 import ./grid { Grid, Length, Refusal }
-import ./packed { Packed, column_of, pack, row_of, squared_between }
 
 // Writes 1 to `out` for each cell on the ridge, and 0 for the rest, given the nearest cells that
 // `measure` wrote.
@@ -12,7 +18,7 @@ import ./packed { Packed, column_of, pack, row_of, squared_between }
 // prunes the branches that lead into corners and bumps, and then narrow passages too.
 export fn trace_ridge(grid: Grid, nearest: [u32], min_gap: Length, edit out: [u8]) fails Refusal {
   spec cells = grid.width * grid.height
-  claim succeeds
+  tested claim succeeds
     == (not grid.overflows()
       and nearest.size == cells
       and out.size == cells
@@ -22,92 +28,269 @@ export fn trace_ridge(grid: Grid, nearest: [u32], min_gap: Length, edit out: [u8
   if not grid.is_measurable() { fail :could_overflow }
   grid.check_size(nearest.size)
   grid.check_size(out.size)
-  highest = nearest.max() else return
+  if nearest.is_empty() { return }
+
+  // The ridge is kept in bits until every index has been checked, so that `nearest` is read once.
+  width = Size(grid.width)
+  stride = bytes_per_row(width)
+  judge = Judge.new(grid, min_gap.square_in_u32())
+  band_rows = max(cells_per_band.ceil_div(width), min_band_rows)
+  var ridge = List.filled(stride * Int(grid.height), u8(0))
+  var highests = List.filled(Int(grid.height).ceil_div(band_rows), u32(0))
+  parallel.each_index(highests.size, band => {
+    edit rows = ridge.chunk_up_to(band, band_rows * stride)
+    highests[band] = judge.trace_band(nearest, band * band_rows, edit rows)
+  })
+
+  highest = highests.max() else return
   if highest >= nearest.size { fail :no_such_cell(highest) }
 
-  sweep(grid, nearest, min_gap.square_in_u32(), edit out)
+  out.parallel_chunks(band_rows * width, (start, edit cells) => {
+    store_rows(ridge[start / width * stride..], width, edit cells)
+  })
 }
 
-fn sweep(grid: Grid, nearest: [u32], squared_min_gap: u32, edit out: [u8]) {
-  width = Size(grid.width)
-  judge = Judge { grid, squared_min_gap }
-  var above = List.filled(width, u32(0)), walls = List.filled(width, u32(0))
-  var verdicts = List.filled(width, neither)
-  out.fill(0)
-  for y in 0..Int(grid.height) {
-    pack_cells(grid.width, nearest.chunk(y, width), edit walls)
+// Each thread takes bands of at least this size, and also reads the row on each side of one.
+const cells_per_band = 1 << 17
+const min_band_rows = 64
 
-    judge.compare(pack(0, u32(y)), pack(1, 0), walls[..width - 1], walls[1..], edit verdicts[1..])
-    mark(verdicts[1..], first, edit out.chunk(y, width)[..width - 1])
-    mark(verdicts[1..], second, edit out.chunk(y, width)[1..])
+// The processor's own prefetching stops at the end of each page.
+const prefetch_cells = 1024
 
-    if y > 0 {
-      judge.compare(pack(0, u32(y - 1)), pack(0, 1), above, walls, edit verdicts)
-      mark(verdicts, first, edit out.chunk(y - 1, width))
-      mark(verdicts, second, edit out.chunk(y, width))
+// How many pairs are judged in full at once.
+const block = 16
+
+fn bytes_per_row(width: Size) -> Size { width.ceil_div(64) * 8 }
+
+// A row's last word runs on into the next row, which is then written over it.
+simd fn store_rows(ridge: [u8], width: Size, edit out: [u8]) {
+  simd512.enable()
+  for y in 0..out.size / width {
+    row = ridge.chunk(y, bytes_per_row(width))
+    for i in 0..row.size / 8 {
+      store_word(row.load_le64(i * 8), edit out, y * width + i * 64)
+    }
+  }
+}
+
+// Splits an index into its column and row. Multiplying is quicker than dividing, and is exact for
+// any cell of a measurable grid. No side of one has over 65,536 cells.
+type Splitter { width: u32, reciprocal: u32, shift: Int where 0 <= it < 32 }
+
+fn Splitter.new(width: u32) -> Splitter {
+  require width > 0
+
+  shift = width.bit_width() - 1
+  Splitter { width, reciprocal: u32(((u64(1) << (32 + shift)) - 1) / u64(width)), shift }
+}
+
+inline fn Splitter.row(self, index: u32) -> u16 {
+  u16.wrap(u32((u64(index +% 1) * u64(@reciprocal)) >> 32) >> @shift)
+}
+
+inline fn Splitter.column(self, index: u32, row: u16) -> u16 {
+  u16.wrap(index) -% row *% u16.wrap(@width)
+}
+
+// A row of cells. Its lists run on past the grid's edge, with numbers that mean nothing.
+type Line {
+  // Where each cell's nearest wall is.
+  columns: List<u16>,
+  rows: List<u16>,
+  // A bit for each cell that's on the ridge.
+  ridge: List<u8>,
+}
+
+fn Line.new(width: Size) -> Line {
+  Line {
+    columns: List.filled(width.round_up(32) + 1, u16(0)),
+    rows: List.filled(width.round_up(32) + 1, u16(0)),
+    ridge: List.filled(bytes_per_row(width) + 2, u8(0)),
+  }
+}
+
+// Loads the row that `indexes` starts with, and returns the highest of those that it read.
+simd fn Line.load(edit self, splitter: Splitter, indexes: [u32]) -> u32 {
+  simd512.enable()
+  size = min(Size(splitter.width).round_up(32), indexes.size)
+  edit columns = @columns[..size]
+  edit rows = @rows[..size]
+  var highest = [u32(0); 32]
+  for number in 0..size / 32 {
+    at = number * 32
+    indexes.prefetch(at + prefetch_cells)
+    indexes.prefetch(at + prefetch_cells + 16)
+    var row = [u16(0); 32]
+    for k in 0..32 { highest[k] = max(highest[k], indexes[at + k]) }
+    for k in 0..32 { row[k] = splitter.row(indexes[at + k]) }
+    for k in 0..32 { rows[at + k] = row[k] }
+    for k in 0..32 { columns[at + k] = splitter.column(indexes[at + k], row[k]) }
+  }
+
+  var result: u32 = 0
+  for k in 0..32 { result = max(result, highest[k]) }
+  for x in size / 32 * 32..size {
+    result = max(result, indexes[x])
+    rows[x] = splitter.row(indexes[x])
+    columns[x] = splitter.column(indexes[x], rows[x])
+  }
+
+  // The last cell has no neighbor to its right, so it's given one with the same wall.
+  width = Size(splitter.width)
+  (@columns[width], @rows[width]) = (@columns[width - 1], @rows[width - 1])
+  @ridge.fill(0)
+  result
+}
+
+type Judge {
+  grid: Grid,
+  squared_min_gap: u32,
+  // Two marked cells are the same wall if they're at most this many columns and rows apart.
+  sure_columns: u16,
+  sure_rows: u16,
+}
+
+fn Judge.new(grid: Grid, squared_min_gap: u32) -> Judge {
+  // This is about the largest box that fits within the gap.
+  columns = min((squared_min_gap / 2).isqrt() / grid.spacing_x, 1000)
+  rows = min(grid.rows_within(u64(squared_min_gap), columns), 1000)
+  covers_touching = columns >= 1 and rows >= 1
+  Judge {
+    grid,
+    squared_min_gap,
+    sure_columns: if covers_touching { u16(columns) } else { 1 },
+    sure_rows: if covers_touching { u16(rows) } else { 1 },
+  }
+}
+
+// Writes the bits of the rows from `top` on, and returns the highest index that it read.
+fn Judge.trace_band(self, nearest: [u32], top: Size, edit ridge: [u8]) -> u32 {
+  width = Size(@grid.width)
+  stride = bytes_per_row(width)
+  bottom = top + ridge.size / stride
+  splitter = Splitter.new(@grid.width)
+  var above = Line.new(width), line = Line.new(width)
+  var highest: u32 = 0
+  for y in max(top - 1, 0)..=bottom {
+    if y < @grid.height {
+      highest = max(highest, line.load(splitter, nearest[y * width..]))
+      @judge_row(u32(y), has_above: y >= max(top, 1), edit above, edit line)
     }
 
-    swap(edit above, edit walls)
+    if y > top {
+      ridge.chunk(y - 1 - top, stride).copy_from(above.ridge[..stride])
+    }
+
+    swap(edit above, edit line)
+  }
+
+  highest
+}
+
+// The walls of the cells on one side of a row of pairs.
+type Walls { columns: [u16], rows: [u16] }
+
+// Judges each cell of row y with the one to its right, and with the one above it.
+simd fn Judge.judge_row(self, y: u32, has_above: Bool, edit above: Line, edit line: Line) {
+  simd512.enable()
+  judge = self
+  size = Size(@grid.width).round_up(32)
+  own = Walls { columns: line.columns[..size], rows: line.rows[..size] }
+  right = Walls { columns: line.columns[1..size + 1], rows: line.rows[1..size + 1] }
+  upper = Walls { columns: above.columns[..size], rows: above.rows[..size] }
+  edit ridge = line.ridge[..size / 8 + 2]
+  edit upper_ridge = above.ridge[..size / 8]
+
+  var across = [u32(0); 32], down = [u32(0); 32]
+  for left in 0..size by 1024 {
+    runs = min(32, (size - left) / 32)
+    for run in 0..runs {
+      across[run] = judge.surely_same(own, right, left + run * 32)
+      down[run] = judge.surely_same(upper, own, left + run * 32)
+    }
+
+    each_doubtful_block(across, runs, left, x => {
+      (first, second) = judge.verdicts(own, right, x, y, is_down: false)
+      add_block(edit ridge, x, first | (second <<% 1))
+      add_block(edit ridge, x + block, second >> (block - 1))
+    })
+
+    if not has_above { continue }
+    each_doubtful_block(down, runs, left, x => {
+      (first, second) = judge.verdicts(upper, own, x, y - 1, is_down: true)
+      add_block(edit upper_ridge, x, first)
+      add_block(edit ridge, x, second)
+    })
   }
 }
 
-fn pack_cells(width: u32, indexes: [u32], edit cells: [Packed]) {
-  require width > 0, cells.size == indexes.size
+// A bit for each of 32 pairs whose walls are plainly the same one.
+inline fn Judge.surely_same(self, firsts: Walls, seconds: Walls, at: Size) -> u32 {
+  masks.bitmask_x32(k => {
+    (gap(firsts.columns[at + k], seconds.columns[at + k]) <= @sure_columns)
+      & (gap(firsts.rows[at + k], seconds.rows[at + k]) <= @sure_rows)
+  })
+}
 
-  // Multiplying by this is quicker than dividing, and exact for any 32-bit index.
-  reciprocal = u64.max_value() / u64(width)
-  for i, index in indexes {
-    y = u32((u64(index) + 1).mul_high(reciprocal))
-    cells[i] = pack(index - y * width, y)
+inline fn gap(a: u16, b: u16) -> u16 { max(a, b) - min(a, b) }
+
+// Visits the first column of each block that has a pair in doubt. Looping over bits saves a branch
+// for each block, which would often be guessed wrong.
+inline fn each_doubtful_block(same: [u32; 32], runs: Size, left: Size, visit: fn(Size)) {
+  low = masks.bitmask_x32(k => same[k] & 0xffff != 0xffff)
+  high = masks.bitmask_x32(k => same[k] >> 16 != 0xffff)
+  in_use = first_bits(runs)
+  var doubtful = (u64(low) & in_use) | ((u64(high) & in_use) <<% 32)
+  while doubtful != 0 {
+    bit = masks.first_set_bit(doubtful)
+    doubtful = masks.clear_first_set_bit(doubtful)
+    visit(left + bit % 32 * 32 + bit / 32 * block)
   }
 }
 
-// Which cell of a pair is on the ridge. These are bytes so that they're worked out in vectors.
-const neither: u8 = 0
-const first: u8 = 1
-const second: u8 = 2
+inline fn add_block(edit ridge: [u8], x: Size, cells: u16) {
+  ridge.store_le16(x / 8, ridge.load_le16(x / 8) | cells)
+}
 
-type Judge { grid: Grid, squared_min_gap: u32 }
-
-// Judges a row of pairs, given each cell's nearest wall. The first cells run to the right from
-// `start`, and each second cell is `step` further on.
-simd fn Judge.compare(
+// For the block of pairs whose first cells start at (x, y), a bit for each first cell that's on the
+// ridge, and likewise for the second cells.
+//
+// A cell's lead is how much nearer it is to its own wall than to the other, in squared distance.
+// That's in proportion to how far it is from the line midway between them. A product wraps if it's
+// negative, but each total fits in a u32 on a measurable grid, so it comes out exact.
+inline fn Judge.verdicts(
   self,
-  start: Packed,
-  step: Packed,
-  first_walls: [Packed],
-  second_walls: [Packed],
-  edit verdicts: [u8],
-) {
-  require first_walls.size == verdicts.size, second_walls.size == verdicts.size
-
-  for x, edit verdict in verdicts {
-    cell = start +% u32.wrap(x)
-    (wall, other) = (first_walls[x], second_walls[x])
-    closer = if @lead(cell, wall, other) <= @lead(cell +% step, other, wall) {
-      first
-    } else {
-      second
-    }
-
-    verdict = if @are_different_walls(wall, other) { closer } else { neither }
+  firsts: Walls,
+  seconds: Walls,
+  x: Size,
+  y: u32,
+  is_down: Bool,
+) -> (u16, u16) {
+  (ax, ay) = (widened(firsts.columns, x), widened(firsts.rows, x))
+  (bx, by) = (widened(seconds.columns, x), widened(seconds.rows, x))
+  (column_cost, row_cost) = (@grid.spacing_x *% @grid.spacing_x, @grid.spacing_y *% @grid.spacing_y)
+  var dx = [u32(0); block], dy = [u32(0); block], across = [u32(0); block], down = [u32(0); block]
+  var lead = [u32(0); block]
+  for k in 0..block {
+    (dx[k], dy[k]) = (bx[k] -% ax[k], by[k] -% ay[k])
+    (across[k], down[k]) = (dx[k] *% column_cost, dy[k] *% row_cost)
+    lead[k] = across[k] *% (ax[k] +% bx[k] -% (u32.wrap(2 * x) +% u32(2 * k)))
+      +% down[k] *% (ay[k] +% by[k] -% y -% y)
   }
+
+  limit = @squared_min_gap
+  different = masks.bitmask_x16(k => {
+    (max(dx[k] +% 1, dy[k] +% 1) > 2) & (across[k] *% dx[k] +% down[k] *% dy[k] > limit)
+  })
+
+  step = if is_down { down } else { across }
+  first_is_closer = masks.bitmask_x16(k => lead[k] <= step[k] +% step[k] -% lead[k])
+  (different & first_is_closer, different & ~first_is_closer)
 }
 
-inline fn Judge.are_different_walls(self, a: Packed, b: Packed) -> Bool {
-  touch = (max(column_of(a), column_of(b)) -% min(column_of(a), column_of(b)) <= 1)
-    & (max(row_of(a), row_of(b)) -% min(row_of(a), row_of(b)) <= 1)
-  (not touch) & (squared_between(@grid, a, b) > @squared_min_gap)
-}
-
-// How much nearer a cell is to its own wall than to the other, in squared distance. That's in
-// proportion to how far it is from the line midway between them.
-inline fn Judge.lead(self, cell: Packed, own: Packed, other: Packed) -> u32 {
-  squared_between(@grid, cell, other) -% squared_between(@grid, cell, own)
-}
-
-simd fn mark(verdicts: [u8], chosen: u8, edit out: [u8]) {
-  require out.size == verdicts.size
-
-  for x, verdict in verdicts { out[x] |= u8(Int(verdict == chosen)) }
+inline fn widened(numbers: [u16], at: Size) -> [u32; block] {
+  part = numbers[at..at + block]
+  var wide = [u32(0); block]
+  for k in 0..block { wide[k] = u32(part[k]) }
+  wide
 }

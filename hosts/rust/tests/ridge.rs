@@ -2,8 +2,8 @@
 
 mod common;
 
-use common::*;
-use stet_distances::{trace_ridge, Grid, Length};
+use common::{terrain::Terrain, *};
+use stet_distances::{stet::Error, trace_ridge, Grid, Length, Refusal};
 
 fn traced(grid: &Grid, nearest: &[u32], squared_gap: u64) -> Vec<u8> {
     let mut out = vec![7; nearest.len()];
@@ -84,5 +84,31 @@ fn the_ridge_between_two_posts_is_unbroken_and_midway() {
             let distance = |post| (squared_distance(&grid, cell, post) as f64).sqrt();
             assert!((distance(a) - distance(b)).abs() <= step + 1e-6, "{grid:?}");
         }
+    }
+}
+
+#[test]
+fn the_ridge_of_a_games_maps() {
+    let mut rng = Rng(11);
+    for (width, height, spacing_x, spacing_y, gap) in
+        [(2048, 300, 1, 1, 9), (1031, 400, 2, 3, 36), (333, 900, 1, 1, 900)]
+    {
+        let grid = Grid { width, height, spacing_x, spacing_y };
+        for terrain in Terrain::ALL {
+            let (_, nearest) = measured(&grid, &terrain.generate(&mut rng, &grid));
+            assert!(traced(&grid, &nearest, gap) == plain_ridge(&grid, &nearest, gap), "{grid:?}");
+        }
+    }
+}
+
+#[test]
+fn a_bad_index_anywhere_in_a_large_grid_is_refused_untouched() {
+    let grid = Grid::with_defaults(1001, 700);
+    for cell in (0..cells(&grid)).step_by(9973).chain([cells(&grid) - 1]) {
+        let (mut nearest, mut out) = (vec![0; cells(&grid)], vec![7; cells(&grid)]);
+        nearest[cell] = 700_700;
+        let error = trace_ridge(&grid, &nearest, &Length::Units(3), &mut out).unwrap_err();
+        assert!(matches!(error, Error::Failed(Refusal::NoSuchCell(700_700))));
+        assert!(out.iter().all(|&mark| mark == 7));
     }
 }
