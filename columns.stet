@@ -9,8 +9,9 @@ import masks
 import ./envelope { Envelope, Candidate }
 import ./grid { Grid }
 import ./packed { column_of, pack, row_of, squared_between, squared_gap }
+import ./runs { Runs, block_rows, run_cells }
 
-const lanes = 32
+const lanes = run_cells
 
 type Lanes = [u32; lanes]
 
@@ -36,10 +37,10 @@ type Strip {
   takeovers: List<Lanes>,
 }
 
-// Writes each cell's squared distance and nearest marked cell. On entry, `nearest` has the row
-// sweep's answers, in each row that `has_mark`.
-pub fn sweep(grid: Grid, has_mark: [Bool], edit squared: [u32], edit nearest: [u32]) {
-  height = has_mark.size
+// Writes each cell's squared distance and nearest marked cell.
+pub fn sweep(grid: Grid, runs: Runs, edit squared: [u32], edit nearest: [u32]) {
+  height = Size(grid.height)
+  has_mark = List.filled_by(height, y => runs.block_at(0, y)[y % block_rows].row_has_mark())
   var strip = Strip {
     grid,
     has_mark,
@@ -51,7 +52,7 @@ pub fn sweep(grid: Grid, has_mark: [Bool], edit squared: [u32], edit nearest: [u
   var envelopes = List.filled(min(lanes, Int(grid.width)), Envelope.new())
   for left in 0..Int(grid.width) by lanes {
     strip.left = left
-    strip.load(nearest)
+    strip.load(runs)
     strip.add_contenders(edit envelopes)
     for lane in 0..strip.width() {
       envelopes[lane].drain(strip.grid.spacing_y, height, (y, candidate) => {
@@ -71,15 +72,18 @@ inline fn prefetch_lanes(cells: [u32], at: Int) {
   cells.prefetch(at + lanes - 1)
 }
 
-// Copies the strip's candidates out of the row sweep's answers.
-simd fn Strip.load(edit self, nearest: [u32]) {
-  width = @width()
+// Works out the strip's candidates from the row sweep's runs.
+simd fn Strip.load(edit self, runs: Runs) {
+  left = u32(@left)
   var offer = [u32(0); lanes]
   for y, has_mark in @has_mark {
     if not has_mark { continue }
-    at = y * Int(@grid.width) + @left
-    prefetch_lanes(nearest, at + prefetch_rows * Int(@grid.width))
-    offer[..width].copy_from(nearest[at..at + width])
+    run = runs.block_at(@left, y)[y % block_rows]
+    for k in 0..lanes {
+      (to_left, to_right) = (run.to_left(u32(k)), run.to_right(u32(k)))
+      offer[k] = left +% u32(k) +% if to_right < to_left { to_right } else { 0 -% to_left }
+    }
+
     @offers[y] = offer
     edit gaps = @gaps[y]
     for k in 0..lanes {

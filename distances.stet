@@ -5,7 +5,7 @@ import cpu/simd512
 import ./columns
 import ./grid { Grid, Length, Refusal }
 import ./ridge
-import ./rows
+import ./runs { Runs }
 import ./shapes
 
 // Whether `found` is the marked cell that's nearest to `cell`, and has the lowest index of a tie.
@@ -43,12 +43,7 @@ export fn measure(grid: Grid, mask: [u8], edit squared: [u32], edit nearest: [u3
   if mask.is_empty() { return }
   if not mask.any(mark => mark != 0) { fail :nothing_marked }
 
-  var has_mark = List<Bool>()
-  for y in 0..grid.height {
-    has_mark.push(rows.sweep(mask.chunk(y, grid.width), edit nearest.chunk(y, grid.width)))
-  }
-
-  columns.sweep(grid, has_mark, edit squared, edit nearest)
+  columns.sweep(grid, Runs.sweep(grid, mask), edit squared, edit nearest)
 }
 
 // Writes 1 to `out` for each cell whose measured distance is at most `radius`, and 0 for the rest.

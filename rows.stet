@@ -1,4 +1,5 @@
-// The first sweep, which looks at each row of a mask by itself.
+// The row sweep for spread.stet, which takes a row of any length and writes an answer for each
+// cell.
 
 // Whether `found` is the marked column that's nearest to column x, and the left one of a tie.
 spec fn is_nearest_in_row(marks: [u8], x: Int, found: Int) -> Bool {
