@@ -37,8 +37,16 @@ type Strip {
   takeovers: List<Lanes>,
 }
 
-// Writes each cell's squared distance and nearest marked cell.
-pub fn sweep(grid: Grid, runs: Runs, edit squared: [u32], edit nearest: [u32]) {
+// Writes the squared distance and nearest marked cell for each cell in the columns from `from` up
+// to `to`, which is at the end of a run or of the grid.
+pub fn sweep(
+  grid: Grid,
+  runs: Runs,
+  from: Size,
+  to: Size,
+  edit squared: [u32],
+  edit nearest: [u32],
+) {
   height = Size(grid.height)
   has_mark = List.filled_by(height, y => runs.block_at(0, y)[y % block_rows].row_has_mark())
   var strip = Strip {
@@ -50,7 +58,7 @@ pub fn sweep(grid: Grid, runs: Runs, edit squared: [u32], edit nearest: [u32]) {
   }
 
   var envelopes = List.filled(min(lanes, Int(grid.width)), Envelope.new())
-  for left in 0..Int(grid.width) by lanes {
+  for left in from..to by lanes {
     strip.left = left
     strip.load(runs)
     strip.add_contenders(edit envelopes)

@@ -6,6 +6,7 @@ import ./columns
 import ./grid { Grid, Length, Refusal }
 import ./ridge
 import ./runs { Runs }
+import ./search
 import ./shapes
 
 // Whether `found` is the marked cell that's nearest to `cell`, and has the lowest index of a tie.
@@ -43,7 +44,10 @@ export fn measure(grid: Grid, mask: [u8], edit squared: [u32], edit nearest: [u3
   if mask.is_empty() { return }
   if not mask.any(mark => mark != 0) { fail :nothing_marked }
 
-  columns.sweep(grid, Runs.sweep(grid, mask), edit squared, edit nearest)
+  runs = Runs.sweep(grid, mask)
+  for (from, to) in search.sweep(grid, runs, edit squared, edit nearest) {
+    columns.sweep(grid, runs, from, to, edit squared, edit nearest)
+  }
 }
 
 // Writes 1 to `out` for each cell whose measured distance is at most `radius`, and 0 for the rest.

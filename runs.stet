@@ -14,7 +14,7 @@ pub const block_rows = 8
 const endless = u16.max_value()
 
 // Some cells side by side.
-pub type Run {
+pub data Run {
   // A bit for each, lowest first.
   marks: u32 = 0,
   // How many unmarked cells lie between the run and the next mark on each side, or `endless`.

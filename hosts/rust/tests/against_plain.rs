@@ -110,3 +110,22 @@ fn shaping_by_disks_on_each_side_of_the_largest_in_bits() {
         }
     }
 }
+
+/// The search of nearby rows gives up at a few hundred cells, or fewer if the spacings are long.
+#[test]
+fn measuring_posts_about_as_far_apart_as_the_search_goes() {
+    let mut rng = Rng(12);
+    for round in 0..120 {
+        let (spacing_x, spacing_y) =
+            (1 + rng.below(5).pow(round % 4), 1 + rng.below(3).pow(round % 5));
+        let (width, height) = match round % 3 {
+            0 => (1 + rng.below(40), 1 + rng.below(2400 / spacing_y)),
+            1 => (1 + rng.below(2400 / spacing_x), 1 + rng.below(40)),
+            _ => (1 + rng.below(400), 1 + rng.below(200)),
+        };
+        let grid = Grid { width, height, spacing_x, spacing_y };
+        let mut mask = vec![0; cells(&grid)];
+        (0..1 + rng.below(5)).for_each(|_| mask[rng.below(width * height) as usize] = 1);
+        assert_measures(&grid, &mask);
+    }
+}

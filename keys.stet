@@ -1,0 +1,85 @@
+// A key describes a marked cell as some other cell sees it, so that the lowest key is the answer.
+// From its top bit down, it has the squared distance, the offset in rows, and 1 if the mark is to
+// the right. So a tie goes to the topmost mark. A key is the sum of a part for the columns between
+// the two cells and a part for the rows, and only suits marks that are fairly near.
+
+import ./grid { Grid }
+import ./runs { Run }
+
+pub type Key = u32
+
+// Each part's length is at most this many units, so that the squared distance fits in 21 bits.
+const max_length = 1023
+
+const max_rows = 511
+const distance_shift = 11
+
+// `whole_root` is exact up to this.
+const max_columns = 700
+
+// What keys mean on one grid.
+pub type Scale {
+  // A mark that's more columns away than this gets the key of one that's this far.
+  pub readonly columns: u32,
+  // A mark that's more rows away than this has no key.
+  pub readonly rows: Size,
+  width: u32,
+  column_cost: u32,
+  row_cost: u32,
+  squared_spacing_y: F32,
+  root_factor: F32,
+}
+
+// Returns none if a single step is too long for a key.
+pub fn Scale.of(grid: Grid) -> Scale? {
+  if max(grid.spacing_x, grid.spacing_y) > max_length { return none }
+  Scale {
+    columns: min(max_length / grid.spacing_x, max_columns),
+    rows: min(max_length / Int(grid.spacing_y), max_rows),
+    width: grid.width,
+    column_cost: lowest_at(grid.spacing_x),
+    row_cost: lowest_at(grid.spacing_y),
+    squared_spacing_y: F32(grid.spacing_y * grid.spacing_y),
+    root_factor: 0.703952253 / F32(grid.spacing_x),
+  }
+}
+
+// A key is below this just if its mark is nearer than `length`.
+pub fn lowest_at(length: u32) -> Key { (length * length) << distance_shift }
+
+// The part for the way from a run's kth cell to the nearest mark in its row.
+pub inline fn Scale.across(self, run: Run, k: u32) -> Key {
+  (left, right) = (run.to_left(k), run.to_right(k))
+  columns = min(min(left, right), @columns)
+  key = columns *% columns *% @column_cost
+  if right < left { key | 1 } else { key }
+}
+
+// The part for a mark that's this many rows below.
+pub inline fn Scale.down(self, rows: Int) -> Key {
+  u32(rows * rows) * @row_cost + u32(rows + max_rows) * 2
+}
+
+pub inline fn squared_distance(key: Key) -> u32 { key >> distance_shift }
+
+// How many rows below the cell its mark is.
+pub inline fn rows_down(key: Key) -> i32 { i32((key >> 1) & 1023) - max_rows }
+
+// The index of the mark, given the cell's. The columns between them follow from the rest.
+pub inline fn Scale.nearest(self, key: Key, cell: u32) -> u32 {
+  rows = F32(rows_down(key))
+  squared_across = (rows * rows).mul_add(-@squared_spacing_y, F32(i32(squared_distance(key))))
+  columns = @whole_root(squared_across)
+  in_column = cell +% u32.wrap(rows_down(key)) *% @width
+  if key & 1 == 0 { in_column -% columns } else { in_column +% columns }
+}
+
+// The number of columns that has this squared length. The processor's square root is slow, so this
+// guesses the reciprocal root from the float's bits, and takes one Newton step with Jan Kadlec's
+// constants. That's within 0.066%, which rounds to the right number.
+inline fn Scale.whole_root(self, square: F32) -> u32 {
+  guess = F32.from_bits(0x5f1f_fff9 -% (square.bits() >> 1))
+  rough = square * guess
+  root = rough * rough.mul_add(-guess, 2.38924456)
+  u32(root.mul_add(@root_factor, 0.5).to_int_clamped(0, max_columns))
+}
