@@ -19,7 +19,7 @@ const lanes = 16
 type Words = [u64; lanes]
 
 // Each thread takes bands of at least this many cells.
-const cells_per_band = 1 << 18
+const cells_per_band = 1 << 17
 
 // For each number of columns from the center, how many rows the disk reaches above and below it.
 pub type Disk { heights: List<u8> } where 1 <= heights.size <= max_columns + 1

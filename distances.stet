@@ -71,7 +71,7 @@ export fn mark_within(squared: [u32], radius: Length, edit out: [u8]) fails Refu
   })
 }
 
-const cells_per_pass = 1 << 16
+const cells_per_pass = 1 << 15
 
 // The processor's own prefetching stops at the end of each page.
 const prefetch_cells = 1024

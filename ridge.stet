@@ -51,8 +51,8 @@ export fn trace_ridge(grid: Grid, nearest: [u32], min_gap: Length, edit out: [u8
 }
 
 // Each thread takes bands of at least this size, and also reads the row on each side of one.
-const cells_per_band = 1 << 17
-const min_band_rows = 64
+const cells_per_band = 1 << 13
+const min_band_rows = 24
 
 // The processor's own prefetching stops at the end of each page.
 const prefetch_cells = 1024

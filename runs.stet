@@ -44,7 +44,7 @@ pub fn Run.row_has_mark(self) -> Bool { @marks != 0 or @before != endless or @af
 pub type Runs { across: Size, blocks: List<Block> }
 
 // Each thread takes at least this many cells at once.
-const cells_per_pass = 1 << 17
+const cells_per_pass = 1 << 15
 
 // The processor's own prefetching stops at the end of each page.
 const prefetch_cells = 2048

@@ -24,8 +24,11 @@ const short_step = 8
 
 // Each thread takes a band of rows, and goes along it a tile at a time. A tile's keys stay in the
 // cache until they're written out row by row, which is far quicker than writing down a strip.
-const band_rows = 256
 const tile_columns = 512
+const max_band_rows = 128
+
+// A short grid has shorter bands, so that there are enough to share out.
+const bands_wanted = 10
 
 // Writes each cell's squared distance and nearest marked cell. It returns the start and end of each
 // range of columns in which it gave up.
@@ -38,6 +41,7 @@ pub fn sweep(
   width = Size(grid.width)
   tiles = width.ceil_div(tile_columns)
   plan = Plan.of(grid) else return [(0, width)]
+  band_rows = plan.band_rows
   bands = Int(grid.height).ceil_div(band_rows)
   var is_done = List.filled(bands * tiles, false)
   parallel.each_index(bands, number => {
@@ -70,6 +74,7 @@ pub fn sweep(
 type Plan {
   width: Size,
   height: Size,
+  band_rows: Size,
   scale: Scale,
   // The search gives up unless each key in every 32nd row is below this.
   limit: Key,
@@ -97,6 +102,7 @@ fn Plan.of(grid: Grid) -> Plan? {
   Plan {
     width: grid.width,
     height: grid.height,
+    band_rows: min(Int(grid.height).ceil_div(bands_wanted).round_up(long_step), max_band_rows),
     scale,
     limit: keys.lowest_at(u32(length)),
     reach,
@@ -117,9 +123,9 @@ type Band {
 }
 
 fn Band.new(plan: Plan, top: Size) -> Band {
-  rows = min(band_rows, plan.height - top)
+  rows = min(plan.band_rows, plan.height - top)
   first_row = max(top - plan.reach, 0).round_down(block_rows)
-  end_row = min(top + band_rows + plan.reach, plan.height).round_up(block_rows)
+  end_row = min(top + plan.band_rows + plan.reach, plan.height).round_up(block_rows)
   strip_size = rows.round_up(short_step) + 1
   Band {
     top,
