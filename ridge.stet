@@ -154,12 +154,14 @@ fn Judge.new(grid: Grid, squared_min_gap: u32) -> Judge {
   // This is about the largest box that fits within the gap.
   columns = min((squared_min_gap / 2).isqrt() / grid.spacing_x, 1000)
   rows = min(grid.rows_within(u64(squared_min_gap), columns), 1000)
-  covers_touching = columns >= 1 and rows >= 1
+  (across, down) = if columns >= 1 and rows >= 1 { (columns, rows) } else { (1, 1) }
+
+  // On the very longest sides, a larger box would wrap around to the far end in 16 bits.
   Judge {
     grid,
     squared_min_gap,
-    sure_columns: if covers_touching { u16(columns) } else { 1 },
-    sure_rows: if covers_touching { u16(rows) } else { 1 },
+    sure_columns: u16(min(across, 65_536 - grid.width)),
+    sure_rows: u16(min(down, 65_536 - grid.height)),
   }
 }
 
@@ -227,12 +229,13 @@ simd fn Judge.judge_row(self, y: u32, has_above: Bool, edit above: Line, edit li
 // A bit for each of 32 pairs whose walls are plainly the same one.
 inline fn Judge.surely_same(self, firsts: Walls, seconds: Walls, at: Size) -> u32 {
   masks.bitmask_x32(k => {
-    (gap(firsts.columns[at + k], seconds.columns[at + k]) <= @sure_columns)
-      & (gap(firsts.rows[at + k], seconds.rows[at + k]) <= @sure_rows)
+    is_within(firsts.columns[at + k], seconds.columns[at + k], @sure_columns)
+      & is_within(firsts.rows[at + k], seconds.rows[at + k], @sure_rows)
   })
 }
 
-inline fn gap(a: u16, b: u16) -> u16 { max(a, b) - min(a, b) }
+// The difference wraps if it's negative, and adding `most` brings it back if it's small.
+inline fn is_within(a: u16, b: u16, most: u16) -> Bool { b -% a +% most <= most +% most }
 
 // Visits the first column of each block that has a pair in doubt. Looping over bits saves a branch
 // for each block, which would often be guessed wrong.
@@ -275,7 +278,7 @@ inline fn Judge.verdicts(
     (dx[k], dy[k]) = (bx[k] -% ax[k], by[k] -% ay[k])
     (across[k], down[k]) = (dx[k] *% column_cost, dy[k] *% row_cost)
     lead[k] = across[k] *% (ax[k] +% bx[k] -% (u32.wrap(2 * x) +% u32(2 * k)))
-      +% down[k] *% (ay[k] +% by[k] -% y -% y)
+      +% down[k] *% (ay[k] +% by[k] -% 2 *% y)
   }
 
   limit = @squared_min_gap

@@ -13,7 +13,7 @@ import parallel
 import cpu/simd512
 import ./grid { Grid }
 import ./keys { Key, Scale }
-import ./runs { Block, Runs, block_rows, run_cells }
+import ./runs { Block, Run, Runs, block_rows, run_cells }
 
 const lanes = 16
 
@@ -246,6 +246,19 @@ inline fn Strip.offer_block(self, scale: Scale, runs: Runs, row: Size, edit offe
   block = runs.block_at(@left, @first_row + row)
   first = u32(@left % run_cells)
   edit rows = offers[row..row + block_rows]
+
+  // Most blocks are all floor, and their offers take half the work.
+  var marks: u32 = 0
+  for run in block { marks |= run.marks }
+  if marks == 0 {
+    for i in 0..block_rows {
+      run = Run { ..block[i], marks: 0 }
+      for k in 0..lanes { rows[i][k] = scale.across(run, first +% u32(k)) }
+    }
+
+    return
+  }
+
   for i in 0..block_rows {
     run = block[i]
     for k in 0..lanes { rows[i][k] = scale.across(run, first +% u32(k)) }

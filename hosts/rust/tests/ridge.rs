@@ -112,3 +112,18 @@ fn a_bad_index_anywhere_in_a_large_grid_is_refused_untouched() {
         assert!(out.iter().all(|&mark| mark == 7));
     }
 }
+
+/// In 16 bits, the two ends of the longest sides are next to each other.
+#[test]
+fn the_ridge_between_the_ends_of_the_longest_sides() {
+    for length in [65_000, 65_535, 65_536] {
+        for grid in [Grid::with_defaults(length, 1), Grid::with_defaults(1, length)] {
+            let mut mask = vec![0; cells(&grid)];
+            (mask[0], mask[length as usize - 1]) = (1, 1);
+            for gap in [0, 9, 4_000_000] {
+                let ridge = traced(&grid, &measured(&grid, &mask).1, gap);
+                assert_eq!(marked_cells(&ridge), [(length as usize - 1) / 2], "{grid:?}");
+            }
+        }
+    }
+}
