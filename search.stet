@@ -84,9 +84,14 @@ type Plan {
   downs: List<Key>,
 }
 
-// Returns none if the spacings leave no room for a search.
+// When the columns are more than this many times as far apart as the rows, a strip's answers have
+// too few rows in common, and the envelopes are quicker.
+const max_stretch = 24
+
+// Returns none if the spacings don't suit a search.
 fn Plan.of(grid: Grid) -> Plan? {
   scale = try Scale.of(grid)
+  if grid.spacing_x > max_stretch * grid.spacing_y { return none }
 
   // A cell is within half a long step of a row that met the limit, so its own mark is nearer than
   // any whose columns were cut short. It's within a whole one of the rows that narrow its search,

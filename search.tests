@@ -46,3 +46,8 @@ test "it gives up if the spacings are too long for it" {
   expect searched(posts(Grid { width: 2, height: 2, spacing_y: each(30, 2000) }, [(0, 0)]))
     == [(0, 2)]
 }
+
+test "it leaves columns that are far apart to the envelopes" {
+  expect searched(posts(Grid { width: 2, height: 2, spacing_x: 24 }, [(0, 0)])) == []
+  expect searched(posts(Grid { width: 2, height: 2, spacing_x: 25 }, [(0, 0)])) == [(0, 2)]
+}
