@@ -55,13 +55,13 @@ export fn measure(grid: Grid, mask: [u8], edit squared: [u32], edit nearest: [u3
 export fn mark_within(squared: [u32], radius: Length, edit out: [u8]) fails Refusal {
   claim succeeds == (out.size == squared.size)
   claim if fails { out == old out }
-  tested claim if succeeds {
+  claim if succeeds {
     every cell, distance in squared {
       out[cell] == if distance <= radius.square() { 1 } else { 0 }
     }
   }
 
-  tested claim never panics
+  claim never panics
 
   if out.size != squared.size { fail :wrong_size(u64(squared.size), out.size) }
 
@@ -78,6 +78,8 @@ const prefetch_cells = 1024
 
 simd fn mark_at_most(squared: [u32], limit: u32, edit out: [u8]) {
   require out.size == squared.size
+  claim every cell, distance in squared { out[cell] == Int(distance <= limit) }
+  claim never panics
 
   simd512.enable()
   blocks = out.size / 64
