@@ -18,7 +18,7 @@ import ./grid { Grid, Length, Refusal }
 // prunes the branches that lead into corners and bumps, and then narrow passages too.
 export fn trace_ridge(grid: Grid, nearest: [u32], min_gap: Length, edit out: [u8]) fails Refusal {
   spec cells = grid.width * grid.height
-  tested claim succeeds
+  claim succeeds
     == (not grid.overflows()
       and nearest.size == cells
       and out.size == cells
@@ -31,15 +31,22 @@ export fn trace_ridge(grid: Grid, nearest: [u32], min_gap: Length, edit out: [u8
   if nearest.is_empty() { return }
 
   // The ridge is kept in bits until every index has been checked, so that `nearest` is read once.
-  width = Size(grid.width)
+  (width, height) = (Size(grid.width), Size(grid.height))
   stride = bytes_per_row(width)
   judge = Judge.new(grid, min_gap.square_in_u32())
   band_rows = max(cells_per_band.ceil_div(width), min_band_rows)
-  var ridge = List.filled(stride * Int(grid.height), u8(0))
-  var highests = List.filled(Int(grid.height).ceil_div(band_rows), u32(0))
+  var ridge = List.filled(stride * height, u8(0))
+  var highests = List.filled(height.ceil_div(band_rows), u32(0))
   parallel.each_index(highests.size, band => {
+    invariant every cell in 0..min(band * band_rows, height) * width {
+      any other in 0..band { nearest[cell] <= highests[other] }
+    }
+
+    invariant every other in 0..band { highests[other] == 0 or nearest.has(highests[other]) }
+
     edit rows = ridge.chunk_up_to(band, band_rows * stride)
-    highests[band] = judge.trace_band(nearest, band * band_rows, edit rows)
+    top = band * band_rows
+    highests[band] = judge.trace_band(nearest, top, min(top + band_rows, height), edit rows)
   })
 
   highest = highests.max() else return
@@ -79,6 +86,7 @@ type Splitter { width: u32, reciprocal: u32, shift: Int where 0 <= it < 32 }
 
 fn Splitter.new(width: u32) -> Splitter {
   require width > 0
+  claim result.width == width
 
   shift = width.bit_width() - 1
   Splitter { width, reciprocal: u32(((u64(1) << (32 + shift)) - 1) / u64(width)), shift }
@@ -111,12 +119,19 @@ fn Line.new(width: Size) -> Line {
 
 // Loads the row that `indexes` starts with, and returns the highest of those that it read.
 simd fn Line.load(edit self, splitter: Splitter, indexes: [u32]) -> u32 {
+  require splitter.width <= indexes.size
+  claim every x in 0..Int(splitter.width) { indexes[x] <= result }
+  claim result == 0 or indexes.has(result)
+
   simd512.enable()
   size = min(Size(splitter.width).round_up(32), indexes.size)
   edit columns = @columns[..size]
   edit rows = @rows[..size]
   var highest = [u32(0); 32]
   for number in 0..size / 32 {
+    invariant every x in 0..number * 32 { indexes[x] <= highest[x % 32] }
+    invariant every k in 0..32 { highest[k] == 0 or indexes.has(highest[k]) }
+
     at = number * 32
     indexes.prefetch(at + prefetch_cells)
     indexes.prefetch(at + prefetch_cells + 16)
@@ -128,8 +143,17 @@ simd fn Line.load(edit self, splitter: Splitter, indexes: [u32]) -> u32 {
   }
 
   var result: u32 = 0
-  for k in 0..32 { result = max(result, highest[k]) }
+  for k in 0..32 {
+    invariant every lane in 0..k { highest[lane] <= result }
+    invariant result == 0 or indexes.has(result)
+
+    result = max(result, highest[k])
+  }
+
   for x in size / 32 * 32..size {
+    invariant every other in 0..x { indexes[other] <= result }
+    invariant result == 0 or indexes.has(result)
+
     result = max(result, indexes[x])
     rows[x] = splitter.row(indexes[x])
     columns[x] = splitter.column(indexes[x], rows[x])
@@ -151,6 +175,8 @@ type Judge {
 }
 
 fn Judge.new(grid: Grid, squared_min_gap: u32) -> Judge {
+  claim result.grid == grid
+
   // This is about the largest box that fits within the gap.
   columns = min((squared_min_gap / 2).isqrt() / grid.spacing_x, 1000)
   rows = min(grid.rows_within(u64(squared_min_gap), columns), 1000)
@@ -165,15 +191,22 @@ fn Judge.new(grid: Grid, squared_min_gap: u32) -> Judge {
   }
 }
 
-// Writes the bits of the rows from `top` on, and returns the highest index that it read.
-fn Judge.trace_band(self, nearest: [u32], top: Size, edit ridge: [u8]) -> u32 {
+// Writes the bits of the rows from `top` up to `bottom`, and returns the highest index that it
+// read.
+fn Judge.trace_band(self, nearest: [u32], top: Size, bottom: Size, edit ridge: [u8]) -> u32 {
+  require nearest.size == @grid.width * @grid.height, top < bottom <= @grid.height
+  claim every cell in top * @grid.width..bottom * @grid.width { nearest[cell] <= result }
+  claim result == 0 or nearest.has(result)
+
   width = Size(@grid.width)
   stride = bytes_per_row(width)
-  bottom = top + ridge.size / stride
   splitter = Splitter.new(@grid.width)
   var above = Line.new(width), line = Line.new(width)
   var highest: u32 = 0
   for y in max(top - 1, 0)..=bottom {
+    invariant every cell in top * width..min(y, bottom) * width { nearest[cell] <= highest }
+    invariant highest == 0 or nearest.has(highest)
+
     if y < @grid.height {
       highest = max(highest, line.load(splitter, nearest[y * width..]))
       @judge_row(u32(y), has_above: y >= max(top, 1), edit above, edit line)
