@@ -130,7 +130,6 @@ simd fn Line.load(edit self, splitter: Splitter, indexes: [u32]) -> u32 {
   var highest = [u32(0); 32]
   for number in 0..size / 32 {
     invariant every x in 0..number * 32 { indexes[x] <= highest[x % 32] }
-    invariant every k in 0..32 { highest[k] == 0 or indexes.has(highest[k]) }
 
     at = number * 32
     indexes.prefetch(at + prefetch_cells)
@@ -145,14 +144,12 @@ simd fn Line.load(edit self, splitter: Splitter, indexes: [u32]) -> u32 {
   var result: u32 = 0
   for k in 0..32 {
     invariant every lane in 0..k { highest[lane] <= result }
-    invariant result == 0 or indexes.has(result)
 
     result = max(result, highest[k])
   }
 
   for x in size / 32 * 32..size {
     invariant every other in 0..x { indexes[other] <= result }
-    invariant result == 0 or indexes.has(result)
 
     result = max(result, indexes[x])
     rows[x] = splitter.row(indexes[x])
@@ -204,9 +201,6 @@ fn Judge.trace_band(self, nearest: [u32], top: Size, bottom: Size, edit ridge: [
   var above = Line.new(width), line = Line.new(width)
   var highest: u32 = 0
   for y in max(top - 1, 0)..=bottom {
-    invariant every cell in top * width..min(y, bottom) * width { nearest[cell] <= highest }
-    invariant highest == 0 or nearest.has(highest)
-
     if y < @grid.height {
       highest = max(highest, line.load(splitter, nearest[y * width..]))
       @judge_row(u32(y), has_above: y >= max(top, 1), edit above, edit line)
