@@ -47,9 +47,24 @@ hosts/rust is a small level-building tool that calls the library. Its commands a
     cargo run --release maps/cellar.txt close 1.5
     cargo run --release maps/cellar.txt ridge 3
     cargo run --release --example timing
+    cargo run --release --example rebuild
 
 ## Speed
-Calls run on your thread. On one core of a Xeon server, a 4096 by 4096 map takes 5 ns a cell to measure if it's rooms, and up to 12 ns if it's noise or a diagonal line. Growing or shrinking takes up to 3 ns a cell whatever the radius, and the ridge 6 ns. Scratch memory is under a kilobyte for each row when measuring, and a few bytes for each column otherwise, plus a byte a cell for `close_cracks` and `round_off`.
+A long call shares its work among one thread for each core, and its answers don't depend on how many there are. To keep it on your own thread, make it inside `stet::Limits::new().loop_threads(1).run(…)`.
+
+These times are in nanoseconds a cell, for 4096 by 4096 maps of rooms, caves and open ground on a Xeon server. Without AVX-512, measuring and the ridge take about 1.6 times as long.
+
+| Call | Four cores | One core | Scratch memory |
+|-|-|-|-|
+| `measure` | 0.6 | 1.8 | A quarter of a byte a cell, and a third of a megabyte a thread |
+| `mark_within` | 0.07 | 0.3 | None |
+| `grow` or `shrink`, by up to 40 cells | 0.07 | 0.2 | A band of rows a thread, at a bit a cell |
+| `close_cracks` or `round_off`, by up to 4 cells | 0.06 | 0.2 | The same |
+| `trace_ridge` | 0.3 | 0.9 | A bit a cell |
+
+Two kinds of work go a slower way, mostly on your own thread, and still in linear time:
+- **Measuring far from every mark** takes 2 to 11 ns a cell, and under a kilobyte more for each row. That applies to the columns around any cell that's over about 470 units from a mark when the spacings are 1, or 900 when they're 2 by 3. Longer spacings allow fewer cells, and the whole grid goes this way if `spacing_y` is 25 or more, or `spacing_x` is over 24 times `spacing_y`.
+- **A radius of over 63 columns or 127 rows** takes up to 3 ns a cell to grow or shrink by. Closing or rounding off then takes twice that, and a byte a cell.
 
 ## What's proved, and what's only tested
 Proved, for every call that returns:
@@ -58,8 +73,9 @@ Proved, for every call that returns:
 - `mark_within` marks precisely the cells whose given distance is within the radius.
 
 Only tested:
-- That the distances are exact, that ties go as described, and that growing, shrinking, closing and rounding off mark precisely the right cells. These are compared with a search of all the cells, on generated maps, and for measuring also on every mask of some small grids.
+- That the distances are exact, that ties go as described, and that growing, shrinking, closing and rounding off mark precisely the right cells. These are compared with a search of all the cells, on generated maps, and for measuring also on every mask of some small grids. On larger maps, they're compared with plain sweeps.
 - That the ridge follows its definition, stays midway and keeps off walls.
+- That threads don't change an answer, even with several callers at once.
 - That the time is linear, and which reason a refusal gives.
 - That the sweeps never panic. Their indexes are checked at run time, so a bug there would come back as an error, perhaps with the outputs partly written.
 

@@ -1,4 +1,4 @@
-// The second sweep, which combines the rows' answers along each column.
+// The column sweep for marks at any distance. It takes the columns that search.stet gives up on.
 //
 // Each row that has a mark offers a column one candidate: the mark that's nearest within that row.
 // A cell's nearest mark is the nearest of its column's candidates, which an Envelope finds. The
