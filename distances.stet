@@ -3,7 +3,7 @@
 
 import cpu/simd512
 import ./columns
-import ./grid { Grid, Length, Refusal }
+import ./grid { Grid, Length, Refusal, is_wrong_size }
 import ./ridge
 import ./runs { Runs }
 import ./search
@@ -31,6 +31,16 @@ export fn measure(grid: Grid, mask: [u8], edit squared: [u32], edit nearest: [u3
       and nearest.size == cells
       and (cells == 0 or mask.any(mark => mark != 0)))
   claim if fails { squared == old squared and nearest == old nearest }
+  claim if fails reason {
+    if grid.overflows() {
+      reason is :could_overflow
+    } else if mask.size == cells and squared.size == cells and nearest.size == cells {
+      reason is :nothing_marked
+    } else {
+      is_wrong_size(reason, cells, [mask.size, squared.size, nearest.size])
+    }
+  }
+
   tested claim if succeeds {
     every cell, found in nearest {
       is_nearest(grid, mask, cell, found) and squared[cell] == grid.squared_distance(cell, found)
@@ -54,7 +64,10 @@ export fn measure(grid: Grid, mask: [u8], edit squared: [u32], edit nearest: [u3
 // That grows the measured shape, so one call of `measure` serves any number of radii.
 export fn mark_within(squared: [u32], radius: Length, edit out: [u8]) fails Refusal {
   claim succeeds == (out.size == squared.size)
-  claim if fails { out == old out }
+  claim if fails reason {
+    out == old out and is_wrong_size(reason, squared.size, [out.size])
+  }
+
   claim if succeeds {
     every cell, distance in squared {
       out[cell] == if distance <= radius.square() { 1 } else { 0 }

@@ -49,6 +49,13 @@ Refusal is Shown {
   }
 }
 
+// Whether the reason gives the number of cells, and the first of these sizes that differs from it.
+pub spec fn is_wrong_size(reason: Refusal, cells: Int, sizes: [Int]) -> Bool {
+  reason is :wrong_size(wanted, items)
+    and wanted == cells
+    and sizes.first_where(size => size != cells) == some(items)
+}
+
 // The squared distance between two cells that are `across` columns and `down` rows apart.
 pub spec fn Grid.squared_offset(self, across: Int, down: Int) -> Int {
   (across * @spacing_x) * (across * @spacing_x) + (down * @spacing_y) * (down * @spacing_y)
@@ -86,6 +93,7 @@ pub proof fn no_distance_overflows(grid: Grid, across: Size, down: Size) {
 
 pub fn Grid.check_size(self, items: Size) fails Refusal {
   claim fails == (items != @width * @height)
+  claim if fails reason { is_wrong_size(reason, @width * @height, [items]) }
 
   cells = u64(@width) * u64(@height)
   if u64(items) != cells { fail :wrong_size(cells, items) }

@@ -7,7 +7,7 @@ import masks
 import parallel
 import cpu/simd512
 import ./bits { first_bits, store_word }
-import ./grid { Grid, Length, Refusal }
+import ./grid { Grid, Length, Refusal, is_wrong_size }
 
 // Writes 1 to `out` for each cell on the ridge, and 0 for the rest, given the nearest cells that
 // `measure` wrote.
@@ -24,6 +24,15 @@ export fn trace_ridge(grid: Grid, nearest: [u32], min_gap: Length, edit out: [u8
       and out.size == cells
       and nearest.all(cell => cell < cells))
   claim if fails { out == old out }
+  claim if fails reason {
+    if grid.overflows() {
+      reason is :could_overflow
+    } else if nearest.size == cells and out.size == cells {
+      reason is :no_such_cell(index) and index >= cells and nearest.has(index)
+    } else {
+      is_wrong_size(reason, cells, [nearest.size, out.size])
+    }
+  }
 
   if not grid.is_measurable() { fail :could_overflow }
   grid.check_size(nearest.size)

@@ -3,11 +3,15 @@
 // neither grows into a shape nor wears it away.
 
 import ./disk { Disk }
-import ./grid { Grid, Length, Refusal }
+import ./grid { Grid, Length, Refusal, is_wrong_size }
 import ./spread { Source, spread }
 
 spec fn sizes_match(grid: Grid, mask: [u8], out: [u8]) -> Bool {
   mask.size == grid.width * grid.height and out.size == mask.size
+}
+
+spec fn explains(reason: Refusal, grid: Grid, mask: [u8], out: [u8]) -> Bool {
+  is_wrong_size(reason, grid.width * grid.height, [mask.size, out.size])
 }
 
 // Whether some cell within the radius of `cell` is marked, or is unmarked if `is_marked` is false.
@@ -20,7 +24,7 @@ spec fn is_near(grid: Grid, mask: [u8], cell: Int, radius: Length, is_marked: Bo
 // Marks precisely the cells that are at most `radius` from a marked cell.
 export fn grow(grid: Grid, mask: [u8], radius: Length, edit out: [u8]) fails Refusal {
   claim succeeds == sizes_match(grid, mask, old out)
-  claim if fails { out == old out }
+  claim if fails reason { out == old out and explains(reason, grid, mask, out) }
   tested claim if succeeds {
     every cell, mark in out { mark == Int(is_near(grid, mask, cell, radius, true)) }
   }
@@ -31,7 +35,7 @@ export fn grow(grid: Grid, mask: [u8], radius: Length, edit out: [u8]) fails Ref
 // Keeps precisely the cells that are more than `radius` from every unmarked cell.
 export fn shrink(grid: Grid, mask: [u8], radius: Length, edit out: [u8]) fails Refusal {
   claim succeeds == sizes_match(grid, mask, old out)
-  claim if fails { out == old out }
+  claim if fails reason { out == old out and explains(reason, grid, mask, out) }
   tested claim if succeeds {
     every cell, mark in out { mark == Int(not is_near(grid, mask, cell, radius, false)) }
   }
@@ -43,7 +47,7 @@ export fn shrink(grid: Grid, mask: [u8], radius: Length, edit out: [u8]) fails R
 // it. No marked cell is lost.
 export fn close_cracks(grid: Grid, mask: [u8], radius: Length, edit out: [u8]) fails Refusal {
   claim succeeds == sizes_match(grid, mask, old out)
-  claim if fails { out == old out }
+  claim if fails reason { out == old out and explains(reason, grid, mask, out) }
   tested claim if succeeds {
     every cell, mark in mask { mark == 0 or out[cell] == 1 }
   }
@@ -55,7 +59,7 @@ export fn close_cracks(grid: Grid, mask: [u8], radius: Length, edit out: [u8]) f
 // the shape and then growing it. No cell is newly marked.
 export fn round_off(grid: Grid, mask: [u8], radius: Length, edit out: [u8]) fails Refusal {
   claim succeeds == sizes_match(grid, mask, old out)
-  claim if fails { out == old out }
+  claim if fails reason { out == old out and explains(reason, grid, mask, out) }
   tested claim if succeeds {
     every cell, mark in mask { mark != 0 or out[cell] == 0 }
   }
@@ -67,7 +71,7 @@ export fn round_off(grid: Grid, mask: [u8], radius: Length, edit out: [u8]) fail
 fn reshape(grid: Grid, mask: [u8], radius: Length, source: Source, and_back: Bool, edit out: [u8])
     fails Refusal {
   claim succeeds == sizes_match(grid, mask, old out)
-  claim if fails { out == old out }
+  claim if fails reason { out == old out and explains(reason, grid, mask, out) }
 
   grid.check_size(mask.size)
   grid.check_size(out.size)
