@@ -15,23 +15,21 @@ test swept {
   ".#.##.#" => "1113446"
 }
 
-// The claim on `sweep` judges each of these calls.
+// Whether the sweep agrees with a search of all the row's marks.
+fn agrees(marks: [u8]) -> Bool {
+  var nearest = List.filled(marks.size, u32(0))
+  marked = List.filled_by(marks.size, x => x).filter(x => marks[x] != 0)
+  sweep(marks, edit nearest) == (not marked.is_empty())
+    and nearest
+      == List.filled_by(marks.size, x => u32(marked.min_by(other => (other - x).abs()) else 0))
+}
+
 test "every row of a block and a half" {
-  for bits in 0..1 << 12 {
-    var nearest = [u32(0); 12]
-    expect sweep(List.filled_by(12, x => u8((bits >> x) & 1)), edit nearest) == (bits != 0)
-  }
+  for bits in 0..1 << 12 { expect agrees(List.filled_by(12, x => u8((bits >> x) & 1))) }
 }
 
 test "rows with gaps of any length, and marks of any value" (runs: [(u8, u8)]) {
   var marks = List<u8>()
   for (length, mark) in runs.first_items(6) { marks.grow_by(length % 80, mark) }
-  var nearest = List.filled(marks.size, u32(0))
-  expect sweep(marks, edit nearest) == marks.any(mark => mark != 0)
-
-  // The longest of these rows take the claim too many steps, so they're searched here as well.
-  marked = List.filled_by(marks.size, x => x).filter(x => marks[x] != 0)
-  for x, found in nearest {
-    expect found == (marked.min_by(other => (other - x).abs()) else 0)
-  }
+  expect agrees(marks)
 }
