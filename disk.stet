@@ -4,9 +4,11 @@
 // rows that each column covers are merged, and the result is shifted left and right into place. The
 // work grows with the radius, so larger disks are left to the countdown in spread.stet.
 
+part proofs/disk
+
 import cpu/simd512
 import ./bits { first_bits, load_word, store_word }
-import ./grid { Grid }
+import ./grid { Grid, fits_within, shorter_is_nearer }
 import ./spread { Source }
 
 // A shift has to stay within the next word.
@@ -22,15 +24,34 @@ type Words = [u64; lanes]
 const cells_per_band = 1 << 17
 
 // For each number of columns from the center, how many rows the disk reaches above and below it.
-pub type Disk { heights: List<u8> } where 1 <= heights.size <= max_columns + 1
+pub type Disk { heights: List<u8>, squared_radius: ProofOnly<u64> }
+  where 1 <= heights.size <= max_columns + 1
 
 // The part of a disk that can matter on this grid, or none if that's too large.
 pub fn Disk.of(grid: Grid, squared_radius: u64) -> Disk? {
   require grid.width > 0, grid.height > 0
+  claim if result is some(disk) { disk.suits(grid, squared_radius) }
+  claim never panics
 
+  proof fits_within(squared_radius, grid.spacing_x, grid.width)
   columns = min(squared_radius.isqrt() / u64(grid.spacing_x), u64(grid.width - 1))
   if columns > max_columns or grid.rows_within(squared_radius, 0) > max_rows { return none }
-  Disk { heights: List.filled_by(Int(columns) + 1, x => u8(grid.rows_within(squared_radius, x))) }
+
+  var heights = List.filled(Int(columns) + 1, u8(0))
+  for x, edit height in heights {
+    invariant every other in 0..x { heights[other] == grid.rows_within(squared_radius, other) }
+
+    proof narrows(grid, squared_radius, 0, x)
+    height = u8(grid.rows_within(squared_radius, x))
+  }
+
+  proof is_whole_disk(grid, squared_radius, heights)
+  Disk { heights, squared_radius: proof_only(squared_radius) }
+}
+
+// Whether this has just the offsets on the grid that are within the radius.
+pub spec fn Disk.suits(self, grid: Grid, squared_radius: u64) -> Bool {
+  @squared_radius == squared_radius and are_heights(grid, squared_radius, @heights)
 }
 
 fn Disk.columns(self) -> Size { @heights.size - 1 }

@@ -103,7 +103,67 @@ pub fn Grid.check_size(self, items: Size) fails Refusal {
 // counts no more than the grid could have.
 pub fn Grid.rows_within(self, squared_radius: u64, columns: Size) -> u32 {
   require @height > 0
+  proved require @squared_offset(columns, 0) <= squared_radius
+  claim result < @height
+  claim every rows in 0..Int(@height) {
+    (rows <= result) == (@squared_offset(columns, rows) <= squared_radius)
+  }
 
+  claim never panics
+
+  proof fits_within(u64(squared_radius - @squared_offset(columns, 0)), @spacing_y, @height)
   across = u64(columns) * u64(@spacing_x)
   u32(min((squared_radius - across * across).isqrt() / u64(@spacing_y), u64(@height - 1)))
+}
+
+// A number of steps is within a radius just if it's at most the radius's root over the spacing.
+pub proof fn fits_within(squared_radius: u64, spacing: Spacing, count: Int) {
+  claim every steps in 0..count {
+    (steps <= squared_radius.isqrt() / spacing)
+      == ((steps * spacing) * (steps * spacing) <= squared_radius)
+  } by {
+    root = squared_radius.isqrt()
+    quotient_bound(root, spacing, steps)
+    product_grows(steps * spacing, steps * spacing, root, root)
+    product_grows(root + 1, root + 1, steps * spacing, steps * spacing)
+  }
+}
+
+// An offset is no longer than one that goes at least as far both ways.
+pub proof fn shorter_is_nearer(grid: Grid, across: Int, down: Int, far_across: Int, far_down: Int) {
+  require across.abs() <= far_across.abs(), down.abs() <= far_down.abs()
+  claim grid.squared_offset(across, down) <= grid.squared_offset(far_across, far_down)
+
+  squares_grow(across, far_across, grid.spacing_x)
+  squares_grow(down, far_down, grid.spacing_y)
+}
+
+pub proof fn squares_grow(near: Int, far: Int, spacing: Spacing) {
+  require near.abs() <= far.abs()
+  claim 0 <= (near * spacing) * (near * spacing) <= (far * spacing) * (far * spacing)
+  claim if near.abs() < far.abs() {
+    (near * spacing) * (near * spacing) < (far * spacing) * (far * spacing)
+  }
+
+  scaling_keeps_order(near.abs(), far.abs(), spacing)
+  prove 0 <= near.abs() * spacing <= far.abs() * spacing
+  product_grows(
+    near.abs() * spacing,
+    near.abs() * spacing,
+    far.abs() * spacing,
+    far.abs() * spacing,
+  )
+}
+
+// Where row y's cells are stored.
+pub proof fn row_is_stored(grid: Grid, y: Int) {
+  require 0 <= y < grid.height
+
+  spec width = Int(grid.width)
+  claim 0 <= y * width and (y + 1) * width <= width * grid.height
+  claim every cell in y * width..(y + 1) * width {
+    cell / width == y and cell % width == cell - y * width
+  } by {
+    index_splits(y, cell - y * width, width)
+  }
 }

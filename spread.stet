@@ -4,8 +4,10 @@
 // The row sweep's distance fixes how many rows a candidate reaches, so a column needs just a
 // countdown. No squared distance is stored, so none can overflow.
 
+part proofs/spread
+
 import cpu/simd
-import ./grid { Grid }
+import ./grid { Grid, fits_within, row_is_stored, shorter_is_nearer }
 import ./rows
 
 const lanes = 8
@@ -17,9 +19,42 @@ pub fn Source.opposite(self) -> Source {
   if self is :marked { :unmarked } else { :marked }
 }
 
+// What it means to spread a mask's sources over a radius. disk.stet is held to this too.
+pub spec data Spread { grid: Grid, mask: List<u8>, source: Source, squared_radius: u64 }
+
+pub spec fn Spread.has_source(self, x: Int, y: Int) -> Bool {
+  0 <= x < @grid.width
+    and 0 <= y < @grid.height
+    and 0 <= y * @grid.width + x < @mask.size
+    and (@mask[y * @grid.width + x] != 0) == (@source is :marked)
+}
+
+pub spec fn Spread.covers(self, across: Int, down: Int) -> Bool {
+  opaque
+  @grid.squared_offset(across, down) <= @squared_radius
+}
+
+// Whether a source in row y reaches the cells of column x that are `down` rows from it.
+pub spec fn Spread.row_reaches(self, y: Int, x: Int, down: Int) -> Bool {
+  any other in 0..Int(@grid.width) { @has_source(other, y) and @covers((other - x).abs(), down) }
+}
+
+pub spec fn Spread.reaches(self, x: Int, y: Int) -> Bool {
+  any other in 0..Int(@grid.height) { @row_reaches(other, x, (other - y).abs()) }
+}
+
+// What the cell with this index holds after the spread.
+pub spec fn Spread.value(self, cell: Int) -> u8 {
+  if @grid.width == 0 { return 0 }
+  if @reaches(cell % @grid.width, cell / @grid.width) == (@source is :marked) { 1 } else { 0 }
+}
+
 // Writes the mask as it is after the spread, in ones and zeros.
 pub fn spread(grid: Grid, mask: [u8], source: Source, squared_radius: u64, edit out: [u8]) {
   require mask.size == grid.width * grid.height, out.size == mask.size
+  spec goal = Spread { grid, mask, source, squared_radius }
+  claim every cell, mark in out { mark == goal.value(cell) }
+  claim never panics
 
   if mask.is_empty() { return }
   width = Size(grid.width)
@@ -32,13 +67,27 @@ pub fn spread(grid: Grid, mask: [u8], source: Source, squared_radius: u64, edit 
   }
 
   for y in 0..Int(grid.height) {
-    wave.advance(mask.chunk(y, width))
+    invariant wave.suits(goal) and goal.counts_down(wave.rows_left, y - 1)
+    invariant every cell in 0..y * width { out[cell] == goal.value_from_above(cell) }
+
+    proof row_is_stored(grid, y)
+    spec before = wave.rows_left
+    wave.advance(mask.chunk(y, width), proof_only(goal), proof_only(y))
+    proof advances_down(goal, before, wave.rows_left, y)
     wave.start_row(edit out.chunk(y, width))
   }
 
   wave.rows_left.fill(0)
   for y in reverse 0..Int(grid.height) {
-    wave.advance(mask.chunk(y, width))
+    invariant wave.suits(goal) and goal.counts_up(wave.rows_left, y)
+    invariant every cell, mark in out {
+      mark == if cell < y * width { goal.value_from_above(cell) } else { goal.value(cell) }
+    }
+
+    proof row_is_stored(grid, y)
+    spec before = wave.rows_left
+    wave.advance(mask.chunk(y, width), proof_only(goal), proof_only(y))
+    proof advances_up(goal, before, wave.rows_left, y)
     wave.finish_row(edit out.chunk(y, width))
   }
 }
@@ -46,10 +95,24 @@ pub fn spread(grid: Grid, mask: [u8], source: Source, squared_radius: u64, edit 
 // For each number of columns from a source, how many rows it reaches in one direction, counting
 // its own.
 fn reaches(grid: Grid, squared_radius: u64) -> List<u32> {
+  require grid.height > 0
+  claim are_reaches(grid, squared_radius, result)
+
+  proof fits_within(squared_radius, grid.spacing_x, grid.width)
   var counts = List.filled(grid.width, u32(0))
   radius = squared_radius.isqrt()
   for columns, edit count in counts {
-    if u64(columns) * u64(grid.spacing_x) > radius { break }
+    invariant every other in 0..columns { is_reach(grid, squared_radius, other, counts[other]) }
+    invariant every other in columns..counts.size { counts[other] == 0 }
+
+    if u64(columns) * u64(grid.spacing_x) > radius {
+      prove every other in columns..grid.width { is_reach(grid, squared_radius, other, 0) } by {
+        out_of_reach(grid, squared_radius, columns, other)
+      }
+
+      break
+    }
+
     count = grid.rows_within(squared_radius, columns) + 1
   }
 
@@ -67,7 +130,11 @@ type Wave {
   inverted: List<u8>,
 }
 
-simd fn Wave.advance(edit self, row: [u8]) {
+simd fn Wave.advance(edit self, row: [u8], goal: ProofOnly<Spread>, y: ProofOnly<Int>) {
+  proved require @suits(goal) and goal.has_row(y, row)
+  claim @suits(goal) and goal.is_advanced(old @rows_left, @rows_left, y)
+  claim never panics
+
   for edit count in @rows_left { count = count.saturating_sub(1) }
 
   has_source = match @source {
@@ -78,11 +145,22 @@ simd fn Wave.advance(edit self, row: [u8]) {
     }
   }
 
+  prove every x in 0..row.size {
+    if has_source { goal.is_nearest_source(y, x, @nearest[x]) } else { not goal.has_source(x, y) }
+  }
+
+  prove every x in 0..row.size {
+    goal.row_reaches_just(y, x, if has_source { @reaches[(x - @nearest[x]).abs()] } else { 0 })
+  } by {
+    if has_source { nearest_reaches_furthest(goal, @reaches, y, x, @nearest[x]) }
+  }
+
   if has_source { renew(@reaches, @nearest, edit @rows_left) }
 }
 
 simd fn invert(row: [u8], edit inverted: [u8]) {
   require inverted.size == row.size
+  claim every x, mark in row { inverted[x] == Int(mark == 0) }
 
   for x, mark in row { inverted[x] = u8(Int(mark == 0)) }
 }
@@ -90,6 +168,13 @@ simd fn invert(row: [u8], edit inverted: [u8]) {
 // Raises each column's countdown to the reach of its nearest source in this row.
 simd fn renew(reaches: [u32], nearest: [u32], edit rows_left: [u32]) {
   require nearest.size == rows_left.size, reaches.size == rows_left.size
+  proved require rows_left.size <= u32.max_value()
+    and every column in nearest { column < nearest.size }
+  claim every x, column in nearest {
+    rows_left[x] == max((old rows_left)[x], reaches[(x - column).abs()])
+  }
+
+  claim never panics
 
   simd.enable_gathers()
   blocks = rows_left.size / lanes
@@ -111,6 +196,7 @@ inline fn gap(a: u32, b: u32) -> u32 { max(a, b) - min(a, b) }
 // On the way down, notes which cells are reached from above.
 simd fn Wave.start_row(self, edit out: [u8]) {
   require out.size == @rows_left.size
+  claim every x, count in @rows_left { out[x] == Int(count > 0) }
 
   for x, count in @rows_left { out[x] = u8(Int(count > 0)) }
 }
@@ -118,6 +204,10 @@ simd fn Wave.start_row(self, edit out: [u8]) {
 // On the way up, adds those that are reached from below, and gives them all the source's value.
 simd fn Wave.finish_row(self, edit out: [u8]) {
   require out.size == @rows_left.size
+  proved require every mark in out { mark <= 1 }
+  claim every x, count in @rows_left {
+    out[x] == Int(((old out)[x] == 1 or count > 0) == (@source is :marked))
+  }
 
   flip = u8(Int(@source is :unmarked))
   for x, count in @rows_left { out[x] = (out[x] | u8(Int(count > 0))) ^ flip }
