@@ -167,3 +167,18 @@ pub proof fn row_is_stored(grid: Grid, y: Int) {
     index_splits(y, cell - y * width, width)
   }
 }
+
+// A grid that's cut into chunks of whole rows has whole rows in its last chunk too.
+pub proof fn chunk_is_rows(grid: Grid, rows: Int, start: Int, size: Int) {
+  spec width = Int(grid.width)
+
+  require width > 0, rows > 0, 0 <= start < width * grid.height, start % (rows * width) == 0
+  require size == min(rows * width, width * grid.height - start)
+
+  claim start / width * width == start and size / width * width == size
+  claim 0 < size / width <= rows and start / width + size / width <= grid.height
+
+  top = start / (rows * width) * rows
+  quotient_bound(start, width, top)
+  quotient_bound(size, width, min(rows, grid.height - top))
+}

@@ -49,6 +49,23 @@ pub spec fn Spread.value(self, cell: Int) -> u8 {
   if @reaches(cell % @grid.width, cell / @grid.width) == (@source is :marked) { 1 } else { 0 }
 }
 
+pub spec fn Spread.values(self) -> [u8] {
+  opaque
+
+  claim result.size == @mask.size and every cell, mark in result { mark == @value(cell) }
+
+  range_list(0, @mask.size).map(cell => @value(cell))
+}
+
+// The spread of the other kind of cell, over the mask that this one leaves.
+pub spec fn Spread.back(self) -> Spread {
+  Spread { ..self, mask: @values(), source: @source.opposite() }
+}
+
+pub spec fn Spread.last(self, and_back: Bool) -> Spread {
+  if and_back { @back() } else { self }
+}
+
 // Writes the mask as it is after the spread, in ones and zeros.
 pub fn spread(grid: Grid, mask: [u8], source: Source, squared_radius: u64, edit out: [u8]) {
   require mask.size == grid.width * grid.height, out.size == mask.size
