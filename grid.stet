@@ -182,3 +182,13 @@ pub proof fn chunk_is_rows(grid: Grid, rows: Int, start: Int, size: Int) {
   quotient_bound(start, width, top)
   quotient_bound(size, width, min(rows, grid.height - top))
 }
+
+// Where the cell with this index is.
+pub proof fn cell_is_on_grid(grid: Grid, cell: Int) {
+  spec width = Int(grid.width)
+
+  require 0 <= cell < width * grid.height
+
+  claim width > 0 and 0 <= cell % width < width and 0 <= cell / width < grid.height
+  claim cell == cell / width * width + cell % width
+}

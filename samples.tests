@@ -46,6 +46,13 @@ pub fn generated(outline: Outline, seed: u32) -> Sample {
   Sample { grid, mask }
 }
 
+// The squared distance between the cells with these indexes, the plain way.
+pub fn squared_distance(grid: Grid, from: Int, to: Int) -> Int {
+  across = (to % grid.width - from % grid.width) * grid.spacing_x
+  down = (to / grid.width - from / grid.width) * grid.spacing_y
+  across * across + down * down
+}
+
 // Draws ones as # and zeros as dots, so that a test can compare pictures.
 pub fn picture(grid: Grid, mask: [u8]) -> Text {
   mask.chunks(grid.width).map(row => row.map(mark => [".", "#"][mark]).join("")).join("\n")

@@ -2,9 +2,13 @@
 // the new shape, and 0 for any other. There are no cells beyond the grid's edge, so the edge
 // neither grows into a shape nor wears it away.
 
+part proofs/shapes
+
 import ./disk { Disk }
-import ./grid { Grid, Length, Refusal, is_wrong_size }
-import ./spread { Source, spread }
+import ./grid {
+  Grid, Length, Refusal, cell_is_on_grid, is_wrong_size, row_is_stored, shorter_is_nearer,
+}
+import ./spread { Source, Spread, spread }
 
 spec fn sizes_match(grid: Grid, mask: [u8], out: [u8]) -> Bool {
   mask.size == grid.width * grid.height and out.size == mask.size
@@ -21,13 +25,30 @@ spec fn is_near(grid: Grid, mask: [u8], cell: Int, radius: Length, is_marked: Bo
   }
 }
 
+// Whether `cell` is in a disk that's centered on some cell and has no marked cell in it, or no
+// unmarked one if `is_marked` is false.
+spec fn is_in_disk_without(
+  grid: Grid,
+  mask: [u8],
+  cell: Int,
+  radius: Length,
+  is_marked: Bool,
+) -> Bool {
+  any center in 0..mask.size {
+    grid.squared_distance(cell, center) <= radius.square()
+      and not is_near(grid, mask, center, radius, is_marked)
+  }
+}
+
 // Marks precisely the cells that are at most `radius` from a marked cell.
 export fn grow(grid: Grid, mask: [u8], radius: Length, edit out: [u8]) fails Refusal {
   claim succeeds == sizes_match(grid, mask, old out)
   claim if fails reason { out == old out and explains(reason, grid, mask, out) }
-  tested claim if succeeds {
+  claim if succeeds {
     every cell, mark in out { mark == Int(is_near(grid, mask, cell, radius, true)) }
   }
+
+  claim never panics
 
   reshape(grid, mask, radius, :marked, and_back: false, edit out)
 }
@@ -36,9 +57,11 @@ export fn grow(grid: Grid, mask: [u8], radius: Length, edit out: [u8]) fails Ref
 export fn shrink(grid: Grid, mask: [u8], radius: Length, edit out: [u8]) fails Refusal {
   claim succeeds == sizes_match(grid, mask, old out)
   claim if fails reason { out == old out and explains(reason, grid, mask, out) }
-  tested claim if succeeds {
+  claim if succeeds {
     every cell, mark in out { mark == Int(not is_near(grid, mask, cell, radius, false)) }
   }
+
+  claim never panics
 
   reshape(grid, mask, radius, :unmarked, and_back: false, edit out)
 }
@@ -48,10 +71,19 @@ export fn shrink(grid: Grid, mask: [u8], radius: Length, edit out: [u8]) fails R
 export fn close_cracks(grid: Grid, mask: [u8], radius: Length, edit out: [u8]) fails Refusal {
   claim succeeds == sizes_match(grid, mask, old out)
   claim if fails reason { out == old out and explains(reason, grid, mask, out) }
-  tested claim if succeeds {
+  claim if succeeds {
+    every cell, mark in out {
+      mark == Int(not is_in_disk_without(grid, mask, cell, radius, true))
+    }
+  }
+
+  claim if succeeds {
     every cell, mark in mask { mark == 0 or out[cell] == 1 }
   }
 
+  claim never panics
+
+  proof keeps_sources(grid, mask, radius, true)
   reshape(grid, mask, radius, :marked, and_back: true, edit out)
 }
 
@@ -60,10 +92,19 @@ export fn close_cracks(grid: Grid, mask: [u8], radius: Length, edit out: [u8]) f
 export fn round_off(grid: Grid, mask: [u8], radius: Length, edit out: [u8]) fails Refusal {
   claim succeeds == sizes_match(grid, mask, old out)
   claim if fails reason { out == old out and explains(reason, grid, mask, out) }
-  tested claim if succeeds {
+  claim if succeeds {
+    every cell, mark in out {
+      mark == Int(is_in_disk_without(grid, mask, cell, radius, false))
+    }
+  }
+
+  claim if succeeds {
     every cell, mark in mask { mark != 0 or out[cell] == 0 }
   }
 
+  claim never panics
+
+  proof keeps_sources(grid, mask, radius, false)
   reshape(grid, mask, radius, :unmarked, and_back: true, edit out)
 }
 
@@ -72,16 +113,32 @@ fn reshape(grid: Grid, mask: [u8], radius: Length, source: Source, and_back: Boo
     fails Refusal {
   claim succeeds == sizes_match(grid, mask, old out)
   claim if fails reason { out == old out and explains(reason, grid, mask, out) }
+  claim if succeeds {
+    every cell, mark in out {
+      mark == reshaped(grid, mask, cell, radius, source is :marked, and_back)
+    }
+  }
+
+  claim never panics
 
   grid.check_size(mask.size)
   grid.check_size(out.size)
   if mask.is_empty() { return }
+
+  spec first = Spread { grid, mask, source, squared_radius: radius.square() }
+  prove every cell in 0..mask.size {
+    first.last(and_back).value(cell)
+      == reshaped(grid, mask, cell, radius, source is :marked, and_back)
+  } by {
+    spreads_reshape(first, radius, and_back, cell)
+  }
 
   if Disk.of(grid, radius.square()) is some(disk) {
     disk.spread(grid, mask, source, and_back, edit out)
   } else if and_back {
     var halfway = List.filled(mask.size, u8(0))
     spread(grid, mask, source, radius.square(), edit halfway)
+    prove halfway == first.values()
     spread(grid, halfway, source.opposite(), radius.square(), edit out)
   } else {
     spread(grid, mask, source, radius.square(), edit out)

@@ -1,5 +1,3 @@
-// The claims on each function judge every call that's made here, against a search of all the cells.
-
 import ./samples { Outline, Sample, drawn }
 
 type Operation = grow | shrink | close_cracks | round_off
@@ -70,7 +68,6 @@ test "rounding off takes a block's corners, and a speck" {
 }
 
 test "closing or rounding off a second time changes nothing" {
-  set_max_claim_steps(1_000_000_000)
   operation = each(Operation.close_cracks, Operation.round_off)
   for seed in 0..30 {
     sample = samples.generated(:square, u32(seed))
@@ -106,17 +103,33 @@ test "a refused call leaves the output as it was" {
   expect out == [7, 7]
 }
 
+// The mask after the cells that are `value` have spread, found by trying every pair of cells.
+fn plain_spread(grid: Grid, mask: [u8], value: u8, squared_radius: Int) -> List<u8> {
+  sources = List.filled_by(mask.size, cell => cell).filter(cell => min(mask[cell], 1) == value)
+  List.filled_by(mask.size, cell => {
+    is_reached = sources.any(other => samples.squared_distance(grid, cell, other) <= squared_radius)
+    if is_reached { value } else { 1 - value }
+  })
+}
+
+fn searched(operation: Operation, sample: Sample, squared_radius: Int) -> List<u8> {
+  value = u8(Int(operation is :grow | :close_cracks))
+  once = plain_spread(sample.grid, sample.mask, value, squared_radius)
+  if operation is :grow | :shrink { return once }
+  plain_spread(sample.grid, once, 1 - value, squared_radius)
+}
+
 test "generated masks" {
-  set_max_claim_steps(1_000_000_000)
   (operation, outline) = (each(Operation.all), each(Outline.all))
   for seed in 0..30 {
     sample = samples.generated(outline, u32(seed))
-    expect applied(operation, sample, :squared(u64(seed * seed / 8))) succeeds
+    squared_radius = seed * seed / 8
+    expect applied(operation, sample, :squared(u64(squared_radius)))
+      == searched(operation, sample, squared_radius)
   }
 }
 
 test "a radius of more than 63 columns" {
-  set_max_claim_steps(1_000_000_000)
   floor = ".".repeat(66)
   expect redrawn(:grow, drawn("#{floor}"), :units(64)) == "#".repeat(65) + ".."
   expect redrawn(:shrink, drawn("#".repeat(66) + "."), :units(64)) == "##" + ".".repeat(65)
