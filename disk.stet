@@ -71,7 +71,7 @@ pub fn Disk.spread(self, grid: Grid, mask: [u8], source: Source, and_back: Bool,
   out.parallel_chunks(band_rows * width, (start, edit cells) => {
     invariant every cell in 0..min(start, mask.size) { out[cell] == goal.value(cell) }
 
-    proof chunk_is_rows(grid, band_rows, start, cells.size)
+    proof chunk_is_rows(grid.width, grid.height, band_rows, start, cells.size)
     @spread_band(grid, mask, source, and_back, start / width, cells.size / width, edit cells)
   })
 }
@@ -174,7 +174,7 @@ simd fn Band.load(edit self, mask: [u8], source: Source, goal: ProofOnly<Spread>
     }
 
     proof {
-      row_is_stored(@grid, y)
+      row_is_stored(@grid.width, @grid.height, y)
       rows_are_apart(self, y)
     }
 
@@ -240,7 +240,7 @@ simd fn Band.store(self, sources_are_marked: Bool, edit out: [u8], goal: ProofOn
     invariant every cell in 0..y * width { out[cell] == goal.value(@top * width + cell) }
 
     proof {
-      row_is_stored(@grid, @top + y)
+      row_is_stored(@grid.width, @grid.height, @top + y)
       rows_are_apart(self, @top + y)
     }
 

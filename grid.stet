@@ -1,5 +1,7 @@
 // The shape of a map, lengths on it, and the reasons for refusing one.
 
+part proofs/grid
+
 pub type Spacing = u32 where it >= 1
 
 // A map's size in cells, and how far apart their centers are, in any unit that you like. Masks and
@@ -114,81 +116,4 @@ pub fn Grid.rows_within(self, squared_radius: u64, columns: Size) -> u32 {
   proof fits_within(u64(squared_radius - @squared_offset(columns, 0)), @spacing_y, @height)
   across = u64(columns) * u64(@spacing_x)
   u32(min((squared_radius - across * across).isqrt() / u64(@spacing_y), u64(@height - 1)))
-}
-
-// A number of steps is within a radius just if it's at most the radius's root over the spacing.
-pub proof fn fits_within(squared_radius: u64, spacing: Spacing, count: Int) {
-  claim every steps in 0..count {
-    (steps <= squared_radius.isqrt() / spacing)
-      == ((steps * spacing) * (steps * spacing) <= squared_radius)
-  } by {
-    root = squared_radius.isqrt()
-    quotient_bound(root, spacing, steps)
-    product_grows(steps * spacing, steps * spacing, root, root)
-    product_grows(root + 1, root + 1, steps * spacing, steps * spacing)
-  }
-}
-
-// An offset is no longer than one that goes at least as far both ways.
-pub proof fn shorter_is_nearer(grid: Grid, across: Int, down: Int, far_across: Int, far_down: Int) {
-  require across.abs() <= far_across.abs(), down.abs() <= far_down.abs()
-  claim grid.squared_offset(across, down) <= grid.squared_offset(far_across, far_down)
-
-  squares_grow(across, far_across, grid.spacing_x)
-  squares_grow(down, far_down, grid.spacing_y)
-}
-
-pub proof fn squares_grow(near: Int, far: Int, spacing: Spacing) {
-  require near.abs() <= far.abs()
-  claim 0 <= (near * spacing) * (near * spacing) <= (far * spacing) * (far * spacing)
-  claim if near.abs() < far.abs() {
-    (near * spacing) * (near * spacing) < (far * spacing) * (far * spacing)
-  }
-
-  scaling_keeps_order(near.abs(), far.abs(), spacing)
-  prove 0 <= near.abs() * spacing <= far.abs() * spacing
-  product_grows(
-    near.abs() * spacing,
-    near.abs() * spacing,
-    far.abs() * spacing,
-    far.abs() * spacing,
-  )
-}
-
-// Where row y's cells are stored.
-pub proof fn row_is_stored(grid: Grid, y: Int) {
-  require 0 <= y < grid.height
-
-  spec width = Int(grid.width)
-  claim 0 <= y * width and (y + 1) * width <= width * grid.height
-  claim every cell in y * width..(y + 1) * width {
-    cell / width == y and cell % width == cell - y * width
-  } by {
-    index_splits(y, cell - y * width, width)
-  }
-}
-
-// A grid that's cut into chunks of whole rows has whole rows in its last chunk too.
-pub proof fn chunk_is_rows(grid: Grid, rows: Int, start: Int, size: Int) {
-  spec width = Int(grid.width)
-
-  require width > 0, rows > 0, 0 <= start < width * grid.height, start % (rows * width) == 0
-  require size == min(rows * width, width * grid.height - start)
-
-  claim start / width * width == start and size / width * width == size
-  claim 0 < size / width <= rows and start / width + size / width <= grid.height
-
-  top = start / (rows * width) * rows
-  quotient_bound(start, width, top)
-  quotient_bound(size, width, min(rows, grid.height - top))
-}
-
-// Where the cell with this index is.
-pub proof fn cell_is_on_grid(grid: Grid, cell: Int) {
-  spec width = Int(grid.width)
-
-  require 0 <= cell < width * grid.height
-
-  claim width > 0 and 0 <= cell % width < width and 0 <= cell / width < grid.height
-  claim cell == cell / width * width + cell % width
 }

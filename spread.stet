@@ -87,7 +87,7 @@ pub fn spread(grid: Grid, mask: [u8], source: Source, squared_radius: u64, edit 
     invariant wave.suits(goal) and goal.counts_down(wave.rows_left, y - 1)
     invariant every cell in 0..y * width { out[cell] == goal.value_from_above(cell) }
 
-    proof row_is_stored(grid, y)
+    proof row_is_stored(grid.width, grid.height, y)
     spec before = wave.rows_left
     wave.advance(mask.chunk(y, width), proof_only(goal), proof_only(y))
     proof advances_down(goal, before, wave.rows_left, y)
@@ -101,7 +101,7 @@ pub fn spread(grid: Grid, mask: [u8], source: Source, squared_radius: u64, edit 
       mark == if cell < y * width { goal.value_from_above(cell) } else { goal.value(cell) }
     }
 
-    proof row_is_stored(grid, y)
+    proof row_is_stored(grid.width, grid.height, y)
     spec before = wave.rows_left
     wave.advance(mask.chunk(y, width), proof_only(goal), proof_only(y))
     proof advances_up(goal, before, wave.rows_left, y)

@@ -129,7 +129,7 @@ proof fn unreached_are_sources(goal: Spread, y: Int) {
     goal.back().has_source(x, y) == (0 <= y < goal.grid.height and not goal.reaches(x, y))
   }
 
-  if 0 <= y < goal.grid.height { row_is_stored(goal.grid, y) }
+  if 0 <= y < goal.grid.height { row_is_stored(goal.grid.width, goal.grid.height, y) }
 }
 
 // What `Band.spread` works out, a word at a time. Word i of the result lines up with word

@@ -46,7 +46,7 @@ proof fn reaches_is_near(goal: Spread, radius: Length, cell: Int) {
       goal.reaches(x, y)
     }
   } by {
-    cell_is_on_grid(grid, other)
+    cell_is_on_grid(grid.width, grid.height, other)
     covers_is_within(goal, cell, other)
     prove goal.has_source(other % width, other / width)
     prove goal.row_reaches(other / width, x, (other / width - y).abs())
