@@ -1,9 +1,12 @@
 // The row sweep for measuring. It keeps just enough to tell any cell's nearest mark within its row,
 // in a few vector instructions and a quarter of a byte for each cell.
 
+part proofs/runs
+
 import masks
 import cpu/simd512
-import ./grid { Grid }
+import ./grid { Grid, cell_is_on_grid, chunk_is_rows, row_is_stored, sides_are_short }
+import ./marks { Marks, max_side }
 
 pub const run_cells = 32
 
@@ -24,6 +27,14 @@ pub data Run {
 
 pub type Block = [Run; block_rows]
 
+// Whether this is the run that starts at (left, y).
+pub spec fn Run.describes(self, marks: Marks, left: Int, y: Int) -> Bool {
+  opaque
+  has_cells(marks, left, y, @marks)
+    and is_gap_before(marks, left, y, @before)
+    and is_gap_after(marks, left + run_cells, y, @after)
+}
+
 // How many columns it is from the run's kth cell to the nearest mark at or before it. If there's
 // none, that's over 65,535.
 pub inline fn Run.to_left(self, k: u32) -> u32 {
@@ -41,7 +52,8 @@ pub inline fn Run.to_right(self, k: u32) -> u32 {
 pub fn Run.row_has_mark(self) -> Bool { @marks != 0 or @before != endless or @after != endless }
 
 // A whole mask. The rows that fill out its last blocks have no marks.
-pub type Runs { across: Size, blocks: List<Block> }
+pub type Runs { across: Size, blocks: List<Block>, pub readonly marks: ProofOnly<Marks> }
+  claim are_blocks(@marks, @across, @blocks)
 
 // Each thread takes at least this many cells at once.
 const cells_per_pass = 1 << 15
@@ -51,61 +63,170 @@ const prefetch_cells = 2048
 
 pub fn Runs.sweep(grid: Grid, mask: [u8]) -> Runs {
   require mask.size == grid.width * grid.height, not mask.is_empty()
+  proved require not grid.overflows() and mask.any(mark => mark != 0)
+  claim result.marks.grid == grid and result.marks.mask == mask
+  claim never panics
 
+  proof sides_are_short(grid)
+  marks: ProofOnly<Marks> = proof_only(Marks { grid, mask })
   width = Size(grid.width)
   across = width.ceil_div(run_cells)
-  var blocks = List.filled(across * Int(grid.height).ceil_div(block_rows), [Run {}; block_rows])
-  blocks.parallel_chunks(
-    across * cells_per_pass.ceil_div(width * block_rows),
-    (start, edit part) => {
-      top = start / across * block_rows
-      for y in 0..min(part.size / across * block_rows, Int(grid.height) - top) {
-        sweep_row(
-          mask[(top + y) * width..],
-          width,
-          y % block_rows,
-          edit part.chunk(y / block_rows, across),
-        )
-      }
-    },
-  )
+  down = Int(grid.height).ceil_div(block_rows)
+  down_per_pass = cells_per_pass.ceil_div(width * block_rows)
+  var blocks = List.filled(across * down, [Run {}; block_rows])
+  blocks.parallel_chunks(across * down_per_pass, (start, edit part) => {
+    invariant every i, block in blocks {
+      if i < start { is_block(marks, across, 0, i, block) } else { block == [Run {}; block_rows] }
+    }
 
-  Runs { across, blocks }
+    proof chunk_is_rows(across, down, down_per_pass, start, part.size)
+    prove are_blank(part)
+    sweep_band(grid, mask, start / across * block_rows, edit part, marks)
+    prove every i in start..start + part.size {
+      is_block(marks, across, 0, i, part[i - start])
+    } by {
+      band_is_in_place(marks, across, start / across, i - start, part[i - start])
+    }
+  })
+
+  Runs { across, blocks, marks }
+}
+
+// Whether the cell is on the grid, or in the runs and blocks that fill it out.
+pub spec fn Runs.has_cell(self, x: Int, y: Int) -> Bool {
+  0 <= x < Int(@marks.grid.width).round_up(run_cells)
+    and 0 <= y < Int(@marks.grid.height).round_up(block_rows)
 }
 
 // The block that has the cell at (x, y).
 pub inline fn Runs.block_at(self, x: Size, y: Size) -> read Block {
+  claim if @has_cell(x, y) {
+    every i, run in result {
+      run.describes(@marks, x.round_down(run_cells), y.round_down(block_rows) + i)
+    }
+  }
+
+  proof if @has_cell(x, y) { block_is_stored(self, x / run_cells, y / block_rows) }
   @blocks[y / block_rows * @across + x / run_cells]
 }
 
+// Sweeps the rows from `top` on, into whole rows of blocks.
+inline fn sweep_band(
+  grid: Grid,
+  mask: [u8],
+  top: Size,
+  edit blocks: [Block],
+  marks: ProofOnly<Marks>,
+) {
+  spec row_size = Int(marks.grid.width).ceil_div(run_cells)
+  spec down = (old blocks).size / row_size
+  proved require marks.grid == grid and marks.mask == mask and top < grid.height
+  proved require blocks.size == down * row_size and down <= max_side
+  claim if are_blank(old blocks) {
+    every i, block in blocks { is_block(marks, row_size, top, i, block) }
+  }
+
+  claim never panics
+
+  width = Size(grid.width)
+  across = width.ceil_div(run_cells)
+  rows = min(blocks.size / across * block_rows, Int(grid.height) - top)
+  prove every i in 0..blocks.size { 0 <= i / across < down } by { cell_is_on_grid(across, down, i) }
+  for y in 0..rows {
+    invariant if are_blank(old blocks) { is_swept_above(marks, across, top, y, blocks) }
+
+    proof {
+      row_is_stored(width, grid.height, top + y)
+      row_is_stored(across, down, y / block_rows)
+    }
+
+    spec before = blocks
+    sweep_row(
+      mask[(top + y) * width..],
+      width,
+      y % block_rows,
+      edit blocks.chunk(y / block_rows, across),
+      marks,
+      proof_only(top + y),
+    )
+
+    proof if are_blank(old blocks) { sweeps_one_more(marks, across, top, y, before, blocks) }
+  }
+
+  proof below_grid_is_empty(marks)
+}
+
 // Sweeps the row that `mask` starts with, into one row of the blocks.
-simd fn sweep_row(mask: [u8], width: Size, row: Size, edit blocks: [Block]) {
+simd fn sweep_row(
+  mask: [u8],
+  width: Size,
+  row: Size,
+  edit blocks: [Block],
+  all: ProofOnly<Marks>,
+  y: ProofOnly<Int>,
+) {
   require row < block_rows, blocks.size == width.ceil_div(run_cells), width <= mask.size
+  proved require width == all.grid.width and every x in 0..width { all.has(x, y) == (mask[x] != 0) }
+  claim every number, block in blocks { block[row].describes(all, number * run_cells, y) }
+  claim keeps_other_rows(old blocks, blocks, row)
+  claim never panics
 
   simd512.enable()
   var gap = Int(endless)
   for number, edit block in blocks {
+    invariant 0 <= gap <= endless + number * run_cells
+      and is_gap_before(all, number * run_cells, y, min(gap, endless))
+    invariant keeps_other_rows(old blocks, blocks, row)
+    invariant every done in 0..number { has_left_half(all, done * run_cells, y, blocks[done][row]) }
+
     at = number * run_cells
     mask.prefetch(at + prefetch_cells)
     var marks = marks_at(mask, at)
-    if width - at < run_cells { marks &= (u32(1) << (width - at)) - 1 }
+    if width - at < run_cells {
+      proof keeps_first_bits(marks, width - at)
+      marks &= (u32(1) << (width - at)) - 1
+    }
+
+    proof passes_right(all, at, y, marks, gap)
     block[row].marks = marks
     block[row].before = u16(min(gap, endless))
     gap = marks.leading_zeros() +% (gap & -Int(marks == 0))
   }
 
   gap = endless
-  for edit block in reverse blocks {
+  for number, edit block in reverse blocks {
+    invariant 0 <= gap <= endless + (blocks.size - number) * run_cells
+      and is_gap_after(all, number * run_cells, y, min(gap, endless))
+    invariant keeps_other_rows(old blocks, blocks, row)
+    invariant every each, block_now in blocks {
+      has_left_half(all, each * run_cells, y, block_now[row])
+    }
+
+    invariant every done in number..blocks.size {
+      is_gap_after(all, (done + 1) * run_cells, y, blocks[done][row].after)
+    }
+
     block[row].after = u16(min(gap, endless))
     marks = block[row].marks
+    proof passes_left(all, number * run_cells, y, marks, gap)
     gap = marks.trailing_zeros() +% (gap & -Int(marks == 0))
   }
 }
 
 inline fn marks_at(mask: [u8], at: Size) -> u32 {
+  proved require at <= mask.size
+  claim every k in 0..run_cells {
+    has_bit(result, k) == (at + k < mask.size and mask[at + k] != 0)
+  }
+
   if at + run_cells <= mask.size { return masks.bitmask_x32(k => mask[at + k] != 0) }
 
   var marks: u32 = 0
-  for k in 0..mask.size - at { marks |= u32(Int(mask[at + k] != 0)) << k }
+  for k in 0..mask.size - at {
+    invariant every j in 0..run_cells { has_bit(marks, j) == (j < k and mask[at + j] != 0) }
+
+    marks |= u32(Int(mask[at + k] != 0)) << k
+  }
+
   marks
 }

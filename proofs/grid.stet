@@ -73,3 +73,9 @@ pub proof fn cell_is_on_grid(width: Int, height: Int, cell: Int) {
   claim width > 0 and 0 <= cell % width < width and 0 <= cell / width < height
   claim cell == cell / width * width + cell % width
 }
+
+pub proof fn sides_are_short(grid: Grid) {
+  require grid.width > 0, grid.height > 0, not grid.overflows()
+  claim (grid.width - 1) * grid.spacing_x < 65_536 and (grid.height - 1) * grid.spacing_y < 65_536
+  claim grid.width <= 65_536 and grid.height <= 65_536 and grid.width * grid.height < 1 << 32
+}

@@ -1,0 +1,231 @@
+// Why the runs tell each cell's nearest mark within its row.
+
+part of runs
+
+spec fn has_cells(marks: Marks, left: Int, y: Int, bits: u32) -> Bool {
+  every k in 0..run_cells { has_bit(bits, k) == marks.has(left + k, y) }
+}
+
+// Whether there are just `gap` unmarked cells before column x and then a mark, or else no marks.
+spec fn is_gap_before(marks: Marks, x: Int, y: Int, gap: Int) -> Bool {
+  (gap == endless or (0 <= gap < endless and marks.has(x - 1 - gap, y))) and every other in 0..x {
+    if marks.has(other, y) { other <= x - 1 - gap }
+  }
+}
+
+// The same from column x on.
+spec fn is_gap_after(marks: Marks, x: Int, y: Int, gap: Int) -> Bool {
+  (gap == endless or (0 <= gap < endless and marks.has(x + gap, y)))
+    and every other in x..max_side {
+      if marks.has(other, y) { other >= x + gap }
+    }
+}
+
+spec fn has_left_half(marks: Marks, left: Int, y: Int, run: Run) -> Bool {
+  has_cells(marks, left, y, run.marks) and is_gap_before(marks, left, y, run.before)
+}
+
+spec fn keeps_other_rows(before: [Block], after: [Block], row: Int) -> Bool {
+  after.size == before.size and every number, block in after {
+    every i, run in block { i == row or run == before[number][i] }
+  }
+}
+
+spec fn are_blank(blocks: [Block]) -> Bool {
+  every block in blocks { block == [Run {}; block_rows] }
+}
+
+// Whether this is block i of the band that starts at row `top`.
+spec fn is_block(marks: Marks, across: Int, top: Int, i: Int, block: Block) -> Bool {
+  across > 0 and every row, run in block {
+    run.describes(marks, i % across * run_cells, top + i / across * block_rows + row)
+  }
+}
+
+spec fn are_blocks(marks: Marks, across: Int, blocks: [Block]) -> Bool {
+  opaque
+  across == Int(marks.grid.width).ceil_div(run_cells)
+    and blocks.size == across * Int(marks.grid.height).ceil_div(block_rows)
+    and every i, block in blocks { is_block(marks, across, 0, i, block) }
+}
+
+// Whether the band's first `rows` rows have been swept, and the others are as they began.
+spec fn is_swept_above(marks: Marks, across: Int, top: Int, rows: Int, blocks: [Block]) -> Bool {
+  across > 0 and every i, block in blocks {
+    every row, run in block {
+      y = i / across * block_rows + row
+      if y < rows { run.describes(marks, i % across * run_cells, top + y) } else { run == Run {} }
+    }
+  }
+}
+
+proof fn sweeps_one_more(
+  marks: Marks,
+  across: Int,
+  top: Int,
+  y: Size,
+  before: [Block],
+  after: [Block],
+) {
+  spec at = y / block_rows * across
+
+  require is_swept_above(marks, across, top, y, before),
+    after.size == before.size,
+    0 <= at,
+    at + across <= after.size
+  require every i, block in after { at <= i < at + across or block == before[i] }
+  require keeps_other_rows(before[at..at + across], after[at..at + across], y % block_rows)
+  require every number, block in after[at..at + across] {
+    block[y % block_rows].describes(marks, number * run_cells, top + y)
+  }
+
+  claim is_swept_above(marks, across, top, y + 1, after)
+
+  row_is_stored(across, y + 1, y / block_rows)
+  prove every i in 0..after.size { (i / across == y / block_rows) == (at <= i < at + across) }
+  prove every i in at..at + across {
+    after[at..at + across][i - at] == after[i] and before[at..at + across][i - at] == before[i]
+  }
+}
+
+proof fn below_grid_is_empty(marks: Marks) {
+  claim every y in marks.grid.height..1 << 32 {
+    every left in 0..max_side { Run {}.describes(marks, left, y) }
+  }
+}
+
+proof fn band_is_in_place(marks: Marks, across: Int, above: Size, i: Size, block: Block) {
+  require is_block(marks, across, above * block_rows, i, block)
+  claim is_block(marks, across, 0, above * across + i, block)
+
+  index_splits(above + i / across, i % across, across)
+  prove (above * across + i) / across == above + i / across
+    and (above * across + i) % across == i % across
+}
+
+proof fn block_is_stored(runs: Runs, column: Size, row: Size) {
+  require column < Int(runs.marks.grid.width).ceil_div(run_cells),
+    row < Int(runs.marks.grid.height).ceil_div(block_rows)
+
+  spec at = row * runs.across + column
+  claim runs.across <= max_side and 0 <= at < runs.blocks.size and every i, run in runs.blocks[at] {
+    run.describes(runs.marks, column * run_cells, row * block_rows + i)
+  }
+
+  unfold are_blocks(runs.marks, runs.across, runs.blocks)
+  index_splits(row, column, runs.across)
+  row_is_stored(runs.across, Int(runs.marks.grid.height).ceil_div(block_rows), row)
+}
+
+proof fn keeps_first_bits(bits: u32, count: Int) {
+  require 0 <= count < run_cells
+  claim every k in 0..run_cells {
+    has_bit(bits & u32((1 << count) - 1), k) == (k < count and has_bit(bits, k))
+  }
+}
+
+proof fn counts_zeros(bits: u32) {
+  spec (highest, lowest) = (31 - bits.leading_zeros(), bits.trailing_zeros())
+  claim if bits == 0 {
+    highest == -1 and lowest == 32
+  } else {
+    has_bit(bits, highest) and has_bit(bits, lowest) and 0 <= lowest <= highest < 32
+  }
+
+  claim every k in 0..run_cells {
+    if has_bit(bits, k) { lowest <= k <= highest }
+  }
+}
+
+// The same bits, by the cells' columns.
+proof fn has_columns(marks: Marks, left: Int, y: Int, bits: u32) {
+  require has_cells(marks, left, y, bits)
+  claim every x in left..left + run_cells { marks.has(x, y) == has_bit(bits, x - left) }
+}
+
+proof fn passes_right(marks: Marks, left: Size, y: Int, bits: u32, gap: Size) {
+  require left < max_side,
+    left % run_cells == 0,
+    has_cells(marks, left, y, bits),
+    is_gap_before(marks, left, y, min(gap, endless))
+
+  spec next = bits.leading_zeros() + if bits == 0 { gap } else { 0 }
+  claim bits.leading_zeros() <= run_cells
+  claim left + run_cells == max_side
+    or is_gap_before(marks, left + run_cells, y, min(next, endless))
+
+  counts_zeros(bits)
+  has_columns(marks, left, y, bits)
+}
+
+proof fn passes_left(marks: Marks, left: Size, y: Int, bits: u32, gap: Size) {
+  require has_cells(marks, left, y, bits),
+    is_gap_after(marks, left + run_cells, y, min(gap, endless))
+
+  spec next = bits.trailing_zeros() + if bits == 0 { gap } else { 0 }
+  claim bits.trailing_zeros() <= run_cells and is_gap_after(marks, left, y, min(next, endless))
+
+  counts_zeros(bits)
+  has_columns(marks, left, y, bits)
+}
+
+proof fn looks_left(run: Run, k: u32) {
+  require k < run_cells
+
+  spec left = run.to_left(k)
+  claim if left <= k { has_bit(run.marks, k - left) } else { left == run.before + k + 1 }
+  claim every j in 0..run_cells {
+    if j <= k and has_bit(run.marks, j) { j <= k - left }
+  }
+
+  behind = run.marks <<% Int((31 -% k) & 31)
+  prove every j in 0..run_cells { has_bit(behind, j) == has_bit(run.marks, j - 31 + k) } by bits
+  prove every j in 0..run_cells {
+    if j <= k { has_bit(run.marks, j) == has_bit(behind, j + 31 - k) }
+  }
+
+  counts_zeros(behind)
+}
+
+proof fn looks_right(run: Run, k: u32) {
+  require k < run_cells
+
+  spec right = run.to_right(k)
+  claim if k + right < run_cells {
+    has_bit(run.marks, k + right)
+  } else {
+    right == run.after + run_cells - k
+  }
+
+  claim every j in 0..run_cells {
+    if j >= k and has_bit(run.marks, j) { j >= k + right }
+  }
+}
+
+// What a run says about its kth cell is the truth about the whole row.
+pub proof fn run_finds_nearest(run: Run, marks: Marks, left: Size, y: Int, k: u32) {
+  require run.describes(marks, left, y), k < run_cells, left + run_cells <= max_side
+
+  spec (to_left, to_right) = (Int(run.to_left(k)), Int(run.to_right(k)))
+  claim run.row_has_mark() == marks.row_has_mark(y)
+  claim if marks.row_has_mark(y) {
+    marks.across(left + k, y) == (if to_right < to_left { to_right } else { -to_left })
+      and min(to_left, to_right) < max_side
+  } else {
+    marks.across(left + k, y) == max_side and min(to_left, to_right) >= max_side
+  }
+
+  unfold run.describes(marks, left, y)
+  looks_left(run, k)
+  looks_right(run, k)
+  counts_zeros(run.marks)
+  has_columns(marks, left, y, run.marks)
+  x = left + k
+  prove to_left >= max_side or marks.has(x - to_left, y)
+  prove to_right >= max_side or marks.has(x + to_right, y)
+  prove every other in 0..max_side {
+    if marks.has(other, y) {
+      (other > x or other <= x - to_left) and (other < x or other >= x + to_right)
+    }
+  }
+}
