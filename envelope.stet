@@ -4,21 +4,78 @@
 // the squared spacing. The last term is the same for all of them, so the nearest is the lowest of
 // some straight lines, and only the points (y, from_top) on the lower convex hull can ever win.
 
+part proofs/envelope
+
 // A marked cell, and its squared distance from the top cell of the column. No side of a measurable
 // grid has over 65,536 cells.
 pub data Candidate { x: u16, y: u16, from_top: u32 }
 
-pub type Envelope { hull: List<Candidate> }
+// Whether it's nearer to row t than `other` is, or as near and no lower.
+pub spec fn Candidate.beats(self, other: Candidate, spacing: u32, t: Int) -> Bool {
+  (@line(spacing, t), @y) <= (other.line(spacing, t), other.y)
+}
+
+pub spec fn Candidate.line(self, spacing: u32, t: Int) -> Int {
+  @from_top - 2 * @y * t * (spacing * spacing)
+}
+
+pub type Envelope { pub readonly hull: List<Candidate> }
+  claim is_convex(@hull)
 
 pub fn Envelope.new() -> Envelope { Envelope { hull: [] } }
 
 // Adds a candidate that's in a lower row than all the others. Each is dropped at most once, so the
 // time is linear in their number.
 pub inline fn Envelope.add(edit self, candidate: Candidate) {
+  proved require every other in @hull { other.y < candidate.y }
+  claim is_added(old @hull, @hull, candidate)
+  claim never panics
+
   var size = @hull.size
-  while size >= 2 and is_hidden(@hull[size - 2], @hull[size - 1], candidate) { size -= 1 }
+  while size >= 2 and is_hidden(@hull[size - 2], @hull[size - 1], candidate) {
+    invariant every i in size..@hull.size {
+      i >= 1 and is_hidden(@hull[i - 1], @hull[i], candidate)
+    }
+
+    size -= 1
+  }
+
   @hull.truncate(size)
   @hull.push(candidate)
+}
+
+// Whether the candidate has been put at the end, in place of some that it helps to hide.
+pub spec fn is_added(before: [Candidate], after: [Candidate], candidate: Candidate) -> Bool {
+  kept = after.size - 1
+  0 <= kept <= before.size
+    and after[kept] == candidate
+    and (every i in 0..kept { after[i] == before[i] })
+    and every i in kept..before.size { i >= 1 and is_hidden(before[i - 1], before[i], candidate) }
+}
+
+// The row that `drain` reports for the ith candidate.
+pub spec fn first_row(hull: [Candidate], spacing: u32, i: Int) -> Int {
+  claim result >= 0
+
+  if not 1 <= i < hull.size or hull[i].from_top < hull[i - 1].from_top { return 0 }
+  (hull[i].from_top - hull[i - 1].from_top) / 2
+      / max(spacing * spacing * (hull[i].y - hull[i - 1].y), 1)
+    + 1
+}
+
+// Which of the first `count` candidates is the last to have taken over by row t.
+pub spec fn owner(hull: [Candidate], spacing: u32, count: Int, t: Int) -> Int {
+  opaque
+
+  claim result == 0 or (0 < result < count and first_row(hull, spacing, result) <= t)
+  claim every i in result + 1..count { first_row(hull, spacing, i) > t }
+
+  if count <= 1 { return 0 }
+  if first_row(hull, spacing, count - 1) <= t {
+    count - 1
+  } else {
+    owner(hull, spacing, count - 1, t)
+  }
 }
 
 // Reports each candidate with the row where it takes over as the nearest, from the top down, and

@@ -3,7 +3,7 @@
 // Each row that has a mark offers a column one candidate, and a cell's answer is the best of its
 // column's. distances.stet proves that this is the nearest of all the marks.
 
-import ./grid { Grid, cell_is_on_grid, shorter_is_nearer }
+import ./grid { Grid, cell_is_on_grid, shorter_is_nearer, sides_are_short }
 
 // No side of a measurable grid has more cells than this.
 pub const max_side = 65_536
@@ -91,13 +91,13 @@ spec fn Marks.best_row_above(self, x: Int, y: Int, bottom: Int) -> Int {
 
 // Whether these are the squared distance and the index of the nearest mark to (x, y).
 pub spec fn Marks.is_answer(self, x: Int, y: Int, squared: Int, nearest: Int) -> Bool {
+  opaque
   row = @best_row(x, y)
   squared == @cost(x, y, row) and nearest == row * @grid.width + x + @across(x, row)
 }
 
 // The same for the cell with this index.
 pub spec fn Marks.is_answer_at(self, cell: Int, squared: Int, nearest: Int) -> Bool {
-  opaque
   @is_answer(cell % @grid.width, cell / @grid.width, squared, nearest)
 }
 
@@ -108,5 +108,45 @@ pub proof fn has_some_row(marks: Marks) {
     cell_is_on_grid(marks.grid.width, marks.grid.height, cell)
     prove marks.has(cell % marks.grid.width, cell / marks.grid.width)
     prove marks.row_has_mark(cell / marks.grid.width)
+  }
+}
+
+// Every offset between two cells has a squared length that fits in a u32.
+pub proof fn offset_fits(marks: Marks, across: Int, down: Int) {
+  require across.abs() < marks.grid.width, down.abs() < marks.grid.height
+  claim 0 <= marks.grid.squared_offset(across, down) <= u32.max_value()
+
+  shorter_is_nearer(marks.grid, across, down, marks.grid.width - 1, marks.grid.height - 1)
+}
+
+pub proof fn candidate_is_marked(marks: Marks, x: Int, row: Int) {
+  require 0 <= x < max_side, marks.row_has_mark(row)
+  claim marks.has(x + marks.across(x, row), row) and marks.across(x, row).abs() < max_side
+}
+
+// An answer's two numbers fit in their u32s.
+pub proof fn candidate_fits(marks: Marks, x: Int, y: Int, row: Int) {
+  require 0 <= x < marks.grid.width, 0 <= y < marks.grid.height, marks.row_has_mark(row)
+  claim 0 <= x + marks.across(x, row) < marks.grid.width and 0 <= row < marks.grid.height
+  claim 0 <= marks.cost(x, y, row) <= u32.max_value()
+  claim 0 <= row * marks.grid.width
+    and row * marks.grid.width + x + marks.across(x, row) < u32.max_value()
+
+  candidate_is_marked(marks, x, row)
+  offset_fits(marks, marks.across(x, row), row - y)
+  sides_are_short(marks.grid)
+}
+
+// Whether the cells in the columns from `from` up to `to` have their answers.
+pub spec fn Marks.has_answers(self, from: Int, to: Int, squared: [u32], nearest: [u32]) -> Bool {
+  squared.size == @mask.size and nearest.size == @mask.size and every cell in 0..@mask.size {
+    if from <= cell % @grid.width < to { @is_answer_at(cell, squared[cell], nearest[cell]) }
+  }
+}
+
+// Whether the cells in all the other columns are as they were.
+pub spec fn Marks.keeps_others(self, from: Int, to: Int, before: [u32], after: [u32]) -> Bool {
+  before.size == after.size and every cell in 0..after.size {
+    from <= cell % @grid.width < to or after[cell] == before[cell]
   }
 }

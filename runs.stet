@@ -49,10 +49,12 @@ pub inline fn Run.to_right(self, k: u32) -> u32 {
 }
 
 // Whether there's a mark anywhere in the run's row.
-pub fn Run.row_has_mark(self) -> Bool { @marks != 0 or @before != endless or @after != endless }
+fn Run.row_has_mark(self) -> Bool { @marks != 0 or @before != endless or @after != endless }
 
 // A whole mask. The rows that fill out its last blocks have no marks.
 pub type Runs { across: Size, blocks: List<Block>, pub readonly marks: ProofOnly<Marks> }
+  claim @across == Int(@marks.grid.width).ceil_div(run_cells)
+  claim @blocks.size == @across * Int(@marks.grid.height).ceil_div(block_rows)
   claim are_blocks(@marks, @across, @blocks)
 
 // Each thread takes at least this many cells at once.
@@ -108,6 +110,16 @@ pub inline fn Runs.block_at(self, x: Size, y: Size) -> read Block {
 
   proof if @has_cell(x, y) { block_is_stored(self, x / run_cells, y / block_rows) }
   @blocks[y / block_rows * @across + x / run_cells]
+}
+
+pub inline fn Runs.row_has_mark(self, y: Size) -> Bool {
+  proved require y < @marks.grid.height
+  claim result == @marks.row_has_mark(y)
+  claim never panics
+
+  run = @block_at(0, y)[y % block_rows]
+  proof run_finds_nearest(run, @marks, 0, y, 0)
+  run.row_has_mark()
 }
 
 // Sweeps the rows from `top` on, into whole rows of blocks.

@@ -38,6 +38,8 @@ pub fn sweep(
   edit squared: [u32],
   edit nearest: [u32],
 ) -> List<(Size, Size)> {
+  claim every range in result { is_range(grid.width, range.0, range.1) }
+
   width = Size(grid.width)
   tiles = width.ceil_div(tile_columns)
   plan = Plan.of(grid) else return [(0, width)]
@@ -59,6 +61,8 @@ pub fn sweep(
 
   var unfinished = List<(Size, Size)>()
   for tile in 0..tiles {
+    invariant every range in unfinished { is_range(width, range.0, range.1) }
+
     if is_done.chunks(tiles).all(band => band[tile]) { continue }
     (from, to) = (tile * tile_columns, min((tile + 1) * tile_columns, width))
     if edit unfinished.last() is some(last) and last.1 == from {
@@ -69,6 +73,11 @@ pub fn sweep(
   }
 
   unfinished
+}
+
+// Whether these columns are whole runs, but for the grid's last.
+pub spec fn is_range(width: Int, from: Int, to: Int) -> Bool {
+  from <= to <= width and from % run_cells == 0 and (to % run_cells == 0 or to == width)
 }
 
 type Plan {

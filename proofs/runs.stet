@@ -44,9 +44,7 @@ spec fn is_block(marks: Marks, across: Int, top: Int, i: Int, block: Block) -> B
 
 spec fn are_blocks(marks: Marks, across: Int, blocks: [Block]) -> Bool {
   opaque
-  across == Int(marks.grid.width).ceil_div(run_cells)
-    and blocks.size == across * Int(marks.grid.height).ceil_div(block_rows)
-    and every i, block in blocks { is_block(marks, across, 0, i, block) }
+  every i, block in blocks { is_block(marks, across, 0, i, block) }
 }
 
 // Whether the band's first `rows` rows have been swept, and the others are as they began.
