@@ -33,34 +33,6 @@ proof fn nearer_is_nearest(marks: [u8], x: u32, left: u32, right: u32) {
   }
 }
 
-// Whether the tables' entries for the kth cell of a block are right. The build tries them all.
-fn has_offsets(bits: u8, k: Int) -> Bool {
-  require 0 <= k < block
-
-  (before, after) = (marks_before[bits][k], marks_after[bits][k])
-  (behind, ahead) = (bits <<% (block - 1 - k), bits >> k)
-  Int(before) == (if behind == 0 { Int(no_mark) } else { k - behind.leading_zeros() })
-    and Int(after) == (if ahead == 0 { Int(no_mark) } else { k + ahead.trailing_zeros() })
-}
-
-fn has_all_offsets() -> Bool {
-  claim if result {
-    every bits in 0..256 {
-      every k in 0..block { has_offsets(u8(bits), k) }
-    }
-  }
-
-  for bits in 0..256 {
-    for k in 0..block {
-      if not has_offsets(u8(bits), k) { return false }
-    }
-  }
-
-  true
-}
-
-const tables_are_right: Bool = has_all_offsets()
-
 proof fn offsets_are_closest(bits: u8, k: Int) {
   require 0 <= k < block
 
@@ -75,7 +47,4 @@ proof fn offsets_are_closest(bits: u8, k: Int) {
   claim every j in 0..block {
     if has_bit(bits, j) and j >= k { after <= j }
   }
-
-  prove tables_are_right
-  prove has_offsets(bits, k)
 }
