@@ -12,7 +12,7 @@ import ./envelope { Candidate, Envelope, first_row, is_added, is_convex, owner }
 import ./grid { Grid, row_is_stored, sides_are_short }
 import ./marks { Marks, candidate_fits, offset_fits }
 import ./packed { column_of, pack, row_of, squared_between, squared_gap }
-import ./runs { Runs, block_rows, run_cells, run_finds_nearest }
+import ./runs { Runs, block_rows, finds_nearest, run_cells }
 
 const lanes = run_cells
 
@@ -167,7 +167,7 @@ simd fn Strip.load(edit self, runs: Runs) {
         offer[j] == @left + j + @marks.across(@left + j, y)
       }
 
-      proof run_finds_nearest(run, @marks, @left, y, u32(k))
+      proof finds_nearest(runs, @left, y, u32(k))
       proof if k < @width() { candidate_fits(@marks, @left + k, y, y) }
       (to_left, to_right) = (run.to_left(u32(k)), run.to_right(u32(k)))
       offer[k] = left +% u32(k) +% if to_right < to_left { to_right } else { 0 -% to_left }

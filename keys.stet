@@ -61,11 +61,13 @@ pub fn Scale.of(grid: Grid) -> Scale? {
 // A key is below this just if its mark is nearer than `length`.
 pub fn lowest_at(length: u32) -> Key {
   proved require length <= max_length
-  claim result == length * length * (1 << distance_shift)
+  claim result == lowest_key(length)
   claim never panics
 
   (length * length) << distance_shift
 }
+
+pub spec fn lowest_key(length: Int) -> Int { length * length * (1 << distance_shift) }
 
 // The two parts of a key, in exact arithmetic.
 pub spec fn Scale.across_part(self, columns: Int, is_right: Bool) -> Int {

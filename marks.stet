@@ -124,6 +124,13 @@ pub proof fn candidate_is_marked(marks: Marks, x: Int, row: Int) {
   claim marks.has(x + marks.across(x, row), row) and marks.across(x, row).abs() < max_side
 }
 
+pub proof fn index_fits(marks: Marks, x: Int, y: Int) {
+  require 0 <= x < marks.grid.width, 0 <= y < marks.grid.height
+  claim 0 <= y * marks.grid.width and y * marks.grid.width + x < marks.mask.size <= u32.max_value()
+
+  sides_are_short(marks.grid)
+}
+
 // An answer's two numbers fit in their u32s.
 pub proof fn candidate_fits(marks: Marks, x: Int, y: Int, row: Int) {
   require 0 <= x < marks.grid.width, 0 <= y < marks.grid.height, marks.row_has_mark(row)

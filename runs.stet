@@ -28,7 +28,7 @@ pub data Run {
 pub type Block = [Run; block_rows]
 
 // Whether this is the run that starts at (left, y).
-pub spec fn Run.describes(self, marks: Marks, left: Int, y: Int) -> Bool {
+spec fn Run.describes(self, marks: Marks, left: Int, y: Int) -> Bool {
   opaque
   has_cells(marks, left, y, @marks)
     and is_gap_before(marks, left, y, @before)
@@ -49,7 +49,7 @@ pub inline fn Run.to_right(self, k: u32) -> u32 {
 }
 
 // Whether there's a mark anywhere in the run's row.
-fn Run.row_has_mark(self) -> Bool { @marks != 0 or @before != endless or @after != endless }
+pub fn Run.row_has_mark(self) -> Bool { @marks != 0 or @before != endless or @after != endless }
 
 // A whole mask. The rows that fill out its last blocks have no marks.
 pub type Runs { across: Size, blocks: List<Block>, pub readonly marks: ProofOnly<Marks> }
@@ -100,15 +100,19 @@ pub spec fn Runs.has_cell(self, x: Int, y: Int) -> Bool {
     and 0 <= y < Int(@marks.grid.height).round_up(block_rows)
 }
 
+pub spec fn Runs.run_at(self, x: Int, y: Int) -> Run {
+  opaque
+  block = @blocks.get(y / block_rows * @across + x / run_cells) else return Run {}
+  block[y.floor_mod(block_rows)]
+}
+
 // The block that has the cell at (x, y).
 pub inline fn Runs.block_at(self, x: Size, y: Size) -> read Block {
-  claim if @has_cell(x, y) {
-    every i, run in result {
-      run.describes(@marks, x.round_down(run_cells), y.round_down(block_rows) + i)
-    }
-  }
+  proved require @has_cell(x, y)
+  claim every i, run in result { run == @run_at(x, y.round_down(block_rows) + i) }
+  claim never panics
 
-  proof if @has_cell(x, y) { block_is_stored(self, x / run_cells, y / block_rows) }
+  proof block_is_stored(self, x, y)
   @blocks[y / block_rows * @across + x / run_cells]
 }
 
@@ -117,9 +121,8 @@ pub inline fn Runs.row_has_mark(self, y: Size) -> Bool {
   claim result == @marks.row_has_mark(y)
   claim never panics
 
-  run = @block_at(0, y)[y % block_rows]
-  proof run_finds_nearest(run, @marks, 0, y, 0)
-  run.row_has_mark()
+  proof finds_nearest(self, 0, y, 0)
+  @block_at(0, y)[y % block_rows].row_has_mark()
 }
 
 // Sweeps the rows from `top` on, into whole rows of blocks.

@@ -8,12 +8,15 @@
 // A strip of columns is searched at once, with a column in each lane. No search goes further than a
 // key can describe, so the time is linear. Columns that need more are left to columns.stet.
 
+part proofs/search
+
 import masks
 import parallel
 import cpu/simd512
-import ./grid { Grid }
+import ./grid { Grid, row_is_stored, squares_grow }
 import ./keys { Key, Scale }
-import ./runs { Block, Run, Runs, block_rows, run_cells }
+import ./marks { Marks, candidate_fits, index_fits }
+import ./runs { Block, Run, Runs, block_rows, finds_nearest, run_cells }
 
 const lanes = 16
 
@@ -38,6 +41,9 @@ pub fn sweep(
   edit squared: [u32],
   edit nearest: [u32],
 ) -> List<(Size, Size)> {
+  proved require runs.marks.grid == grid
+    and squared.size == runs.marks.mask.size
+    and nearest.size == squared.size
   claim every range in result { is_range(grid.width, range.0, range.1) }
 
   width = Size(grid.width)
@@ -49,14 +55,15 @@ pub fn sweep(
   parallel.each_index(bands, number => {
     edit band_squared = squared.chunk_up_to(number, band_rows * width)
     edit band_nearest = nearest.chunk_up_to(number, band_rows * width)
-    var band = Band.new(plan, number * band_rows)
-    for tile, edit done in is_done.chunk(number, tiles) {
-      left = tile * tile_columns
-      done = band.search_tile(plan, runs, left)
-      if done {
-        band.store_tile(plan, left, edit band_squared, edit band_nearest)
-      }
-    }
+    proof band_starts_on_grid(plan, number)
+    sweep_band(
+      plan,
+      runs,
+      number * band_rows,
+      edit is_done.chunk(number, tiles),
+      edit band_squared,
+      edit band_nearest,
+    )
   })
 
   var unfinished = List<(Size, Size)>()
@@ -75,6 +82,28 @@ pub fn sweep(
   unfinished
 }
 
+// Notes for each tile of the band whether it was finished.
+inline fn sweep_band(
+  plan: Plan,
+  runs: Runs,
+  top: Size,
+  edit is_done: [Bool],
+  edit squared: [u32],
+  edit nearest: [u32],
+) {
+  proved require plan.scale.grid == runs.marks.grid and top < plan.height and top % long_step == 0
+  proved require is_done.size == plan.width.ceil_div(tile_columns)
+
+  var band = Band.new(plan, top)
+  for tile, edit done in is_done {
+    invariant band.suits(plan) and band.top == top
+
+    left = tile * tile_columns
+    done = band.search_tile(plan, runs, left)
+    if done { band.store_tile(plan, left, edit squared, edit nearest) }
+  }
+}
+
 // Whether these columns are whole runs, but for the grid's last.
 pub spec fn is_range(width: Int, from: Int, to: Int) -> Bool {
   from <= to <= width and from % run_cells == 0 and (to % run_cells == 0 or to == width)
@@ -85,13 +114,26 @@ type Plan {
   height: Size,
   band_rows: Size,
   scale: Scale,
-  // The search gives up unless each key in every 32nd row is below this.
+  // The search gives up unless each cell in every 32nd row is nearer than this to a mark, which is
+  // when its key is below the limit.
+  length: ProofOnly<Int>,
   limit: Key,
   // No candidate is tried from more rows away than this.
   reach: Size,
   // The keys' parts for each offset in rows, from `-reach` to `reach`.
   downs: List<Key>,
 }
+  claim @width == @scale.grid.width and @height == @scale.grid.height
+  claim 0 < @band_rows <= max_band_rows and @band_rows % long_step == 0
+  claim @length > 0 and @limit == keys.lowest_key(@length)
+  claim @length + long_step / 2 * @scale.grid.spacing_y <= @scale.columns * @scale.grid.spacing_x
+  claim slack < @scale.rows and @length <= (@scale.rows - slack) * @scale.grid.spacing_y
+  claim @reach == min(@scale.rows, @height + slack) and @downs.size == 2 * @reach + 1
+  claim every i, part in @downs { part == @scale.down_part(i - @reach) }
+
+// A cell is within a long step of the rows that narrow its search, and rows are tried a block at a
+// time.
+const slack = long_step + block_rows
 
 // When the columns are more than this many times as far apart as the rows, a strip's answers have
 // too few rows in common, and the envelopes are quicker.
@@ -99,13 +141,15 @@ const max_stretch = 24
 
 // Returns none if the spacings don't suit a search.
 fn Plan.of(grid: Grid) -> Plan? {
+  proved require grid.height > 0
+  claim if result is some(plan) { plan.scale.grid == grid }
+  claim never panics
+
   scale = try Scale.of(grid)
   if grid.spacing_x > max_stretch * grid.spacing_y { return none }
 
   // A cell is within half a long step of a row that met the limit, so its own mark is nearer than
-  // any whose columns were cut short. It's within a whole one of the rows that narrow its search,
-  // and rows are tried a block at a time.
-  slack = long_step + block_rows
+  // any whose columns were cut short.
   length = min(
     Int(scale.columns * grid.spacing_x) - long_step / 2 * Int(grid.spacing_y),
     (scale.rows - slack) * Int(grid.spacing_y),
@@ -118,6 +162,7 @@ fn Plan.of(grid: Grid) -> Plan? {
     height: grid.height,
     band_rows: min(Int(grid.height).ceil_div(bands_wanted).round_up(long_step), max_band_rows),
     scale,
+    length: proof_only(length),
     limit: keys.lowest_at(u32(length)),
     reach,
     downs: List.filled_by(2 * reach + 1, i => scale.down(i - reach)),
@@ -137,6 +182,10 @@ type Band {
 }
 
 fn Band.new(plan: Plan, top: Size) -> Band {
+  proved require top < plan.height and top % long_step == 0
+  claim result.top == top and result.suits(plan)
+  claim never panics
+
   rows = min(plan.band_rows, plan.height - top)
   first_row = max(top - plan.reach, 0).round_down(block_rows)
   end_row = min(top + plan.band_rows + plan.reach, plan.height).round_up(block_rows)
@@ -153,11 +202,25 @@ fn Band.new(plan: Plan, top: Size) -> Band {
 
 // Returns false if some cell of the tile is too far from every mark.
 fn Band.search_tile(edit self, plan: Plan, runs: Runs, left: Size) -> Bool {
+  proved require plan.scale.grid == runs.marks.grid
+    and @suits(plan)
+    and left < plan.width
+    and left % tile_columns == 0
+  spec strips = min(plan.width - left, tile_columns).ceil_div(lanes)
+  claim @suits(plan) and if result { @has_keys(plan.scale, runs.marks, left, strips) }
+  claim never panics
+
   for number in 0..min(plan.width - left, tile_columns).ceil_div(lanes) {
+    invariant @suits(plan) and @has_keys(plan.scale, runs.marks, left, number)
+
     strip = Strip { left: left + number * lanes, top: @top, first_row: @first_row }
+    spec before = self
+    proof row_is_stored(@strip_size, min(plan.width, tile_columns).ceil_div(lanes), number)
     if not strip.search(plan, runs, edit @offers, edit @found.chunk(number, @strip_size)) {
       return false
     }
+
+    proof adds_strip(strip.goal(plan, runs), before, self, left, number)
   }
 
   true
@@ -174,99 +237,315 @@ simd fn Strip.search(
   edit offers: [Keys],
   edit found: [Keys],
 ) -> Bool {
+  spec goal = @goal(plan, runs)
+  proved require goal.is_valid() and goal.has_window(offers.size, found.size)
+  claim if result {
+    every i, row in found { goal.are_found(goal.top + i, row) }
+  }
+
+  claim never panics
+
   simd512.enable()
-  (scale, reach, limit) = (plan.scale, plan.reach, plan.limit)
-  downs = plan.downs[..]
 
-  // Rows are counted from `first_row` here. Those from `start` up to `end` have their offers.
+  // Rows are counted from `first_row` here. Those up to `end` have their offers, from as far up as
+  // any later search looks.
   top = @top - @first_row
-  var start = top, end = top
-
-  // The first row's search spreads both ways, until no row that's left could win.
+  var end = Size(top)
   var best = [u32.max_value(); lanes]
+  if not @search_around(plan, runs, edit offers, edit end, edit best) { return false }
+  found[0] = best
+  proof anchors_are_found(goal, top, best)
+
+  for done in 0..found.size - 1 by long_step {
+    invariant goal.can_go_on(top + done, best, offers, end)
+    invariant every i in 0..done + 1 { goal.are_found(top + i, found[i]) }
+
+    upper = top + done
+    lower = upper + min(long_step, found.size - 1 - done)
+    from = upper + least_rows_down(best)
+    spec above = best
+    proof rows_down_are_winners(goal, upper, best)
+
+    // The next full search starts where the last one's answers do.
+    if not @search_down(
+      plan,
+      runs,
+      from,
+      lower,
+      edit offers,
+      edit end,
+      edit best,
+      proof_only(upper),
+    ) {
+      return false
+    }
+
+    found[lower - top] = best
+    proof {
+      anchors_are_found(goal, lower, best)
+      rows_down_are_winners(goal, lower, best)
+    }
+
+    to = lower + most_rows_down(best) + 1
+    proof brackets(goal, upper, lower, from, to)
+    search_between(plan, offers, upper, from, to, edit found[done..lower - top], proof_only(goal))
+  }
+
+  true
+}
+
+// The first row's search spreads both ways, until no row that's left could win.
+inline fn Strip.search_around(
+  self,
+  plan: Plan,
+  runs: Runs,
+  edit offers: [Keys],
+  edit end: Size,
+  edit best: Keys,
+) -> Bool {
+  spec goal = @goal(plan, runs)
+  proved require goal.is_valid() and goal.has_window(offers.size, 1)
+  proved require end == goal.top and every key in best { key == u32.max_value() }
+  claim if result { goal.can_go_on(goal.top, best, offers, end) }
+  claim never panics
+
+  (reach, downs) = (plan.reach, plan.downs[..])
+  top = end
+  var start = top
   loop {
+    invariant 0 <= start <= top <= end <= offers.size
+      and start % block_rows == 0
+      and end % block_rows == 0
+    invariant top - start < reach and end - top < reach
+    invariant goal.has_offers(offers, start, end) and goal.are_lowest(top, start, end, best)
+
     looks_up = start > 0 and any_above(best, downs[reach + start - 1 - top])
     looks_down = end < offers.size and any_above(best, downs[reach + end - top])
     if not looks_up and not looks_down { break }
     if max(top - start, end - top) + block_rows >= reach { return false }
     if looks_up {
       start -= block_rows
-      @offer_block(scale, runs, start, edit offers)
+      @offer_block(plan.scale, runs, start, edit offers, proof_only(goal))
+      spec before = best
       best = lowest_in_block(best, offers[start..], downs[reach + start - top..])
+      proof adds_block(goal, offers, top, start + block_rows, end, start, before, best)
     }
 
     if looks_down {
-      @offer_block(scale, runs, end, edit offers)
+      @offer_block(plan.scale, runs, end, edit offers, proof_only(goal))
+      spec before = best
       best = lowest_in_block(best, offers[end..], downs[reach + end - top..])
+      proof adds_block(goal, offers, top, start, end, end, before, best)
       end += block_rows
     }
   }
 
-  if any_above(best, limit - 1) { return false }
-  found[0] = best
-
-  for done in 0..found.size - 1 by long_step {
-    upper = top + done
-    lower = upper + min(long_step, found.size - 1 - done)
-    from = upper + least_rows_down(best)
-
-    // The next full search starts where the last one's answers do.
-    best = [u32.max_value(); lanes]
-    var row = from.round_down(block_rows)
-    while row < offers.size and (row <= lower or any_above(best, downs[reach + row - lower])) {
-      if row - lower + block_rows >= reach { return false }
-      if row == end {
-        @offer_block(scale, runs, end, edit offers)
-        end += block_rows
-      }
-
-      best = lowest_in_block(best, offers[row..], downs[reach + row - lower..])
-      row += block_rows
-    }
-
-    if any_above(best, limit - 1) { return false }
-    found[lower - top] = best
-    to = lower + most_rows_down(best) + 1
-
-    steps = (lower - upper) / short_step
-    var ends = [(from, to); 5]
-    middles = lowest_between<3>(
-      offers[from..to],
-      downs[reach + from - upper - 3 * short_step..],
-      short_step,
-    )
-    for i in 0..3 {
-      y = upper + (i + 1) * short_step
-      if i + 1 < steps {
-        found[y - top] = middles[i]
-        ends[i].1 = y + most_rows_down(middles[i]) + 1
-        ends[i + 1].0 = y + least_rows_down(middles[i])
-      }
-    }
-
-    for i in 0..steps {
-      y = upper + i * short_step
-      (first, last) = ends[i]
-      rest = lowest_between<7>(offers[first..last], downs[reach + first - y - 7..], 1)
-      edit between = found[y - top + 1..y - top + 8]
-      for r in 0..7 { between[r] = rest[r] }
-    }
+  if any_above(best, plan.limit - 1) { return false }
+  prove every k in 0..lanes {
+    goal.is_anchor(k, top, best[k]) and start <= goal.winner(k, top) < end
+  } by {
+    finds_anchor(goal, k, offers.size, top, start, end, best[k])
   }
 
   true
 }
 
-inline fn Strip.offer_block(self, scale: Scale, runs: Runs, row: Size, edit offers: [Keys]) {
+// Searches in full for row `lower`, from row `from` down until no row that's left could win.
+inline fn Strip.search_down(
+  self,
+  plan: Plan,
+  runs: Runs,
+  from: Int,
+  lower: Size,
+  edit offers: [Keys],
+  edit end: Size,
+  edit best: Keys,
+  upper: ProofOnly<Int>,
+) -> Bool {
+  spec goal = @goal(plan, runs)
+  proved require goal.is_valid() and goal.has_window(offers.size, lower - goal.top + 1)
+  proved require goal.top <= upper < lower <= upper + long_step
+    and goal.can_go_on(upper, best, offers, end)
+  proved require goal.is_first_winner(upper, from)
+  claim if result {
+    goal.can_go_on(lower, best, offers, end) and goal.has_offers(offers, from, end)
+  }
+
+  claim never panics
+
+  (reach, downs) = (plan.reach, plan.downs[..])
+  spec first = block_start(from)
+  prove 0 <= first < end
+    and goal.has_offers(offers, first, end)
+    and lower - reach <= first < lower + reach - block_rows
+  prove every k in 0..lanes { from <= goal.winner(k, lower) } by {
+    winners_descend(goal, k, upper, lower)
+  }
+
+  best = [u32.max_value(); lanes]
+  var row = from.round_down(block_rows)
+  while row < offers.size and (row <= lower or any_above(best, downs[reach + row - lower])) {
+    invariant first <= row <= end <= offers.size and row % block_rows == 0 and end % block_rows == 0
+    invariant row - lower < reach
+    invariant goal.has_offers(offers, first, end) and goal.are_lowest(lower, first, row, best)
+
+    if row - lower + block_rows >= reach { return false }
+    if row == end {
+      @offer_block(plan.scale, runs, end, edit offers, proof_only(goal))
+      end += block_rows
+    }
+
+    spec before = best
+    best = lowest_in_block(best, offers[row..], downs[reach + row - lower..])
+    proof adds_block(goal, offers, lower, first, row, row, before, best)
+    row += block_rows
+  }
+
+  if any_above(best, plan.limit - 1) { return false }
+  prove every k in 0..lanes {
+    goal.is_anchor(k, lower, best[k]) and first <= goal.winner(k, lower) < row
+  } by {
+    finds_anchor(goal, k, offers.size, lower, first, row, best[k])
+  }
+
+  true
+}
+
+// Finds the keys between two rows that were searched in full, whose answers are all in the rows
+// from `from` up to `to`. `found` starts with row `upper`, and stops just before the other.
+inline fn search_between(
+  plan: Plan,
+  offers: [Keys],
+  upper: Size,
+  from: Int,
+  to: Int,
+  edit found: [Keys],
+  goal: ProofOnly<Search>,
+) {
+  spec lower = upper + (old found).size
+  proved require identical(goal.plan, plan)
+    and goal.is_valid()
+    and goal.has_offers(offers, from, to)
+  proved require 0 < found.size <= long_step
+    and found.size % short_step == 0
+    and goal.are_found(upper, found[0])
+  proved require goal.are_anchors(upper, lower) and goal.has_winners(upper, lower, from, to)
+  proved require upper + long_step - plan.reach
+    <= from
+    < to
+    <= min(upper + plan.reach, goal.bottom())
+  claim every i, row in found { goal.are_found(upper + i, row) }
+  claim never panics
+
+  (reach, downs) = (plan.reach, plan.downs[..])
+  steps = found.size / short_step
+  var ends = [(from, to); 5]
+  middles =
+    lowest_between<3>(offers[from..to], downs[reach + from - upper - 3 * short_step..], short_step)
+  for i in 0..3 {
+    invariant every j in 0..5 { from <= ends[j].0 and ends[j].1 <= to }
+    invariant every j in 0..steps {
+      goal.starts_by(upper + j * short_step, ends[j].0)
+        and goal.ends_by(upper + (j + 1) * short_step, ends[j].1)
+    }
+
+    invariant every j in 0..min(i + 1, steps) {
+      goal.are_found(upper + j * short_step, found[j * short_step])
+    }
+
+    y = upper + (i + 1) * short_step
+    if i + 1 < steps {
+      proof finds_between(
+        goal,
+        offers,
+        upper,
+        lower,
+        y,
+        from,
+        to,
+        reach + from - upper - 3 * short_step,
+        (2 - i) * short_step,
+        middles[i],
+      )
+      proof rows_down_are_winners(goal, y, middles[i])
+      found[y - upper] = middles[i]
+      ends[i].1 = y + most_rows_down(middles[i]) + 1
+      ends[i + 1].0 = y + least_rows_down(middles[i])
+    }
+  }
+
+  for i in 0..steps {
+    invariant every j in 0..steps {
+      goal.are_found(upper + j * short_step, found[j * short_step])
+    }
+
+    invariant every j in 0..i * short_step { goal.are_found(upper + j, found[j]) }
+
+    y = upper + i * short_step
+    (first, last) = ends[i]
+    proof brackets(goal, y, y + short_step, first, last)
+    rest = lowest_between<7>(offers[first..last], downs[reach + first - y - 7..], 1)
+    prove every r in 0..7 { goal.are_found(y + 1 + r, rest[r]) } by {
+      finds_between(
+        goal,
+        offers,
+        upper,
+        lower,
+        y + 1 + r,
+        first,
+        last,
+        reach + first - y - 7,
+        6 - r,
+        rest[r],
+      )
+    }
+
+    edit between = found[y - upper + 1..y - upper + 8]
+    for r in 0..7 { between[r] = rest[r] }
+  }
+}
+
+inline fn Strip.offer_block(
+  self,
+  scale: Scale,
+  runs: Runs,
+  row: Size,
+  edit offers: [Keys],
+  goal: ProofOnly<Search>,
+) {
+  proved require identical(goal, @goal(goal.plan, runs))
+    and identical(goal.plan.scale, scale)
+    and goal.is_valid()
+  proved require row % block_rows == 0 and row + block_rows <= min(offers.size, goal.bottom())
+  claim goal.has_offers(offers, row, row + block_rows)
+  claim every other, keys_now in offers {
+    row <= other < row + block_rows or keys_now == (old offers)[other]
+  }
+
+  claim never panics
+
   block = runs.block_at(@left, @first_row + row)
   first = u32(@left % run_cells)
   edit rows = offers[row..row + block_rows]
+  prove every i in 0..block_rows {
+    every k in 0..lanes {
+      scale.across(block[i], first +% u32(k)) == goal.offer(k, row + i)
+    }
+  } by {
+    run_gives_offer(goal, k, row + i)
+  }
 
   // Most blocks are all floor, and their offers take half the work.
   var marks: u32 = 0
   for run in block { marks |= run.marks }
   if marks == 0 {
     for i in 0..block_rows {
+      invariant every j in 0..i {
+        every k in 0..lanes { rows[j][k] == goal.offer(k, row + j) }
+      }
+
       run = Run { ..block[i], marks: 0 }
+      prove run == block[i]
       for k in 0..lanes { rows[i][k] = scale.across(run, first +% u32(k)) }
     }
 
@@ -274,20 +553,34 @@ inline fn Strip.offer_block(self, scale: Scale, runs: Runs, row: Size, edit offe
   }
 
   for i in 0..block_rows {
+    invariant every j in 0..i {
+      every k in 0..lanes { rows[j][k] == goal.offer(k, row + j) }
+    }
+
     run = block[i]
     for k in 0..lanes { rows[i][k] = scale.across(run, first +% u32(k)) }
   }
 }
 
-inline fn any_above(row: Keys, bound: Key) -> Bool { masks.bitmask_x16(k => row[k] > bound) != 0 }
+inline fn any_above(row: Keys, bound: Key) -> Bool {
+  claim result == any key in row { key > bound }
+
+  masks.bitmask_x16(k => row[k] > bound) != 0
+}
 
 inline fn least_rows_down(row: Keys) -> Int {
+  claim (every key in row { result <= keys.rows_down(key) })
+    and any key in row { result == keys.rows_down(key) }
+
   var least = i32.max_value()
   for k in 0..lanes { least = min(least, keys.rows_down(row[k])) }
   least
 }
 
 inline fn most_rows_down(row: Keys) -> Int {
+  claim (every key in row { result >= keys.rows_down(key) })
+    and any key in row { result == keys.rows_down(key) }
+
   var most = i32.min_value()
   for k in 0..lanes { most = max(most, keys.rows_down(row[k])) }
   most
@@ -295,9 +588,17 @@ inline fn most_rows_down(row: Keys) -> Int {
 
 // The lowest of `best` and the keys from a block of rows.
 inline fn lowest_in_block(best: Keys, offers: [Keys], downs: [Key]) -> Keys {
+  claim every k in 0..lanes {
+    result[k] == min(best[k], lowest_sum(offers, downs, 0, k, block_rows))
+  }
+
   (rows, parts) = (offers[..block_rows], downs[..block_rows])
   var lowest = best
   for i in 0..block_rows {
+    invariant every k in 0..lanes {
+      lowest[k] == min(best[k], lowest_sum(offers, downs, 0, k, i))
+    }
+
     for k in 0..lanes { lowest[k] = min(lowest[k], rows[i][k] +% parts[i]) }
   }
 
@@ -307,10 +608,22 @@ inline fn lowest_in_block(best: Keys, offers: [Keys], downs: [Key]) -> Keys {
 // The lowest keys for n rows that are `step` apart. `downs` starts with the part for the first
 // offer as the last of those rows sees it.
 inline fn lowest_between<n>(offers: [Keys], downs: [Key], step: Size) -> [Keys; n] {
+  claim every r in 0..n {
+    are_lowest_sums(offers, downs, (n - 1 - r) * step, offers.size, result[r])
+  }
+
   parts = downs[..offers.size + (n - 1) * step]
   var lowest = [[u32.max_value(); lanes]; n]
   for i, offer in offers {
+    invariant every r in 0..n {
+      are_lowest_sums(offers, downs, (n - 1 - r) * step, i, lowest[r])
+    }
+
     for r in 0..n {
+      invariant every j in 0..n {
+        are_lowest_sums(offers, downs, (n - 1 - j) * step, if j < r { i + 1 } else { i }, lowest[j])
+      }
+
       part = parts[i + (n - 1 - r) * step]
       for k in 0..lanes { lowest[r][k] = min(lowest[r][k], offer[k] +% part) }
     }

@@ -86,3 +86,8 @@ pub proof fn key_gives_mark(
   prove has_root(scale.grid.spacing_x, scale.root_factor, u32(columns))
   prove whole_root(u32(scale.grid.squared_offset(columns, 0)), scale.root_factor) == columns
 }
+
+pub proof fn lower_is_nearer(a: Key, b: Key) {
+  require rows_down(a) != rows_down(b)
+  claim (a <= b) == ((squared_distance(a), rows_down(a)) <= (squared_distance(b), rows_down(b)))
+}

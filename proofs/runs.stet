@@ -101,18 +101,25 @@ proof fn band_is_in_place(marks: Marks, across: Int, above: Size, i: Size, block
     and (above * across + i) % across == i % across
 }
 
-proof fn block_is_stored(runs: Runs, column: Size, row: Size) {
-  require column < Int(runs.marks.grid.width).ceil_div(run_cells),
-    row < Int(runs.marks.grid.height).ceil_div(block_rows)
+proof fn block_is_stored(runs: Runs, x: Size, y: Size) {
+  require runs.has_cell(x, y)
 
-  spec at = row * runs.across + column
-  claim runs.across <= max_side and 0 <= at < runs.blocks.size and every i, run in runs.blocks[at] {
-    run.describes(runs.marks, column * run_cells, row * block_rows + i)
-  }
+  spec at = y / block_rows * runs.across + x / run_cells
+  claim 0 <= at < runs.blocks.size
+    and every i, run in runs.blocks[at] { run == runs.run_at(x, y.round_down(block_rows) + i) }
 
+  row_is_stored(runs.across, Int(runs.marks.grid.height).ceil_div(block_rows), y / block_rows)
+}
+
+proof fn run_is_right(runs: Runs, x: Size, y: Size) {
+  require runs.has_cell(x, y)
+  claim runs.run_at(x, y).describes(runs.marks, x.round_down(run_cells), y)
+
+  block_is_stored(runs, x, y)
   unfold are_blocks(runs.marks, runs.across, runs.blocks)
-  index_splits(row, column, runs.across)
-  row_is_stored(runs.across, Int(runs.marks.grid.height).ceil_div(block_rows), row)
+  index_splits(y / block_rows, x / run_cells, runs.across)
+  prove runs.run_at(x, y)
+    == runs.blocks[y / block_rows * runs.across + x / run_cells][y % block_rows]
 }
 
 proof fn keeps_first_bits(bits: u32, count: Int) {
@@ -201,8 +208,10 @@ proof fn looks_right(run: Run, k: u32) {
 }
 
 // What a run says about its kth cell is the truth about the whole row.
-pub proof fn run_finds_nearest(run: Run, marks: Marks, left: Size, y: Int, k: u32) {
-  require run.describes(marks, left, y), k < run_cells, left + run_cells <= max_side
+pub proof fn finds_nearest(runs: Runs, within: Size, y: Size, k: u32) {
+  spec (run, marks, left) = (runs.run_at(within, y), runs.marks, within.round_down(run_cells))
+
+  require runs.has_cell(within, y), k < run_cells
 
   spec (to_left, to_right) = (Int(run.to_left(k)), Int(run.to_right(k)))
   claim run.row_has_mark() == marks.row_has_mark(y)
@@ -213,6 +222,7 @@ pub proof fn run_finds_nearest(run: Run, marks: Marks, left: Size, y: Int, k: u3
     marks.across(left + k, y) == max_side and min(to_left, to_right) >= max_side
   }
 
+  run_is_right(runs, within, y)
   unfold run.describes(marks, left, y)
   looks_left(run, k)
   looks_right(run, k)
