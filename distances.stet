@@ -1,9 +1,12 @@
 // Exact distances from the marked cells of a mask. A mask has a byte for each cell, and any byte
 // but 0 marks it.
 
+part proofs/distances
+
 import cpu/simd512
 import ./columns
-import ./grid { Grid, Length, Refusal, is_wrong_size }
+import ./grid { Grid, Length, Refusal, cell_is_on_grid, is_wrong_size, squares_grow }
+import ./marks { Marks, candidate_fits }
 import ./ridge
 import ./runs { Runs }
 import ./search
@@ -41,11 +44,13 @@ export fn measure(grid: Grid, mask: [u8], edit squared: [u32], edit nearest: [u3
     }
   }
 
-  tested claim if succeeds {
+  claim if succeeds {
     every cell, found in nearest {
       is_nearest(grid, mask, cell, found) and squared[cell] == grid.squared_distance(cell, found)
     }
   }
+
+  claim never panics
 
   if not grid.is_measurable() { fail :could_overflow }
   grid.check_size(mask.size)
@@ -55,8 +60,22 @@ export fn measure(grid: Grid, mask: [u8], edit squared: [u32], edit nearest: [u3
   if not mask.any(mark => mark != 0) { fail :nothing_marked }
 
   runs = Runs.sweep(grid, mask)
-  for (from, to) in search.sweep(grid, runs, edit squared, edit nearest) {
+  unfinished = search.sweep(grid, runs, edit squared, edit nearest)
+  for i, (from, to) in unfinished {
+    invariant every cell in 0..mask.size {
+      runs.marks.is_answer_at(cell, squared[cell], nearest[cell])
+        or any later in i..unfinished.size {
+          unfinished[later].0 <= cell % grid.width < unfinished[later].1
+        }
+    }
+
     columns.sweep(grid, runs, from, to, edit squared, edit nearest)
+  }
+
+  prove every cell, found in nearest {
+    is_nearest(grid, mask, cell, found) and squared[cell] == grid.squared_distance(cell, found)
+  } by {
+    answer_is_nearest(runs.marks, cell, squared[cell], found)
   }
 }
 

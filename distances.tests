@@ -1,5 +1,3 @@
-// The claims on `measure` judge every call that's made here, against a search of all the cells.
-
 import ./samples { Outline, Sample, drawn }
 
 data Measured { squared: List<u32>, nearest: List<u32> }
@@ -52,17 +50,30 @@ test "a grid with no cells has nothing to write" {
   expect measured(Sample { grid, mask: [] }).squared.is_empty()
 }
 
+// Whether the answers are those of a search of all the marks, in which the first of a tie wins.
+fn agrees(sample: Sample) -> Bool {
+  Sample { grid, mask } = sample
+  marked = List.filled_by(mask.size, cell => cell).filter(cell => mask[cell] != 0)
+  Measured { squared, nearest } = measured(sample)
+  for cell, found in nearest {
+    if marked.min_by(other => samples.squared_distance(grid, cell, other)) != Int(found) {
+      return false
+    }
+
+    if squared[cell] != samples.squared_distance(grid, cell, found) { return false }
+  }
+
+  true
+}
+
 test "every mask of a small grid" {
   grid = Grid { width: 2, height: 4, spacing_x: each(1, 2) }
-  for bits in 1..256 { expect measured(samples.from_bits(grid, bits)) succeeds }
+  for bits in 1..256 { expect agrees(samples.from_bits(grid, bits)) }
 }
 
 test "generated masks" {
-  set_max_claim_steps(1_000_000_000)
   outline = each(Outline.all)
-  for seed in 0..40 {
-    expect measured(samples.generated(outline, u32(seed))) succeeds
-  }
+  for seed in 0..40 { expect agrees(samples.generated(outline, u32(seed))) }
 }
 
 fn within(radius: Length) -> [u8; 5] {

@@ -41,7 +41,6 @@ test "a gap prunes the branches into a room's corners" {
 }
 
 test "the ridge is never on a wall" {
-  set_max_claim_steps(1_000_000_000)
   outline = each(Outline.all)
   for seed in 0..30 {
     sample = samples.generated(outline, u32(seed))

@@ -45,6 +45,12 @@ pub fn sweep(
     and squared.size == runs.marks.mask.size
     and nearest.size == squared.size
   claim every range in result { is_range(grid.width, range.0, range.1) }
+  claim every cell in 0..squared.size {
+    runs.marks.is_answer_at(cell, squared[cell], nearest[cell])
+      or has_column(result, cell % runs.marks.grid.width)
+  }
+
+  claim never panics
 
   width = Size(grid.width)
   tiles = width.ceil_div(tile_columns)
@@ -53,33 +59,84 @@ pub fn sweep(
   bands = Int(grid.height).ceil_div(band_rows)
   var is_done = List.filled(bands * tiles, false)
   parallel.each_index(bands, number => {
+    invariant every cell in 0..min(number * band_rows * width, squared.size) {
+      runs.marks.is_answer_at(cell, squared[cell], nearest[cell])
+        or is_left(is_done, tiles, number, cell % width / tile_columns)
+    }
+
+    proof {
+      band_starts_on_grid(plan, number)
+      band_is_stored(plan, number)
+      row_is_stored(tiles, bands, number)
+    }
+
+    spec before = is_done
     edit band_squared = squared.chunk_up_to(number, band_rows * width)
     edit band_nearest = nearest.chunk_up_to(number, band_rows * width)
-    proof band_starts_on_grid(plan, number)
+    edit band_is_done = is_done.chunk(number, tiles)
     sweep_band(
       plan,
       runs,
       number * band_rows,
-      edit is_done.chunk(number, tiles),
+      edit band_is_done,
       edit band_squared,
       edit band_nearest,
     )
+    proof stays_left(before, is_done, tiles, number)
   })
 
+  unfinished_columns(is_done, bands, width)
+}
+
+// The ranges of columns whose tiles weren't finished in every band.
+fn unfinished_columns(is_done: [Bool], bands: Size, width: Size) -> List<(Size, Size)> {
+  spec count = width.ceil_div(tile_columns)
+  proved require is_done.size == bands * count
+  claim every range in result { is_range(width, range.0, range.1) }
+  claim every x in 0..width {
+    has_column(result, x) or not is_left(is_done, count, bands, x / tile_columns)
+  }
+
+  claim never panics
+
+  tiles = width.ceil_div(tile_columns)
   var unfinished = List<(Size, Size)>()
   for tile in 0..tiles {
-    invariant every range in unfinished { is_range(width, range.0, range.1) }
+    invariant unfinished.size <= tile
+      and every range in unfinished { is_range(width, range.0, range.1) }
+    invariant every x in 0..min(tile * tile_columns, width) {
+      has_column(unfinished, x) or not is_left(is_done, tiles, bands, x / tile_columns)
+    }
 
-    if is_done.chunks(tiles).all(band => band[tile]) { continue }
+    if is_finished(is_done, tiles, bands, tile) { continue }
     (from, to) = (tile * tile_columns, min((tile + 1) * tile_columns, width))
+    spec before = unfinished
     if edit unfinished.last() is some(last) and last.1 == from {
       last.1 = to
     } else {
       unfinished.push((from, to))
     }
+
+    prove every i, range in before { unfinished[i].0 == range.0 and unfinished[i].1 >= range.1 }
+    prove unfinished[unfinished.size - 1].0 <= from and unfinished[unfinished.size - 1].1 == to
   }
 
   unfinished
+}
+
+fn is_finished(is_done: [Bool], tiles: Size, bands: Size, tile: Size) -> Bool {
+  proved require is_done.size == bands * tiles and tile < tiles
+  claim result == not is_left(is_done, tiles, bands, tile)
+  claim never panics
+
+  for band in 0..bands {
+    invariant not is_left(is_done, tiles, band, tile)
+
+    proof row_is_stored(tiles, bands, band)
+    if not is_done[band * tiles + tile] { return false }
+  }
+
+  true
 }
 
 // Notes for each tile of the band whether it was finished.
@@ -93,20 +150,32 @@ inline fn sweep_band(
 ) {
   proved require plan.scale.grid == runs.marks.grid and top < plan.height and top % long_step == 0
   proved require is_done.size == plan.width.ceil_div(tile_columns)
+  proved require squared.size == min(plan.band_rows, plan.height - top) * plan.width
+    and nearest.size == squared.size
+  claim has_tiles(runs.marks, top, is_done, is_done.size, squared, nearest)
+  claim never panics
 
   var band = Band.new(plan, top)
   for tile, edit done in is_done {
-    invariant band.suits(plan) and band.top == top
+    invariant band.suits(plan)
+      and band.top == top
+      and has_tiles(runs.marks, top, is_done, tile, squared, nearest)
 
     left = tile * tile_columns
     done = band.search_tile(plan, runs, left)
-    if done { band.store_tile(plan, left, edit squared, edit nearest) }
+    if done {
+      band.store_tile(plan, left, edit squared, edit nearest, runs.marks)
+    }
   }
 }
 
 // Whether these columns are whole runs, but for the grid's last.
 pub spec fn is_range(width: Int, from: Int, to: Int) -> Bool {
   from <= to <= width and from % run_cells == 0 and (to % run_cells == 0 or to == width)
+}
+
+pub spec fn has_column(ranges: [(Size, Size)], x: Int) -> Bool {
+  any range in ranges { range.0 <= x < range.1 }
 }
 
 type Plan {
@@ -318,6 +387,7 @@ inline fn Strip.search_around(
       and end % block_rows == 0
     invariant top - start < reach and end - top < reach
     invariant goal.has_offers(offers, start, end) and goal.are_lowest(top, start, end, best)
+    decreases start + offers.size - end
 
     looks_up = start > 0 and any_above(best, downs[reach + start - 1 - top])
     looks_down = end < offers.size and any_above(best, downs[reach + end - top])
@@ -632,38 +702,125 @@ inline fn lowest_between<n>(offers: [Keys], downs: [Key], step: Size) -> [Keys; 
   lowest
 }
 
-simd fn Band.store_tile(self, plan: Plan, left: Size, edit squared: [u32], edit nearest: [u32]) {
+simd fn Band.store_tile(
+  self,
+  plan: Plan,
+  left: Size,
+  edit squared: [u32],
+  edit nearest: [u32],
+  marks: ProofOnly<Marks>,
+) {
   require squared.size == nearest.size
+  proved require plan.scale.grid == marks.grid
+    and @suits(plan)
+    and left < plan.width
+    and squared.size == @rows * plan.width
+  proved require @has_keys(
+    plan.scale,
+    marks,
+    left,
+    min(plan.width - left, tile_columns).ceil_div(lanes),
+  )
+  claim every cell in 0..squared.size {
+    if left <= cell % marks.grid.width < left + tile_columns {
+      marks.is_answer_at(@top * plan.width + cell, squared[cell], nearest[cell])
+    }
+  }
+
+  claim marks.keeps_others(left, left + tile_columns, old squared, squared)
+  claim marks.keeps_others(left, left + tile_columns, old nearest, nearest)
+  claim never panics
 
   simd512.enable()
-  (scale, width, strip_size) = (plan.scale, plan.width, @strip_size)
+  width = plan.width
   columns = min(width - left, tile_columns)
   for y in 0..@rows {
-    at = y * width + left
-    first_cell = u32(@top * width + at)
-    edit squared_row = squared[at..at + columns]
-    edit nearest_row = nearest[at..at + columns]
-    for strip in 0..columns / lanes {
-      x = strip * lanes
-      squared_row.prefetch(x + width)
-      nearest_row.prefetch(x + width)
-      row = @found[strip * strip_size + y]
-      for k in 0..lanes { squared_row[x + k] = keys.squared_distance(row[k]) }
-      for k in 0..lanes {
-        nearest_row[x + k] = scale.nearest(row[k], first_cell +% u32.wrap(x) +% u32(k))
+    invariant every cell in 0..y * width {
+      if left <= cell % width < left + tile_columns {
+        marks.is_answer_at(@top * width + cell, squared[cell], nearest[cell])
       }
     }
 
-    x = columns / lanes * lanes
-    if x == columns { continue }
-    row = @found[x / lanes * strip_size + y]
-    var distances = [u32(0); lanes], cells = [u32(0); lanes]
-    for k in 0..lanes { distances[k] = keys.squared_distance(row[k]) }
-    for k in 0..lanes {
-      cells[k] = scale.nearest(row[k], first_cell +% u32.wrap(x) +% u32(k))
+    invariant marks.keeps_others(left, left + tile_columns, old squared, squared)
+    invariant marks.keeps_others(left, left + tile_columns, old nearest, nearest)
+
+    proof {
+      row_is_stored(width, @rows, y)
+      index_fits(marks, left, @top + y)
     }
 
-    squared_row[x..].copy_from(distances[..columns - x])
-    nearest_row[x..].copy_from(cells[..columns - x])
+    at = y * width + left
+    @store_row(
+      plan,
+      y,
+      u32(@top * width + at),
+      edit squared[at..at + columns],
+      edit nearest[at..at + columns],
+    )
+    prove every cell in at..at + columns {
+      marks.is_answer_at(@top * width + cell, squared[cell], nearest[cell])
+    } by {
+      key_is_answer(self, plan.scale, marks, left, cell - at, y, squared[cell], nearest[cell])
+    }
+  }
+}
+
+inline fn Band.store_row(
+  self,
+  plan: Plan,
+  y: Size,
+  first_cell: u32,
+  edit squared: [u32],
+  edit nearest: [u32],
+) {
+  proved require @suits(plan)
+    and y < @rows
+    and nearest.size == squared.size
+    and squared.size <= min(plan.width, tile_columns)
+  claim every x in 0..squared.size {
+    @is_stored(plan.scale, first_cell, x, y, squared[x], nearest[x])
+  }
+
+  claim never panics
+
+  (scale, width, strip_size, columns) = (plan.scale, plan.width, @strip_size, squared.size)
+  for strip in 0..columns / lanes {
+    invariant every x in 0..strip * lanes {
+      @is_stored(scale, first_cell, x, y, squared[x], nearest[x])
+    }
+
+    x = strip * lanes
+    squared.prefetch(x + width)
+    nearest.prefetch(x + width)
+    proof row_is_stored(strip_size, min(width, tile_columns).ceil_div(lanes), strip)
+    row = @found[strip * strip_size + y]
+    for k in 0..lanes { squared[x + k] = keys.squared_distance(row[k]) }
+    for k in 0..lanes {
+      nearest[x + k] = scale.nearest(row[k], first_cell +% u32.wrap(x) +% u32(k))
+    }
+
+    prove every each in x..x + lanes {
+      @is_stored(scale, first_cell, each, y, squared[each], nearest[each])
+    } by {
+      is_lane_stored(self, scale, first_cell, strip, each - x, y, squared[each], nearest[each])
+    }
+  }
+
+  x = columns / lanes * lanes
+  if x == columns { return }
+  proof row_is_stored(strip_size, min(width, tile_columns).ceil_div(lanes), x / lanes)
+  row = @found[x / lanes * strip_size + y]
+  var distances = [u32(0); lanes], cells = [u32(0); lanes]
+  for k in 0..lanes { distances[k] = keys.squared_distance(row[k]) }
+  for k in 0..lanes {
+    cells[k] = scale.nearest(row[k], first_cell +% u32.wrap(x) +% u32(k))
+  }
+
+  squared[x..].copy_from(distances[..columns - x])
+  nearest[x..].copy_from(cells[..columns - x])
+  prove every each in x..columns {
+    @is_stored(scale, first_cell, each, y, squared[each], nearest[each])
+  } by {
+    is_lane_stored(self, scale, first_cell, x / lanes, each - x, y, squared[each], nearest[each])
   }
 }

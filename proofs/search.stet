@@ -638,3 +638,123 @@ proof fn adds_strip(goal: Search, before: Band, after: Band, left: Int, number: 
     }
   }
 }
+
+// Whether these are what the key says for the tile's xth cell in row y.
+spec fn Band.is_stored(
+  self,
+  scale: Scale,
+  first_cell: u32,
+  x: Int,
+  y: Int,
+  squared: u32,
+  nearest: u32,
+) -> Bool {
+  opaque
+  key = @key(x / lanes, y, x % lanes)
+  squared == keys.squared_distance(key) and nearest == scale.nearest(key, u32.wrap(first_cell + x))
+}
+
+proof fn is_lane_stored(
+  band: Band,
+  scale: Scale,
+  first_cell: u32,
+  strip: Size,
+  k: Size,
+  y: Int,
+  squared: u32,
+  nearest: u32,
+) {
+  spec key = band.key(strip, y, k)
+
+  require k < lanes, strip < tile_columns, squared == keys.squared_distance(key)
+  require nearest == scale.nearest(key, first_cell +% u32.wrap(strip * lanes) +% u32(k))
+
+  claim band.is_stored(scale, first_cell, strip * lanes + k, y, squared, nearest)
+
+  unfold band.is_stored(scale, first_cell, strip * lanes + k, y, squared, nearest)
+  prove first_cell +% u32.wrap(strip * lanes) +% u32(k) == u32.wrap(first_cell + strip * lanes + k)
+  prove band.key((strip * lanes + k) / lanes, y, (strip * lanes + k) % lanes) == key
+}
+
+proof fn key_is_answer(
+  band: Band,
+  scale: Scale,
+  marks: Marks,
+  left: Size,
+  x: Size,
+  y: Size,
+  squared: u32,
+  nearest: u32,
+) {
+  spec (width, row) = (Int(marks.grid.width), band.top + y)
+  spec columns = min(width - left, tile_columns)
+
+  require x < columns,
+    y < band.rows,
+    row < marks.grid.height,
+    band.has_keys(scale, marks, left, columns.ceil_div(lanes))
+  require band.is_stored(scale, u32.wrap(row * width + left), x, y, squared, nearest)
+
+  claim marks.is_answer_at(row * width + left + x, squared, nearest)
+
+  key = band.key(x / lanes, y, x % lanes)
+  index_splits(row, left + x, width)
+  index_fits(marks, left + x, row)
+  unfold band.is_stored(scale, u32.wrap(row * width + left), x, y, squared, nearest)
+  prove is_key(scale, marks, left + x, row, key)
+  unfold is_key(scale, marks, left + x, row, key)
+  prove u32.wrap(u32.wrap(row * width + left) + x) == u32.wrap(row * width + left + x)
+}
+
+// Whether the band's cells have their answers, in those of the first `count` tiles that are done.
+spec fn has_tiles(
+  marks: Marks,
+  top: Int,
+  is_done: [Bool],
+  count: Int,
+  squared: [u32],
+  nearest: [u32],
+) -> Bool {
+  count <= is_done.size and nearest.size == squared.size and every cell in 0..squared.size {
+    tile = cell % marks.grid.width / tile_columns
+    if tile < count and is_done[tile] {
+      marks.is_answer_at(top * marks.grid.width + cell, squared[cell], nearest[cell])
+    } else {
+      true
+    }
+  }
+}
+
+// Whether any of the first `bands` bands left this tile unfinished.
+spec fn is_left(is_done: [Bool], tiles: Int, bands: Int, tile: Int) -> Bool {
+  any band in 0..bands {
+    0 <= band * tiles + tile < is_done.size and not is_done[band * tiles + tile]
+  }
+}
+
+proof fn stays_left(before: [Bool], after: [Bool], tiles: Size, band: Size) {
+  require after.size == before.size,
+    band * tiles + tiles <= after.size,
+    every i in 0..band * tiles { after[i] == before[i] }
+  claim every tile in 0..tiles {
+    is_left(after, tiles, band + 1, tile)
+      == (is_left(before, tiles, band, tile) or not after[band * tiles + tile])
+  } by {
+    prove every other in 0..band { 0 <= other * tiles and other * tiles + tiles <= band * tiles }
+  }
+}
+
+proof fn band_is_stored(plan: Plan, number: Size) {
+  spec (top, width) = (number * plan.band_rows, plan.width)
+  spec size = min(plan.band_rows, plan.height - top) * width
+
+  require top < plan.height, width > 0
+
+  claim number <= top * width < width * plan.height
+    and size == min(plan.band_rows * width, width * plan.height - top * width)
+  claim every cell in top * width..top * width + size {
+    (cell - top * width) % width == cell % width
+  } by {
+    index_splits(top + (cell - top * width) / width, (cell - top * width) % width, width)
+  }
+}
