@@ -9,8 +9,8 @@ part proofs/columns
 
 import masks
 import ./envelope { Candidate, Envelope, first_row, is_added, is_convex, owner }
-import ./grid { Grid, row_is_stored, sides_are_short }
-import ./marks { Marks, candidate_fits, offset_fits }
+import ./grid { Grid, offset_fits, row_is_stored, sides_are_short }
+import ./marks { Marks, candidate_fits }
 import ./packed { column_of, pack, row_of, squared_between, squared_gap }
 import ./runs { Runs, block_rows, finds_nearest, run_cells }
 
@@ -208,7 +208,7 @@ simd fn Strip.add_contenders(self, edit envelopes: [Envelope]) {
       continue
     }
 
-    proof offset_fits(@marks, 0, y)
+    proof offset_fits(@marks.grid, 0, y)
     down = squared_gap(0, u32(y), @grid.spacing_y)
     ruled_out = @ruled_out(y)
     var contenders = in_use & ~u64(ruled_out)

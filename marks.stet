@@ -3,7 +3,7 @@
 // Each row that has a mark offers a column one candidate, and a cell's answer is the best of its
 // column's. distances.stet proves that this is the nearest of all the marks.
 
-import ./grid { Grid, cell_is_on_grid, shorter_is_nearer, sides_are_short }
+import ./grid { Grid, cell_is_on_grid, offset_fits, sides_are_short }
 
 // No side of a measurable grid has more cells than this.
 pub const max_side = 65_536
@@ -111,14 +111,6 @@ pub proof fn has_some_row(marks: Marks) {
   }
 }
 
-// Every offset between two cells has a squared length that fits in a u32.
-pub proof fn offset_fits(marks: Marks, across: Int, down: Int) {
-  require across.abs() < marks.grid.width, down.abs() < marks.grid.height
-  claim 0 <= marks.grid.squared_offset(across, down) <= u32.max_value()
-
-  shorter_is_nearer(marks.grid, across, down, marks.grid.width - 1, marks.grid.height - 1)
-}
-
 pub proof fn candidate_is_marked(marks: Marks, x: Int, row: Int) {
   require 0 <= x < max_side, marks.row_has_mark(row)
   claim marks.has(x + marks.across(x, row), row) and marks.across(x, row).abs() < max_side
@@ -140,7 +132,7 @@ pub proof fn candidate_fits(marks: Marks, x: Int, y: Int, row: Int) {
     and row * marks.grid.width + x + marks.across(x, row) < u32.max_value()
 
   candidate_is_marked(marks, x, row)
-  offset_fits(marks, marks.across(x, row), row - y)
+  offset_fits(marks.grid, marks.across(x, row), row - y)
   sides_are_short(marks.grid)
 }
 

@@ -3,11 +3,79 @@
 // Most cells have nearly the same wall as their neighbors. A quick test in 16 bits passes over
 // those, and leaves a few blocks of pairs to be judged in full.
 
+part proofs/ridge
+
 import masks
 import parallel
 import cpu/simd512
 import ./bits { first_bits, store_word }
-import ./grid { Grid, Length, Refusal, is_wrong_size }
+import ./grid {
+  Grid, Length, Refusal, cell_is_on_grid, is_wrong_size, offset_fits, row_is_stored,
+  shorter_is_nearer, sides_are_short,
+}
+import ./packed { wrapped, wrapped_product }
+
+// What the ridge is, given each cell's nearest wall.
+pub spec data Ridge { grid: Grid, nearest: List<u32>, squared_min_gap: u64 }
+  where grid.width > 0,
+    grid.height > 0,
+    not grid.overflows(),
+    nearest.size == grid.width * grid.height
+
+// Whether no cell is nearer to another cell's wall than to its own, as with all that `measure`
+// writes.
+pub spec fn Ridge.is_measured(self) -> Bool {
+  opaque
+  every cell, own in @nearest {
+    own < @nearest.size and every other in @nearest {
+      @grid.squared_distance(cell, own) <= @grid.squared_distance(cell, other)
+    }
+  }
+}
+
+spec fn Ridge.is_on_grid(self, x: Int, y: Int) -> Bool {
+  0 <= x < @grid.width and 0 <= y < @grid.height
+}
+
+// The column and row of the wall that's nearest to (x, y).
+spec fn Ridge.wall(self, x: Int, y: Int) -> (Int, Int) {
+  opaque
+  index = Int(@nearest.get(y * @grid.width + x) else 0)
+  (index % @grid.width, index / @grid.width)
+}
+
+spec fn Ridge.passes_between(self, x: Int, y: Int, other_x: Int, other_y: Int) -> Bool {
+  (own, other) = (@wall(x, y), @wall(other_x, other_y))
+  (across, down) = (other.0 - own.0, other.1 - own.1)
+  @is_on_grid(x, y)
+    and @is_on_grid(other_x, other_y)
+    and max(across.abs(), down.abs()) > 1
+    and @grid.squared_offset(across, down) > @squared_min_gap
+}
+
+// How much nearer (x, y) is to its own wall than to the other cell's, in squared distance. That's
+// in proportion to how far it is from the line midway between them.
+spec fn Ridge.lead(self, x: Int, y: Int, other_x: Int, other_y: Int) -> Int {
+  (own, other) = (@wall(x, y), @wall(other_x, other_y))
+  @grid.squared_offset(other.0 - x, other.1 - y) - @grid.squared_offset(own.0 - x, own.1 - y)
+}
+
+// Whether the ridge passes between the two cells, and takes the first.
+spec fn Ridge.takes(self, x: Int, y: Int, other_x: Int, other_y: Int) -> Bool {
+  opaque
+
+  claim if result { @is_on_grid(x, y) and @is_on_grid(other_x, other_y) }
+
+  @passes_between(x, y, other_x, other_y)
+    and (@lead(x, y, other_x, other_y), y, x) < (@lead(other_x, other_y, x, y), other_y, other_x)
+}
+
+spec fn Ridge.has(self, x: Int, y: Int) -> Bool {
+  @takes(x, y, x - 1, y)
+    or @takes(x, y, x + 1, y)
+    or @takes(x, y, x, y - 1)
+    or @takes(x, y, x, y + 1)
+}
 
 // Writes 1 to `out` for each cell on the ridge, and 0 for the rest, given the nearest cells that
 // `measure` wrote.
@@ -42,7 +110,8 @@ export fn trace_ridge(grid: Grid, nearest: [u32], min_gap: Length, edit out: [u8
   // The ridge is kept in bits until every index has been checked, so that `nearest` is read once.
   (width, height) = (Size(grid.width), Size(grid.height))
   stride = bytes_per_row(width)
-  judge = Judge.new(grid, min_gap.square_in_u32())
+  goal: ProofOnly<Ridge> = proof_only(Ridge { grid, nearest, squared_min_gap: min_gap.square() })
+  judge = Judge.new(grid, min_gap.square_in_u32(), goal)
   band_rows = max(cells_per_band.ceil_div(width), min_band_rows)
   var ridge = List.filled(stride * height, u8(0))
   var highests = List.filled(height.ceil_div(band_rows), u32(0))
@@ -95,7 +164,7 @@ type Splitter { width: u32, reciprocal: u32, shift: Int where 0 <= it < 32 }
 
 fn Splitter.new(width: u32) -> Splitter {
   require width > 0
-  claim result.width == width
+  claim result.width == width and result.is_valid()
 
   shift = width.bit_width() - 1
   Splitter { width, reciprocal: u32(((u64(1) << (32 + shift)) - 1) / u64(width)), shift }
@@ -178,10 +247,20 @@ type Judge {
   // Two marked cells are the same wall if they're at most this many columns and rows apart.
   sure_columns: u16,
   sure_rows: u16,
+  goal: ProofOnly<Ridge>,
 }
+  claim @grid == @goal.grid and @squared_min_gap == min(@goal.squared_min_gap, u32.max_value())
+  claim @sure_columns <= min(1000, 65_536 - @grid.width)
+    and @sure_rows <= min(1000, 65_536 - @grid.height)
+  claim max(@sure_columns, @sure_rows) <= 1
+    or @grid.squared_offset(@sure_columns, @sure_rows) <= @squared_min_gap
 
-fn Judge.new(grid: Grid, squared_min_gap: u32) -> Judge {
-  claim result.grid == grid
+fn Judge.new(grid: Grid, squared_min_gap: u32, goal: ProofOnly<Ridge>) -> Judge {
+  proved require grid == goal.grid and squared_min_gap == min(goal.squared_min_gap, u32.max_value())
+  claim identical(result.goal, goal)
+  claim never panics
+
+  proof sides_are_short(grid)
 
   // This is about the largest box that fits within the gap.
   columns = min((squared_min_gap / 2).isqrt() / grid.spacing_x, 1000)
@@ -189,12 +268,10 @@ fn Judge.new(grid: Grid, squared_min_gap: u32) -> Judge {
   (across, down) = if columns >= 1 and rows >= 1 { (columns, rows) } else { (1, 1) }
 
   // On the very longest sides, a larger box would wrap around to the far end in 16 bits.
-  Judge {
-    grid,
-    squared_min_gap,
-    sure_columns: u16(min(across, 65_536 - grid.width)),
-    sure_rows: u16(min(down, 65_536 - grid.height)),
-  }
+  sure_columns = u16(min(across, 65_536 - grid.width))
+  sure_rows = u16(min(down, 65_536 - grid.height))
+  proof shorter_is_nearer(grid, sure_columns, sure_rows, across, down)
+  Judge { grid, squared_min_gap, sure_columns, sure_rows, goal }
 }
 
 // Writes the bits of the rows from `top` up to `bottom`, and returns the highest index that it
@@ -264,6 +341,14 @@ simd fn Judge.judge_row(self, y: u32, has_above: Bool, edit above: Line, edit li
 
 // A bit for each of 32 pairs whose walls are plainly the same one.
 inline fn Judge.surely_same(self, firsts: Walls, seconds: Walls, at: Size) -> u32 {
+  claim if firsts.has_size(@grid.width)
+      and seconds.has_size(@grid.width)
+      and at + 32 <= firsts.columns.size {
+    every k in 0..32 {
+      has_bit(result, k) == @is_surely_same(firsts, seconds, at + k)
+    }
+  }
+
   masks.bitmask_x32(k => {
     is_within(firsts.columns[at + k], seconds.columns[at + k], @sure_columns)
       & is_within(firsts.rows[at + k], seconds.rows[at + k], @sure_rows)
@@ -294,9 +379,8 @@ inline fn add_block(edit ridge: [u8], x: Size, cells: u16) {
 // For the block of pairs whose first cells start at (x, y), a bit for each first cell that's on the
 // ridge, and likewise for the second cells.
 //
-// A cell's lead is how much nearer it is to its own wall than to the other, in squared distance.
-// That's in proportion to how far it is from the line midway between them. A product wraps if it's
-// negative, but each total fits in a u32 on a measurable grid, so it comes out exact.
+// A product wraps if it's negative, but each total fits in a u32 on a measurable grid, so it comes
+// out exact.
 inline fn Judge.verdicts(
   self,
   firsts: Walls,
@@ -305,12 +389,23 @@ inline fn Judge.verdicts(
   y: u32,
   is_down: Bool,
 ) -> (u16, u16) {
+  claim if @goal.are_pairs(firsts, seconds, y, is_down) {
+    @goal.are_verdicts(x, y, is_down, result.0, result.1)
+  }
+
   (ax, ay) = (widened(firsts.columns, x), widened(firsts.rows, x))
   (bx, by) = (widened(seconds.columns, x), widened(seconds.rows, x))
   (column_cost, row_cost) = (@grid.spacing_x *% @grid.spacing_x, @grid.spacing_y *% @grid.spacing_y)
   var dx = [u32(0); block], dy = [u32(0); block], across = [u32(0); block], down = [u32(0); block]
   var lead = [u32(0); block]
   for k in 0..block {
+    invariant every j in 0..k { dx[j] == bx[j] -% ax[j] and dy[j] == by[j] -% ay[j] }
+    invariant every j in 0..k { across[j] == wrapped_step(ax[j], bx[j], @grid.spacing_x) }
+    invariant every j in 0..k { down[j] == wrapped_step(ay[j], by[j], @grid.spacing_y) }
+    invariant every j in 0..k {
+      lead[j] == wrapped_lead(@grid, x + j, y, ax[j], ay[j], bx[j], by[j])
+    }
+
     (dx[k], dy[k]) = (bx[k] -% ax[k], by[k] -% ay[k])
     (across[k], down[k]) = (dx[k] *% column_cost, dy[k] *% row_cost)
     lead[k] = across[k] *% (ax[k] +% bx[k] -% (u32.wrap(2 * x) +% u32(2 * k)))
@@ -324,10 +419,21 @@ inline fn Judge.verdicts(
 
   step = if is_down { down } else { across }
   first_is_closer = masks.bitmask_x16(k => lead[k] <= step[k] +% step[k] -% lead[k])
+  spec is_right = @goal.are_pairs(firsts, seconds, y, is_down)
+  prove every k in 0..block {
+    if is_right and x + k < @grid.width {
+      @goal.is_verdict(x + k, y, is_down, has_bit(different, k), has_bit(first_is_closer, k))
+    }
+  } by {
+    judges_pair(self, x + k, y, is_down, ax[k], ay[k], bx[k], by[k])
+  }
+
   (different & first_is_closer, different & ~first_is_closer)
 }
 
 inline fn widened(numbers: [u16], at: Size) -> [u32; block] {
+  claim every k in 0..block { result[k] == numbers[at + k] }
+
   part = numbers[at..at + block]
   var wide = [u32(0); block]
   for k in 0..block { wide[k] = u32(part[k]) }

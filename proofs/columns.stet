@@ -186,7 +186,7 @@ proof fn loses_to_neighbors(marks: Marks, x: Int, y: Int, above: u32, own: u32, 
   claim if above <= own +% step and below < own +% step { is_needless(marks, x, y) }
 
   candidate_fits(marks, x, y - 1, y)
-  offset_fits(marks, 0, 1)
+  offset_fits(marks.grid, 0, 1)
   s = marks.grid.spacing_y * marks.grid.spacing_y
   prove own +% step == own + s
   unfold is_needless(marks, x, y)
@@ -217,7 +217,7 @@ proof fn loses_to_mean(
 
   candidate_fits(marks, x, y, y - distance)
   candidate_fits(marks, x, y, y + distance)
-  offset_fits(marks, 0, distance)
+  offset_fits(marks.grid, 0, distance)
   step = marks.grid.squared_offset(0, distance)
   prove squared_gap(0, u32(distance), marks.grid.spacing_y) == step
   prove above + step <= u32.max_value() and below + step <= u32.max_value()
@@ -251,8 +251,8 @@ proof fn hull_fits(marks: Marks, x: Int, hull: [Candidate]) {
     spacing < 1 << 16 and spacing * spacing * (hull[i].y - hull[i - 1].y) <= u32.max_value()
   } by {
     rows = hull[i].y - hull[i - 1].y
-    offset_fits(marks, 0, rows)
-    offset_fits(marks, 0, 1)
+    offset_fits(marks.grid, 0, rows)
+    offset_fits(marks.grid, 0, 1)
     mul_monotonic(1, rows, spacing * spacing * rows)
   }
 }

@@ -79,3 +79,11 @@ pub proof fn sides_are_short(grid: Grid) {
   claim (grid.width - 1) * grid.spacing_x < 65_536 and (grid.height - 1) * grid.spacing_y < 65_536
   claim grid.width <= 65_536 and grid.height <= 65_536 and grid.width * grid.height < 1 << 32
 }
+
+// Every offset between two cells of a measurable grid has a squared length that fits in a u32.
+pub proof fn offset_fits(grid: Grid, across: Int, down: Int) {
+  require not grid.overflows(), across.abs() < grid.width, down.abs() < grid.height
+  claim 0 <= grid.squared_offset(across, down) <= u32.max_value()
+
+  shorter_is_nearer(grid, across, down, grid.width - 1, grid.height - 1)
+}
