@@ -10,7 +10,7 @@ import parallel
 import cpu/simd512
 import ./bits { first_bits, store_word }
 import ./grid {
-  Grid, Length, Refusal, cell_is_on_grid, is_wrong_size, offset_fits, row_is_stored,
+  Grid, Length, Refusal, cell_is_on_grid, chunk_is_rows, is_wrong_size, offset_fits, row_is_stored,
   shorter_is_nearer, sides_are_short,
 }
 import ./packed { wrapped, wrapped_product }
@@ -102,6 +102,15 @@ export fn trace_ridge(grid: Grid, nearest: [u32], min_gap: Length, edit out: [u8
     }
   }
 
+  claim if succeeds and cells > 0 {
+    goal = Ridge { grid, nearest, squared_min_gap: min_gap.square() }
+    if goal.is_measured() {
+      every cell, mark in out { mark == Int(goal.has(cell % grid.width, cell / grid.width)) }
+    }
+  }
+
+  claim never panics
+
   if not grid.is_measurable() { fail :could_overflow }
   grid.check_size(nearest.size)
   grid.check_size(out.size)
@@ -110,7 +119,7 @@ export fn trace_ridge(grid: Grid, nearest: [u32], min_gap: Length, edit out: [u8
   // The ridge is kept in bits until every index has been checked, so that `nearest` is read once.
   (width, height) = (Size(grid.width), Size(grid.height))
   stride = bytes_per_row(width)
-  goal: ProofOnly<Ridge> = proof_only(Ridge { grid, nearest, squared_min_gap: min_gap.square() })
+  goal = ridge_of(grid, nearest, min_gap)
   judge = Judge.new(grid, min_gap.square_in_u32(), goal)
   band_rows = max(cells_per_band.ceil_div(width), min_band_rows)
   var ridge = List.filled(stride * height, u8(0))
@@ -121,17 +130,26 @@ export fn trace_ridge(grid: Grid, nearest: [u32], min_gap: Length, edit out: [u8
     }
 
     invariant every other in 0..band { highests[other] == 0 or nearest.has(highests[other]) }
+    invariant goal.has_rows(ridge, 0, min(band * band_rows, height))
 
+    proof band_is_stored(stride, height, band_rows, band)
+    spec before = ridge
     edit rows = ridge.chunk_up_to(band, band_rows * stride)
     top = band * band_rows
     highests[band] = judge.trace_band(nearest, top, min(top + band_rows, height), edit rows)
+    proof adds_band(goal, before, ridge, top, min(top + band_rows, height))
   })
 
   highest = highests.max() else return
   if highest >= nearest.size { fail :no_such_cell(highest) }
 
-  out.parallel_chunks(band_rows * width, (start, edit cells) => {
-    store_rows(ridge[start / width * stride..], width, edit cells)
+  out.parallel_chunks(band_rows * width, (start, edit chunk) => {
+    invariant if goal.is_measured() {
+      every cell in 0..min(start, out.size) { out[cell] == goal.value(cell) }
+    }
+
+    proof chunk_is_rows(width, height, band_rows, start, chunk.size)
+    store_rows(ridge, width, start / width, chunk.size / width, edit chunk, goal)
   })
 }
 
@@ -148,12 +166,55 @@ const block = 16
 fn bytes_per_row(width: Size) -> Size { width.ceil_div(64) * 8 }
 
 // A row's last word runs on into the next row, which is then written over it.
-simd fn store_rows(ridge: [u8], width: Size, edit out: [u8]) {
+simd fn store_rows(
+  ridge: [u8],
+  width: Size,
+  top: Size,
+  rows: Size,
+  edit out: [u8],
+  goal: ProofOnly<Ridge>,
+) {
+  proved require width == goal.grid.width
+    and top + rows <= goal.grid.height
+    and out.size == rows * width
+  proved require ridge.size == bytes_per_row(width) * goal.grid.height
+  spec is_right = goal.is_measured() and goal.has_rows(ridge, 0, goal.grid.height)
+  claim if is_right {
+    every cell, mark in out { mark == goal.value(top * width + cell) }
+  }
+
+  claim never panics
+
   simd512.enable()
-  for y in 0..out.size / width {
-    row = ridge.chunk(y, bytes_per_row(width))
+  for y in 0..rows {
+    invariant if is_right {
+      every cell in 0..y * width { out[cell] == goal.value(top * width + cell) }
+    }
+
+    proof {
+      row_is_stored(bytes_per_row(width), goal.grid.height, top + y)
+      row_is_stored(width, goal.grid.height, top + y)
+    }
+
+    row = ridge.chunk(top + y, bytes_per_row(width))
     for i in 0..row.size / 8 {
-      store_word(row.load_le64(i * 8), edit out, y * width + i * 64)
+      invariant if is_right {
+        every cell in 0..y * width + min(i * 64, width) {
+          out[cell] == goal.value(top * width + cell)
+        }
+      }
+
+      word = row.load_le64(i * 8)
+      prove every k in 0..min(64, width - i * 64) {
+        if is_right {
+          Int(has_bit(word, k)) == goal.value((top + y) * width + i * 64 + k)
+        }
+      } by {
+        loads_bits(row, i * 8, k)
+        prove has_bit(word, k) == bit_at(ridge, (top + y) * bytes_per_row(width), i * 64 + k)
+      }
+
+      store_word(word, edit out, y * width + i * 64)
     }
   }
 }
@@ -188,6 +249,8 @@ type Line {
 }
 
 fn Line.new(width: Size) -> Line {
+  claim result.has_size(width)
+
   Line {
     columns: List.filled(width.round_up(32) + 1, u16(0)),
     rows: List.filled(width.round_up(32) + 1, u16(0)),
@@ -198,8 +261,13 @@ fn Line.new(width: Size) -> Line {
 // Loads the row that `indexes` starts with, and returns the highest of those that it read.
 simd fn Line.load(edit self, splitter: Splitter, indexes: [u32]) -> u32 {
   require splitter.width <= indexes.size
+  proved require splitter.width > 0 and @has_size(splitter.width)
   claim every x in 0..Int(splitter.width) { indexes[x] <= result }
   claim result == 0 or indexes.has(result)
+  claim @has_size(splitter.width)
+    and @has_walls(splitter, indexes)
+    and every byte in @ridge { byte == 0 }
+  claim never panics
 
   simd512.enable()
   size = min(Size(splitter.width).round_up(32), indexes.size)
@@ -208,6 +276,7 @@ simd fn Line.load(edit self, splitter: Splitter, indexes: [u32]) -> u32 {
   var highest = [u32(0); 32]
   for number in 0..size / 32 {
     invariant every x in 0..number * 32 { indexes[x] <= highest[x % 32] }
+    invariant every x in 0..number * 32 { splitter.splits(indexes[x], columns[x], rows[x]) }
 
     at = number * 32
     indexes.prefetch(at + prefetch_cells)
@@ -228,6 +297,7 @@ simd fn Line.load(edit self, splitter: Splitter, indexes: [u32]) -> u32 {
 
   for x in size / 32 * 32..size {
     invariant every other in 0..x { indexes[other] <= result }
+    invariant every other in 0..x { splitter.splits(indexes[other], columns[other], rows[other]) }
 
     result = max(result, indexes[x])
     rows[x] = splitter.row(indexes[x])
@@ -278,6 +348,10 @@ fn Judge.new(grid: Grid, squared_min_gap: u32, goal: ProofOnly<Ridge>) -> Judge 
 // read.
 fn Judge.trace_band(self, nearest: [u32], top: Size, bottom: Size, edit ridge: [u8]) -> u32 {
   require nearest.size == @grid.width * @grid.height, top < bottom <= @grid.height
+  proved require nearest == @goal.nearest
+    and ridge.size == (bottom - top) * bytes_per_row(@grid.width)
+  claim @goal.has_rows(ridge, top, bottom - top)
+  claim never panics
   claim every cell in top * @grid.width..bottom * @grid.width { nearest[cell] <= result }
   claim result == 0 or nearest.has(result)
 
@@ -286,14 +360,26 @@ fn Judge.trace_band(self, nearest: [u32], top: Size, bottom: Size, edit ridge: [
   splitter = Splitter.new(@grid.width)
   var above = Line.new(width), line = Line.new(width)
   var highest: u32 = 0
-  for y in max(top - 1, 0)..=bottom {
+  for y in max(top - 1, 0)..bottom + 1 {
+    invariant every cell in top * width..min(y, bottom) * width { nearest[cell] <= highest }
+    invariant above.has_size(width)
+      and line.has_size(width)
+      and @goal.has_rows(ridge, top, y - 1 - top)
+    invariant if max(top, 1) <= y <= @grid.height { @goal.has_line(above, y - 1) }
+    invariant if top < y <= @grid.height { @goal.has_bits(above.ridge, y - 1, false) }
+
     if y < @grid.height {
+      proof row_is_stored(width, @grid.height, y)
       highest = max(highest, line.load(splitter, nearest[y * width..]))
+      proof loads_line(@goal, splitter, line, y)
       @judge_row(u32(y), has_above: y >= max(top, 1), edit above, edit line)
     }
 
     if y > top {
+      proof row_is_stored(stride, bottom - top, y - 1 - top)
+      spec before = ridge
       ridge.chunk(y - 1 - top, stride).copy_from(above.ridge[..stride])
+      proof adds_row(@goal, before, ridge, above.ridge, top, y - 1 - top)
     }
 
     swap(edit above, edit line)
@@ -307,35 +393,157 @@ type Walls { columns: [u16], rows: [u16] }
 
 // Judges each cell of row y with the one to its right, and with the one above it.
 simd fn Judge.judge_row(self, y: u32, has_above: Bool, edit above: Line, edit line: Line) {
+  proved require above.has_size(@grid.width) and line.has_size(@grid.width) and y < @grid.height
+  proved require @goal.has_line(line, y) and (every byte in line.ridge { byte == 0 })
+  proved require if has_above { y >= 1 and @goal.has_line(above, y - 1) }
+  claim above.ridge.size == (old above).ridge.size and line.ridge.size == (old line).ridge.size
+  claim if has_above or y == 0 { @goal.has_bits(line.ridge, y, false) }
+  claim if has_above and @goal.has_bits(old above.ridge, y - 1, false) {
+    @goal.has_bits(above.ridge, y - 1, true)
+  }
+
+  claim never panics
+
   simd512.enable()
   judge = self
   size = Size(@grid.width).round_up(32)
   own = Walls { columns: line.columns[..size], rows: line.rows[..size] }
   right = Walls { columns: line.columns[1..size + 1], rows: line.rows[1..size + 1] }
   upper = Walls { columns: above.columns[..size], rows: above.rows[..size] }
+  prove if @goal.is_measured() { @goal.are_pairs(own, right, y, false) }
+  prove if @goal.is_measured() and has_above { @goal.are_pairs(upper, own, y - 1, true) }
+
   edit ridge = line.ridge[..size / 8 + 2]
   edit upper_ridge = above.ridge[..size / 8]
+  spec upper_before = upper_ridge
 
   var across = [u32(0); 32], down = [u32(0); 32]
   for left in 0..size by 1024 {
+    invariant if @goal.is_measured() {
+      every x in 0..Int(@grid.width) {
+        bit_at(ridge, 0, x)
+          == ((x < left and @goal.takes(x, y, x + 1, y))
+            or (x <= left and @goal.takes(x, y, x - 1, y))
+            or (has_above and x < left and @goal.takes(x, y, x, y - 1)))
+      }
+    }
+
+    invariant if @goal.is_measured() and has_above {
+      every x in 0..Int(@grid.width) {
+        bit_at(upper_ridge, 0, x)
+          == (bit_at(upper_before, 0, x) or (x < left and @goal.takes(x, y - 1, x, y)))
+      }
+    }
+
     runs = min(32, (size - left) / 32)
     for run in 0..runs {
+      invariant judge.has_tested(own, right, left, run, across)
+        and judge.has_tested(upper, own, left, run, down)
+
       across[run] = judge.surely_same(own, right, left + run * 32)
       down[run] = judge.surely_same(upper, own, left + run * 32)
     }
 
-    each_doubtful_block(across, runs, left, x => {
-      (first, second) = judge.verdicts(own, right, x, y, is_down: false)
-      add_block(edit ridge, x, first | (second <<% 1))
-      add_block(edit ridge, x + block, second >> (block - 1))
-    })
-
+    doubtful = doubtful_blocks(across, runs)
+    proof skips_no_ridge(judge, own, right, y, false, left, runs, across, doubtful)
+    judge.judge_across(own, right, left, y, doubtful, edit ridge)
     if not has_above { continue }
-    each_doubtful_block(down, runs, left, x => {
-      (first, second) = judge.verdicts(upper, own, x, y - 1, is_down: true)
-      add_block(edit upper_ridge, x, first)
-      add_block(edit ridge, x, second)
-    })
+
+    doubtful_down = doubtful_blocks(down, runs)
+    proof skips_no_ridge(judge, upper, own, y - 1, true, left, runs, down, doubtful_down)
+    judge.judge_down(upper, own, left, y - 1, doubtful_down, edit upper_ridge, edit ridge)
+  }
+}
+
+// Judges in full the pairs side by side in the doubtful blocks, of the 64 from column `left` on.
+// Looping over bits saves a branch for each block, which would often be guessed wrong.
+inline fn Judge.judge_across(
+  self,
+  own: Walls,
+  right: Walls,
+  left: Size,
+  y: u32,
+  blocks: u64,
+  edit ridge: [u8],
+) {
+  spec is_right = @goal.are_pairs(own, right, y, false)
+  proved require own.has_size(@grid.width)
+    and right.has_size(@grid.width)
+    and ridge.size == own.columns.size / 8 + 2
+  proved require are_blocks(blocks, left, own.columns.size)
+  claim if is_right { @goal.adds_across(old ridge, ridge, y, left, blocks, 0) }
+  claim never panics
+
+  var doubtful = blocks
+  while doubtful != 0 {
+    invariant every bit in 0..64 {
+      if has_bit(doubtful, bit) { has_bit(blocks, bit) }
+    }
+
+    invariant if is_right {
+      @goal.adds_across(old ridge, ridge, y, left, blocks, doubtful)
+    }
+
+    spec (pending, before) = (doubtful, ridge)
+    x = take_block(edit doubtful, left)
+    (first, second) = @verdicts(own, right, x, y, is_down: false)
+    add_block(edit ridge, x, first | (second <<% 1))
+    spec halfway = ridge
+    add_block(edit ridge, x + block, second >> (block - 1))
+    proof if is_right {
+      moves_right(before, halfway, ridge, x, first, second)
+      by_columns(@goal, x, y, false, first, second)
+      takes_one_block(left, blocks, pending, doubtful, x)
+    }
+  }
+}
+
+// The same for the pairs that have one cell in row y, and the other below it.
+inline fn Judge.judge_down(
+  self,
+  upper: Walls,
+  lower: Walls,
+  left: Size,
+  y: u32,
+  blocks: u64,
+  edit upper_ridge: [u8],
+  edit ridge: [u8],
+) {
+  spec is_right = @goal.are_pairs(upper, lower, y, true)
+  proved require upper.has_size(@grid.width)
+    and lower.has_size(@grid.width)
+    and are_blocks(blocks, left, upper.columns.size)
+  proved require min(upper_ridge.size, ridge.size) >= upper.columns.size / 8
+  claim if is_right {
+    @goal.adds_down(old upper_ridge, upper_ridge, y, y + 1, left, blocks, 0)
+      and @goal.adds_down(old ridge, ridge, y + 1, y, left, blocks, 0)
+  }
+
+  claim never panics
+
+  var doubtful = blocks
+  while doubtful != 0 {
+    invariant every bit in 0..64 {
+      if has_bit(doubtful, bit) { has_bit(blocks, bit) }
+    }
+
+    invariant if is_right {
+      @goal.adds_down(old upper_ridge, upper_ridge, y, y + 1, left, blocks, doubtful)
+    }
+
+    invariant if is_right {
+      @goal.adds_down(old ridge, ridge, y + 1, y, left, blocks, doubtful)
+    }
+
+    spec pending = doubtful
+    x = take_block(edit doubtful, left)
+    (first, second) = @verdicts(upper, lower, x, y, is_down: true)
+    add_block(edit upper_ridge, x, first)
+    add_block(edit ridge, x, second)
+    proof if is_right {
+      by_columns(@goal, x, y, true, first, second)
+      takes_one_block(left, blocks, pending, doubtful, x)
+    }
   }
 }
 
@@ -358,22 +566,33 @@ inline fn Judge.surely_same(self, firsts: Walls, seconds: Walls, at: Size) -> u3
 // The difference wraps if it's negative, and adding `most` brings it back if it's small.
 inline fn is_within(a: u16, b: u16, most: u16) -> Bool { b -% a +% most <= most +% most }
 
-// Visits the first column of each block that has a pair in doubt. Looping over bits saves a branch
-// for each block, which would often be guessed wrong.
-inline fn each_doubtful_block(same: [u32; 32], runs: Size, left: Size, visit: fn(Size)) {
+// A bit for each block that has a pair in doubt: the runs' first halves, and then their second.
+inline fn doubtful_blocks(same: [u32; 32], runs: Size) -> u64 {
+  claim every bit in 0..64 { has_bit(result, bit) == is_doubtful(same, runs, bit) }
+
   low = masks.bitmask_x32(k => same[k] & 0xffff != 0xffff)
   high = masks.bitmask_x32(k => same[k] >> 16 != 0xffff)
   in_use = first_bits(runs)
-  var doubtful = (u64(low) & in_use) | ((u64(high) & in_use) <<% 32)
-  while doubtful != 0 {
-    bit = masks.first_set_bit(doubtful)
-    doubtful = masks.clear_first_set_bit(doubtful)
-    visit(left + bit % 32 * 32 + bit / 32 * block)
-  }
+  proof joins_halves(low, high, in_use)
+  (u64(low) & in_use) | ((u64(high) & in_use) <<% 32)
+}
+
+// Takes a block out of the doubtful ones, and returns its first column.
+inline fn take_block(edit doubtful: u64, left: Size) -> Size {
+  spec taken = masks.first_set_bit(old doubtful)
+  claim result == block_column(left, taken) and doubtful == masks.clear_first_set_bit(old doubtful)
+
+  bit = masks.first_set_bit(doubtful)
+  doubtful = masks.clear_first_set_bit(doubtful)
+  left + bit % 32 * 32 + bit / 32 * block
 }
 
 inline fn add_block(edit ridge: [u8], x: Size, cells: u16) {
+  proved require x % 8 == 0 and x / 8 + 2 <= ridge.size
+  claim is_added(old ridge, ridge, x, cells)
+
   ridge.store_le16(x / 8, ridge.load_le16(x / 8) | cells)
+  proof merges_bytes(old ridge, ridge, x, cells)
 }
 
 // For the block of pairs whose first cells start at (x, y), a bit for each first cell that's on the

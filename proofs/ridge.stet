@@ -2,6 +2,13 @@
 
 part of ridge
 
+fn ridge_of(grid: Grid, nearest: [u32], min_gap: Length) -> ProofOnly<Ridge> {
+  proved require not grid.overflows() and 0 < nearest.size == grid.width * grid.height
+  claim identical(result, Ridge { grid, nearest, squared_min_gap: min_gap.square() })
+
+  proof_only(Ridge { grid, nearest, squared_min_gap: min_gap.square() })
+}
+
 // Splitting an index.
 
 spec fn Splitter.is_valid(self) -> Bool {
@@ -302,5 +309,358 @@ proof fn surely_same_has_no_ridge(
     shorter_is_nearer(grid, -across, -down, judge.sure_columns, judge.sure_rows)
     unfold goal.takes(x, y, other_x, other_y)
     unfold goal.takes(other_x, other_y, x, y)
+  }
+}
+
+// Which blocks are judged in full.
+
+spec fn Judge.has_tested(
+  self,
+  firsts: Walls,
+  seconds: Walls,
+  left: Int,
+  runs: Int,
+  same: [u32; 32],
+) -> Bool {
+  runs <= 32 and every run in 0..runs {
+    every k in 0..32 {
+      has_bit(same[run], k) == @is_surely_same(firsts, seconds, left + run * 32 + k)
+    }
+  }
+}
+
+spec fn is_doubtful(same: [u32; 32], runs: Int, bit: Int) -> Bool {
+  0 <= bit < 64
+    and bit % 32 < runs
+    and if bit < 32 { same[bit] & 0xffff != 0xffff } else { same[bit - 32] >> 16 != 0xffff }
+}
+
+spec fn block_column(left: Int, bit: Int) -> Int { left + bit % 32 * 32 + bit / 32 * block }
+
+// Whether column x is in one of these blocks.
+spec fn is_in_blocks(blocks: u64, left: Int, x: Int) -> Bool {
+  opaque
+
+  claim if result { blocks != 0 and left <= x < left + 1024 }
+
+  left <= x < left + 1024 and has_bit(blocks, (x - left) / 32 + (x - left) / block % 2 * 32)
+}
+
+spec fn are_blocks(blocks: u64, left: Int, size: Int) -> Bool {
+  left % 32 == 0 and every bit in 0..64 {
+    if has_bit(blocks, bit) { block_column(left, bit) + block <= size }
+  }
+}
+
+proof fn joins_halves(low: u32, high: u32, in_use: u64) {
+  spec joined = (u64(low) & in_use) | ((u64(high) & in_use) <<% 32)
+  claim every bit in 0..64 {
+    has_bit(joined, bit)
+      == if bit < 32 {
+        has_bit(low, bit) and has_bit(in_use, bit)
+      } else {
+        has_bit(high, bit - 32) and has_bit(in_use, bit - 32)
+      }
+  }
+}
+
+proof fn full_half_has_bit(same: u32, k: Int) {
+  require 0 <= k < 32, if k < block { same & 0xffff == 0xffff } else { same >> 16 == 0xffff }
+  claim has_bit(same, k)
+}
+
+proof fn skips_no_ridge(
+  judge: Judge,
+  firsts: Walls,
+  seconds: Walls,
+  y: Int,
+  is_down: Bool,
+  left: Size,
+  runs: Int,
+  same: [u32; 32],
+  blocks: u64,
+) {
+  spec goal = judge.goal
+
+  require firsts.has_size(goal.grid.width),
+    left % 32 == 0,
+    runs == min(32, (firsts.columns.size - left) / 32)
+  require judge.has_tested(firsts, seconds, left, runs, same),
+    every bit in 0..64 { has_bit(blocks, bit) == is_doubtful(same, runs, bit) }
+
+  claim are_blocks(blocks, left, firsts.columns.size)
+  claim every x in left..min(left + 1024, goal.grid.width) {
+    if goal.are_pairs(firsts, seconds, y, is_down) and not is_in_blocks(blocks, left, x) {
+      not goal.takes_first(x, y, is_down) and not goal.takes_second(x, y, is_down)
+    }
+  } by {
+    (run, k) = ((x - left) / 32, (x - left) % 32)
+    unfold is_in_blocks(blocks, left, x)
+    prove not is_doubtful(same, runs, run + k / block * 32)
+    full_half_has_bit(same[run], k)
+    surely_same_has_no_ridge(judge, firsts, seconds, x, y, is_down)
+  }
+}
+
+proof fn takes_one_block(left: Size, blocks: u64, before: u64, after: u64, from: Int) {
+  spec taken = masks.first_set_bit(before)
+
+  require before != 0,
+    after == masks.clear_first_set_bit(before),
+    from == block_column(left, taken),
+    has_bit(blocks, taken)
+
+  claim every x in -1..1 << 17 {
+    is_judged(left, blocks, after, x)
+      == (is_judged(left, blocks, before, x) or from <= x < from + block)
+  } by {
+    unfold is_in_blocks(blocks, left, x)
+    unfold is_in_blocks(before, left, x)
+    unfold is_in_blocks(after, left, x)
+    prove if left <= x < left + 1024 {
+      ((x - left) / 32 + (x - left) / block % 2 * 32 == taken) == (from <= x < from + block)
+    }
+  }
+}
+
+// The ridge's bits.
+
+// Bit x of the row that starts at byte `at`.
+spec fn bit_at(bytes: [u8], at: Int, x: Int) -> Bool {
+  x >= 0 and 0 <= at + x / 8 < bytes.size and has_bit(bytes[at + x / 8], x % 8)
+}
+
+spec fn is_added(before: [u8], after: [u8], from: Int, cells: u16) -> Bool {
+  after.size == before.size and every x in 0..after.size * 8 {
+    bit_at(after, 0, x) == (bit_at(before, 0, x) or has_bit(cells, x - from))
+  }
+}
+
+proof fn merges_bytes(before: [u8], after: [u8], from: Size, cells: u16) {
+  spec at = from / 8
+
+  require from % 8 == 0,
+    at + 2 <= before.size == after.size,
+    after.load_le16(at) == before.load_le16(at) | cells
+  require every i, byte in after { at <= i < at + 2 or byte == before[i] }
+
+  claim is_added(before, after, from, cells)
+
+  prove every x in 0..after.size * 8 {
+    bit_at(after, 0, x) == (bit_at(before, 0, x) or has_bit(cells, x - from))
+  } by {
+    if from <= x < from + 16 {
+      loads_16_bits(before, at, x - from)
+      loads_16_bits(after, at, x - from)
+    }
+  }
+}
+
+proof fn loads_16_bits(bytes: [u8], at: Size, k: Size) {
+  require at + 2 <= bytes.size, k < 16
+  claim has_bit(bytes.load_le16(at), k) == has_bit(bytes[at + k / 8], k % 8) by { cases k }
+}
+
+proof fn loads_bits(bytes: [u8], at: Size, k: Size) {
+  require at + 8 <= bytes.size, k < 64
+  claim has_bit(bytes.load_le64(at), k) == has_bit(bytes[at + k / 8], k % 8)
+
+  loaded_word_has_bytes(bytes, at)
+  word = bytes.load_le64(at)
+  prove has_bit(word, k) == has_bit(byte_of(word, k / 8), k % 8) by bits
+}
+
+// The second cell of a pair side by side is one bit further on, which may be in the next block.
+proof fn moves_right(
+  before: [u8],
+  halfway: [u8],
+  after: [u8],
+  from: Size,
+  first: u16,
+  second: u16,
+) {
+  require is_added(before, halfway, from, first | (second <<% 1)),
+    is_added(halfway, after, from + block, second >> (block - 1))
+  claim every x in 0..after.size * 8 {
+    bit_at(after, 0, x)
+      == (bit_at(before, 0, x) or has_bit(first, x - from) or has_bit(second, x - 1 - from))
+  } by {
+    k = x - from
+    prove (has_bit(first | (second <<% 1), k) or has_bit(second >> (block - 1), k - block))
+      == (has_bit(first, k) or has_bit(second, k - 1)) by bits
+  }
+}
+
+proof fn by_columns(goal: Ridge, from: Size, y: Int, is_down: Bool, first: u16, second: u16) {
+  require goal.are_verdicts(from, y, is_down, first, second)
+  claim every x in -1..Int(goal.grid.width) {
+    has_bit(first, x - from) == (from <= x < from + block and goal.takes_first(x, y, is_down))
+      and has_bit(second, x - from)
+        == (from <= x < from + block and goal.takes_second(x, y, is_down))
+  }
+}
+
+spec fn is_judged(left: Int, blocks: u64, pending: u64, x: Int) -> Bool {
+  is_in_blocks(blocks, left, x) and not is_in_blocks(pending, left, x)
+}
+
+// Whether the bits have gained just the cells that the pairs in the judged blocks take.
+spec fn Ridge.adds_across(
+  self,
+  before: [u8],
+  after: [u8],
+  y: Int,
+  left: Int,
+  blocks: u64,
+  pending: u64,
+) -> Bool {
+  every x in 0..Int(@grid.width) {
+    bit_at(after, 0, x)
+      == (bit_at(before, 0, x)
+        or (is_judged(left, blocks, pending, x) and @takes(x, y, x + 1, y))
+        or (is_judged(left, blocks, pending, x - 1) and @takes(x, y, x - 1, y)))
+  }
+}
+
+spec fn Ridge.adds_down(
+  self,
+  before: [u8],
+  after: [u8],
+  y: Int,
+  other_y: Int,
+  left: Int,
+  blocks: u64,
+  pending: u64,
+) -> Bool {
+  every x in 0..Int(@grid.width) {
+    bit_at(after, 0, x)
+      == (bit_at(before, 0, x)
+        or (is_judged(left, blocks, pending, x) and @takes(x, y, x, other_y)))
+  }
+}
+
+// Lines and bands. Nothing is said of their numbers unless the indexes were measured.
+
+spec fn Splitter.splits(self, index: u32, column: u16, row: u16) -> Bool {
+  row == @row(index) and column == @column(index, row)
+}
+
+spec fn Line.has_size(self, width: Int) -> Bool {
+  @columns.size == width.ceil_div(32) * 32 + 1
+    and @rows.size == @columns.size
+    and @ridge.size == width.ceil_div(64) * 8 + 2
+}
+
+spec fn Line.has_walls(self, splitter: Splitter, indexes: [u32]) -> Bool {
+  width = Int(splitter.width)
+  0 < width <= indexes.size and width < min(@columns.size, @rows.size) and every x in 0..width + 1 {
+    splitter.splits(indexes[min(x, width - 1)], @columns[x], @rows[x])
+  }
+}
+
+spec fn Ridge.has_line(self, line: Line, y: Int) -> Bool {
+  line.has_size(@grid.width)
+    and (not @is_measured() or every x in 0..@grid.width + 1 {
+      @wall(min(x, @grid.width - 1), y) == (Int(line.columns[x]), Int(line.rows[x]))
+    })
+}
+
+proof fn loads_line(goal: Ridge, splitter: Splitter, line: Line, y: Size) {
+  spec width = Int(goal.grid.width)
+
+  require y < goal.grid.height,
+    0 <= y * width <= goal.nearest.size,
+    splitter.is_valid(),
+    splitter.width == width
+  require line.has_size(width), line.has_walls(splitter, goal.nearest[y * width..])
+
+  claim goal.has_line(line, y)
+
+  if goal.is_measured() {
+    prove every x in 0..width + 1 {
+      goal.wall(min(x, width - 1), y) == (Int(line.columns[x]), Int(line.rows[x]))
+    } by {
+      wall_is_on_grid(goal, min(x, width - 1), y)
+      splits_exactly(splitter, goal.grid, goal.nearest[y * width + min(x, width - 1)])
+    }
+  }
+}
+
+// Whether these are row y's bits, with or without those that the pairs below it add.
+spec fn Ridge.has_bits(self, bytes: [u8], y: Int, has_below: Bool) -> Bool {
+  not @is_measured() or every x in 0..Int(@grid.width) {
+    bit_at(bytes, 0, x)
+      == (@takes(x, y, x - 1, y)
+        or @takes(x, y, x + 1, y)
+        or @takes(x, y, x, y - 1)
+        or (has_below and @takes(x, y, x, y + 1)))
+  }
+}
+
+spec fn Ridge.stride(self) -> Int { Int(@grid.width).ceil_div(64) * 8 }
+
+// Whether the bytes start with this many finished rows, from row `top` on.
+spec fn Ridge.has_rows(self, bytes: [u8], top: Int, rows: Int) -> Bool {
+  not @is_measured() or every i in 0..rows {
+    every x in 0..Int(@grid.width) { bit_at(bytes, i * @stride(), x) == @has(x, top + i) }
+  }
+}
+
+spec fn Ridge.value(self, cell: Int) -> Int { Int(@has(cell % @grid.width, cell / @grid.width)) }
+
+proof fn adds_row(goal: Ridge, before: [u8], after: [u8], row: [u8], top: Size, rows: Size) {
+  spec (at, y) = (rows * goal.stride(), top + rows)
+
+  require 0 <= at, at + goal.stride() <= after.size == before.size, goal.stride() <= row.size
+  require goal.has_rows(before, top, rows), goal.has_bits(row, y, y + 1 < goal.grid.height)
+  require every i in 0..at { after[i] == before[i] },
+    every i in 0..goal.stride() { after[at + i] == row[i] }
+
+  claim goal.has_rows(after, top, rows + 1)
+
+  if goal.is_measured() {
+    prove every i in 0..rows + 1 {
+      every x in 0..Int(goal.grid.width) {
+        bit_at(after, i * goal.stride(), x) == goal.has(x, top + i)
+      }
+    } by {
+      scaling_keeps_order(i, rows, goal.stride())
+      prove bit_at(after, i * goal.stride(), x)
+        == if i < rows { bit_at(before, i * goal.stride(), x) } else { bit_at(row, 0, x) }
+    }
+  }
+}
+
+proof fn band_is_stored(stride: Size, height: Size, rows: Size, band: Size) {
+  spec top = band * rows
+
+  require stride > 0, rows > 0, band < height.ceil_div(rows)
+
+  claim 0 <= top < height and band <= top * stride < stride * height
+  claim (min(top + rows, height) - top) * stride
+    == min(rows * stride, stride * height - top * stride)
+}
+
+proof fn adds_band(goal: Ridge, before: [u8], after: [u8], top: Size, bottom: Size) {
+  spec (from, to) = (top * goal.stride(), bottom * goal.stride())
+
+  require 0 <= from <= to <= after.size == before.size, every i in 0..from { after[i] == before[i] }
+  require goal.has_rows(after[from..to], top, bottom - top)
+
+  claim if goal.has_rows(before, 0, top) { goal.has_rows(after, 0, bottom) }
+
+  if goal.is_measured() and goal.has_rows(before, 0, top) {
+    prove every y in 0..bottom {
+      every x in 0..Int(goal.grid.width) { bit_at(after, y * goal.stride(), x) == goal.has(x, y) }
+    } by {
+      scaling_keeps_order(y, top, goal.stride())
+      scaling_keeps_order(y, bottom, goal.stride())
+      prove bit_at(after, y * goal.stride(), x)
+        == if y < top {
+          bit_at(before, y * goal.stride(), x)
+        } else {
+          bit_at(after[from..to], (y - top) * goal.stride(), x)
+        }
+    }
   }
 }
