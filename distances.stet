@@ -50,6 +50,12 @@ export fn measure(grid: Grid, mask: [u8], edit squared: [u32], edit nearest: [u3
     }
   }
 
+  // This is what `trace_ridge` counts on.
+  claim if succeeds {
+    ridge.are_measured(grid, nearest)
+      and every cell, mark in mask { (nearest[cell] == cell) == (mark != 0) }
+  }
+
   claim never panics
 
   if not grid.is_measurable() { fail :could_overflow }
@@ -77,6 +83,8 @@ export fn measure(grid: Grid, mask: [u8], edit squared: [u32], edit nearest: [u3
   } by {
     answer_is_nearest(runs.marks, cell, squared[cell], found)
   }
+
+  proof suits_ridge(grid, mask, nearest)
 }
 
 // Writes 1 to `out` for each cell whose measured distance is at most `radius`, and 0 for the rest.

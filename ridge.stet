@@ -11,7 +11,7 @@ import cpu/simd512
 import ./bits { first_bits, store_word }
 import ./grid {
   Grid, Length, Refusal, cell_is_on_grid, chunk_is_rows, is_wrong_size, offset_fits, row_is_stored,
-  shorter_is_nearer, sides_are_short,
+  shorter_is_nearer, sides_are_short, squares_grow,
 }
 import ./packed { wrapped, wrapped_product }
 
@@ -22,16 +22,17 @@ pub spec data Ridge { grid: Grid, nearest: List<u32>, squared_min_gap: u64 }
     not grid.overflows(),
     nearest.size == grid.width * grid.height
 
-// Whether no cell is nearer to another cell's wall than to its own, as with all that `measure`
-// writes.
-pub spec fn Ridge.is_measured(self) -> Bool {
+// Whether no cell is nearer to another cell's wall than to its own. `measure` claims this.
+pub spec fn are_measured(grid: Grid, nearest: [u32]) -> Bool {
   opaque
-  every cell, own in @nearest {
-    own < @nearest.size and every other in @nearest {
-      @grid.squared_distance(cell, own) <= @grid.squared_distance(cell, other)
+  every cell, own in nearest {
+    own < nearest.size and every other in nearest {
+      grid.squared_distance(cell, own) <= grid.squared_distance(cell, other)
     }
   }
 }
+
+spec fn Ridge.is_measured(self) -> Bool { are_measured(@grid, @nearest) }
 
 spec fn Ridge.is_on_grid(self, x: Int, y: Int) -> Bool {
   0 <= x < @grid.width and 0 <= y < @grid.height
@@ -77,6 +78,27 @@ spec fn Ridge.has(self, x: Int, y: Int) -> Bool {
     or @takes(x, y, x, y + 1)
 }
 
+// The ridge is unbroken, and each of its cells is within half a step of the line midway between two
+// different walls. A cell's distance from that line is its lead over twice the walls' distance.
+pub proof fn runs_midway(goal: Ridge, x: Int, y: Int, other_x: Int, other_y: Int) {
+  spec (own, other) = (goal.wall(x, y), goal.wall(other_x, other_y))
+  spec squared_gap = goal.grid.squared_offset(other.0 - own.0, other.1 - own.1)
+  spec squared_step = goal.grid.squared_offset(other_x - x, other_y - y)
+  spec lead = goal.lead(x, y, other_x, other_y)
+
+  require goal.is_measured(), (other_x - x).abs() + (other_y - y).abs() == 1
+
+  claim if goal.passes_between(x, y, other_x, other_y) {
+    goal.has(x, y) or goal.has(other_x, other_y)
+  } by {
+    takes_one(goal, x, y, other_x, other_y)
+  }
+
+  claim if goal.takes(x, y, other_x, other_y) { lead * lead <= squared_step * squared_gap } by {
+    is_within_half_a_step(goal, x, y, other_x, other_y)
+  }
+}
+
 // Writes 1 to `out` for each cell on the ridge, and 0 for the rest, given the nearest cells that
 // `measure` wrote.
 //
@@ -102,11 +124,14 @@ export fn trace_ridge(grid: Grid, nearest: [u32], min_gap: Length, edit out: [u8
     }
   }
 
-  claim if succeeds and cells > 0 {
+  claim if succeeds and cells > 0 and are_measured(grid, nearest) {
     goal = Ridge { grid, nearest, squared_min_gap: min_gap.square() }
-    if goal.is_measured() {
-      every cell, mark in out { mark == Int(goal.has(cell % grid.width, cell / grid.width)) }
-    }
+    every cell, mark in out { mark == Int(goal.has(cell % grid.width, cell / grid.width)) }
+  }
+
+  // It never runs through a wall, which is a cell that's its own nearest.
+  claim if succeeds and are_measured(grid, nearest) {
+    every cell, found in nearest { found != cell or out[cell] == 0 }
   }
 
   claim never panics
@@ -151,6 +176,12 @@ export fn trace_ridge(grid: Grid, nearest: [u32], min_gap: Length, edit out: [u8
     proof chunk_is_rows(width, height, band_rows, start, chunk.size)
     store_rows(ridge, width, start / width, chunk.size / width, edit chunk, goal)
   })
+
+  prove every cell, found in nearest {
+    if goal.is_measured() and found == cell { goal.value(cell) == 0 }
+  } by {
+    keeps_off_wall(goal, cell)
+  }
 }
 
 // Each thread takes bands of at least this size, and also reads the row on each side of one.

@@ -40,3 +40,26 @@ proof fn beats_mark(marks: Marks, x: Int, y: Int, column: Int, row: Int) {
   squares_grow(marks.across(x, row), column - x, marks.grid.spacing_x)
   scaling_keeps_order(best, row, width)
 }
+
+proof fn suits_ridge(grid: Grid, mask: [u8], nearest: [u32]) {
+  require nearest.size == mask.size == grid.width * grid.height,
+    every cell, found in nearest { is_nearest(grid, mask, cell, found) }
+  claim ridge.are_measured(grid, nearest)
+  claim every cell, mark in mask { (nearest[cell] == cell) == (mark != 0) } by {
+    only_itself_is_at_0(grid, cell, nearest[cell])
+  }
+
+  unfold ridge.are_measured(grid, nearest)
+}
+
+proof fn only_itself_is_at_0(grid: Grid, cell: Size, other: Size) {
+  spec width = Int(grid.width)
+
+  require width > 0
+
+  claim grid.squared_distance(cell, cell) == 0
+    and (other == cell or grid.squared_distance(cell, other) > 0)
+
+  squares_grow(0, other % width - cell % width, grid.spacing_x)
+  squares_grow(0, other / width - cell / width, grid.spacing_y)
+}

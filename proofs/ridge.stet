@@ -167,7 +167,7 @@ proof fn wall_is_on_grid(goal: Ridge, x: Int, y: Int) {
     and goal.nearest[cell] < goal.nearest.size
   claim wall == (goal.nearest[cell] % goal.grid.width, goal.nearest[cell] / goal.grid.width)
 
-  unfold goal.is_measured()
+  unfold are_measured(goal.grid, goal.nearest)
   unfold goal.wall(x, y)
   row_is_stored(goal.grid.width, goal.grid.height, y)
   cell_is_on_grid(goal.grid.width, goal.grid.height, goal.nearest[cell])
@@ -183,7 +183,7 @@ proof fn lead_fits(goal: Ridge, x: Int, y: Int, other_x: Int, other_y: Int) {
   offset_fits(goal.grid, own.0 - x, own.1 - y)
   offset_fits(goal.grid, other.0 - x, other.1 - y)
   index_splits(y, x, width)
-  unfold goal.is_measured()
+  unfold are_measured(goal.grid, goal.nearest)
   cell = y * width + x
   prove goal.grid.squared_distance(cell, goal.nearest[cell])
     <= goal.grid.squared_distance(cell, goal.nearest[other_y * width + other_x])
@@ -662,5 +662,102 @@ proof fn adds_band(goal: Ridge, before: [u8], after: [u8], top: Size, bottom: Si
           bit_at(after[from..to], (y - top) * goal.stride(), x)
         }
     }
+  }
+}
+
+// What the definition means for a map.
+
+proof fn takes_one(goal: Ridge, x: Int, y: Int, other_x: Int, other_y: Int) {
+  require goal.passes_between(x, y, other_x, other_y), x != other_x or y != other_y
+  claim goal.takes(x, y, other_x, other_y) or goal.takes(other_x, other_y, x, y)
+
+  unfold goal.takes(x, y, other_x, other_y)
+  unfold goal.takes(other_x, other_y, x, y)
+  prove goal.passes_between(other_x, other_y, x, y)
+}
+
+proof fn is_within_half_a_step(goal: Ridge, x: Int, y: Int, other_x: Int, other_y: Int) {
+  spec (grid, own, other) = (goal.grid, goal.wall(x, y), goal.wall(other_x, other_y))
+  spec (across, down, lead) = (other.0 - own.0, other.1 - own.1, goal.lead(x, y, other_x, other_y))
+
+  require goal.is_measured(),
+    (other_x - x).abs() + (other_y - y).abs() == 1,
+    goal.takes(x, y, other_x, other_y)
+
+  claim lead * lead
+    <= grid.squared_offset(other_x - x, other_y - y) * grid.squared_offset(across, down)
+
+  unfold goal.takes(x, y, other_x, other_y)
+  lead_fits(goal, x, y, other_x, other_y)
+  (spacing, along) = if y == other_y {
+    (grid.spacing_x, across * (other_x - x))
+  } else {
+    (grid.spacing_y, down * (other_y - y))
+  }
+
+  half = along * spacing * spacing
+  prove lead + goal.lead(other_x, other_y, x, y) == 2 * half by { cases other_x - x, other_y - y }
+  product_grows(lead, lead, half, half)
+  squares_grow(0, across, grid.spacing_x)
+  squares_grow(0, down, grid.spacing_y)
+  prove grid.squared_offset(other_x - x, other_y - y) == spacing * spacing by {
+    cases other_x - x, other_y - y
+  }
+
+  prove (along * spacing) * (along * spacing) <= grid.squared_offset(across, down) by {
+    cases other_x - x, other_y - y
+  }
+
+  mul_monotonic(
+    (along * spacing) * (along * spacing),
+    grid.squared_offset(across, down),
+    spacing * spacing,
+  )
+}
+
+proof fn keeps_off_wall(goal: Ridge, cell: Int) {
+  spec (x, y) = (cell % goal.grid.width, cell / goal.grid.width)
+
+  require goal.is_measured(), 0 <= cell < goal.nearest.size, goal.nearest[cell] == cell
+
+  claim not goal.has(x, y)
+
+  cell_is_on_grid(goal.grid.width, goal.grid.height, cell)
+  wall_is_on_grid(goal, x, y)
+  wall_is_not_taken(goal, x, y, x - 1, y)
+  wall_is_not_taken(goal, x, y, x + 1, y)
+  wall_is_not_taken(goal, x, y, x, y - 1)
+  wall_is_not_taken(goal, x, y, x, y + 1)
+}
+
+// A wall's own cell is half the gap from midway, and that's more than half a step.
+proof fn wall_is_not_taken(goal: Ridge, x: Int, y: Int, other_x: Int, other_y: Int) {
+  require goal.is_measured(),
+    (other_x - x).abs() + (other_y - y).abs() == 1,
+    goal.wall(x, y) == (x, y)
+  claim not goal.takes(x, y, other_x, other_y)
+
+  if goal.takes(x, y, other_x, other_y) {
+    unfold goal.takes(x, y, other_x, other_y)
+    (grid, other) = (goal.grid, goal.wall(other_x, other_y))
+    (across, down) = (other.0 - x, other.1 - y)
+    (spacing, along) = if y == other_y {
+      (grid.spacing_x, across * (other_x - x))
+    } else {
+      (grid.spacing_y, down * (other_y - y))
+    }
+
+    lead = goal.lead(x, y, other_x, other_y)
+    prove lead == grid.squared_offset(across, down)
+    prove lead + goal.lead(other_x, other_y, x, y) == 2 * (along * (spacing * spacing)) by {
+      cases other_x - x, other_y - y
+    }
+
+    squares_grow(0, across, grid.spacing_x)
+    squares_grow(0, down, grid.spacing_y)
+    prove along * along >= along
+    mul_monotonic(along, along * along, spacing * spacing)
+    if along.abs() > 1 { scaling_keeps_order(along, along * along, spacing * spacing) }
+    prove lead > along * (spacing * spacing) by { cases other_x - x, other_y - y }
   }
 }
