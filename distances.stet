@@ -57,6 +57,7 @@ export fn measure(grid: Grid, mask: [u8], edit squared: [u32], edit nearest: [u3
   }
 
   claim never panics
+  claim terminates
 
   if not grid.is_measurable() { fail :could_overflow }
   grid.check_size(mask.size)
@@ -102,6 +103,7 @@ export fn mark_within(squared: [u32], radius: Length, edit out: [u8]) fails Refu
   }
 
   claim never panics
+  claim terminates
 
   if out.size != squared.size { fail :wrong_size(u64(squared.size), out.size) }
 

@@ -135,6 +135,7 @@ export fn trace_ridge(grid: Grid, nearest: [u32], min_gap: Length, edit out: [u8
   }
 
   claim never panics
+  claim terminates
 
   if not grid.is_measurable() { fail :could_overflow }
   grid.check_size(nearest.size)

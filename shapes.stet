@@ -49,6 +49,7 @@ export fn grow(grid: Grid, mask: [u8], radius: Length, edit out: [u8]) fails Ref
   }
 
   claim never panics
+  claim terminates
 
   reshape(grid, mask, radius, :marked, and_back: false, edit out)
 }
@@ -62,6 +63,7 @@ export fn shrink(grid: Grid, mask: [u8], radius: Length, edit out: [u8]) fails R
   }
 
   claim never panics
+  claim terminates
 
   reshape(grid, mask, radius, :unmarked, and_back: false, edit out)
 }
@@ -82,6 +84,7 @@ export fn close_cracks(grid: Grid, mask: [u8], radius: Length, edit out: [u8]) f
   }
 
   claim never panics
+  claim terminates
 
   proof keeps_sources(grid, mask, radius, true)
   reshape(grid, mask, radius, :marked, and_back: true, edit out)
@@ -103,6 +106,7 @@ export fn round_off(grid: Grid, mask: [u8], radius: Length, edit out: [u8]) fail
   }
 
   claim never panics
+  claim terminates
 
   proof keeps_sources(grid, mask, radius, false)
   reshape(grid, mask, radius, :unmarked, and_back: true, edit out)
