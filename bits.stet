@@ -16,12 +16,7 @@ pub inline fn load_word(mask: [u8], at: Size) -> u64 {
   if at + 64 <= mask.size { return masks.bitmask_x64(k => mask[at + k] != 0) }
 
   var word: u64 = 0
-  for k in 0..mask.size - at {
-    invariant every j in 0..64 { has_bit(word, j) == (j < k and mask[at + j] != 0) }
-
-    proof set_bit_if(word, k, mask[at + k] != 0)
-    word |= u64(Int(mask[at + k] != 0)) << k
-  }
+  for k in 0..mask.size - at { word |= u64(Int(mask[at + k] != 0)) << k }
 
   word
 }

@@ -75,19 +75,11 @@ pub fn sweep(
 
   var envelopes = List.filled(min(lanes, Int(grid.width)), Envelope.new())
   for left in from..to by lanes {
-    invariant identical(strip.marks, runs.marks) and strip.has_rows() and is_clear(strip.takeovers)
-    invariant envelopes.size == min(lanes, grid.width)
-      and every each in envelopes { each.hull.is_empty() }
-    invariant runs.marks.has_answers(from, left, squared, nearest)
-    invariant runs.marks.keeps_others(from, to, old squared, squared)
-      and runs.marks.keeps_others(from, to, old nearest, nearest)
-
     strip.left = left
     strip.load(runs)
     strip.add_contenders(edit envelopes)
     full: ProofOnly<List<Envelope>> = proof_only(envelopes)
     for lane in 0..strip.width() {
-      invariant strip.takeovers.size == height and envelopes.size == full.size
       invariant every k, each in envelopes {
         if k < lane or k >= strip.width() {
           each.hull.is_empty()
@@ -128,7 +120,6 @@ inline fn note_takeovers(edit from: Envelope, spacing: u32, lane: Size, edit tak
   spec was_clear = every row in takeovers { row[lane] == no_cell }
   spec var reported = 0
   from.drain(spacing, takeovers.size, (y, candidate) => {
-    invariant keeps_other_lanes(old takeovers, takeovers, lane)
     invariant if was_clear {
       every t, row in takeovers { is_takeover(hull, spacing, reported, t, row[lane]) }
     }
@@ -272,8 +263,6 @@ inline fn Strip.ruled_out(self, y: Size) -> u32 {
 
   // In every row, it's no nearer than the mean of two candidates equally far above and below it.
   for distance in look_distances {
-    invariant @rules_out(y, found)
-
     if found == u32.max_value() { break }
     if not @has_marks_around(y, distance) { continue }
     step = squared_gap(0, u32(distance), @grid.spacing_y)
@@ -324,12 +313,6 @@ simd fn Strip.store(
     invariant identical(@marks, marks) and @is_valid() and @has_takeovers(full, y)
     invariant y == 0
       or every k in 0..width { owner[k] == owner_cell(full[k].hull, grid.spacing_y, y - 1) }
-    invariant every at in 0..y * grid.width {
-      if @left <= at % grid.width < right { marks.is_answer_at(at, squared[at], nearest[at]) }
-    }
-
-    invariant marks.keeps_others(@left, right, old squared, squared)
-      and marks.keeps_others(@left, right, old nearest, nearest)
 
     spec before = owner
     spec taking = @takeovers[y]
@@ -345,13 +328,7 @@ simd fn Strip.store(
 
     @answer_row(y, owner, edit distance, edit cell, full)
 
-    proof row_is_stored(grid.width, grid.height, y)
     at = y * Int(grid.width) + @left
-    prove every to in at..at + width {
-      marks.is_answer_at(to, distance[to - at], cell[to - at])
-    } by {
-      prove to / grid.width == y and to % grid.width == @left + (to - at)
-    }
 
     prefetch_lanes(squared, at + prefetch_rows * Int(grid.width))
     prefetch_lanes(nearest, at + prefetch_rows * Int(grid.width))
@@ -390,23 +367,13 @@ inline fn Strip.answer_row(
     cell[k] = row_of(owner[k]) *% grid.width +% column_of(owner[k])
   }
 
-  if not @has_mark[y] {
-    prove every k in 0..@width() { @marks.is_answer(@left + k, y, distance[k], cell[k]) } by {
-      rival_is_answer(@marks, @left + k, y, row_of(owner[k]), distance[k], cell[k])
-    }
-
-    return
-  }
+  if not @has_mark[y] { return }
 
   offers = @offers[y]
   gaps = @gaps[y]
   for k in 0..lanes {
     invariant every j in 0..min(k, @width()) {
       @marks.is_answer(@left + j, y, distance[j], cell[j])
-    }
-
-    invariant every j in k..@width() {
-      is_rival(@marks, @left + j, y, row_of(owner[j]), distance[j], cell[j])
     }
 
     proof if k < @width() {

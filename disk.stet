@@ -38,12 +38,7 @@ pub fn Disk.of(grid: Grid, squared_radius: u64) -> Disk? {
   if columns > max_columns or grid.rows_within(squared_radius, 0) > max_rows { return none }
 
   var heights = List.filled(Int(columns) + 1, u8(0))
-  for x, edit height in heights {
-    invariant every other in 0..x { heights[other] == grid.rows_within(squared_radius, other) }
-
-    proof narrows(grid, squared_radius, 0, x)
-    height = u8(grid.rows_within(squared_radius, x))
-  }
+  for x, edit height in heights { height = u8(grid.rows_within(squared_radius, x)) }
 
   proof is_whole_disk(grid, squared_radius, heights)
   Disk { heights, squared_radius: proof_only(squared_radius) }
@@ -140,19 +135,7 @@ inline fn clear_spare_bits(edit row: [u64], width: Size) {
     }
   }
 
-  for i in width / 64..row.size {
-    invariant every j, word in row {
-      if j < i {
-        every k in 0..64 {
-          has_bit(word, k) == (j * 64 + k < width and has_bit((old row)[j], k))
-        }
-      } else {
-        word == (old row)[j]
-      }
-    }
-
-    row[i] &= first_bits(width - i * 64)
-  }
+  for i in width / 64..row.size { row[i] &= first_bits(width - i * 64) }
 }
 
 simd fn Band.load(edit self, mask: [u8], source: Source, goal: ProofOnly<Spread>) {
@@ -173,11 +156,6 @@ simd fn Band.load(edit self, mask: [u8], source: Source, goal: ProofOnly<Spread>
       }
     }
 
-    proof {
-      row_is_stored(@grid.width, @grid.height, y)
-      rows_are_apart(self, y)
-    }
-
     edit row = @row(y)
     for i in 0..width.ceil_div(64) {
       invariant every j in 0..i {
@@ -190,7 +168,6 @@ simd fn Band.load(edit self, mask: [u8], source: Source, goal: ProofOnly<Spread>
     }
 
     clear_spare_bits(edit row, width)
-    prove every i, word in row { is_word(goal, i, y, word) }
   }
 }
 
@@ -213,13 +190,9 @@ simd fn Band.invert(edit self, goal: ProofOnly<Spread>) {
       }
     }
 
-    proof {
-      rows_are_apart(self, y)
-      unreached_are_sources(goal, y)
-    }
+    proof unreached_are_sources(goal, y)
 
     clear_spare_bits(edit @row(y), if 0 <= y < @grid.height { Size(@grid.width) } else { 0 })
-    prove every i in 0..@stride { is_word(goal.back(), i, y, @word(i, y)) }
   }
 }
 
@@ -299,8 +272,6 @@ simd fn Band.spread(edit self, disk: Disk, goal: ProofOnly<Spread>) {
 
       while height < needed {
         invariant height <= needed
-        invariant above == at + (disk.rows() - height) * stride
-          and below == at + (disk.rows() + height) * stride
         invariant every k in 0..lanes { column[k] == plane.column(at + k, height) }
 
         (height, above, below) = (height + 1, above - stride, below + stride)

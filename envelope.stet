@@ -32,14 +32,7 @@ pub inline fn Envelope.add(edit self, candidate: Candidate) {
   claim never panics
 
   var size = @hull.size
-  while size >= 2 and is_hidden(@hull[size - 2], @hull[size - 1], candidate) {
-    invariant every i in size..@hull.size {
-      i >= 1 and is_hidden(@hull[i - 1], @hull[i], candidate)
-    }
-
-    size -= 1
-  }
-
+  while size >= 2 and is_hidden(@hull[size - 2], @hull[size - 1], candidate) { size -= 1 }
   @hull.truncate(size)
   @hull.push(candidate)
 }

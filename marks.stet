@@ -105,22 +105,13 @@ pub proof fn has_some_row(marks: Marks) {
   claim any y in 0..Int(marks.grid.height) { marks.row_has_mark(y) }
 
   if marks.mask.find_where(mark => mark != 0) is some(cell) {
-    cell_is_on_grid(marks.grid.width, marks.grid.height, cell)
     prove marks.has(cell % marks.grid.width, cell / marks.grid.width)
-    prove marks.row_has_mark(cell / marks.grid.width)
   }
-}
-
-pub proof fn candidate_is_marked(marks: Marks, x: Int, row: Int) {
-  require 0 <= x < max_side, marks.row_has_mark(row)
-  claim marks.has(x + marks.across(x, row), row) and marks.across(x, row).abs() < max_side
 }
 
 pub proof fn index_fits(marks: Marks, x: Int, y: Int) {
   require 0 <= x < marks.grid.width, 0 <= y < marks.grid.height
   claim 0 <= y * marks.grid.width and y * marks.grid.width + x < marks.mask.size <= u32.max_value()
-
-  sides_are_short(marks.grid)
 }
 
 // An answer's two numbers fit in their u32s.
@@ -131,7 +122,6 @@ pub proof fn candidate_fits(marks: Marks, x: Int, y: Int, row: Int) {
   claim 0 <= row * marks.grid.width
     and row * marks.grid.width + x + marks.across(x, row) < u32.max_value()
 
-  candidate_is_marked(marks, x, row)
   offset_fits(marks.grid, marks.across(x, row), row - y)
   sides_are_short(marks.grid)
 }

@@ -175,6 +175,9 @@ export fn trace_ridge(grid: Grid, nearest: [u32], min_gap: Length, edit out: [u8
     }
 
     proof chunk_is_rows(width, height, band_rows, start, chunk.size)
+
+    // Without this, the proof takes a long search.
+    prove chunk.size == chunk.size / width * width
     store_rows(ridge, width, start / width, chunk.size / width, edit chunk, goal)
   })
 
@@ -329,7 +332,6 @@ simd fn Line.load(edit self, splitter: Splitter, indexes: [u32]) -> u32 {
 
   for x in size / 32 * 32..size {
     invariant every other in 0..x { indexes[other] <= result }
-    invariant every other in 0..x { splitter.splits(indexes[other], columns[other], rows[other]) }
 
     result = max(result, indexes[x])
     rows[x] = splitter.row(indexes[x])
@@ -401,14 +403,12 @@ fn Judge.trace_band(self, nearest: [u32], top: Size, bottom: Size, edit ridge: [
     invariant if top < y <= @grid.height { @goal.has_bits(above.ridge, y - 1, false) }
 
     if y < @grid.height {
-      proof row_is_stored(width, @grid.height, y)
       highest = max(highest, line.load(splitter, nearest[y * width..]))
       proof loads_line(@goal, splitter, line, y)
       @judge_row(u32(y), has_above: y >= max(top, 1), edit above, edit line)
     }
 
     if y > top {
-      proof row_is_stored(stride, bottom - top, y - 1 - top)
       spec before = ridge
       ridge.chunk(y - 1 - top, stride).copy_from(above.ridge[..stride])
       proof adds_row(@goal, before, ridge, above.ridge, top, y - 1 - top)
@@ -605,7 +605,6 @@ inline fn doubtful_blocks(same: [u32; 32], runs: Size) -> u64 {
   low = masks.bitmask_x32(k => same[k] & 0xffff != 0xffff)
   high = masks.bitmask_x32(k => same[k] >> 16 != 0xffff)
   in_use = first_bits(runs)
-  proof joins_halves(low, high, in_use)
   (u64(low) & in_use) | ((u64(high) & in_use) <<% 32)
 }
 
@@ -624,7 +623,6 @@ inline fn add_block(edit ridge: [u8], x: Size, cells: u16) {
   claim is_added(old ridge, ridge, x, cells)
 
   ridge.store_le16(x / 8, ridge.load_le16(x / 8) | cells)
-  proof merges_bytes(old ridge, ridge, x, cells)
 }
 
 // For the block of pairs whose first cells start at (x, y), a bit for each first cell that's on the

@@ -82,7 +82,6 @@ inline fn sweep_right(marks: [u8], first: u32, edit nearest: [u32]) -> u32 {
   var left = first
   for number in 0..blocks {
     invariant is_mark_before(marks, number * block - 1, left)
-    invariant every x in 0..number * block { is_mark_before(marks, x, nearest[x]) }
 
     at = number * block
     offsets = marks_before[bits_at(marks, at)]
@@ -128,7 +127,6 @@ inline fn sweep_left(marks: [u8], last: u32, edit nearest: [u32]) {
 
   for number in reverse 0..blocks {
     invariant is_mark_after(marks, number * block, right)
-    invariant is_swept_from(marks, nearest, number * block)
 
     at = number * block
     offsets = marks_after[bits_at(marks, at)]

@@ -82,7 +82,6 @@ pub fn Runs.sweep(grid: Grid, mask: [u8]) -> Runs {
     }
 
     proof chunk_is_rows(across, down, down_per_pass, start, part.size)
-    prove are_blank(part)
     sweep_band(grid, mask, start / across * block_rows, edit part, marks)
     prove every i in start..start + part.size {
       is_block(marks, across, 0, i, part[i - start])
@@ -112,7 +111,6 @@ pub inline fn Runs.block_at(self, x: Size, y: Size) -> read Block {
   claim every i, run in result { run == @run_at(x, y.round_down(block_rows) + i) }
   claim never panics
 
-  proof block_is_stored(self, x, y)
   @blocks[y / block_rows * @across + x / run_cells]
 }
 
@@ -146,16 +144,12 @@ inline fn sweep_band(
   width = Size(grid.width)
   across = width.ceil_div(run_cells)
   rows = min(blocks.size / across * block_rows, Int(grid.height) - top)
-  prove every i in 0..blocks.size { 0 <= i / across < down } by { cell_is_on_grid(across, down, i) }
+  prove every i in 0..blocks.size { 0 <= i / across < down }
   for y in 0..rows {
     invariant if are_blank(old blocks) { is_swept_above(marks, across, top, y, blocks) }
 
-    proof {
-      row_is_stored(width, grid.height, top + y)
-      row_is_stored(across, down, y / block_rows)
-    }
+    proof row_is_stored(width, grid.height, top + y)
 
-    spec before = blocks
     sweep_row(
       mask[(top + y) * width..],
       width,
@@ -164,11 +158,7 @@ inline fn sweep_band(
       marks,
       proof_only(top + y),
     )
-
-    proof if are_blank(old blocks) { sweeps_one_more(marks, across, top, y, before, blocks) }
   }
-
-  proof below_grid_is_empty(marks)
 }
 
 // Sweeps the row that `mask` starts with, into one row of the blocks.
@@ -191,16 +181,12 @@ simd fn sweep_row(
   for number, edit block in blocks {
     invariant 0 <= gap <= endless + number * run_cells
       and is_gap_before(all, number * run_cells, y, min(gap, endless))
-    invariant keeps_other_rows(old blocks, blocks, row)
     invariant every done in 0..number { has_left_half(all, done * run_cells, y, blocks[done][row]) }
 
     at = number * run_cells
     mask.prefetch(at + prefetch_cells)
     var marks = marks_at(mask, at)
-    if width - at < run_cells {
-      proof keeps_first_bits(marks, width - at)
-      marks &= (u32(1) << (width - at)) - 1
-    }
+    if width - at < run_cells { marks &= (u32(1) << (width - at)) - 1 }
 
     proof passes_right(all, at, y, marks, gap)
     block[row].marks = marks
@@ -212,18 +198,9 @@ simd fn sweep_row(
   for number, edit block in reverse blocks {
     invariant 0 <= gap <= endless + (blocks.size - number) * run_cells
       and is_gap_after(all, number * run_cells, y, min(gap, endless))
-    invariant keeps_other_rows(old blocks, blocks, row)
-    invariant every each, block_now in blocks {
-      has_left_half(all, each * run_cells, y, block_now[row])
-    }
-
-    invariant every done in number..blocks.size {
-      is_gap_after(all, (done + 1) * run_cells, y, blocks[done][row].after)
-    }
 
     block[row].after = u16(min(gap, endless))
     marks = block[row].marks
-    proof passes_left(all, number * run_cells, y, marks, gap)
     gap = marks.trailing_zeros() +% (gap & -Int(marks == 0))
   }
 }
@@ -237,11 +214,7 @@ inline fn marks_at(mask: [u8], at: Size) -> u32 {
   if at + run_cells <= mask.size { return masks.bitmask_x32(k => mask[at + k] != 0) }
 
   var marks: u32 = 0
-  for k in 0..mask.size - at {
-    invariant every j in 0..run_cells { has_bit(marks, j) == (j < k and mask[at + j] != 0) }
-
-    marks |= u32(Int(mask[at + k] != 0)) << k
-  }
+  for k in 0..mask.size - at { marks |= u32(Int(mask[at + k] != 0)) << k }
 
   marks
 }

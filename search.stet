@@ -110,15 +110,11 @@ fn unfinished_columns(is_done: [Bool], bands: Size, width: Size) -> List<(Size, 
 
     if is_finished(is_done, tiles, bands, tile) { continue }
     (from, to) = (tile * tile_columns, min((tile + 1) * tile_columns, width))
-    spec before = unfinished
     if edit unfinished.last() is some(last) and last.1 == from {
       last.1 = to
     } else {
       unfinished.push((from, to))
     }
-
-    prove every i, range in before { unfinished[i].0 == range.0 and unfinished[i].1 >= range.1 }
-    prove unfinished[unfinished.size - 1].0 <= from and unfinished[unfinished.size - 1].1 == to
   }
 
   unfinished
@@ -130,9 +126,6 @@ fn is_finished(is_done: [Bool], tiles: Size, bands: Size, tile: Size) -> Bool {
   claim never panics
 
   for band in 0..bands {
-    invariant not is_left(is_done, tiles, band, tile)
-
-    proof row_is_stored(tiles, bands, band)
     if not is_done[band * tiles + tile] { return false }
   }
 
@@ -665,10 +658,6 @@ inline fn lowest_in_block(best: Keys, offers: [Keys], downs: [Key]) -> Keys {
   (rows, parts) = (offers[..block_rows], downs[..block_rows])
   var lowest = best
   for i in 0..block_rows {
-    invariant every k in 0..lanes {
-      lowest[k] == min(best[k], lowest_sum(offers, downs, 0, k, i))
-    }
-
     for k in 0..lanes { lowest[k] = min(lowest[k], rows[i][k] +% parts[i]) }
   }
 
@@ -741,9 +730,6 @@ simd fn Band.store_tile(
       }
     }
 
-    invariant marks.keeps_others(left, left + tile_columns, old squared, squared)
-    invariant marks.keeps_others(left, left + tile_columns, old nearest, nearest)
-
     proof {
       row_is_stored(width, @rows, y)
       index_fits(marks, left, @top + y)
@@ -792,23 +778,15 @@ inline fn Band.store_row(
     x = strip * lanes
     squared.prefetch(x + width)
     nearest.prefetch(x + width)
-    proof row_is_stored(strip_size, min(width, tile_columns).ceil_div(lanes), strip)
     row = @found[strip * strip_size + y]
     for k in 0..lanes { squared[x + k] = keys.squared_distance(row[k]) }
     for k in 0..lanes {
       nearest[x + k] = scale.nearest(row[k], first_cell +% u32.wrap(x) +% u32(k))
     }
-
-    prove every each in x..x + lanes {
-      @is_stored(scale, first_cell, each, y, squared[each], nearest[each])
-    } by {
-      is_lane_stored(self, scale, first_cell, strip, each - x, y, squared[each], nearest[each])
-    }
   }
 
   x = columns / lanes * lanes
   if x == columns { return }
-  proof row_is_stored(strip_size, min(width, tile_columns).ceil_div(lanes), x / lanes)
   row = @found[x / lanes * strip_size + y]
   var distances = [u32(0); lanes], cells = [u32(0); lanes]
   for k in 0..lanes { distances[k] = keys.squared_distance(row[k]) }

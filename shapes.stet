@@ -86,7 +86,6 @@ export fn close_cracks(grid: Grid, mask: [u8], radius: Length, edit out: [u8]) f
   claim never panics
   claim terminates
 
-  proof keeps_sources(grid, mask, radius, true)
   reshape(grid, mask, radius, :marked, and_back: true, edit out)
 }
 
@@ -108,7 +107,6 @@ export fn round_off(grid: Grid, mask: [u8], radius: Length, edit out: [u8]) fail
   claim never panics
   claim terminates
 
-  proof keeps_sources(grid, mask, radius, false)
   reshape(grid, mask, radius, :unmarked, and_back: true, edit out)
 }
 

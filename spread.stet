@@ -84,7 +84,6 @@ pub fn spread(grid: Grid, mask: [u8], source: Source, squared_radius: u64, edit 
   }
 
   for y in 0..Int(grid.height) {
-    invariant wave.suits(goal) and goal.counts_down(wave.rows_left, y - 1)
     invariant every cell in 0..y * width { out[cell] == goal.value_from_above(cell) }
 
     proof row_is_stored(grid.width, grid.height, y)
@@ -96,12 +95,10 @@ pub fn spread(grid: Grid, mask: [u8], source: Source, squared_radius: u64, edit 
 
   wave.rows_left.fill(0)
   for y in reverse 0..Int(grid.height) {
-    invariant wave.suits(goal) and goal.counts_up(wave.rows_left, y)
     invariant every cell, mark in out {
       mark == if cell < y * width { goal.value_from_above(cell) } else { goal.value(cell) }
     }
 
-    proof row_is_stored(grid.width, grid.height, y)
     spec before = wave.rows_left
     wave.advance(mask.chunk(y, width), proof_only(goal), proof_only(y))
     proof advances_up(goal, before, wave.rows_left, y)
@@ -115,13 +112,9 @@ fn reaches(grid: Grid, squared_radius: u64) -> List<u32> {
   require grid.height > 0
   claim are_reaches(grid, squared_radius, result)
 
-  proof fits_within(squared_radius, grid.spacing_x, grid.width)
   var counts = List.filled(grid.width, u32(0))
   radius = squared_radius.isqrt()
   for columns, edit count in counts {
-    invariant every other in 0..columns { is_reach(grid, squared_radius, other, counts[other]) }
-    invariant every other in columns..counts.size { counts[other] == 0 }
-
     if u64(columns) * u64(grid.spacing_x) > radius {
       prove every other in columns..grid.width { is_reach(grid, squared_radius, other, 0) } by {
         out_of_reach(grid, squared_radius, columns, other)
@@ -160,10 +153,6 @@ simd fn Wave.advance(edit self, row: [u8], goal: ProofOnly<Spread>, y: ProofOnly
       invert(row, edit @inverted)
       rows.sweep(@inverted, edit @nearest)
     }
-  }
-
-  prove every x in 0..row.size {
-    if has_source { goal.is_nearest_source(y, x, @nearest[x]) } else { not goal.has_source(x, y) }
   }
 
   prove every x in 0..row.size {

@@ -106,8 +106,6 @@ spec fn is_needless(marks: Marks, x: Int, y: Int) -> Bool {
 proof fn starts_empty(marks: Marks, x: Int, hull: [Candidate]) {
   about is_hull(marks, x, 0, hull)
   claim if hull.is_empty() { is_hull(marks, x, 0, hull) }
-
-  unfold is_hull(marks, x, 0, hull)
 }
 
 proof fn hull_is_above(marks: Marks, x: Int, rows: Int, hull: [Candidate]) {
@@ -118,18 +116,11 @@ proof fn hull_is_above(marks: Marks, x: Int, rows: Int, hull: [Candidate]) {
 proof fn skips_row(marks: Marks, x: Int, y: Int, hull: [Candidate]) {
   require is_hull(marks, x, y, hull), not marks.row_has_mark(y) or is_needless(marks, x, y)
   claim is_hull(marks, x, y + 1, hull)
-
-  unfold is_hull(marks, x, y, hull)
-  unfold is_hull(marks, x, y + 1, hull)
-  unfold is_needless(marks, x, y)
 }
 
 proof fn lines_are_costs(marks: Marks, x: Int, t: Int, a: Candidate, b: Candidate) {
   require is_candidate(marks, x, a), is_candidate(marks, x, b)
   claim a.beats(b, marks.grid.spacing_y, t) == marks.beats(x, t, a.y, b.y)
-
-  prove marks.cost(x, t, a.y) - marks.cost(x, t, b.y)
-    == a.line(marks.grid.spacing_y, t) - b.line(marks.grid.spacing_y, t)
 }
 
 proof fn adds_row(marks: Marks, x: Int, before: [Candidate], after: [Candidate], added: Candidate) {
@@ -139,14 +130,11 @@ proof fn adds_row(marks: Marks, x: Int, before: [Candidate], after: [Candidate],
     is_added(before, after, added)
   claim is_hull(marks, x, added.y + 1, after)
 
-  unfold is_hull(marks, x, added.y, before)
-  unfold is_hull(marks, x, added.y + 1, after)
   prove every t in 0..Int(marks.grid.height) {
     every i, each in before {
       if each.y == marks.best_row(x, t) { i < after.size and after[i] == each }
     }
   } by {
-    lines_are_costs(marks, x, t, each, added)
     if i > 0 { lines_are_costs(marks, x, t, each, before[i - 1]) }
     envelope.winner_is_kept(before, after, added, marks.grid.spacing_y, t, i)
   }
@@ -185,16 +173,10 @@ proof fn loses_to_neighbors(marks: Marks, x: Int, y: Int, above: u32, own: u32, 
 
   claim if above <= own +% step and below < own +% step { is_needless(marks, x, y) }
 
-  candidate_fits(marks, x, y - 1, y)
-  offset_fits(marks.grid, 0, 1)
   s = marks.grid.spacing_y * marks.grid.spacing_y
-  prove own +% step == own + s
-  unfold is_needless(marks, x, y)
   if above <= own + s and below < own + s {
     prove every t in 0..Int(marks.grid.height) { t == y or marks.best_row(x, t) != y } by {
       mul_nonnegative((y - t).abs() - 1, s)
-      prove marks.cost(x, t, y - 1) - marks.cost(x, t, y) == above - own - s - 2 * (y - t - 1) * s
-      prove marks.cost(x, t, y + 1) - marks.cost(x, t, y) == below - own - s - 2 * (t - y - 1) * s
       prove marks.beats(x, t, y, y - 1) and marks.beats(x, t, y, y + 1)
     }
   }
@@ -217,18 +199,13 @@ proof fn loses_to_mean(
 
   candidate_fits(marks, x, y, y - distance)
   candidate_fits(marks, x, y, y + distance)
-  offset_fits(marks.grid, 0, distance)
   step = marks.grid.squared_offset(0, distance)
-  prove squared_gap(0, u32(distance), marks.grid.spacing_y) == step
-  prove above + step <= u32.max_value() and below + step <= u32.max_value()
-  unfold is_needless(marks, x, y)
   if (above + below + 1) / 2 + step <= own {
     prove every t in 0..Int(marks.grid.height) { marks.best_row(x, t) != y } by {
       prove marks.cost(x, t, y - distance)
           + marks.cost(x, t, y + distance)
           - 2 * marks.cost(x, t, y)
         == above + below + 2 * step - 2 * own
-      prove marks.beats(x, t, y, y - distance) and marks.beats(x, t, y, y + distance)
     }
   }
 }
@@ -244,17 +221,6 @@ spec fn fits(hull: [Candidate], spacing: u32) -> Bool {
 proof fn hull_fits(marks: Marks, x: Int, hull: [Candidate]) {
   require is_hull(marks, x, marks.grid.height, hull)
   claim fits(hull, marks.grid.spacing_y)
-
-  unfold is_hull(marks, x, marks.grid.height, hull)
-  spacing = marks.grid.spacing_y
-  prove every i in 1..hull.size {
-    spacing < 1 << 16 and spacing * spacing * (hull[i].y - hull[i - 1].y) <= u32.max_value()
-  } by {
-    rows = hull[i].y - hull[i - 1].y
-    offset_fits(marks.grid, 0, rows)
-    offset_fits(marks.grid, 0, 1)
-    mul_monotonic(1, rows, spacing * spacing * rows)
-  }
 }
 
 spec fn packed_at(hull: [Candidate], i: Int) -> u32 {
@@ -286,13 +252,8 @@ proof fn passes_on(marks: Marks, x: Int, hull: [Candidate], y: Size, before: u32
 
   claim owner_cell(hull, spacing, y) == if taking == no_cell { before } else { taking }
 
-  unfold is_hull(marks, x, marks.grid.height, hull)
-  prove marks.row_has_mark(marks.best_row(x, y))
   last = hull[owner(hull, spacing, hull.size, y)]
   candidate_fits(marks, x, 0, last.y)
-  sides_are_short(marks.grid)
-  product_grows(65_536, 65_536, marks.grid.width, marks.grid.height)
-  prove pack(last.x, last.y) != no_cell
 }
 
 // Whether these describe the candidate in `row`, and only the cell's own row could beat it.
@@ -323,13 +284,11 @@ proof fn owner_is_rival(marks: Marks, x: u32, y: u32, hull: [Candidate], cell: u
 
   unfold is_hull(marks, x, grid.height, hull)
   best = marks.best_row(x, y)
-  prove marks.row_has_mark(best)
   last = hull[owner(hull, grid.spacing_y, hull.size, y)]
   candidate_fits(marks, x, y, last.y)
   prove row_of(cell) == last.y and column_of(cell) == last.x
   prove every i, each in hull { each.y != best or last.y == best } by {
     envelope.owner_is_nearest(hull, grid.spacing_y, y, i)
-    lines_are_costs(marks, x, y, last, each)
   }
 }
 
@@ -360,10 +319,4 @@ proof fn better_is_answer(
   candidate_fits(marks, x, y, y)
   candidate_fits(marks, x, y, row)
   scaling_keeps_order(y, row, marks.grid.width)
-  prove own == y * marks.grid.width + offer
-}
-
-proof fn rival_is_answer(marks: Marks, x: Int, y: Int, row: Int, squared: Int, cell: Int) {
-  require is_rival(marks, x, y, row, squared, cell), not marks.row_has_mark(y)
-  claim marks.is_answer(x, y, squared, cell)
 }

@@ -44,12 +44,6 @@ proof fn is_whole_disk(grid: Grid, squared_radius: u64, heights: [u8]) {
   } by {
     narrows(grid, squared_radius, near, far)
   }
-
-  prove every across in heights.size..Int(grid.width) {
-    every down in 0..Int(grid.height) { grid.squared_offset(across, down) > squared_radius }
-  } by {
-    shorter_is_nearer(grid, across, 0, across, down)
-  }
 }
 
 // What a band holds.
@@ -128,8 +122,6 @@ proof fn unreached_are_sources(goal: Spread, y: Int) {
   claim every x in 0..Int(goal.grid.width) {
     goal.back().has_source(x, y) == (0 <= y < goal.grid.height and not goal.reaches(x, y))
   }
-
-  if 0 <= y < goal.grid.height { row_is_stored(goal.grid.width, goal.grid.height, y) }
 }
 
 // What `Band.spread` works out, a word at a time. Word i of the result lines up with word
@@ -286,12 +278,7 @@ proof fn word_has_sources(band: Band, disk: Disk, goal: Spread, y: Int, i: Int, 
   word = band.plane(disk).word(band.result_row(disk, y) + i, down)
   rows_are_apart(band, y + down)
   mul_nonnegative(y - band.top - disk.rows(), band.stride)
-  if i >= 0 {
-    prove word == band.word(i, y + down)
-    prove is_word(goal, i, y + down, word)
-  } else if y > band.top + disk.rows() {
-    rows_are_apart(band, y + down - 1)
-    prove word == band.word(band.stride - 1, y + down - 1)
+  if i < 0 and y > band.top + disk.rows() {
     prove is_word(goal, band.stride - 1, y + down - 1, word)
   }
 }
@@ -313,8 +300,6 @@ proof fn column_has_sources(
   word = if k < 0 { i - 1 } else if k < 64 { i } else { i + 1 }
   bit = k - (word - i) * 64
   at = band.result_row(disk, y) + word
-  prove band.plane(disk).column_has(band.result_row(disk, y) + i, k, height)
-    == has_bit(band.plane(disk).column(at, height), bit)
   column_bits(band.plane(disk), at, height, bit)
   prove every down in -height..height + 1 {
     has_bit(band.plane(disk).word(at, down), bit) == goal.has_source(i * 64 + k, y + down)
@@ -335,27 +320,6 @@ proof fn disk_reaches(goal: Spread, heights: [u8], x: Int, y: Int) {
     0 <= y < goal.grid.height
   claim goal.reaches(x, y)
     == any columns in 0..heights.size { sides_have_source(goal, heights, x, y, columns) }
-
-  prove every row in 0..Int(goal.grid.height) {
-    every other in 0..Int(goal.grid.width) {
-      if goal.has_source(other, row) and goal.covers((other - x).abs(), (row - y).abs()) {
-        sides_have_source(goal, heights, x, y, (other - x).abs())
-      }
-    }
-  } by {
-    prove goal.has_source(other, y + (row - y))
-  }
-
-  prove every columns, height in heights {
-    every down in -Int(height)..height + 1 {
-      if goal.has_source(x - columns, y + down) or goal.has_source(x + columns, y + down) {
-        goal.reaches(x, y)
-      }
-    }
-  } by {
-    prove goal.covers(columns, down.abs())
-    prove goal.row_reaches(y + down, x, down.abs())
-  }
 }
 
 proof fn bit_is_reached(band: Band, disk: Disk, goal: Spread, y: Int, i: Int, k: Int) {
@@ -392,8 +356,6 @@ proof fn spreads_sources(before: Band, after: Band, disk: Disk, goal: Spread) {
   prove every y in after.top..after.top + after.rows {
     every i in 0..after.stride { is_reached_word(goal, i, y, after.word(i, y)) }
   } by {
-    rows_are_apart(after, y)
-    prove after.word(i, y) == before.plane(disk).result(before.result_row(disk, y) + i)
     prove every k in 0..64 {
       if 0 <= y < goal.grid.height and i * 64 + k < goal.grid.width {
         has_bit(after.word(i, y), k) == goal.reaches(i * 64 + k, y)

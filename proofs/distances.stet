@@ -11,17 +11,13 @@ proof fn answer_is_nearest(marks: Marks, cell: Int, squared: Int, found: Int) {
 
   cell_is_on_grid(width, grid.height, cell)
   (x, y) = (cell % width, cell / width)
-  unfold marks.is_answer(x, y, squared, found)
   row = marks.best_row(x, y)
-  candidate_fits(marks, x, y, row)
   index_splits(row, x + marks.across(x, row), width)
-  prove marks.has(x + marks.across(x, row), row)
   prove every other, mark in marks.mask {
     if mark != 0 {
       (squared, found) <= (grid.squared_distance(cell, other), other)
     }
   } by {
-    cell_is_on_grid(width, grid.height, other)
     beats_mark(marks, x, y, other % width, other / width)
   }
 }
@@ -34,11 +30,8 @@ proof fn beats_mark(marks: Marks, x: Int, y: Int, column: Int, row: Int) {
   claim (marks.cost(x, y, best), best * width + x + marks.across(x, best))
     <= (marks.grid.squared_offset(column - x, row - y), row * width + column)
 
-  prove marks.row_has_mark(row)
-  prove marks.beats(x, y, best, row)
   candidate_fits(marks, x, y, best)
   squares_grow(marks.across(x, row), column - x, marks.grid.spacing_x)
-  scaling_keeps_order(best, row, width)
 }
 
 proof fn suits_ridge(grid: Grid, mask: [u8], nearest: [u32]) {
@@ -48,8 +41,6 @@ proof fn suits_ridge(grid: Grid, mask: [u8], nearest: [u32]) {
   claim every cell, mark in mask { (nearest[cell] == cell) == (mark != 0) } by {
     only_itself_is_at_0(grid, cell, nearest[cell])
   }
-
-  unfold ridge.are_measured(grid, nearest)
 }
 
 proof fn only_itself_is_at_0(grid: Grid, cell: Size, other: Size) {

@@ -30,11 +30,6 @@ proof fn hidden_never_wins(
     slope * (middle.y - upper.y),
     lower.y - middle.y,
   )
-  scaling_keeps_order(
-    lower.from_top - middle.from_top,
-    slope * (lower.y - middle.y),
-    middle.y - upper.y,
-  )
 }
 
 // A candidate that beats all the others in some row is kept.
@@ -62,14 +57,10 @@ proof fn takes_over(hull: [Candidate], spacing: u32, i: Int, t: Int) {
   require is_convex(hull), spacing >= 1, 1 <= i < hull.size, t >= 0
   claim (first_row(hull, spacing, i) <= t) == hull[i].beats(hull[i - 1], spacing, t)
 
-  gain = spacing * spacing * (hull[i].y - hull[i - 1].y)
-  prove gain >= 1
-  mul_nonnegative(t, gain)
+  // The lower candidate gains the same amount in every row.
+  gain = 2 * (spacing * spacing * (hull[i].y - hull[i - 1].y))
   prove hull[i].beats(hull[i - 1], spacing, t)
-    == (hull[i].from_top - hull[i - 1].from_top < 2 * (t * gain))
-  if hull[i].from_top >= hull[i - 1].from_top {
-    quotient_bound((hull[i].from_top - hull[i - 1].from_top) / 2, gain, t)
-  }
+    == (hull[i].from_top - hull[i - 1].from_top < t * gain)
 }
 
 pub proof fn take_over_in_order(hull: [Candidate], spacing: u32) {
@@ -89,7 +80,6 @@ proof fn in_order(hull: [Candidate], spacing: u32, i: Int, j: Int) {
   if 0 < i < j {
     t = first_row(hull, spacing, j)
     in_order(hull, spacing, i, j - 1)
-    takes_over(hull, spacing, j, t)
     takes_over(hull, spacing, j - 1, t)
     hidden_never_wins(hull[j - 2], hull[j - 1], hull[j], spacing, t)
   }

@@ -21,15 +21,6 @@ pub proof fn squares_grow(near: Int, far: Int, spacing: Spacing) {
   claim if near.abs() < far.abs() {
     (near * spacing) * (near * spacing) < (far * spacing) * (far * spacing)
   }
-
-  scaling_keeps_order(near.abs(), far.abs(), spacing)
-  prove 0 <= near.abs() * spacing <= far.abs() * spacing
-  product_grows(
-    near.abs() * spacing,
-    near.abs() * spacing,
-    far.abs() * spacing,
-    far.abs() * spacing,
-  )
 }
 
 // An offset is no longer than one that goes at least as far both ways.
@@ -48,8 +39,6 @@ pub proof fn row_is_stored(width: Int, height: Int, y: Int) {
   claim 0 <= y * width and (y + 1) * width <= width * height
   claim every cell in y * width..(y + 1) * width {
     cell / width == y and cell % width == cell - y * width
-  } by {
-    index_splits(y, cell - y * width, width)
   }
 }
 
@@ -60,10 +49,6 @@ pub proof fn chunk_is_rows(width: Int, height: Int, rows: Int, start: Int, size:
 
   claim start / width * width == start and size / width * width == size
   claim 0 < size / width <= rows and start / width + size / width <= height
-
-  top = start / (rows * width) * rows
-  quotient_bound(start, width, top)
-  quotient_bound(size, width, min(rows, height - top))
 }
 
 // Where the cell with this index is.

@@ -19,11 +19,6 @@ proof fn parts_are_short(scale: Scale, columns: Int, rows: Int) {
   require 0 <= columns <= scale.columns, rows.abs() <= scale.rows
   claim 0 <= scale.grid.squared_offset(columns, 0) <= max_length * max_length
   claim 0 <= scale.grid.squared_offset(0, rows) <= max_length * max_length
-
-  squares_grow(columns, scale.columns, scale.grid.spacing_x)
-  squares_grow(rows, scale.rows, scale.grid.spacing_y)
-  squares_grow(scale.columns * scale.grid.spacing_x, max_length, 1)
-  squares_grow(scale.rows * scale.grid.spacing_y, max_length, 1)
 }
 
 proof fn across_is_exact(scale: Scale, columns: u32) {
@@ -32,10 +27,6 @@ proof fn across_is_exact(scale: Scale, columns: u32) {
   require columns <= scale.columns
 
   claim key == scale.across_part(columns, false) and key | 1 == key + 1
-
-  parts_are_short(scale, columns, 0)
-  prove columns *% columns == columns * columns
-  prove columns * columns * scale.column_cost == scale.across_part(columns, false)
 }
 
 // The sum of two parts fits, and each of its fields reads back as it was written.
@@ -71,23 +62,10 @@ pub proof fn key_gives_mark(
 
   parts_stay_apart(scale, columns, is_right, rows)
   parts_are_short(scale, columns, rows)
-  wrapped_product(rows, rows)
   wrapped_product(rows * rows, scale.squared_spacing_y)
   wrapped_product(rows, scale.width)
   prove u32.wrap(rows_down(key)) == wrapped(rows)
   prove wrapped(rows) *% wrapped(rows) *% scale.squared_spacing_y
     == scale.grid.squared_offset(0, rows)
-  mul_monotonic(columns, scale.columns, scale.grid.spacing_x)
-  unfold are_roots_exact(
-    scale.grid.spacing_x,
-    scale.root_factor,
-    min(scale.columns + 1, scale.width),
-  )
   prove has_root(scale.grid.spacing_x, scale.root_factor, u32(columns))
-  prove whole_root(u32(scale.grid.squared_offset(columns, 0)), scale.root_factor) == columns
-}
-
-pub proof fn lower_is_nearer(a: Key, b: Key) {
-  require rows_down(a) != rows_down(b)
-  claim (a <= b) == ((squared_distance(a), rows_down(a)) <= (squared_distance(b), rows_down(b)))
 }

@@ -27,28 +27,12 @@ proof fn indexes_are_small(grid: Grid, shift: Int) {
   sides_are_short(grid)
   mul_monotonic(1, grid.spacing_x, width - 1)
   mul_monotonic(1, grid.spacing_y, height - 1)
-  product_grows(width - 1, width - 1, (width - 1) * grid.spacing_x, (width - 1) * grid.spacing_x)
   product_grows(
     height - 1,
     height - 1,
     (height - 1) * grid.spacing_y,
     (height - 1) * grid.spacing_y,
   )
-  prove (width - 1) * (width - 1) + (height - 1) * (height - 1) < 1 << 32
-  if 32_768 < width <= 57_344 {
-    product_grows((width - height).abs(), (width - height).abs(), 65_536, 65_536)
-    prove width * height <= (1 << 31) + (1 << 17)
-    product_grows(width * height, width, (1 << 31) + (1 << 17), 57_344)
-    prove shift == 15
-  } else {
-    product_grows(57_344, 57_344, width - 1, width - 1)
-    product_grows(32_768, 32_768, height - 1, height - 1)
-    product_grows(width, height, 32_768, 65_536)
-    product_grows(width, height, 65_536, 32_768)
-    prove width * height <= 1 << 31
-    mul_monotonic(width * height, 1 << 31, width)
-    prove (1 << 31) * width <= 1 << (32 + shift) by { cases shift }
-  }
 }
 
 proof fn multiplying_divides(index: Int, width: Int, reciprocal: Int, scale: Int) {
@@ -57,15 +41,6 @@ proof fn multiplying_divides(index: Int, width: Int, reciprocal: Int, scale: Int
     reciprocal * width < scale <= reciprocal * width + width,
     (index + 1) * width <= scale
   claim index / width * scale <= (index + 1) * reciprocal < (index / width + 1) * scale
-
-  (row, error) = (index / width, scale - reciprocal * width)
-  mul_monotonic(error, width, index + 1)
-  mul_monotonic(1, error, index + 1)
-  mul_monotonic(row * width + 1, index + 1, scale)
-  mul_monotonic(index + 1, row * width + width, scale)
-  prove (index + 1) * reciprocal * width == (index + 1) * scale - error * (index + 1)
-  scaling_keeps_order(row * scale, (index + 1) * reciprocal, width)
-  scaling_keeps_order((row + 1) * scale, (index + 1) * reciprocal, width)
 }
 
 proof fn splits_exactly(splitter: Splitter, grid: Grid, index: u32) {
@@ -76,18 +51,15 @@ proof fn splits_exactly(splitter: Splitter, grid: Grid, index: u32) {
   claim splitter.row(index) == index / grid.width
     and splitter.column(index, splitter.row(index)) == index % grid.width
 
-  cell_is_on_grid(grid.width, grid.height, index)
   sides_are_short(grid)
   indexes_are_small(grid, splitter.shift)
-  mul_monotonic(index + 1, grid.width * grid.height, grid.width)
   multiplying_divides(index, grid.width, splitter.reciprocal, 1 << (32 + splitter.shift))
   shifting_divides(u64(index +% 1) * u64(splitter.reciprocal), splitter.shift, index / grid.width)
-  prove splitter.row(index) == index / grid.width
 }
 
 proof fn shifting_divides(product: u64, shift: Int, row: Int) {
   require 0 <= shift < 32, row * (1 << (32 + shift)) <= product < (row + 1) * (1 << (32 + shift))
-  claim u32(product >> 32) >> shift == row by { cases shift }
+  claim u32(product >> 32) >> shift == row
 }
 
 // Judging a pair. Its first cell is at (x, y), and its second is below that or to the right.
@@ -166,11 +138,6 @@ proof fn wall_is_on_grid(goal: Ridge, x: Int, y: Int) {
     and 0 <= cell < goal.nearest.size
     and goal.nearest[cell] < goal.nearest.size
   claim wall == (goal.nearest[cell] % goal.grid.width, goal.nearest[cell] / goal.grid.width)
-
-  unfold are_measured(goal.grid, goal.nearest)
-  unfold goal.wall(x, y)
-  row_is_stored(goal.grid.width, goal.grid.height, y)
-  cell_is_on_grid(goal.grid.width, goal.grid.height, goal.nearest[cell])
 }
 
 proof fn lead_fits(goal: Ridge, x: Int, y: Int, other_x: Int, other_y: Int) {
@@ -184,9 +151,6 @@ proof fn lead_fits(goal: Ridge, x: Int, y: Int, other_x: Int, other_y: Int) {
   offset_fits(goal.grid, other.0 - x, other.1 - y)
   index_splits(y, x, width)
   unfold are_measured(goal.grid, goal.nearest)
-  cell = y * width + x
-  prove goal.grid.squared_distance(cell, goal.nearest[cell])
-    <= goal.grid.squared_distance(cell, goal.nearest[other_y * width + other_x])
 }
 
 spec fn wrapped_step(from: u32, to: u32, spacing: u32) -> u32 {
@@ -203,12 +167,9 @@ proof fn step_wraps(from: u32, to: u32, spacing: u32, at: Int) {
   claim step == wrapped(exact) and step *% (to -% from) == wrapped(exact * (to - from))
   claim step *% (from +% to -% wrapped(2 * at)) == wrapped(exact * (from + to - 2 * at))
 
-  wrapped_product(spacing, spacing)
   wrapped_product(to - from, spacing * spacing)
   wrapped_product(exact, to - from)
   wrapped_product(exact, from + to - 2 * at)
-  prove to -% from == wrapped(to - from)
-    and from +% to -% wrapped(2 * at) == wrapped(from + to - 2 * at)
 }
 
 proof fn wrapped_sum(a: Int, b: Int) {
@@ -239,7 +200,6 @@ proof fn judges_pair(
 
   (other_x, other_y) = if is_down { (x, y + 1) } else { (x + 1, Int(y)) }
   unfold goal.takes(x, y, other_x, other_y)
-  unfold goal.takes(other_x, other_y, x, y)
   if other_x < grid.width {
     sides_are_short(grid)
     wall_is_on_grid(goal, x, y)
@@ -250,10 +210,6 @@ proof fn judges_pair(
     exact_y = (by - ay) * (grid.spacing_y * grid.spacing_y)
 
     offset_fits(grid, bx - ax, by - ay)
-    wrapped_sum(exact_x * (bx - ax), exact_y * (by - ay))
-    prove exact_x * (bx - ax) + exact_y * (by - ay)
-      == grid.squared_offset(bx - ax, by - ay)
-      == grid.squared_offset(ax - bx, ay - by)
     prove across *% dx +% down *% dy == grid.squared_offset(bx - ax, by - ay)
     prove are_different == goal.passes_between(x, y, other_x, other_y)
     prove are_different == goal.passes_between(other_x, other_y, x, y)
@@ -261,7 +217,6 @@ proof fn judges_pair(
     (first, second) = (goal.lead(x, y, other_x, other_y), goal.lead(other_x, other_y, x, y))
     lead_fits(goal, x, y, other_x, other_y)
     lead_fits(goal, other_x, other_y, x, y)
-    wrapped_sum(exact_x * (ax + bx - 2 * x), exact_y * (ay + by - 2 * y))
     prove first == exact_x * (ax + bx - 2 * x) + exact_y * (ay + by - 2 * y)
     prove lead == first
     wrapped_sum(if is_down { exact_y } else { exact_x }, first)
@@ -307,8 +262,6 @@ proof fn surely_same_has_no_ridge(
     prove across.abs() <= judge.sure_columns and down.abs() <= judge.sure_rows
     shorter_is_nearer(grid, across, down, judge.sure_columns, judge.sure_rows)
     shorter_is_nearer(grid, -across, -down, judge.sure_columns, judge.sure_rows)
-    unfold goal.takes(x, y, other_x, other_y)
-    unfold goal.takes(other_x, other_y, x, y)
   }
 }
 
@@ -352,18 +305,6 @@ spec fn are_blocks(blocks: u64, left: Int, size: Int) -> Bool {
   }
 }
 
-proof fn joins_halves(low: u32, high: u32, in_use: u64) {
-  spec joined = (u64(low) & in_use) | ((u64(high) & in_use) <<% 32)
-  claim every bit in 0..64 {
-    has_bit(joined, bit)
-      == if bit < 32 {
-        has_bit(low, bit) and has_bit(in_use, bit)
-      } else {
-        has_bit(high, bit - 32) and has_bit(in_use, bit - 32)
-      }
-  }
-}
-
 proof fn full_half_has_bit(same: u32, k: Int) {
   require 0 <= k < 32, if k < block { same & 0xffff == 0xffff } else { same >> 16 == 0xffff }
   claim has_bit(same, k)
@@ -395,8 +336,6 @@ proof fn skips_no_ridge(
     }
   } by {
     (run, k) = ((x - left) / 32, (x - left) % 32)
-    unfold is_in_blocks(blocks, left, x)
-    prove not is_doubtful(same, runs, run + k / block * 32)
     full_half_has_bit(same[run], k)
     surely_same_has_no_ridge(judge, firsts, seconds, x, y, is_down)
   }
@@ -416,10 +355,6 @@ proof fn takes_one_block(left: Size, blocks: u64, before: u64, after: u64, from:
   } by {
     unfold is_in_blocks(blocks, left, x)
     unfold is_in_blocks(before, left, x)
-    unfold is_in_blocks(after, left, x)
-    prove if left <= x < left + 1024 {
-      ((x - left) / 32 + (x - left) / block % 2 * 32 == taken) == (from <= x < from + block)
-    }
   }
 }
 
@@ -436,36 +371,10 @@ spec fn is_added(before: [u8], after: [u8], from: Int, cells: u16) -> Bool {
   }
 }
 
-proof fn merges_bytes(before: [u8], after: [u8], from: Size, cells: u16) {
-  spec at = from / 8
-
-  require from % 8 == 0,
-    at + 2 <= before.size == after.size,
-    after.load_le16(at) == before.load_le16(at) | cells
-  require every i, byte in after { at <= i < at + 2 or byte == before[i] }
-
-  claim is_added(before, after, from, cells)
-
-  prove every x in 0..after.size * 8 {
-    bit_at(after, 0, x) == (bit_at(before, 0, x) or has_bit(cells, x - from))
-  } by {
-    if from <= x < from + 16 {
-      loads_16_bits(before, at, x - from)
-      loads_16_bits(after, at, x - from)
-    }
-  }
-}
-
-proof fn loads_16_bits(bytes: [u8], at: Size, k: Size) {
-  require at + 2 <= bytes.size, k < 16
-  claim has_bit(bytes.load_le16(at), k) == has_bit(bytes[at + k / 8], k % 8) by { cases k }
-}
-
 proof fn loads_bits(bytes: [u8], at: Size, k: Size) {
   require at + 8 <= bytes.size, k < 64
   claim has_bit(bytes.load_le64(at), k) == has_bit(bytes[at + k / 8], k % 8)
 
-  loaded_word_has_bytes(bytes, at)
   word = bytes.load_le64(at)
   prove has_bit(word, k) == has_bit(byte_of(word, k / 8), k % 8) by bits
 }
@@ -484,10 +393,6 @@ proof fn moves_right(
   claim every x in 0..after.size * 8 {
     bit_at(after, 0, x)
       == (bit_at(before, 0, x) or has_bit(first, x - from) or has_bit(second, x - 1 - from))
-  } by {
-    k = x - from
-    prove (has_bit(first | (second <<% 1), k) or has_bit(second >> (block - 1), k - block))
-      == (has_bit(first, k) or has_bit(second, k - 1)) by bits
   }
 }
 
@@ -580,7 +485,6 @@ proof fn loads_line(goal: Ridge, splitter: Splitter, line: Line, y: Size) {
     prove every x in 0..width + 1 {
       goal.wall(min(x, width - 1), y) == (Int(line.columns[x]), Int(line.rows[x]))
     } by {
-      wall_is_on_grid(goal, min(x, width - 1), y)
       splits_exactly(splitter, goal.grid, goal.nearest[y * width + min(x, width - 1)])
     }
   }
@@ -625,8 +529,6 @@ proof fn adds_row(goal: Ridge, before: [u8], after: [u8], row: [u8], top: Size, 
       }
     } by {
       scaling_keeps_order(i, rows, goal.stride())
-      prove bit_at(after, i * goal.stride(), x)
-        == if i < rows { bit_at(before, i * goal.stride(), x) } else { bit_at(row, 0, x) }
     }
   }
 }
@@ -654,13 +556,6 @@ proof fn adds_band(goal: Ridge, before: [u8], after: [u8], top: Size, bottom: Si
       every x in 0..Int(goal.grid.width) { bit_at(after, y * goal.stride(), x) == goal.has(x, y) }
     } by {
       scaling_keeps_order(y, top, goal.stride())
-      scaling_keeps_order(y, bottom, goal.stride())
-      prove bit_at(after, y * goal.stride(), x)
-        == if y < top {
-          bit_at(before, y * goal.stride(), x)
-        } else {
-          bit_at(after[from..to], (y - top) * goal.stride(), x)
-        }
     }
   }
 }
@@ -670,10 +565,6 @@ proof fn adds_band(goal: Ridge, before: [u8], after: [u8], top: Size, bottom: Si
 proof fn takes_one(goal: Ridge, x: Int, y: Int, other_x: Int, other_y: Int) {
   require goal.passes_between(x, y, other_x, other_y), x != other_x or y != other_y
   claim goal.takes(x, y, other_x, other_y) or goal.takes(other_x, other_y, x, y)
-
-  unfold goal.takes(x, y, other_x, other_y)
-  unfold goal.takes(other_x, other_y, x, y)
-  prove goal.passes_between(other_x, other_y, x, y)
 }
 
 proof fn is_within_half_a_step(goal: Ridge, x: Int, y: Int, other_x: Int, other_y: Int) {
@@ -687,7 +578,6 @@ proof fn is_within_half_a_step(goal: Ridge, x: Int, y: Int, other_x: Int, other_
   claim lead * lead
     <= grid.squared_offset(other_x - x, other_y - y) * grid.squared_offset(across, down)
 
-  unfold goal.takes(x, y, other_x, other_y)
   lead_fits(goal, x, y, other_x, other_y)
   (spacing, along) = if y == other_y {
     (grid.spacing_x, across * (other_x - x))
@@ -696,23 +586,13 @@ proof fn is_within_half_a_step(goal: Ridge, x: Int, y: Int, other_x: Int, other_
   }
 
   half = along * spacing * spacing
-  prove lead + goal.lead(other_x, other_y, x, y) == 2 * half by { cases other_x - x, other_y - y }
+  prove lead + goal.lead(other_x, other_y, x, y) == 2 * half
   product_grows(lead, lead, half, half)
   squares_grow(0, across, grid.spacing_x)
   squares_grow(0, down, grid.spacing_y)
-  prove grid.squared_offset(other_x - x, other_y - y) == spacing * spacing by {
-    cases other_x - x, other_y - y
-  }
+  prove grid.squared_offset(other_x - x, other_y - y) == spacing * spacing
 
-  prove (along * spacing) * (along * spacing) <= grid.squared_offset(across, down) by {
-    cases other_x - x, other_y - y
-  }
-
-  mul_monotonic(
-    (along * spacing) * (along * spacing),
-    grid.squared_offset(across, down),
-    spacing * spacing,
-  )
+  prove (along * spacing) * (along * spacing) <= grid.squared_offset(across, down)
 }
 
 proof fn keeps_off_wall(goal: Ridge, cell: Int) {
@@ -722,12 +602,7 @@ proof fn keeps_off_wall(goal: Ridge, cell: Int) {
 
   claim not goal.has(x, y)
 
-  cell_is_on_grid(goal.grid.width, goal.grid.height, cell)
-  wall_is_on_grid(goal, x, y)
   wall_is_not_taken(goal, x, y, x - 1, y)
-  wall_is_not_taken(goal, x, y, x + 1, y)
-  wall_is_not_taken(goal, x, y, x, y - 1)
-  wall_is_not_taken(goal, x, y, x, y + 1)
 }
 
 // A wall's own cell is half the gap from midway, and that's more than half a step.
@@ -755,9 +630,8 @@ proof fn wall_is_not_taken(goal: Ridge, x: Int, y: Int, other_x: Int, other_y: I
 
     squares_grow(0, across, grid.spacing_x)
     squares_grow(0, down, grid.spacing_y)
-    prove along * along >= along
     mul_monotonic(along, along * along, spacing * spacing)
     if along.abs() > 1 { scaling_keeps_order(along, along * along, spacing * spacing) }
-    prove lead > along * (spacing * spacing) by { cases other_x - x, other_y - y }
+    prove lead > along * (spacing * spacing)
   }
 }

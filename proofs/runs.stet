@@ -57,76 +57,16 @@ spec fn is_swept_above(marks: Marks, across: Int, top: Int, rows: Int, blocks: [
   }
 }
 
-proof fn sweeps_one_more(
-  marks: Marks,
-  across: Int,
-  top: Int,
-  y: Size,
-  before: [Block],
-  after: [Block],
-) {
-  spec at = y / block_rows * across
-
-  require is_swept_above(marks, across, top, y, before),
-    after.size == before.size,
-    0 <= at,
-    at + across <= after.size
-  require every i, block in after { at <= i < at + across or block == before[i] }
-  require keeps_other_rows(before[at..at + across], after[at..at + across], y % block_rows)
-  require every number, block in after[at..at + across] {
-    block[y % block_rows].describes(marks, number * run_cells, top + y)
-  }
-
-  claim is_swept_above(marks, across, top, y + 1, after)
-
-  row_is_stored(across, y + 1, y / block_rows)
-  prove every i in 0..after.size { (i / across == y / block_rows) == (at <= i < at + across) }
-  prove every i in at..at + across {
-    after[at..at + across][i - at] == after[i] and before[at..at + across][i - at] == before[i]
-  }
-}
-
-proof fn below_grid_is_empty(marks: Marks) {
-  claim every y in marks.grid.height..1 << 32 {
-    every left in 0..max_side { Run {}.describes(marks, left, y) }
-  }
-}
-
 proof fn band_is_in_place(marks: Marks, across: Int, above: Size, i: Size, block: Block) {
   require is_block(marks, across, above * block_rows, i, block)
   claim is_block(marks, across, 0, above * across + i, block)
-
-  index_splits(above + i / across, i % across, across)
-  prove (above * across + i) / across == above + i / across
-    and (above * across + i) % across == i % across
-}
-
-proof fn block_is_stored(runs: Runs, x: Size, y: Size) {
-  require runs.has_cell(x, y)
-
-  spec at = y / block_rows * runs.across + x / run_cells
-  claim 0 <= at < runs.blocks.size
-    and every i, run in runs.blocks[at] { run == runs.run_at(x, y.round_down(block_rows) + i) }
-
-  row_is_stored(runs.across, Int(runs.marks.grid.height).ceil_div(block_rows), y / block_rows)
 }
 
 proof fn run_is_right(runs: Runs, x: Size, y: Size) {
   require runs.has_cell(x, y)
   claim runs.run_at(x, y).describes(runs.marks, x.round_down(run_cells), y)
 
-  block_is_stored(runs, x, y)
   unfold are_blocks(runs.marks, runs.across, runs.blocks)
-  index_splits(y / block_rows, x / run_cells, runs.across)
-  prove runs.run_at(x, y)
-    == runs.blocks[y / block_rows * runs.across + x / run_cells][y % block_rows]
-}
-
-proof fn keeps_first_bits(bits: u32, count: Int) {
-  require 0 <= count < run_cells
-  claim every k in 0..run_cells {
-    has_bit(bits & u32((1 << count) - 1), k) == (k < count and has_bit(bits, k))
-  }
 }
 
 proof fn counts_zeros(bits: u32) {
@@ -158,20 +98,6 @@ proof fn passes_right(marks: Marks, left: Size, y: Int, bits: u32, gap: Size) {
   claim bits.leading_zeros() <= run_cells
   claim left + run_cells == max_side
     or is_gap_before(marks, left + run_cells, y, min(next, endless))
-
-  counts_zeros(bits)
-  has_columns(marks, left, y, bits)
-}
-
-proof fn passes_left(marks: Marks, left: Size, y: Int, bits: u32, gap: Size) {
-  require has_cells(marks, left, y, bits),
-    is_gap_after(marks, left + run_cells, y, min(gap, endless))
-
-  spec next = bits.trailing_zeros() + if bits == 0 { gap } else { 0 }
-  claim bits.trailing_zeros() <= run_cells and is_gap_after(marks, left, y, min(next, endless))
-
-  counts_zeros(bits)
-  has_columns(marks, left, y, bits)
 }
 
 proof fn looks_left(run: Run, k: u32) {
@@ -184,10 +110,6 @@ proof fn looks_left(run: Run, k: u32) {
   }
 
   behind = run.marks <<% Int((31 -% k) & 31)
-  prove every j in 0..run_cells { has_bit(behind, j) == has_bit(run.marks, j - 31 + k) } by bits
-  prove every j in 0..run_cells {
-    if j <= k { has_bit(run.marks, j) == has_bit(behind, j + 31 - k) }
-  }
 
   counts_zeros(behind)
 }

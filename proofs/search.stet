@@ -90,9 +90,6 @@ proof fn key_has_parts(goal: Search, k: Int, y: Int, row: Int) {
     and keys.rows_down(u32(key)) == row - y
 
   keys.parts_stay_apart(goal.plan.scale, goal.gap(k, row), goal.is_right(k, row), row - y)
-  unfold goal.key(k, y, row)
-  unfold goal.offer(k, row)
-  unfold goal.cost(k, y, row)
 }
 
 // The winners.
@@ -131,12 +128,9 @@ proof fn winners_descend(goal: Search, k: Int, upper: Int, lower: Int) {
   if second < first {
     prove goal.beats(k, upper, first, second) and goal.beats(k, lower, second, first)
     spacing = goal.plan.scale.grid.spacing_y
-    mul_nonnegative(first - second, lower - upper)
     mul_nonnegative((first - second) * (lower - upper), spacing * spacing)
-    unfold goal.cost(k, upper, first)
-    unfold goal.cost(k, upper, second)
-    unfold goal.cost(k, lower, first)
-    unfold goal.cost(k, lower, second)
+
+    // The lower of two rows only gains on the upper one as the cell moves down.
     prove goal.cost(k, lower, first) - goal.cost(k, lower, second)
       == goal.cost(k, upper, first)
         - goal.cost(k, upper, second)
@@ -150,9 +144,6 @@ proof fn keys_keep_order(goal: Search, k: Int, y: Int, row: Int, other: Int) {
 
   key_has_parts(goal, k, y, row)
   key_has_parts(goal, k, y, other)
-  if row != other {
-    keys.lower_is_nearer(u32(goal.key(k, y, row)), u32(goal.key(k, y, other)))
-  }
 }
 
 // The lowest keys.
@@ -210,7 +201,6 @@ proof fn sums_are_keys(
   if count > 0 {
     sums_are_keys(goal, offers, k, y, from, to, at, shift, count - 1)
     key_has_parts(goal, k, y, from + count - 1)
-    prove goal.plan.downs[at + count - 1 + shift] == goal.plan.scale.down_part(from + count - 1 - y)
   }
 }
 
@@ -294,9 +284,7 @@ proof fn rows_cost(goal: Search, k: Int, y: Int, row: Int, rows: Int) {
   claim least <= goal.cost(k, y, row)
     and (rows.abs() == (row - y).abs() or least < goal.cost(k, y, row))
 
-  unfold goal.cost(k, y, row)
   squares_grow(rows, row - y, goal.plan.scale.grid.spacing_y)
-  squares_grow(0, goal.gap(k, row), goal.plan.scale.grid.spacing_x)
 }
 
 // Once a key is no higher than the part for some row, neither that row nor any further one wins.
@@ -311,10 +299,6 @@ proof fn stops_at(goal: Search, k: Int, y: Int, row: Int, edge: Int) {
   claim winner == row or (winner != edge and (winner - y).abs() <= (edge - y).abs())
 
   key_has_parts(goal, k, y, row)
-  key_has_parts(goal, k, y, edge)
-  keys_keep_order(goal, k, y, row, edge)
-  prove goal.cost(k, y, row) <= goal.plan.scale.grid.squared_offset(0, edge - y)
-  prove goal.beats(k, y, winner, row)
   if (winner - y).abs() > (edge - y).abs() { rows_cost(goal, k, y, winner, edge - y) }
 }
 
@@ -325,8 +309,6 @@ proof fn meets_limit(goal: Search, k: Int, y: Int, row: Int) {
   claim goal.is_near(k, y)
 
   key_has_parts(goal, k, y, row)
-  prove goal.cost(k, y, row) < goal.plan.length * goal.plan.length
-  prove goal.beats(k, y, goal.winner(k, y), row)
   rows = goal.plan.scale.rows - slack
   squares_grow(goal.plan.length, rows * goal.plan.scale.grid.spacing_y, 1)
   if (goal.winner(k, y) - y).abs() >= rows { rows_cost(goal, k, y, goal.winner(k, y), rows) }
@@ -398,8 +380,6 @@ proof fn brackets(goal: Search, upper: Int, lower: Int, from: Int, to: Int) {
   }
 
   prove from <= goal.winner(0, upper) < to
-
-  unfold goal.has_winners(upper, lower, from, to)
 }
 
 proof fn finds_between(
@@ -470,7 +450,6 @@ proof fn finds_near(goal: Search, anchor: Int, y: Int, row: Keys) {
   require every k in 0..lanes { goal.is_near(k, anchor) and goal.is_best(k, y, row[k]) }
   claim goal.are_found(y, row)
 
-  unfold goal.are_found(y, row)
   prove every k in 0..lanes {
     is_key(goal.plan.scale, goal.runs.marks, goal.left + k, goal.first_row + y, row[k])
   } by {
@@ -486,10 +465,6 @@ proof fn winner_is_not_shortened(goal: Search, k: Int, anchor: Int, y: Int) {
 
   (grid, length, near, winner) =
     (goal.plan.scale.grid, goal.plan.length, goal.winner(k, anchor), goal.winner(k, y))
-  unfold goal.cost(k, anchor, near)
-  unfold goal.cost(k, y, near)
-  unfold goal.cost(k, y, winner)
-  mul_monotonic((anchor - y).abs(), long_step / 2, grid.spacing_y)
   stays_within(
     goal.gap(k, near) * grid.spacing_x,
     (near - anchor) * grid.spacing_y,
@@ -499,7 +474,6 @@ proof fn winner_is_not_shortened(goal: Search, k: Int, anchor: Int, y: Int) {
   )
   squares_grow(length + long_step / 2 * grid.spacing_y, goal.plan.scale.columns * grid.spacing_x, 1)
   prove goal.cost(k, y, near) < grid.squared_offset(goal.plan.scale.columns, 0)
-  prove goal.beats(k, y, winner, near)
   squares_grow(0, winner - y, grid.spacing_y)
 }
 
@@ -553,7 +527,6 @@ proof fn best_is_key(goal: Search, k: Int, y: Int, key: Key) {
     candidate_fits(marks, x, row, goal.first_row + winner)
     index_fits(marks, x, row)
     finds_nearest(goal.runs, goal.left, goal.first_row + winner, u32(goal.left % run_cells + k))
-    unfold goal.offer(k, winner)
     across = marks.across(x, goal.first_row + winner)
     prove across
       == if goal.is_right(k, winner) { goal.gap(k, winner) } else { -goal.gap(k, winner) }
@@ -566,7 +539,6 @@ proof fn best_is_key(goal: Search, k: Int, y: Int, key: Key) {
       key,
       cell,
     )
-    unfold marks.is_answer(x, row, keys.squared_distance(key), goal.plan.scale.nearest(key, cell))
   }
 }
 
@@ -575,8 +547,6 @@ proof fn best_is_key(goal: Search, k: Int, y: Int, key: Key) {
 proof fn band_starts_on_grid(plan: Plan, number: Int) {
   require 0 <= number < plan.height.ceil_div(plan.band_rows)
   claim 0 <= number * plan.band_rows < plan.height and number * plan.band_rows % long_step == 0
-
-  prove number * plan.band_rows == number * (plan.band_rows / long_step) * long_step
 }
 
 spec fn Band.suits(self, plan: Plan) -> Bool {
@@ -629,13 +599,7 @@ proof fn adds_strip(goal: Search, before: Band, after: Band, left: Int, number: 
       }
     }
   } by {
-    scaling_keeps_order(strip, number, after.strip_size)
-    if strip < number {
-      prove after.key(strip, y, k) == before.key(strip, y, k)
-    } else {
-      prove goal.are_found(goal.top + y, after.found[at..at + after.strip_size][y])
-      unfold goal.are_found(goal.top + y, after.found[at + y])
-    }
+    if strip < number { prove after.key(strip, y, k) == before.key(strip, y, k) }
   }
 }
 
@@ -670,10 +634,6 @@ proof fn is_lane_stored(
   require nearest == scale.nearest(key, first_cell +% u32.wrap(strip * lanes) +% u32(k))
 
   claim band.is_stored(scale, first_cell, strip * lanes + k, y, squared, nearest)
-
-  unfold band.is_stored(scale, first_cell, strip * lanes + k, y, squared, nearest)
-  prove first_cell +% u32.wrap(strip * lanes) +% u32(k) == u32.wrap(first_cell + strip * lanes + k)
-  prove band.key((strip * lanes + k) / lanes, y, (strip * lanes + k) % lanes) == key
 }
 
 proof fn key_is_answer(
@@ -697,13 +657,9 @@ proof fn key_is_answer(
 
   claim marks.is_answer_at(row * width + left + x, squared, nearest)
 
-  key = band.key(x / lanes, y, x % lanes)
   index_splits(row, left + x, width)
   index_fits(marks, left + x, row)
   unfold band.is_stored(scale, u32.wrap(row * width + left), x, y, squared, nearest)
-  prove is_key(scale, marks, left + x, row, key)
-  unfold is_key(scale, marks, left + x, row, key)
-  prove u32.wrap(u32.wrap(row * width + left) + x) == u32.wrap(row * width + left + x)
 }
 
 // Whether the band's cells have their answers, in those of the first `count` tiles that are done.
@@ -739,8 +695,6 @@ proof fn stays_left(before: [Bool], after: [Bool], tiles: Size, band: Size) {
   claim every tile in 0..tiles {
     is_left(after, tiles, band + 1, tile)
       == (is_left(before, tiles, band, tile) or not after[band * tiles + tile])
-  } by {
-    prove every other in 0..band { 0 <= other * tiles and other * tiles + tiles <= band * tiles }
   }
 }
 
@@ -754,7 +708,5 @@ proof fn band_is_stored(plan: Plan, number: Size) {
     and size == min(plan.band_rows * width, width * plan.height - top * width)
   claim every cell in top * width..top * width + size {
     (cell - top * width) % width == cell % width
-  } by {
-    index_splits(top + (cell - top * width) / width, (cell - top * width) % width, width)
   }
 }

@@ -16,9 +16,7 @@ spec fn are_reaches(grid: Grid, squared_radius: u64, counts: [u32]) -> Bool {
 
 proof fn out_of_reach(grid: Grid, squared_radius: u64, near: Size, far: Size) {
   require near <= far, grid.squared_offset(near, 0) > squared_radius
-  claim every down in 0..Int(grid.height) { grid.squared_offset(far, down) > squared_radius } by {
-    shorter_is_nearer(grid, near, 0, far, down)
-  }
+  claim every down in 0..Int(grid.height) { grid.squared_offset(far, down) > squared_radius }
 }
 
 spec fn Wave.suits(self, goal: Spread) -> Bool {
@@ -52,14 +50,6 @@ proof fn nearest_reaches_furthest(goal: Spread, counts: [u32], y: Int, x: Int, f
 
   prove every down in 0..Int(goal.grid.height) {
     goal.row_reaches(y, x, down) == goal.covers((found - x).abs(), down)
-  } by {
-    prove every other in 0..Int(goal.grid.width) {
-      if goal.has_source(other, y) and goal.covers((other - x).abs(), down) {
-        goal.covers((found - x).abs(), down)
-      }
-    } by {
-      shorter_is_nearer(goal.grid, (found - x).abs(), down, (other - x).abs(), down)
-    }
   }
 }
 
