@@ -20,6 +20,7 @@ The spec is silent on these, so each has an answer for now.
 - An output mask holds only 0 and 1, whichever bytes marked the input.
 - A grid with no cells is accepted, and there's nothing to write.
 - A spacing of 0 is rejected by the crate as a bad argument, before the call begins.
+- If a call could be refused for several reasons, it gives the first of these: the grid could overflow, a slice has the wrong size (the first such argument), and nothing is marked or an index is off the grid.
 - A grid that could overflow is refused even if this mask's own distances would fit.
 - Since the edge isn't a wall, a full mask never shrinks, and a ridge can run off the map.
 - No disk is centered beyond the edge, so closing fills a gap between a wall and the edge if it's no wider than the radius.

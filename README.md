@@ -67,16 +67,20 @@ Two kinds of work go a slower way, mostly on your own thread, and still in linea
 - **A radius of over 63 columns or 127 rows** takes up to 3 ns a cell to grow or shrink by. Closing or rounding off then takes twice that, and a byte a cell.
 
 ## What's proved, and what's only tested
-Proved, for every call that returns:
-- A call is refused in just the cases above, and a refused call changes no output.
-- On a grid that's accepted for measuring, the squared distance between any two cells fits in a `u32`.
-- `mark_within` marks precisely the cells whose given distance is within the radius.
+Proved of the tuned code itself, for every grid, mask and radius:
+- **Measuring.** Every squared distance is exact. It's to the cell that's named as nearest, no marked cell is closer, and a tie goes to the topmost and then the leftmost.
+- **Shapes.** `grow` marks precisely the cells within the radius of a mark, and `shrink` keeps precisely those with no unmarked cell within it. `mark_within` marks precisely the cells whose given distance is within it.
+- **Closing and rounding off.** `close_cracks` leaves open precisely the cells that a disk of open cells covers, and never removes a wall. `round_off` keeps precisely those that a disk of marked cells covers, and never adds one. A disk is centered on a cell, and may hang over the edge.
+- **The ridge.** Given the nearest cells that `measure` wrote, `trace_ridge` marks precisely the ridge that NOTES.md defines. Wherever two cells side by side have different walls nearest, one of them is on it. Each of its cells is within half a step of the line midway between two such walls, and none is a wall.
+- **Refusals.** A call is refused in just the cases above, gives the right reason, and changes no output. On a grid that's accepted for measuring, the squared distance between any two cells fits in a `u32`.
+- **Every call ends, and none panics,** so none leaves your grids half written unless memory runs out or you stop it.
+
+Checked on every call:
+- The search of nearby rows takes a quick square root in floats, which the prover can't follow. So `measure` first tries each root that the grid could need, and would go the slower way if one were wrong. The answers are proved exact either way. That none is wrong is tested, for every spacing.
 
 Only tested:
-- That the distances are exact, that ties go as described, and that growing, shrinking, closing and rounding off mark precisely the right cells. These are compared with a search of all the cells, on generated maps, and for measuring also on every mask of some small grids. On larger maps, they're compared with plain sweeps.
-- That the ridge follows its definition, stays midway and keeps off walls.
-- That threads don't change an answer, even with several callers at once.
-- That the time is linear, and which reason a refusal gives.
-- That the sweeps never panic. Their indexes are checked at run time, so a bug there would come back as an error, perhaps with the outputs partly written.
+- That the time is linear. A cell's cost is compared between short and long grids, and with a fixed yardstick, for each kind of radius and for masks that make the search work hardest. That ordinary maps take the quick ways is only tested too.
+- What lies between the proofs and your program: the Rust crate, the machine code and the threads. The Rust tests compare the built library with a search of all the cells and with plain sweeps, and run several callers at once. They run with and without AVX-512. The machine code for processors that lack AVX2 isn't run on one that has it.
+- That `trace_ridge` writes only ones and zeros when its indexes weren't measured. Nothing else is known of that output.
 
-test/hosts.sh runs the Rust tests. slow/largest.sh checks the largest square that can be measured, 46,341 cells a side.
+Each call's claims are at the top of its function, and the lemmas behind them are in proofs/. `stet prove` checks them. test/hosts.sh runs the Rust tests. slow/largest.sh checks the largest square that can be measured, 46,341 cells a side.
