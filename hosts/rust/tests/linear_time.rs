@@ -1,12 +1,12 @@
 //! Checks that a cell costs about the same on a grid of any size, whatever the mask and the radius.
 //!
-//! Times are only compared with each other, so the machine's speed doesn't matter. They're taken on
-//! one thread, and a comparison that fails is tried again, since other work can only slow a call.
+//! Times are only compared with each other, so the machine's speed doesn't matter. They're the CPU
+//! time of one thread. A comparison that fails is tried again, since other work can slow a call.
 
 mod common;
 
 use common::*;
-use std::{hint::black_box, time::Instant};
+use std::{collections::HashSet, ffi::c_long, hint::black_box};
 use stet_distances::{self as distances, stet::Limits, Grid, Length};
 
 /// Whether the cell at (x, y) is a wall.
@@ -26,34 +26,59 @@ const MAPS: [(&str, u32, Pattern); 9] = [
     ("strips whose answers span the most rows", 24, |x, y| (y + x * 24) % 1300 == 0),
 ];
 
-/// No disk, the smallest and largest that are spread in bits, and two for the countdown.
-const RADII: [u32; 5] = [0, 1, 63, 128, 30_000];
+/// No disk, the smallest and largest that are spread in bits, and three for the countdown. Each
+/// comes with the yardsticks that shaping by it may take.
+const RADII: [(u32, f64); 6] =
+    [(0, 0.5), (1, 0.5), (63, 1.5), (128, 5.0), (1000, 5.0), (100_000, 5.0)];
+
+/// This thread's CPU time in nanoseconds, which stands still while other programs have the core.
+fn cpu_time() -> f64 {
+    extern "C" {
+        fn clock_gettime(clock: i32, time: *mut [c_long; 2]) -> i32;
+    }
+    const THREAD_CLOCK: i32 = if cfg!(target_os = "macos") { 16 } else { 3 };
+
+    let mut time = [0; 2];
+    // SAFETY: a timespec is two longs.
+    assert_eq!(unsafe { clock_gettime(THREAD_CLOCK, &mut time) }, 0);
+    time[0] as f64 * 1e9 + time[1] as f64
+}
 
 /// In nanoseconds a cell.
 fn time(grid: &Grid, call: impl FnOnce()) -> f64 {
-    let start = Instant::now();
+    let start = cpu_time();
     Limits::new().loop_threads(1).run(call);
-    start.elapsed().as_secs_f64() * 1e9 / cells(grid) as f64
+    (cpu_time() - start) / cells(grid) as f64
+}
+
+struct Timing {
+    call: String,
+    time: f64,
+    /// The most that the call may take on any mask, which is at least three times what it does.
+    yardsticks: f64,
 }
 
 /// Times each call, and each radius of those that take one.
-fn times(grid: &Grid, is_wall: Pattern) -> Vec<(String, f64)> {
+fn timings(grid: &Grid, is_wall: Pattern) -> Vec<Timing> {
     let wall_at = |cell| u8::from(is_wall(cell % grid.width, cell / grid.width));
     let mask: Vec<u8> = (0..grid.width * grid.height).map(wall_at).collect();
     let (mut squared, mut nearest) = (vec![7; mask.len()], vec![7; mask.len()]);
     let mut out = vec![7; mask.len()];
 
+    let mut timings = Vec::new();
+    let mut add = |call, yardsticks, time| timings.push(Timing { call, time, yardsticks });
     let measure = || distances::measure(grid, &mask, &mut squared, &mut nearest).unwrap();
-    let mut times = vec![("measure".to_string(), time(grid, measure))];
-    for radius in RADII.map(Length::Units) {
+    add("measure".into(), 14.0, time(grid, measure));
+    for (units, yardsticks) in RADII {
+        let radius = Length::Units(units);
         let ridge = || distances::trace_ridge(grid, &nearest, &radius, &mut out).unwrap();
-        times.push((format!("trace_ridge, {radius:?}"), time(grid, ridge)));
+        add(format!("trace_ridge by {units}"), 2.5, time(grid, ridge));
         let close = || distances::close_cracks(grid, &mask, &radius, &mut out).unwrap();
-        times.push((format!("close_cracks, {radius:?}"), time(grid, close)));
+        add(format!("close_cracks by {units}"), yardsticks, time(grid, close));
         let shrink = || distances::shrink(grid, &mask, &radius, &mut out).unwrap();
-        times.push((format!("shrink, {radius:?}"), time(grid, shrink)));
+        add(format!("shrink by {units}"), yardsticks, time(grid, shrink));
     }
-    times
+    timings
 }
 
 /// The time that it takes to work out one distance for each cell, in the plain way.
@@ -62,19 +87,30 @@ fn yardstick(grid: &Grid) -> f64 {
     time(grid, || (0..cells(grid)).for_each(distance))
 }
 
-/// Passes once each call's best time is within what `allowed` says, given its place in `times`.
-fn assert_quick(name: &str, grid: &Grid, is_wall: Pattern, allowed: impl Fn() -> Vec<f64>) {
-    let mut slow: Vec<usize> = (0..1 + 3 * RADII.len()).collect();
-    let mut report = Vec::new();
-    for _ in 0..5 {
-        let (times, allowed) = (times(grid, is_wall), allowed());
-        slow.retain(|&call| times[call].1 > allowed[call]);
+/// Passes once each call has been within the time that it's allowed, in any of several tries.
+fn assert_quick(
+    name: &str,
+    grid: &Grid,
+    is_wall: Pattern,
+    allowed: impl Fn(&[Timing]) -> Vec<f64>,
+) {
+    let mut was_quick = HashSet::new();
+    let mut slow = Vec::new();
+    for _ in 0..8 {
+        let timings = timings(grid, is_wall);
+        slow.clear();
+        for (Timing { call, time, .. }, allowed) in timings.iter().zip(allowed(&timings)) {
+            if *time <= allowed {
+                was_quick.insert(call.clone());
+            } else if !was_quick.contains(call) {
+                slow.push(format!("{call} took {time:.2} ns a cell, and may take {allowed:.2}"));
+            }
+        }
         if slow.is_empty() {
             return;
         }
-        report = slow.iter().map(|&call| (times[call].clone(), allowed[call])).collect();
     }
-    panic!("{name}, on {grid:?}: these took more nanoseconds a cell than allowed: {report:?}");
+    panic!("{name}, on {grid:?}: {slow:#?}");
 }
 
 /// Work that grew with the square of a side would cost 16 times as much for each cell.
@@ -86,21 +122,22 @@ fn a_cell_costs_the_same_on_a_side_16_times_as_long() {
         for (short, long) in
             [(grid(130, 2000), grid(130, 32_000)), (grid(wide, 64), grid(16 * wide, 64))]
         {
-            let allowed = || {
+            assert_quick(name, &long, is_wall, |_| {
                 // Only the short grid fits in the cache, which shows in the quickest calls.
                 let cache_misses = yardstick(&short) / 8.0;
-                times(&short, is_wall).iter().map(|(_, time)| 5.0 * time + cache_misses).collect()
-            };
-            assert_quick(name, &long, is_wall, allowed);
+                timings(&short, is_wall).iter().map(|it| 5.0 * it.time + cache_misses).collect()
+            });
         }
     }
 }
 
-/// The hardest of these masks takes about three yardsticks, or five without AVX-512.
 #[test]
 fn no_mask_or_radius_makes_a_cell_cost_much() {
     for (name, spacing_x, is_wall) in MAPS {
         let grid = Grid { width: 1024, height: 4000, spacing_x, spacing_y: 1 };
-        assert_quick(name, &grid, is_wall, || vec![10.0 * yardstick(&grid); 1 + 3 * RADII.len()]);
+        assert_quick(name, &grid, is_wall, |timings| {
+            let yardstick = yardstick(&grid);
+            timings.iter().map(|it| it.yardsticks * yardstick).collect()
+        });
     }
 }
