@@ -38,3 +38,12 @@ fn bad_input_is_reported() {
     assert!(levels(&["Cargo.toml", "distances"]).unwrap_err().starts_with("line 1 should be"));
     assert!(levels(&["missing.txt", "distances"]).unwrap_err().starts_with("missing.txt: "));
 }
+
+#[test]
+fn a_radius_just_short_of_a_cell_leaves_it_out() {
+    let grown = |radius| levels(&[CELLAR, "grow", radius]).unwrap();
+    assert!(grown("0.99999999999999999") == grown("0"));
+    // The root of 2 is 1.41421356237309504880…
+    assert!(grown("1.41421356237309504") == grown("1"));
+    assert!(grown("1.41421356237309505") == grown("1.5"));
+}
