@@ -120,3 +120,25 @@ fn main() -> ExitCode {
         }
     }
 }
+
+#[cfg(test)]
+mod tests {
+    use super::*;
+
+    /// Tries the decimals on each side of a cell's distance, with up to 19 digits.
+    #[test]
+    fn a_length_reaches_just_the_squared_distances_within_it() {
+        let large = (7..=40).map(|power| 3u128.pow(power));
+        for distance in (0..2000).chain(large) {
+            for places in 0..=18 {
+                let scale = 10u128.pow(places as u32);
+                let Some(scaled) = distance.checked_mul(scale * scale) else { break };
+                for digits in [scaled.isqrt(), scaled.isqrt() + 1] {
+                    let text = format!("{}.{:0places$}", digits / scale, digits % scale);
+                    let square = (digits * digits / (scale * scale)).try_into().unwrap();
+                    assert_eq!(parse_length(&text).unwrap(), Length::Squared(square), "{text}");
+                }
+            }
+        }
+    }
+}
