@@ -87,12 +87,27 @@ fn symbol(wall: u8) -> char {
 
 /// Reads a number of cells, such as 2 or 1.5.
 fn parse_length(text: &str) -> Result<Length> {
-    match text.parse::<f64>() {
-        Ok(cells) if (0.0..=f64::from(u32::MAX)).contains(&cells) => {
-            Ok(Length::Squared((cells * cells) as u64))
-        }
-        _ => Err(format!("{text} isn't a length from 0 to {}", u32::MAX).into()),
+    let (whole, fraction) = text.split_once('.').unwrap_or((text, ""));
+    let digits = whole.chars().chain(fraction.chars()).map(|digit| digit.to_digit(10));
+    let is_in_range = text.parse::<f64>().is_ok_and(|cells| cells <= u32::MAX.into());
+    match digits.collect::<Option<Vec<u32>>>() {
+        Some(digits) if is_in_range => Ok(Length::Squared(square(&digits, fraction.len()))),
+        _ => Err(format!("{text} isn't a length from 0 to {}, such as 1.5", u32::MAX).into()),
     }
+}
+
+/// The square of a decimal that has `places` digits after its point, rounded down. This multiplies
+/// digit by digit, since a float could round the length past a cell.
+fn square(digits: &[u32], places: usize) -> u64 {
+    let mut sums = vec![0; 2 * digits.len()];
+    for (i, a) in digits.iter().rev().enumerate() {
+        for (j, b) in digits.iter().rev().enumerate() {
+            sums[i + j] += u64::from(a * b);
+        }
+    }
+    let (fraction, whole) = sums.split_at(2 * places);
+    let carry = fraction.iter().fold(0, |carry, sum| (carry + sum) / 10);
+    whole.iter().rev().fold(0, |total, sum| total * 10 + sum) + carry
 }
 
 fn run(args: &[&str]) -> Result<String> {

@@ -34,7 +34,10 @@ fn each_command_draws_the_row_with_the_crack() {
 fn bad_input_is_reported() {
     assert!(levels(&[]).unwrap_err().starts_with("usage:"));
     assert!(levels(&[CELLAR, "paint", "1"]).unwrap_err().starts_with("usage:"));
-    assert!(levels(&[CELLAR, "grow", "-1"]).unwrap_err().starts_with("-1 isn't a length"));
+    for text in ["-1", "", ".", "1.2.3", "1e3", "nan", "4294967296"] {
+        let complaint = levels(&[CELLAR, "grow", text]).unwrap_err();
+        assert!(complaint.starts_with(&format!("{text} isn't a length")));
+    }
     assert!(levels(&["Cargo.toml", "distances"]).unwrap_err().starts_with("line 1 should be"));
     assert!(levels(&["missing.txt", "distances"]).unwrap_err().starts_with("missing.txt: "));
 }
