@@ -1,18 +1,27 @@
 //! Runs the level-building tool.
 
-use std::process::Command;
+use std::os::{fd::OwnedFd, unix::ffi::OsStrExt, unix::net::UnixStream};
+use std::{ffi::OsStr, net::Shutdown, process::Command};
 
 const CELLAR: &str = "maps/cellar.txt";
 
-/// What the tool prints, or its complaint if it fails.
-fn levels(args: &[&str]) -> Result<String, String> {
-    let output = Command::new(env!("CARGO_BIN_EXE_levels")).args(args).output().unwrap();
+fn tool() -> Command {
+    Command::new(env!("CARGO_BIN_EXE_levels"))
+}
+
+/// What the tool prints, or its complaint if it fails. It must never crash.
+fn outcome(command: &mut Command) -> Result<String, String> {
+    let output = command.output().unwrap();
     let text = |bytes| String::from_utf8(bytes).unwrap();
-    if output.status.success() {
-        Ok(text(output.stdout))
-    } else {
-        Err(text(output.stderr))
+    match output.status.code() {
+        Some(0) => Ok(text(output.stdout)),
+        Some(1) => Err(text(output.stderr)),
+        _ => panic!("the tool crashed: {}", text(output.stderr)),
     }
+}
+
+fn levels(args: &[&str]) -> Result<String, String> {
+    outcome(tool().args(args))
 }
 
 #[test]
@@ -49,4 +58,32 @@ fn a_radius_just_short_of_a_cell_leaves_it_out() {
     // The root of 2 is 1.41421356237309504880…
     assert!(grown("1.41421356237309504") == grown("1"));
     assert!(grown("1.41421356237309505") == grown("1.5"));
+}
+
+#[test]
+fn output_that_cannot_be_written_is_reported() {
+    let closed = || {
+        let (stream, _) = UnixStream::pair().unwrap();
+        _ = stream.shutdown(Shutdown::Write);
+        OwnedFd::from(stream)
+    };
+    let complaint = outcome(tool().args([CELLAR, "distances"]).stdout(closed())).unwrap_err();
+    assert!(complaint.starts_with("can't print the map: "));
+    assert_eq!(outcome(tool().stderr(closed())), Err(String::new()));
+}
+
+#[test]
+fn an_argument_need_not_be_utf8() {
+    let latin1 = OsStr::from_bytes(b"caf\xe9");
+    let complaint = outcome(tool().arg(latin1).arg("distances")).unwrap_err();
+    assert!(complaint.starts_with("caf\u{fffd}: "));
+    let complaint = outcome(tool().args([CELLAR, "grow"]).arg(latin1)).unwrap_err();
+    assert!(complaint.starts_with("caf\u{fffd} isn't a length"));
+
+    // A Mac's disk won't take such a name.
+    if cfg!(target_os = "linux") {
+        let path = std::path::Path::new(env!("CARGO_TARGET_TMPDIR")).join(latin1);
+        std::fs::copy(CELLAR, &path).unwrap();
+        assert_eq!(outcome(tool().arg(path).arg("distances")), levels(&[CELLAR, "distances"]));
+    }
 }
