@@ -2,6 +2,7 @@
 //! what one of the library's calls makes of it.
 
 use std::error::Error;
+use std::io::{stderr, stdout, Write};
 use std::process::ExitCode;
 use stet_distances::{self as distances, Grid, Length};
 
@@ -110,27 +111,30 @@ fn square(digits: &[u32], places: usize) -> u64 {
     whole.iter().rev().fold(0, |total, sum| total * 10 + sum) + carry
 }
 
-fn run(args: &[&str]) -> Result<String> {
-    let read = |path: &str| {
-        Level::parse(&std::fs::read_to_string(path).map_err(|error| format!("{path}: {error}"))?)
+fn run() -> Result<()> {
+    let args: Vec<_> = std::env::args_os().skip(1).collect();
+    let (path, words) = args.split_first().ok_or(USAGE)?;
+    let read = || {
+        let complaint = |error| format!("{}: {error}", path.to_string_lossy());
+        Level::parse(&std::fs::read_to_string(path).map_err(complaint)?)
     };
-    match *args {
-        [path, "distances"] => read(path)?.draw_distances(),
-        [path, "ridge", min_gap] => read(path)?.draw_ridge(&parse_length(min_gap)?),
-        [path, command, radius] => read(path)?.draw_reshaped(command, &parse_length(radius)?),
+    let words: Vec<_> = words.iter().map(|word| word.to_string_lossy()).collect();
+    let picture = match &words[..] {
+        [command] if command == "distances" => read()?.draw_distances(),
+        [command, min_gap] if command == "ridge" => read()?.draw_ridge(&parse_length(min_gap)?),
+        [command, radius] => read()?.draw_reshaped(command, &parse_length(radius)?),
         _ => Err(USAGE.into()),
-    }
+    }?;
+    let printed = stdout().write_all(picture.as_bytes()).and_then(|()| stdout().flush());
+    printed.map_err(|error| format!("can't print the map: {error}").into())
 }
 
 fn main() -> ExitCode {
-    let args: Vec<String> = std::env::args().skip(1).collect();
-    match run(&args.iter().map(String::as_str).collect::<Vec<_>>()) {
-        Ok(picture) => {
-            print!("{picture}");
-            ExitCode::SUCCESS
-        }
+    match run() {
+        Ok(()) => ExitCode::SUCCESS,
         Err(error) => {
-            eprintln!("{error}");
+            // If even this can't be written, the exit code still tells.
+            _ = writeln!(stderr(), "{error}");
             ExitCode::FAILURE
         }
     }
