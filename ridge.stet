@@ -129,6 +129,11 @@ export fn trace_ridge(grid: Grid, nearest: [u32], min_gap: Length, edit out: [u8
     every cell, mark in out { mark == Int(goal.has(cell % grid.width, cell / grid.width)) }
   }
 
+  // Even indexes that weren't measured give a mask.
+  claim if succeeds {
+    every mark in out { mark <= 1 }
+  }
+
   // It never runs through a wall, which is a cell that's its own nearest.
   claim if succeeds and are_measured(grid, nearest) {
     every cell, found in nearest { found != cell or out[cell] == 0 }
@@ -166,10 +171,11 @@ export fn trace_ridge(grid: Grid, nearest: [u32], min_gap: Length, edit out: [u8
     proof adds_band(goal, before, ridge, top, min(top + band_rows, height))
   })
 
-  highest = highests.max() else return
+  highest = highests.max() else panic("a grid with cells has a band")
   if highest >= nearest.size { fail :no_such_cell(highest) }
 
   out.parallel_chunks(band_rows * width, (start, edit chunk) => {
+    invariant every cell in 0..min(start, out.size) { out[cell] <= 1 }
     invariant if goal.is_measured() {
       every cell in 0..min(start, out.size) { out[cell] == goal.value(cell) }
     }
@@ -214,6 +220,7 @@ simd fn store_rows(
     and out.size == rows * width
   proved require ridge.size == bytes_per_row(width) * goal.grid.height
   spec is_right = goal.is_measured() and goal.has_rows(ridge, 0, goal.grid.height)
+  claim every mark in out { mark <= 1 }
   claim if is_right {
     every cell, mark in out { mark == goal.value(top * width + cell) }
   }
@@ -222,6 +229,7 @@ simd fn store_rows(
 
   simd512.enable()
   for y in 0..rows {
+    invariant every cell in 0..y * width { out[cell] <= 1 }
     invariant if is_right {
       every cell in 0..y * width { out[cell] == goal.value(top * width + cell) }
     }
@@ -233,6 +241,7 @@ simd fn store_rows(
 
     row = ridge.chunk(top + y, bytes_per_row(width))
     for i in 0..row.size / 8 {
+      invariant every cell in 0..y * width + min(i * 64, width) { out[cell] <= 1 }
       invariant if is_right {
         every cell in 0..y * width + min(i * 64, width) {
           out[cell] == goal.value(top * width + cell)
