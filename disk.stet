@@ -8,7 +8,7 @@ part proofs/disk
 
 import cpu/simd512
 import ./bits { first_bits, load_word, store_word }
-import ./grid { Grid, chunk_is_rows, fits_within, row_is_stored, shorter_is_nearer }
+import ./grid { Grid, chunk_is_rows, row_is_stored, shorter_is_nearer, steps_within }
 import ./spread { Source, Spread }
 
 // A shift has to stay within the next word.
@@ -33,8 +33,7 @@ pub fn Disk.of(grid: Grid, squared_radius: u64) -> Disk? {
   claim if result is some(disk) { disk.suits(grid, squared_radius) }
   claim never panics
 
-  proof fits_within(squared_radius, grid.spacing_x, grid.width)
-  columns = min(squared_radius.isqrt() / u64(grid.spacing_x), u64(grid.width - 1))
+  columns = steps_within(squared_radius, grid.spacing_x, grid.width - 1)
   if columns > max_columns or grid.rows_within(squared_radius, 0) > max_rows { return none }
 
   var heights = List.filled(Int(columns) + 1, u8(0))

@@ -11,7 +11,7 @@ import cpu/simd512
 import ./bits { first_bits, store_word }
 import ./grid {
   Grid, Length, Refusal, cell_is_on_grid, chunk_is_rows, is_wrong_size, offset_fits, row_is_stored,
-  shorter_is_nearer, sides_are_short, squares_grow,
+  shorter_is_nearer, sides_are_short, squares_grow, steps_within,
 }
 import ./packed { wrapped, wrapped_product }
 
@@ -376,7 +376,7 @@ fn Judge.new(grid: Grid, squared_min_gap: u32, goal: ProofOnly<Ridge>) -> Judge 
   proof sides_are_short(grid)
 
   // This is about the largest box that fits within the gap.
-  columns = min((squared_min_gap / 2).isqrt() / grid.spacing_x, 1000)
+  columns = steps_within(u64(squared_min_gap / 2), grid.spacing_x, 1000)
   rows = min(grid.rows_within(u64(squared_min_gap), columns), 1000)
   (across, down) = if columns >= 1 and rows >= 1 { (columns, rows) } else { (1, 1) }
 

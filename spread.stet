@@ -7,7 +7,7 @@
 part proofs/spread
 
 import cpu/simd
-import ./grid { Grid, fits_within, row_is_stored, shorter_is_nearer }
+import ./grid { Grid, row_is_stored, shorter_is_nearer, steps_within }
 import ./rows
 
 const lanes = 8
@@ -113,9 +113,9 @@ fn reaches(grid: Grid, squared_radius: u64) -> List<u32> {
   claim are_reaches(grid, squared_radius, result)
 
   var counts = List.filled(grid.width, u32(0))
-  radius = squared_radius.isqrt()
+  last = steps_within(squared_radius, grid.spacing_x, grid.width)
   for columns, edit count in counts {
-    if u64(columns) * u64(grid.spacing_x) > radius {
+    if columns > last {
       prove every other in columns..grid.width { is_reach(grid, squared_radius, other, 0) } by {
         out_of_reach(grid, squared_radius, columns, other)
       }

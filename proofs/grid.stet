@@ -2,19 +2,6 @@
 
 part of grid
 
-// A number of steps is within a radius just if it's at most the radius's root over the spacing.
-pub proof fn fits_within(squared_radius: u64, spacing: Spacing, count: Int) {
-  claim every steps in 0..count {
-    (steps <= squared_radius.isqrt() / spacing)
-      == ((steps * spacing) * (steps * spacing) <= squared_radius)
-  } by {
-    root = squared_radius.isqrt()
-    quotient_bound(root, spacing, steps)
-    product_grows(steps * spacing, steps * spacing, root, root)
-    product_grows(root + 1, root + 1, steps * spacing, steps * spacing)
-  }
-}
-
 pub proof fn squares_grow(near: Int, far: Int, spacing: Spacing) {
   require near.abs() <= far.abs()
   claim 0 <= (near * spacing) * (near * spacing) <= (far * spacing) * (far * spacing)
