@@ -3,6 +3,7 @@
 
 part proofs/distances
 
+import cost
 import cpu/simd512
 import ./columns
 import ./grid { Grid, Length, Refusal, cell_is_on_grid, is_wrong_size, squares_grow }
@@ -104,6 +105,7 @@ export fn mark_within(squared: [u32], radius: Length, edit out: [u8]) fails Refu
 
   claim never panics
   claim terminates
+  claim cost.steps() <= 2 * squared.size
 
   if out.size != squared.size { fail :wrong_size(u64(squared.size), out.size) }
 

@@ -2,6 +2,8 @@
 
 part proofs/grid
 
+import cost
+
 pub type Spacing = u32 where it >= 1
 
 // A map's size in cells, and how far apart their centers are, in any unit that you like. Masks and
@@ -58,6 +60,11 @@ pub spec fn is_wrong_size(reason: Refusal, cells: Int, sizes: [Int]) -> Bool {
     and sizes.first_where(size => size != cells) == some(items)
 }
 
+// The most work that a call may do, whatever the mask and the radius. It's loose, since a grid
+// that's one cell wide pays for whole vectors. But a side can have 65,536 cells, so it doesn't let
+// each cell search its row or its column.
+pub spec fn linear_steps(cells: Int) -> Int { 2000 * (cells + 1) }
+
 // The squared distance between two cells that are `across` columns and `down` rows apart.
 pub spec fn Grid.squared_offset(self, across: Int, down: Int) -> Int {
   (across * @spacing_x) * (across * @spacing_x) + (down * @spacing_y) * (down * @spacing_y)
@@ -112,6 +119,7 @@ pub fn Grid.rows_within(self, squared_radius: u64, columns: Size) -> u32 {
   }
 
   claim never panics
+  claim cost.steps() <= min(32, @height - 1)
 
   across = u64(columns) * u64(@spacing_x)
   steps_within(squared_radius - across * across, @spacing_y, @height - 1)
@@ -132,6 +140,7 @@ pub fn steps_within(squared_radius: u64, spacing: Spacing, most: u32) -> u32 {
   }
 
   claim never panics
+  claim cost.steps() <= min(32, most)
 
   var count: u32 = 0
   for bit in reverse 0..most.bit_width() {

@@ -6,6 +6,7 @@
 
 part proofs/spread
 
+import cost
 import cpu/simd
 import ./grid { Grid, row_is_stored, shorter_is_nearer, steps_within }
 import ./rows
@@ -72,6 +73,7 @@ pub fn spread(grid: Grid, mask: [u8], source: Source, squared_radius: u64, edit 
   spec goal = Spread { grid, mask, source, squared_radius }
   claim every cell, mark in out { mark == goal.value(cell) }
   claim never panics
+  claim cost.steps() <= 25 * mask.size
 
   if mask.is_empty() { return }
   width = Size(grid.width)
@@ -111,6 +113,7 @@ pub fn spread(grid: Grid, mask: [u8], source: Source, squared_radius: u64, edit 
 fn reaches(grid: Grid, squared_radius: u64) -> List<u32> {
   require grid.height > 0
   claim are_reaches(grid, squared_radius, result)
+  claim cost.steps() <= 3 * grid.width * grid.height
 
   var counts = List.filled(grid.width, u32(0))
   last = steps_within(squared_radius, grid.spacing_x, grid.width)
@@ -144,6 +147,7 @@ simd fn Wave.advance(edit self, row: [u8], goal: ProofOnly<Spread>, y: ProofOnly
   proved require @suits(goal) and goal.has_row(y, row)
   claim @suits(goal) and goal.is_advanced(old @rows_left, @rows_left, y)
   claim never panics
+  claim cost.steps() <= 6 * row.size
 
   for edit count in @rows_left { count = count.saturating_sub(1) }
 

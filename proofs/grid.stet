@@ -38,6 +38,17 @@ pub proof fn chunk_is_rows(width: Int, height: Int, rows: Int, start: Int, size:
   claim 0 < size / width <= rows and start / width + size / width <= height
 }
 
+// If each band is counted as a full one, they still come to at most twice the grid.
+pub proof fn bands_add_up(width: Int, height: Int, rows: Int) {
+  spec bands = height.ceil_div(max(rows, 1))
+
+  require width > 0, height > 0, rows > 0
+
+  claim (width * height).ceil_div(rows * width) == bands
+  claim (bands - 1) * (rows * width) < width * height
+  claim bands * (min(rows, height) * width) <= 2 * (width * height)
+}
+
 // Where the cell with this index is.
 pub proof fn cell_is_on_grid(width: Int, height: Int, cell: Int) {
   require 0 <= width, 0 <= cell < width * height
