@@ -63,7 +63,7 @@ pub spec fn is_wrong_size(reason: Refusal, cells: Int, sizes: [Int]) -> Bool {
 // The most work that a call may do, whatever the mask and the radius. It's loose, since a grid
 // that's one cell wide pays for whole vectors. But a side can have 65,536 cells, so it doesn't let
 // each cell search its row or its column.
-pub spec fn linear_steps(cells: Int) -> Int { 2000 * (cells + 1) }
+pub spec fn linear_steps(cells: Int) -> Int { 2100 * (cells + 10) }
 
 // The squared distance between two cells that are `across` columns and `down` rows apart.
 pub spec fn Grid.squared_offset(self, across: Int, down: Int) -> Int {

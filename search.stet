@@ -46,6 +46,7 @@ pub fn sweep(
     and squared.size == runs.marks.mask.size
     and nearest.size == squared.size
   claim every range in result { is_range(grid.width, range.0, range.1) }
+  claim are_in_order(result)
   claim every cell in 0..squared.size {
     runs.marks.is_answer_at(cell, squared[cell], nearest[cell])
       or has_column(result, cell % runs.marks.grid.width)
@@ -97,6 +98,7 @@ fn unfinished_columns(is_done: [Bool], bands: Size, width: Size) -> List<(Size, 
   spec count = width.ceil_div(tile_columns)
   proved require is_done.size == bands * count
   claim every range in result { is_range(width, range.0, range.1) }
+  claim are_in_order(result)
   claim every x in 0..width {
     has_column(result, x) or not is_left(is_done, count, bands, x / tile_columns)
   }
@@ -109,6 +111,8 @@ fn unfinished_columns(is_done: [Bool], bands: Size, width: Size) -> List<(Size, 
   for tile in 0..tiles {
     invariant unfinished.size <= tile
       and every range in unfinished { is_range(width, range.0, range.1) }
+    invariant are_in_order(unfinished)
+      and every range in unfinished { range.1 <= tile * tile_columns }
     invariant every x in 0..min(tile * tile_columns, width) {
       has_column(unfinished, x) or not is_left(is_done, tiles, bands, x / tile_columns)
     }
@@ -174,6 +178,11 @@ inline fn sweep_band(
 // Whether these columns are whole runs, but for the grid's last.
 pub spec fn is_range(width: Int, from: Int, to: Int) -> Bool {
   from <= to <= width and from % run_cells == 0 and (to % run_cells == 0 or to == width)
+}
+
+// Whether each range has some columns, and starts after the one before it.
+pub spec fn are_in_order(ranges: [(Size, Size)]) -> Bool {
+  every i, range in ranges { range.0 < range.1 and (i == 0 or ranges[i - 1].1 <= range.0) }
 }
 
 pub spec fn has_column(ranges: [(Size, Size)], x: Int) -> Bool {
