@@ -85,6 +85,7 @@ pub spec fn Grid.overflows(self) -> Bool {
 export fn Grid.is_measurable(self) -> Bool {
   claim result == not @overflows()
   claim never panics
+  claim terminates
 
   if @width == 0 or @height == 0 { return true }
   across = u64(@width - 1) * u64(@spacing_x)

@@ -79,8 +79,9 @@ spec fn Ridge.has(self, x: Int, y: Int) -> Bool {
     or @takes(x, y, x, y + 1)
 }
 
-// The ridge is unbroken, and each of its cells is within half a step of the line midway between two
-// different walls. A cell's distance from that line is its lead over twice the walls' distance.
+// No step gets from one wall's cells to a different wall's without touching the ridge, and each of
+// its cells is within half a step of the line midway between two such walls. A cell's distance from
+// that line is its lead over twice the walls' distance. The ridge may still be in several pieces.
 pub proof fn runs_midway(goal: Ridge, x: Int, y: Int, other_x: Int, other_y: Int) {
   spec (own, other) = (goal.wall(x, y), goal.wall(other_x, other_y))
   spec squared_gap = goal.grid.squared_offset(other.0 - own.0, other.1 - own.1)
@@ -106,7 +107,8 @@ pub proof fn runs_midway(goal: Ridge, x: Int, y: Int, other_x: Int, other_y: Int
 // The ridge passes between two cells that share a side if their nearest marked cells belong to
 // different walls: they don't touch, even at a corner, and are more than `min_gap` apart. It takes
 // whichever of the two is closer to midway, or the upper or left one of a tie. A larger `min_gap`
-// prunes the branches that lead into corners and bumps, and then narrow passages too.
+// prunes the branches that lead into corners, bumps and the steps of a slanted wall, and then
+// narrow passages too.
 export fn trace_ridge(grid: Grid, nearest: [u32], min_gap: Length, edit out: [u8]) fails Refusal {
   spec cells = grid.width * grid.height
   claim succeeds

@@ -28,6 +28,12 @@ test "one wall has no ridge" {
   expect ridge_picture(each("####\n....\n....", "#...\n.#..\n..#.")) == "....\n....\n...."
 }
 
+test "a step in a slanted wall has a branch, until the gap prunes it" {
+  slope = "########\n....####\n........\n........"
+  expect ridge_picture(slope, 0) == "........\n........\n..#.....\n..#....."
+  expect ridge_picture(slope, 4).count("#") == 0
+}
+
 test "walls have to be more than the gap apart" {
   expect ridge_picture("#.#...#", 3) == "....#.."
   expect ridge_picture("#.#...#", 4) == "......."
