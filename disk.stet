@@ -84,6 +84,7 @@ pub fn Disk.spread(self, grid: Grid, mask: [u8], source: Source, and_back: Bool,
     )
   })
 
+  // Each band is charged as a full one, and there are too few for their setting up to matter.
   proof bands_add_up(width, grid.height, band_rows)
   prove band_rows * width >= cells_per_band
   prove cost.steps() <= (800 * most_rows * width + 1001) * out.size.ceil_div(band_rows * width)

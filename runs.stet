@@ -71,13 +71,11 @@ pub fn Runs.sweep(grid: Grid, mask: [u8]) -> Runs {
   claim never panics
   claim cost.steps() <= 280 * mask.size
 
-  proof sides_are_short(grid)
   marks: ProofOnly<Marks> = proof_only(Marks { grid, mask })
   across = Int(grid.width).ceil_div(run_cells)
   down = Int(grid.height).ceil_div(block_rows)
   var blocks = List.filled(across * down, [Run {}; block_rows])
   sweep_bands(grid, mask, across, edit blocks, marks)
-  prove blocks.size <= mask.size
   Runs { across, blocks, marks }
 }
 

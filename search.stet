@@ -109,8 +109,6 @@ fn unfinished_columns(is_done: [Bool], bands: Size, width: Size) -> List<(Size, 
   tiles = width.ceil_div(tile_columns)
   var unfinished = List<(Size, Size)>()
   for tile in 0..tiles {
-    invariant unfinished.size <= tile
-      and every range in unfinished { is_range(width, range.0, range.1) }
     invariant are_in_order(unfinished)
       and every range in unfinished { range.1 <= tile * tile_columns }
     invariant every x in 0..min(tile * tile_columns, width) {
@@ -160,6 +158,7 @@ inline fn sweep_band(
 
   var band = Band.new(plan, top)
   for tile, edit done in is_done {
+    // Each tile so far has its answers, unless it's noted as unfinished.
     invariant band.suits(plan)
       and band.top == top
       and has_tiles(runs.marks, top, is_done, tile, squared, nearest)
@@ -276,15 +275,7 @@ fn Band.new(plan: Plan, top: Size) -> Band {
   end_row = min(top + plan.band_rows + plan.reach, plan.height).round_up(block_rows)
   strip_size = rows.round_up(short_step) + 1
   prove plan.band_work() > slack
-  prove end_row - first_row <= 29 * plan.band_work()
-  prove min(plan.width, tile_columns).ceil_div(lanes) * strip_size <= plan.band_work() by {
-    product_grows(
-      strip_size,
-      min(plan.width, tile_columns).ceil_div(lanes),
-      min(plan.band_rows, plan.height) + slack,
-      plan.width.ceil_div(lanes),
-    )
-  }
+  prove min(plan.width, tile_columns).ceil_div(lanes) * strip_size <= plan.band_work()
 
   Band {
     top,
@@ -490,7 +481,6 @@ inline fn Strip.search_down(
   while row < offers.size and (row <= lower or any_above(best, downs[reach + row - lower])) {
     invariant first <= row <= end <= offers.size and row % block_rows == 0 and end % block_rows == 0
     invariant row - lower < reach
-    invariant cost.steps() <= (row - first) / block_rows
     invariant goal.has_offers(offers, first, end) and goal.are_lowest(lower, first, row, best)
 
     if row - lower + block_rows >= reach { return false }

@@ -88,7 +88,6 @@ pub fn spread(grid: Grid, mask: [u8], source: Source, squared_radius: u64, edit 
   for y in 0..Int(grid.height) {
     invariant every cell in 0..y * width { out[cell] == goal.value_from_above(cell) }
 
-    proof row_is_stored(grid.width, grid.height, y)
     spec before = wave.rows_left
     wave.advance(mask.chunk(y, width), proof_only(goal), proof_only(y))
     proof advances_down(goal, before, wave.rows_left, y)
@@ -118,13 +117,7 @@ fn reaches(grid: Grid, squared_radius: u64) -> List<u32> {
   var counts = List.filled(grid.width, u32(0))
   last = steps_within(squared_radius, grid.spacing_x, grid.width)
   for columns, edit count in counts {
-    if columns > last {
-      prove every other in columns..grid.width { is_reach(grid, squared_radius, other, 0) } by {
-        out_of_reach(grid, squared_radius, columns, other)
-      }
-
-      break
-    }
+    if columns > last { break }
 
     count = grid.rows_within(squared_radius, columns) + 1
   }

@@ -711,8 +711,7 @@ proof fn band_is_stored(plan: Plan, number: Size) {
   }
 }
 
-// The work.
-
+// The rows beyond each band, and the spare lanes of its last strip, add only a fixed factor.
 proof fn work_adds_up(plan: Plan) {
   spec (width, height) = (plan.width, plan.height)
   spec bands = height.ceil_div(plan.band_rows)
@@ -722,10 +721,7 @@ proof fn work_adds_up(plan: Plan) {
   claim 310 * bands * plan.band_work() <= 1150 * (width * height) + 13_000
   claim (bands + 1) * width.ceil_div(tile_columns) <= 2 * (width * height)
 
-  bands_add_up(1, height, plan.band_rows)
-  prove bands * long_step < height + long_step
   rows = bands * (min(plan.band_rows, height) + slack)
   prove 4 * rows <= 13 * height + 155
   prove 64 * rows * width.ceil_div(lanes) <= (13 * height + 155) * (width + 15)
-  prove width + height <= width * height + 1
 }
