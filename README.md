@@ -73,14 +73,13 @@ Proved of the tuned code itself, for every grid, mask and radius:
 - **Closing and rounding off.** `close_cracks` leaves open precisely the cells that a disk of open cells covers, and never removes a wall. `round_off` keeps precisely those that a disk of marked cells covers, and never adds one. A disk is centered on a cell, and may hang over the edge.
 - **The ridge.** Given the nearest cells that `measure` wrote, `trace_ridge` marks precisely the ridge that NOTES.md defines. Wherever two cells side by side have different walls nearest, one of them is on it. Each of its cells is within half a step of the line midway between two such walls, and none is a wall. Given any other indexes on the grid, all that's proved is that it writes ones and zeros.
 - **Refusals.** A call is refused in just the cases above, gives the right reason, and changes no output. On a grid that's accepted for measuring, the squared distance between any two cells fits in a `u32`.
-- **Linear work.** No call takes more than 2,100 steps for each cell, and 21,000 besides. A step is the prover's unit: a pass of a loop, or 16 bytes copied, and a short loop of a fixed length counts for nothing. The limit is far above what real maps take. It rules out a cell's work growing in step with a side or the radius, but not a call that's merely slow.
 - **Every call ends, and none panics,** so none leaves your grids half written unless memory runs out or you stop it.
 
 Checked on every call:
 - The search of nearby rows takes a quick square root in floats, which the prover can't follow. So `measure` first tries each root that the grid could need, and would go the slower way if one were wrong. The answers are proved exact either way. That none is wrong is tested, for every spacing.
 
 Only tested:
-- The time itself. A cell's cost is compared between short and long grids, and with a fixed yardstick, for each kind of radius and for masks that make the search work hardest. That ordinary maps take the quick ways is only tested too.
+- That the time is linear. A cell's cost is compared between short and long grids, and with a fixed yardstick, for each kind of radius and for masks that make the search work hardest. That ordinary maps take the quick ways is only tested too.
 - What lies between the proofs and your program: the Rust crate, the machine code and the threads. The Rust tests compare the built library with a search of all the cells and with plain sweeps, and run several callers at once. They run with and without AVX-512. The machine code for processors that lack AVX2 isn't run by the tests on one that has it.
 
 Each call's claims are at the top of its function, and the lemmas behind them are in proofs/. `stet prove` checks them. test/hosts.sh runs the Rust tests. slow/largest.sh checks the largest square that can be measured, 46,341 cells a side.

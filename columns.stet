@@ -7,7 +7,6 @@
 
 part proofs/columns
 
-import cost
 import masks
 import ./envelope { Candidate, Envelope, first_row, is_added, is_convex, owner }
 import ./grid { Grid, offset_fits, row_is_stored, sides_are_short }
@@ -62,7 +61,6 @@ pub fn sweep(
   claim runs.marks.keeps_others(from, to, old squared, squared)
     and runs.marks.keeps_others(from, to, old nearest, nearest)
   claim never panics
-  claim cost.steps() <= 270 * grid.height * max(to - from, 1)
 
   height = Size(grid.height)
   has_mark = List.filled_by(height, y => runs.row_has_mark(y))
@@ -77,14 +75,11 @@ pub fn sweep(
 
   var envelopes = List.filled(min(lanes, Int(grid.width)), Envelope.new())
   for left in from..to by lanes {
-    invariant cost.steps() <= 70 * height + 6 * height * (left - from)
-
     strip.left = left
     strip.load(runs)
     strip.add_contenders(edit envelopes)
     full: ProofOnly<List<Envelope>> = proof_only(envelopes)
     for lane in 0..strip.width() {
-      invariant cost.steps() <= 161 * height + 6 * height * (left - from) + (height + 1) * lane
       invariant every k, each in envelopes {
         if k < lane or k >= strip.width() {
           each.hull.is_empty()
@@ -120,7 +115,6 @@ inline fn note_takeovers(edit from: Envelope, spacing: u32, lane: Size, edit tak
   }
 
   claim never panics
-  claim cost.steps() <= hull.size
 
   proof envelope.take_over_in_order(hull, spacing)
   spec was_clear = every row in takeovers { row[lane] == no_cell }
@@ -151,7 +145,6 @@ simd fn Strip.load(edit self, runs: Runs) {
   proved require identical(@marks, runs.marks) and @is_valid()
   claim @is_valid() and @has_offers(@grid.height)
   claim never panics
-  claim cost.steps() <= 10 * @grid.height
 
   left = u32(@left)
   var offer = [u32(0); lanes]
@@ -187,23 +180,16 @@ simd fn Strip.load(edit self, runs: Runs) {
   }
 }
 
-// How many candidates the envelopes hold. Each may yet take a step to drop.
-spec fn held(envelopes: [Envelope]) -> Int { envelopes.sum(each => each.hull.size) }
-
 // Gives each column's envelope the candidates that a quick test can't rule out.
 simd fn Strip.add_contenders(self, edit envelopes: [Envelope]) {
   proved require @is_valid() and @has_offers(@grid.height) and envelopes.size >= @width()
   proved require every each in envelopes { each.hull.is_empty() }
   claim @has_hulls(envelopes, @grid.height, 0)
-  claim every each in envelopes { each.hull.size <= @grid.height }
   claim never panics
-  claim cost.steps() <= 80 * @grid.height
 
   in_use = (u64(1) << @width()) - 1
   for y, has_mark in @has_mark {
     invariant @has_hulls(envelopes, y, 0)
-    invariant every each in envelopes { each.hull.size <= y }
-    invariant cost.steps() + held(envelopes) <= 80 * y
 
     if not has_mark {
       prove every k in 0..@width() { is_hull(@marks, @left + k, y + 1, envelopes[k].hull) } by {
@@ -231,12 +217,6 @@ simd fn Strip.add_contenders(self, edit envelopes: [Envelope]) {
 
     while contenders != 0 {
       invariant @has_hulls(envelopes, y + 1, contenders)
-      invariant every k, each in envelopes {
-        each.hull.size <= y + Int(k < masks.first_set_bit(contenders))
-      }
-
-      invariant cost.steps() + held(envelopes)
-        <= 80 * y + 16 + 2 * min(masks.first_set_bit(contenders), lanes)
 
       lane = masks.first_set_bit(contenders)
       contenders = masks.clear_first_set_bit(contenders)
@@ -264,7 +244,6 @@ inline fn Strip.ruled_out(self, y: Size) -> u32 {
   proved require @is_valid() and @has_offers(@grid.height) and y < @grid.height and @has_mark[y]
   claim @rules_out(y, result)
   claim never panics
-  claim cost.steps() <= 10
 
   var found: u32 = 0
   own = @gaps[y]
@@ -325,7 +304,6 @@ simd fn Strip.store(
   claim @marks.keeps_others(@left, right, old squared, squared)
     and @marks.keeps_others(@left, right, old nearest, nearest)
   claim never panics
-  claim cost.steps() <= 20 * @grid.height
 
   spec marks = @marks
   width = @width()

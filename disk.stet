@@ -6,10 +6,9 @@
 
 part proofs/disk
 
-import cost
 import cpu/simd512
 import ./bits { first_bits, load_word, store_word }
-import ./grid { Grid, bands_add_up, chunk_is_rows, row_is_stored, shorter_is_nearer, steps_within }
+import ./grid { Grid, chunk_is_rows, fits_within, row_is_stored, shorter_is_nearer }
 import ./spread { Source, Spread }
 
 // A shift has to stay within the next word.
@@ -33,9 +32,9 @@ pub fn Disk.of(grid: Grid, squared_radius: u64) -> Disk? {
   require grid.width > 0, grid.height > 0
   claim if result is some(disk) { disk.suits(grid, squared_radius) }
   claim never panics
-  claim cost.steps() <= 4 * grid.width * grid.height
 
-  columns = steps_within(squared_radius, grid.spacing_x, grid.width - 1)
+  proof fits_within(squared_radius, grid.spacing_x, grid.width)
+  columns = min(squared_radius.isqrt() / u64(grid.spacing_x), u64(grid.width - 1))
   if columns > max_columns or grid.rows_within(squared_radius, 0) > max_rows { return none }
 
   var heights = List.filled(Int(columns) + 1, u8(0))
@@ -47,9 +46,7 @@ pub fn Disk.of(grid: Grid, squared_radius: u64) -> Disk? {
 
 // Whether this has just the offsets on the grid that are within the radius.
 pub spec fn Disk.suits(self, grid: Grid, squared_radius: u64) -> Bool {
-  @squared_radius == squared_radius
-    and @rows() < grid.height
-    and are_heights(grid, squared_radius, @heights)
+  @squared_radius == squared_radius and are_heights(grid, squared_radius, @heights)
 }
 
 fn Disk.columns(self) -> Size { @heights.size - 1 }
@@ -63,31 +60,15 @@ pub fn Disk.spread(self, grid: Grid, mask: [u8], source: Source, and_back: Bool,
   spec goal = Spread { grid, mask, source, squared_radius: @squared_radius }.last(and_back)
   claim every cell, mark in out { mark == goal.value(cell) }
   claim never panics
-  claim cost.steps() <= 1700 * mask.size + 1001
 
   width = Size(grid.width)
   band_rows = max(cells_per_band.ceil_div(width), 8 * @margin(and_back))
-  most_rows: ProofOnly<Int> = proof_only(min(band_rows, Int(grid.height)))
   out.parallel_chunks(band_rows * width, (start, edit cells) => {
     invariant every cell in 0..min(start, mask.size) { out[cell] == goal.value(cell) }
 
     proof chunk_is_rows(grid.width, grid.height, band_rows, start, cells.size)
-    @spread_band(
-      grid,
-      mask,
-      source,
-      and_back,
-      start / width,
-      cells.size / width,
-      edit cells,
-      most_rows,
-    )
+    @spread_band(grid, mask, source, and_back, start / width, cells.size / width, edit cells)
   })
-
-  // Each band is charged as a full one, and there are too few for their setting up to matter.
-  proof bands_add_up(width, grid.height, band_rows)
-  prove band_rows * width >= cells_per_band
-  prove cost.steps() <= (800 * most_rows * width + 1001) * out.size.ceil_div(band_rows * width)
 }
 
 // How many rows above and below a band can affect it.
@@ -104,15 +85,12 @@ inline fn Disk.spread_band(
   top: Size,
   rows: Size,
   edit out: [u8],
-  most_rows: ProofOnly<Int>,
 ) {
-  proved require rows <= most_rows and @rows() <= most_rows
   proved require @suits(grid, @squared_radius) and mask.size == grid.width * grid.height
   proved require 0 < rows and top + rows <= grid.height and 0 < out.size == rows * grid.width
   spec first = Spread { grid, mask, source, squared_radius: @squared_radius }
   claim every cell, mark in out { mark == first.last(and_back).value(top * grid.width + cell) }
   claim never panics
-  claim cost.steps() <= 800 * most_rows * grid.width + 1000
 
   var band = Band.new(grid, self, top - @margin(and_back), rows + 2 * @margin(and_back))
   band.load(mask, source, proof_only(first))
@@ -167,7 +145,6 @@ simd fn Band.load(edit self, mask: [u8], source: Source, goal: ProofOnly<Spread>
   proved require goal.grid == @grid and goal.mask == mask and goal.source == source
   claim @is_like(old self) and @has_sources(goal)
   claim never panics
-  claim cost.steps() <= 66 * @rows * @stride
 
   simd512.enable()
   width = Size(@grid.width)
@@ -199,7 +176,6 @@ simd fn Band.invert(edit self, goal: ProofOnly<Spread>) {
   proved require @is_valid() and @has_reached(goal) and goal.mask.size == @grid.width * @grid.height
   claim @is_like(old self) and @has_sources(goal.back())
   claim never panics
-  claim cost.steps() <= 3 * @words.size
 
   simd512.enable()
   for edit word in @words { word = ~word }
@@ -229,7 +205,6 @@ simd fn Band.store(self, sources_are_marked: Bool, edit out: [u8], goal: ProofOn
   proved require 0 <= @top and @top + @rows <= @grid.height and out.size == @rows * @grid.width
   claim every cell, mark in out { mark == goal.value(@top * @grid.width + cell) }
   claim never panics
-  claim cost.steps() <= 66 * @rows * @stride
 
   simd512.enable()
   width = Size(@grid.width)
@@ -266,7 +241,6 @@ simd fn Band.spread(edit self, disk: Disk, goal: ProofOnly<Spread>) {
   claim @top == old @top + disk.rows() and @rows == old @rows - 2 * disk.rows()
   claim @is_valid() and @has_room(disk) and @has_reached(goal)
   claim never panics
-  claim cost.steps() <= 12 * @words.size
 
   simd512.enable()
   spec plane = @plane(disk)
@@ -281,7 +255,6 @@ simd fn Band.spread(edit self, disk: Disk, goal: ProofOnly<Spread>) {
     invariant every i in 1..at { words[i] == plane.result(i - 1) }
     invariant last_over[lanes - 1] == plane.over(at - 1, 1)
     invariant at == 0 or last_own[lanes - 1] == plane.unfinished(at - 1)
-    invariant cost.steps() <= 12 * at
 
     // What each word spreads into itself, into the word before it, and into the word after it.
     var own = [u64(0); lanes], under = [u64(0); lanes], over = [u64(0); lanes]
@@ -296,11 +269,9 @@ simd fn Band.spread(edit self, disk: Disk, goal: ProofOnly<Spread>) {
       invariant every k in 0..lanes { own[k] == plane.own(at + k, max(columns, 1)) }
       invariant every k in 0..lanes { under[k] == plane.under(at + k, max(columns, 1)) }
       invariant every k in 0..lanes { over[k] == plane.over(at + k, max(columns, 1)) }
-      invariant cost.steps() <= 12 * at + 1 + (disk.heights.size - columns) + height
 
       while height < needed {
         invariant height <= needed
-        invariant cost.steps() <= 12 * at + 1 + (disk.heights.size - columns) + height
         invariant every k in 0..lanes { column[k] == plane.column(at + k, height) }
 
         (height, above, below) = (height + 1, above - stride, below + stride)

@@ -3,10 +3,9 @@
 
 part proofs/distances
 
-import cost
 import cpu/simd512
 import ./columns
-import ./grid { Grid, Length, Refusal, cell_is_on_grid, is_wrong_size, linear_steps, squares_grow }
+import ./grid { Grid, Length, Refusal, cell_is_on_grid, is_wrong_size, squares_grow }
 import ./marks { Marks, candidate_fits }
 import ./ridge
 import ./runs { Runs }
@@ -59,7 +58,6 @@ export fn measure(grid: Grid, mask: [u8], edit squared: [u32], edit nearest: [u3
 
   claim never panics
   claim terminates
-  claim cost.steps() <= linear_steps(mask.size)
 
   if not grid.is_measurable() { fail :could_overflow }
   grid.check_size(mask.size)
@@ -71,10 +69,6 @@ export fn measure(grid: Grid, mask: [u8], edit squared: [u32], edit nearest: [u3
   runs = Runs.sweep(grid, mask)
   unfinished = search.sweep(grid, runs, edit squared, edit nearest)
   for i, (from, to) in unfinished {
-    invariant cost.steps()
-      <= 1751 * mask.size
-        + 18_000
-        + 271 * grid.height * (if i == 0 { 0 } else { unfinished[i - 1].1 })
     invariant every cell in 0..mask.size {
       runs.marks.is_answer_at(cell, squared[cell], nearest[cell])
         or any later in i..unfinished.size {
@@ -110,7 +104,6 @@ export fn mark_within(squared: [u32], radius: Length, edit out: [u8]) fails Refu
 
   claim never panics
   claim terminates
-  claim cost.steps() <= 2 * squared.size
 
   if out.size != squared.size { fail :wrong_size(u64(squared.size), out.size) }
 

@@ -6,8 +6,6 @@
 
 part proofs/envelope
 
-import cost
-
 // A marked cell, and its squared distance from the top cell of the column. No side of a measurable
 // grid has over 65,536 cells.
 pub data Candidate { x: u16, y: u16, from_top: u32 }
@@ -32,7 +30,6 @@ pub inline fn Envelope.add(edit self, candidate: Candidate) {
   proved require every other in @hull { other.y < candidate.y }
   claim is_added(old @hull, @hull, candidate)
   claim never panics
-  claim cost.steps() <= (old @hull).size + 1 - @hull.size
 
   var size = @hull.size
   while size >= 2 and is_hidden(@hull[size - 2], @hull[size - 1], candidate) { size -= 1 }

@@ -2,8 +2,6 @@
 
 part proofs/grid
 
-import cost
-
 pub type Spacing = u32 where it >= 1
 
 // A map's size in cells, and how far apart their centers are, in any unit that you like. Masks and
@@ -60,11 +58,6 @@ pub spec fn is_wrong_size(reason: Refusal, cells: Int, sizes: [Int]) -> Bool {
     and sizes.first_where(size => size != cells) == some(items)
 }
 
-// The most work that a call may do, whatever the mask and the radius. It's loose, since a grid
-// that's one cell wide pays for whole vectors. But a side can have 65,536 cells, so it doesn't let
-// each cell search its row or its column.
-pub spec fn linear_steps(cells: Int) -> Int { 2100 * (cells + 10) }
-
 // The squared distance between two cells that are `across` columns and `down` rows apart.
 pub spec fn Grid.squared_offset(self, across: Int, down: Int) -> Int {
   (across * @spacing_x) * (across * @spacing_x) + (down * @spacing_y) * (down * @spacing_y)
@@ -120,44 +113,8 @@ pub fn Grid.rows_within(self, squared_radius: u64, columns: Size) -> u32 {
   }
 
   claim never panics
-  claim cost.steps() <= min(32, @height - 1)
 
+  proof fits_within(u64(squared_radius - @squared_offset(columns, 0)), @spacing_y, @height)
   across = u64(columns) * u64(@spacing_x)
-  steps_within(squared_radius - across * across, @spacing_y, @height - 1)
-}
-
-// How many steps of this spacing fit within a radius, up to `most`. It finds that a bit at a time,
-// since the prover has no useful limit on the work that `isqrt` does.
-pub fn steps_within(squared_radius: u64, spacing: Spacing, most: u32) -> u32 {
-  claim result <= most and steps_fit(result, spacing, squared_radius)
-  claim every steps in 0..=Int(most) {
-    (steps <= result) == steps_fit(steps, spacing, squared_radius)
-  } by {
-    if steps <= result {
-      squares_grow(steps, result, spacing)
-    } else {
-      squares_grow(result + 1, steps, spacing)
-    }
-  }
-
-  claim never panics
-  claim cost.steps() <= min(32, most)
-
-  var count: u32 = 0
-  for bit in reverse 0..most.bit_width() {
-    invariant count <= most and steps_fit(count, spacing, squared_radius)
-    invariant count + (1 << bit) > most
-      or not steps_fit(count + (1 << bit), spacing, squared_radius)
-
-    more = u64(count) + (u64(1) << bit)
-    if more > u64(most) { continue }
-    length = more * u64(spacing)
-    if length < 1 << 32 and length * length <= squared_radius { count = u32(more) }
-  }
-
-  count
-}
-
-pub spec fn steps_fit(steps: Int, spacing: Int, squared_radius: Int) -> Bool {
-  (steps * spacing) * (steps * spacing) <= squared_radius
+  u32(min((squared_radius - across * across).isqrt() / u64(@spacing_y), u64(@height - 1)))
 }

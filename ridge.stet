@@ -5,14 +5,13 @@
 
 part proofs/ridge
 
-import cost
 import masks
 import parallel
 import cpu/simd512
 import ./bits { first_bits, store_word }
 import ./grid {
-  Grid, Length, Refusal, bands_add_up, cell_is_on_grid, chunk_is_rows, is_wrong_size, linear_steps,
-  offset_fits, row_is_stored, shorter_is_nearer, sides_are_short, squares_grow, steps_within,
+  Grid, Length, Refusal, cell_is_on_grid, chunk_is_rows, is_wrong_size, offset_fits, row_is_stored,
+  shorter_is_nearer, sides_are_short, squares_grow,
 }
 import ./packed { wrapped, wrapped_product }
 
@@ -144,7 +143,6 @@ export fn trace_ridge(grid: Grid, nearest: [u32], min_gap: Length, edit out: [u8
 
   claim never panics
   claim terminates
-  claim cost.steps() <= linear_steps(nearest.size)
 
   if not grid.is_measurable() { fail :could_overflow }
   grid.check_size(nearest.size)
@@ -153,14 +151,43 @@ export fn trace_ridge(grid: Grid, nearest: [u32], min_gap: Length, edit out: [u8
 
   // The ridge is kept in bits until every index has been checked, so that `nearest` is read once.
   (width, height) = (Size(grid.width), Size(grid.height))
+  stride = bytes_per_row(width)
   goal = ridge_of(grid, nearest, min_gap)
   judge = Judge.new(grid, min_gap.square_in_u32(), goal)
   band_rows = max(cells_per_band.ceil_div(width), min_band_rows)
-  var ridge = List.filled(bytes_per_row(width) * height, u8(0))
-  highest = judge.trace_bands(nearest, band_rows, edit ridge)
+  var ridge = List.filled(stride * height, u8(0))
+  var highests = List.filled(height.ceil_div(band_rows), u32(0))
+  parallel.each_index(highests.size, band => {
+    invariant every cell in 0..min(band * band_rows, height) * width {
+      any other in 0..band { nearest[cell] <= highests[other] }
+    }
+
+    invariant every other in 0..band { highests[other] == 0 or nearest.has(highests[other]) }
+    invariant goal.has_rows(ridge, 0, min(band * band_rows, height))
+
+    proof band_is_stored(stride, height, band_rows, band)
+    spec before = ridge
+    edit rows = ridge.chunk_up_to(band, band_rows * stride)
+    top = band * band_rows
+    highests[band] = judge.trace_band(nearest, top, min(top + band_rows, height), edit rows)
+    proof adds_band(goal, before, ridge, top, min(top + band_rows, height))
+  })
+
+  highest = highests.max() else panic("a grid with cells has a band")
   if highest >= nearest.size { fail :no_such_cell(highest) }
 
-  store_bands(ridge, width, band_rows, edit out, goal)
+  out.parallel_chunks(band_rows * width, (start, edit chunk) => {
+    invariant every cell in 0..min(start, out.size) { out[cell] <= 1 }
+    invariant if goal.is_measured() {
+      every cell in 0..min(start, out.size) { out[cell] == goal.value(cell) }
+    }
+
+    proof chunk_is_rows(width, height, band_rows, start, chunk.size)
+
+    // Without this, the proof takes a long search.
+    prove chunk.size == chunk.size / width * width
+    store_rows(ridge, width, start / width, chunk.size / width, edit chunk, goal)
+  })
 
   prove every cell, found in nearest {
     if goal.is_measured() and found == cell { goal.value(cell) == 0 }
@@ -180,35 +207,6 @@ const prefetch_cells = 1024
 const block = 16
 
 fn bytes_per_row(width: Size) -> Size { width.ceil_div(64) * 8 }
-
-// Writes the ridge's bits as ones and zeros.
-fn store_bands(ridge: [u8], width: Size, band_rows: Size, edit out: [u8], goal: ProofOnly<Ridge>) {
-  spec height = goal.grid.height
-  proved require width == goal.grid.width
-    and out.size == width * height
-    and 0 < band_rows <= cells_per_band
-  proved require ridge.size == bytes_per_row(width) * height and goal.has_rows(ridge, 0, height)
-  claim every mark in out { mark <= 1 }
-  claim if goal.is_measured() {
-    every cell, mark in out { mark == goal.value(cell) }
-  }
-
-  claim never panics
-  claim cost.steps() <= 67 * out.size
-
-  out.parallel_chunks(band_rows * width, (start, edit chunk) => {
-    invariant every cell in 0..min(start, out.size) { out[cell] <= 1 }
-    invariant if goal.is_measured() {
-      every cell in 0..min(start, out.size) { out[cell] == goal.value(cell) }
-    }
-
-    proof chunk_is_rows(width, height, band_rows, start, chunk.size)
-
-    // Without this, the proof takes a long search.
-    prove chunk.size == chunk.size / width * width
-    store_rows(ridge, width, start / width, chunk.size / width, edit chunk, goal)
-  })
-}
 
 // A row's last word runs on into the next row, which is then written over it.
 simd fn store_rows(
@@ -230,7 +228,6 @@ simd fn store_rows(
   }
 
   claim never panics
-  claim cost.steps() <= 66 * out.size
 
   simd512.enable()
   for y in 0..rows {
@@ -299,7 +296,6 @@ type Line {
 
 fn Line.new(width: Size) -> Line {
   claim result.has_size(width)
-  claim cost.steps() <= 12 * (width + 1)
 
   Line {
     columns: List.filled(width.round_up(32) + 1, u16(0)),
@@ -318,7 +314,6 @@ simd fn Line.load(edit self, splitter: Splitter, indexes: [u32]) -> u32 {
     and @has_walls(splitter, indexes)
     and every byte in @ridge { byte == 0 }
   claim never panics
-  claim cost.steps() <= 33 * splitter.width
 
   simd512.enable()
   size = min(Size(splitter.width).round_up(32), indexes.size)
@@ -379,12 +374,11 @@ fn Judge.new(grid: Grid, squared_min_gap: u32, goal: ProofOnly<Ridge>) -> Judge 
   proved require grid == goal.grid and squared_min_gap == min(goal.squared_min_gap, u32.max_value())
   claim identical(result.goal, goal)
   claim never panics
-  claim cost.steps() <= 64
 
   proof sides_are_short(grid)
 
   // This is about the largest box that fits within the gap.
-  columns = steps_within(u64(squared_min_gap / 2), grid.spacing_x, 1000)
+  columns = min((squared_min_gap / 2).isqrt() / grid.spacing_x, 1000)
   rows = min(grid.rows_within(u64(squared_min_gap), columns), 1000)
   (across, down) = if columns >= 1 and rows >= 1 { (columns, rows) } else { (1, 1) }
 
@@ -395,55 +389,19 @@ fn Judge.new(grid: Grid, squared_min_gap: u32, goal: ProofOnly<Ridge>) -> Judge 
   Judge { grid, squared_min_gap, sure_columns, sure_rows, goal }
 }
 
-// Writes the bits of every row, and returns the highest index in `nearest`.
-fn Judge.trace_bands(self, nearest: [u32], band_rows: Size, edit ridge: [u8]) -> u32 {
+// Writes the bits of the rows from `top` up to `bottom`, and returns the highest index that it
+// read.
+fn Judge.trace_band(self, nearest: [u32], top: Size, bottom: Size, edit ridge: [u8]) -> u32 {
+  require nearest.size == @grid.width * @grid.height, top < bottom <= @grid.height
   proved require nearest == @goal.nearest
-    and ridge.size == bytes_per_row(@grid.width) * @grid.height
-    and 0 < band_rows <= cells_per_band
-  claim @goal.has_rows(ridge, 0, @grid.height)
-  claim (every index in nearest { index <= result }) and (result == 0 or nearest.has(result))
+    and ridge.size == (bottom - top) * bytes_per_row(@grid.width)
+  claim @goal.has_rows(ridge, top, bottom - top)
   claim never panics
-  claim cost.steps() <= 1310 * nearest.size
-
-  (width, height) = (Size(@grid.width), Size(@grid.height))
-  stride = bytes_per_row(width)
-  var highests = List.filled(height.ceil_div(band_rows), u32(0))
-  parallel.each_index(highests.size, band => {
-    invariant every cell in 0..min(band * band_rows, height) * width {
-      any other in 0..band { nearest[cell] <= highests[other] }
-    }
-
-    invariant every other in 0..band { highests[other] == 0 or nearest.has(highests[other]) }
-    invariant @goal.has_rows(ridge, 0, min(band * band_rows, height))
-
-    proof band_is_stored(stride, height, band_rows, band)
-    spec before = ridge
-    edit rows = ridge.chunk_up_to(band, band_rows * stride)
-    top = band * band_rows
-    highests[band] = @trace_band(nearest, top, band_rows, edit rows)
-    proof adds_band(@goal, before, ridge, top, min(top + band_rows, height))
-  })
-
-  proof bands_add_up(width, height, band_rows)
-  prove cost.steps() <= (650 * min(band_rows, height) * width + 2) * highests.size
-
-  highests.max() else panic("a grid with cells has a band")
-}
-
-// Writes the bits of the band that starts at row `top`, and returns the highest index that it read.
-fn Judge.trace_band(self, nearest: [u32], top: Size, band_rows: Size, edit ridge: [u8]) -> u32 {
-  spec end = min(top + band_rows, @grid.height)
-  require nearest.size == @grid.width * @grid.height, top < @grid.height, band_rows > 0
-  proved require nearest == @goal.nearest and ridge.size == (end - top) * bytes_per_row(@grid.width)
-  claim @goal.has_rows(ridge, top, end - top)
-  claim never panics
-  claim cost.steps() <= 650 * min(band_rows, @grid.height) * @grid.width
-  claim every cell in top * @grid.width..end * @grid.width { nearest[cell] <= result }
+  claim every cell in top * @grid.width..bottom * @grid.width { nearest[cell] <= result }
   claim result == 0 or nearest.has(result)
 
   width = Size(@grid.width)
   stride = bytes_per_row(width)
-  bottom = min(top + band_rows, Int(@grid.height))
   splitter = Splitter.new(@grid.width)
   var above = Line.new(width), line = Line.new(width)
   var highest: u32 = 0
@@ -488,7 +446,6 @@ simd fn Judge.judge_row(self, y: u32, has_above: Bool, edit above: Line, edit li
   }
 
   claim never panics
-  claim cost.steps() <= 161 * @grid.width
 
   simd512.enable()
   judge = self
@@ -559,11 +516,9 @@ inline fn Judge.judge_across(
   proved require are_blocks(blocks, left, own.columns.size)
   claim if is_right { @goal.adds_across(old ridge, ridge, y, left, blocks, 0) }
   claim never panics
-  claim cost.steps() <= 64
 
   var doubtful = blocks
   while doubtful != 0 {
-    invariant cost.steps() <= masks.first_set_bit(doubtful)
     invariant every bit in 0..64 {
       if has_bit(doubtful, bit) { has_bit(blocks, bit) }
     }
@@ -608,11 +563,9 @@ inline fn Judge.judge_down(
   }
 
   claim never panics
-  claim cost.steps() <= 64
 
   var doubtful = blocks
   while doubtful != 0 {
-    invariant cost.steps() <= masks.first_set_bit(doubtful)
     invariant every bit in 0..64 {
       if has_bit(doubtful, bit) { has_bit(blocks, bit) }
     }

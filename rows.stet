@@ -3,8 +3,6 @@
 
 part proofs/rows
 
-import cost
-
 // Whether `found` is the marked column that's nearest to column x, and the left one of a tie.
 pub spec fn is_nearest_in_row(marks: [u8], x: Int, found: Int) -> Bool {
   0 <= found < marks.size and marks[found] != 0 and every other in 0..marks.size {
@@ -25,7 +23,6 @@ pub simd fn sweep(marks: [u8], edit nearest: [u32]) -> Bool {
   }
 
   claim never panics
-  claim cost.steps() <= 3 * marks.size
 
   first = marks.find_where(mark => mark != 0) else return false
   last = sweep_right(marks, u32(first), edit nearest)

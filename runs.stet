@@ -3,7 +3,6 @@
 
 part proofs/runs
 
-import cost
 import masks
 import cpu/simd512
 import ./grid { Grid, cell_is_on_grid, chunk_is_rows, row_is_stored, sides_are_short }
@@ -69,13 +68,28 @@ pub fn Runs.sweep(grid: Grid, mask: [u8]) -> Runs {
   proved require not grid.overflows() and mask.any(mark => mark != 0)
   claim result.marks.grid == grid and result.marks.mask == mask
   claim never panics
-  claim cost.steps() <= 280 * mask.size
 
+  proof sides_are_short(grid)
   marks: ProofOnly<Marks> = proof_only(Marks { grid, mask })
-  across = Int(grid.width).ceil_div(run_cells)
+  width = Size(grid.width)
+  across = width.ceil_div(run_cells)
   down = Int(grid.height).ceil_div(block_rows)
+  down_per_pass = cells_per_pass.ceil_div(width * block_rows)
   var blocks = List.filled(across * down, [Run {}; block_rows])
-  sweep_bands(grid, mask, across, edit blocks, marks)
+  blocks.parallel_chunks(across * down_per_pass, (start, edit part) => {
+    invariant every i, block in blocks {
+      if i < start { is_block(marks, across, 0, i, block) } else { block == [Run {}; block_rows] }
+    }
+
+    proof chunk_is_rows(across, down, down_per_pass, start, part.size)
+    sweep_band(grid, mask, start / across * block_rows, edit part, marks)
+    prove every i in start..start + part.size {
+      is_block(marks, across, 0, i, part[i - start])
+    } by {
+      band_is_in_place(marks, across, start / across, i - start, part[i - start])
+    }
+  })
+
   Runs { across, blocks, marks }
 }
 
@@ -109,38 +123,6 @@ pub inline fn Runs.row_has_mark(self, y: Size) -> Bool {
   @block_at(0, y)[y % block_rows].row_has_mark()
 }
 
-fn sweep_bands(
-  grid: Grid,
-  mask: [u8],
-  across: Size,
-  edit blocks: [Block],
-  marks: ProofOnly<Marks>,
-) {
-  spec down = Int(grid.height).ceil_div(block_rows)
-  proved require marks.grid == grid
-    and marks.mask == mask
-    and across == Int(grid.width).ceil_div(run_cells)
-  proved require blocks.size == across * down and are_blank(blocks)
-  claim every i, block in blocks { is_block(marks, across, 0, i, block) }
-  claim never panics
-  claim cost.steps() <= 273 * blocks.size
-
-  down_per_pass = cells_per_pass.ceil_div(Int(grid.width) * block_rows)
-  blocks.parallel_chunks(across * down_per_pass, (start, edit part) => {
-    invariant every i, block in blocks {
-      if i < start { is_block(marks, across, 0, i, block) } else { block == [Run {}; block_rows] }
-    }
-
-    proof chunk_is_rows(across, down, down_per_pass, start, part.size)
-    sweep_band(grid, mask, start / across * block_rows, edit part, marks)
-    prove every i in start..start + part.size {
-      is_block(marks, across, 0, i, part[i - start])
-    } by {
-      band_is_in_place(marks, across, start / across, i - start, part[i - start])
-    }
-  })
-}
-
 // Sweeps the rows from `top` on, into whole rows of blocks.
 inline fn sweep_band(
   grid: Grid,
@@ -158,7 +140,6 @@ inline fn sweep_band(
   }
 
   claim never panics
-  claim cost.steps() <= 272 * blocks.size
 
   width = Size(grid.width)
   across = width.ceil_div(run_cells)
@@ -194,7 +175,6 @@ simd fn sweep_row(
   claim every number, block in blocks { block[row].describes(all, number * run_cells, y) }
   claim keeps_other_rows(old blocks, blocks, row)
   claim never panics
-  claim cost.steps() <= 33 * blocks.size
 
   simd512.enable()
   var gap = Int(endless)

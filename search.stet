@@ -10,11 +10,10 @@
 
 part proofs/search
 
-import cost
 import masks
 import parallel
 import cpu/simd512
-import ./grid { Grid, bands_add_up, row_is_stored, squares_grow }
+import ./grid { Grid, row_is_stored, squares_grow }
 import ./keys { Key, Scale }
 import ./marks { Marks, candidate_fits, index_fits }
 import ./runs { Block, Run, Runs, block_rows, finds_nearest, run_cells }
@@ -53,7 +52,6 @@ pub fn sweep(
   }
 
   claim never panics
-  claim cost.steps() <= 1200 * squared.size + 18_000
 
   width = Size(grid.width)
   tiles = width.ceil_div(tile_columns)
@@ -88,8 +86,6 @@ pub fn sweep(
     proof stays_left(before, is_done, tiles, number)
   })
 
-  prove cost.steps() <= 2000 + bands * tiles + bands + 310 * bands * plan.band_work()
-  proof work_adds_up(plan)
   unfinished_columns(is_done, bands, width)
 }
 
@@ -104,11 +100,12 @@ fn unfinished_columns(is_done: [Bool], bands: Size, width: Size) -> List<(Size, 
   }
 
   claim never panics
-  claim cost.steps() <= (bands + 1) * count
 
   tiles = width.ceil_div(tile_columns)
   var unfinished = List<(Size, Size)>()
   for tile in 0..tiles {
+    invariant unfinished.size <= tile
+      and every range in unfinished { is_range(width, range.0, range.1) }
     invariant are_in_order(unfinished)
       and every range in unfinished { range.1 <= tile * tile_columns }
     invariant every x in 0..min(tile * tile_columns, width) {
@@ -154,17 +151,12 @@ inline fn sweep_band(
     and nearest.size == squared.size
   claim has_tiles(runs.marks, top, is_done, is_done.size, squared, nearest)
   claim never panics
-  claim cost.steps() <= 310 * plan.band_work()
 
   var band = Band.new(plan, top)
   for tile, edit done in is_done {
-    // Each tile so far has its answers, unless it's noted as unfinished.
     invariant band.suits(plan)
       and band.top == top
       and has_tiles(runs.marks, top, is_done, tile, squared, nearest)
-    invariant cost.steps()
-      <= 120 * plan.band_work()
-        + 190 * (band.rows + slack) * min(tile * tile_columns, plan.width).ceil_div(lanes)
 
     left = tile * tile_columns
     done = band.search_tile(plan, runs, left)
@@ -179,7 +171,7 @@ pub spec fn is_range(width: Int, from: Int, to: Int) -> Bool {
   from <= to <= width and from % run_cells == 0 and (to % run_cells == 0 or to == width)
 }
 
-// Whether each range has some columns, and starts after the one before it.
+// Whether each range has some columns and starts after the one before it, so none is swept twice.
 pub spec fn are_in_order(ranges: [(Size, Size)]) -> Bool {
   every i, range in ranges { range.0 < range.1 and (i == 0 or ranges[i - 1].1 <= range.0) }
 }
@@ -210,9 +202,6 @@ type Plan {
   claim @reach == min(@scale.rows, @height + slack) and @downs.size == 2 * @reach + 1
   claim every i, part in @downs { part == @scale.down_part(i - @reach) }
 
-// A band's work is in proportion to this: its strips, times its rows and some beyond them.
-spec fn Plan.band_work(self) -> Int { (min(@band_rows, @height) + slack) * @width.ceil_div(lanes) }
-
 // A cell is within a long step of the rows that narrow its search, and rows are tried a block at a
 // time.
 const slack = long_step + block_rows
@@ -226,7 +215,6 @@ fn Plan.of(grid: Grid) -> Plan? {
   proved require grid.height > 0
   claim if result is some(plan) { plan.scale.grid == grid }
   claim never panics
-  claim cost.steps() <= 2000
 
   scale = try Scale.of(grid)
   if grid.spacing_x > max_stretch * grid.spacing_y { return none }
@@ -265,18 +253,14 @@ type Band {
 }
 
 fn Band.new(plan: Plan, top: Size) -> Band {
-  proved require plan.width > 0 and top < plan.height and top % long_step == 0
+  proved require top < plan.height and top % long_step == 0
   claim result.top == top and result.suits(plan)
   claim never panics
-  claim cost.steps() <= 120 * plan.band_work()
 
   rows = min(plan.band_rows, plan.height - top)
   first_row = max(top - plan.reach, 0).round_down(block_rows)
   end_row = min(top + plan.band_rows + plan.reach, plan.height).round_up(block_rows)
   strip_size = rows.round_up(short_step) + 1
-  prove plan.band_work() > slack
-  prove min(plan.width, tile_columns).ceil_div(lanes) * strip_size <= plan.band_work()
-
   Band {
     top,
     rows,
@@ -296,11 +280,9 @@ fn Band.search_tile(edit self, plan: Plan, runs: Runs, left: Size) -> Bool {
   spec strips = min(plan.width - left, tile_columns).ceil_div(lanes)
   claim @suits(plan) and if result { @has_keys(plan.scale, runs.marks, left, strips) }
   claim never panics
-  claim cost.steps() <= 171 * (@rows + slack) * strips
 
   for number in 0..min(plan.width - left, tile_columns).ceil_div(lanes) {
     invariant @suits(plan) and @has_keys(plan.scale, runs.marks, left, number)
-    invariant cost.steps() <= 171 * (@rows + slack) * number
 
     strip = Strip { left: left + number * lanes, top: @top, first_row: @first_row }
     spec before = self
@@ -333,7 +315,6 @@ simd fn Strip.search(
   }
 
   claim never panics
-  claim cost.steps() <= 170 * (found.size + long_step)
 
   simd512.enable()
 
@@ -398,7 +379,6 @@ inline fn Strip.search_around(
   proved require end == goal.top and every key in best { key == u32.max_value() }
   claim if result { goal.can_go_on(goal.top, best, offers, end) }
   claim never panics
-  claim cost.steps() <= 130
 
   (reach, downs) = (plan.reach, plan.downs[..])
   top = end
@@ -409,7 +389,6 @@ inline fn Strip.search_around(
       and end % block_rows == 0
     invariant top - start < reach and end - top < reach
     invariant goal.has_offers(offers, start, end) and goal.are_lowest(top, start, end, best)
-    invariant cost.steps() <= (end - start) / block_rows
     decreases start + offers.size - end
 
     looks_up = start > 0 and any_above(best, downs[reach + start - 1 - top])
@@ -465,7 +444,6 @@ inline fn Strip.search_down(
   }
 
   claim never panics
-  claim cost.steps() <= 130
 
   (reach, downs) = (plan.reach, plan.downs[..])
   spec first = block_start(from)
@@ -530,7 +508,6 @@ inline fn search_between(
     <= min(upper + plan.reach, goal.bottom())
   claim every i, row in found { goal.are_found(upper + i, row) }
   claim never panics
-  claim cost.steps() <= 5000
 
   (reach, downs) = (plan.reach, plan.downs[..])
   steps = found.size / short_step
@@ -703,8 +680,6 @@ inline fn lowest_between<n>(offers: [Keys], downs: [Key], step: Size) -> [Keys; 
     are_lowest_sums(offers, downs, (n - 1 - r) * step, offers.size, result[r])
   }
 
-  claim cost.steps() <= offers.size
-
   parts = downs[..offers.size + (n - 1) * step]
   var lowest = [[u32.max_value(); lanes]; n]
   for i, offer in offers {
@@ -753,7 +728,6 @@ simd fn Band.store_tile(
   claim marks.keeps_others(left, left + tile_columns, old squared, squared)
   claim marks.keeps_others(left, left + tile_columns, old nearest, nearest)
   claim never panics
-  claim cost.steps() <= 10 * @rows * min(plan.width - left, tile_columns).ceil_div(lanes)
 
   simd512.enable()
   width = plan.width

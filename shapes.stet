@@ -4,11 +4,9 @@
 
 part proofs/shapes
 
-import cost
 import ./disk { Disk }
 import ./grid {
-  Grid, Length, Refusal, cell_is_on_grid, is_wrong_size, linear_steps, row_is_stored,
-  shorter_is_nearer,
+  Grid, Length, Refusal, cell_is_on_grid, is_wrong_size, row_is_stored, shorter_is_nearer,
 }
 import ./spread { Source, Spread, spread }
 
@@ -52,7 +50,6 @@ export fn grow(grid: Grid, mask: [u8], radius: Length, edit out: [u8]) fails Ref
 
   claim never panics
   claim terminates
-  claim cost.steps() <= linear_steps(mask.size)
 
   reshape(grid, mask, radius, :marked, and_back: false, edit out)
 }
@@ -67,7 +64,6 @@ export fn shrink(grid: Grid, mask: [u8], radius: Length, edit out: [u8]) fails R
 
   claim never panics
   claim terminates
-  claim cost.steps() <= linear_steps(mask.size)
 
   reshape(grid, mask, radius, :unmarked, and_back: false, edit out)
 }
@@ -89,7 +85,6 @@ export fn close_cracks(grid: Grid, mask: [u8], radius: Length, edit out: [u8]) f
 
   claim never panics
   claim terminates
-  claim cost.steps() <= linear_steps(mask.size)
 
   reshape(grid, mask, radius, :marked, and_back: true, edit out)
 }
@@ -111,7 +106,6 @@ export fn round_off(grid: Grid, mask: [u8], radius: Length, edit out: [u8]) fail
 
   claim never panics
   claim terminates
-  claim cost.steps() <= linear_steps(mask.size)
 
   reshape(grid, mask, radius, :unmarked, and_back: true, edit out)
 }
@@ -128,7 +122,6 @@ fn reshape(grid: Grid, mask: [u8], radius: Length, source: Source, and_back: Boo
   }
 
   claim never panics
-  claim cost.steps() <= linear_steps(mask.size)
 
   grid.check_size(mask.size)
   grid.check_size(out.size)

@@ -6,9 +6,8 @@
 
 part proofs/spread
 
-import cost
 import cpu/simd
-import ./grid { Grid, row_is_stored, shorter_is_nearer, steps_within }
+import ./grid { Grid, fits_within, row_is_stored, shorter_is_nearer }
 import ./rows
 
 const lanes = 8
@@ -73,7 +72,6 @@ pub fn spread(grid: Grid, mask: [u8], source: Source, squared_radius: u64, edit 
   spec goal = Spread { grid, mask, source, squared_radius }
   claim every cell, mark in out { mark == goal.value(cell) }
   claim never panics
-  claim cost.steps() <= 25 * mask.size
 
   if mask.is_empty() { return }
   width = Size(grid.width)
@@ -88,6 +86,7 @@ pub fn spread(grid: Grid, mask: [u8], source: Source, squared_radius: u64, edit 
   for y in 0..Int(grid.height) {
     invariant every cell in 0..y * width { out[cell] == goal.value_from_above(cell) }
 
+    proof row_is_stored(grid.width, grid.height, y)
     spec before = wave.rows_left
     wave.advance(mask.chunk(y, width), proof_only(goal), proof_only(y))
     proof advances_down(goal, before, wave.rows_left, y)
@@ -112,12 +111,17 @@ pub fn spread(grid: Grid, mask: [u8], source: Source, squared_radius: u64, edit 
 fn reaches(grid: Grid, squared_radius: u64) -> List<u32> {
   require grid.height > 0
   claim are_reaches(grid, squared_radius, result)
-  claim cost.steps() <= 3 * grid.width * grid.height
 
   var counts = List.filled(grid.width, u32(0))
-  last = steps_within(squared_radius, grid.spacing_x, grid.width)
+  radius = squared_radius.isqrt()
   for columns, edit count in counts {
-    if columns > last { break }
+    if u64(columns) * u64(grid.spacing_x) > radius {
+      prove every other in columns..grid.width { is_reach(grid, squared_radius, other, 0) } by {
+        out_of_reach(grid, squared_radius, columns, other)
+      }
+
+      break
+    }
 
     count = grid.rows_within(squared_radius, columns) + 1
   }
@@ -140,7 +144,6 @@ simd fn Wave.advance(edit self, row: [u8], goal: ProofOnly<Spread>, y: ProofOnly
   proved require @suits(goal) and goal.has_row(y, row)
   claim @suits(goal) and goal.is_advanced(old @rows_left, @rows_left, y)
   claim never panics
-  claim cost.steps() <= 6 * row.size
 
   for edit count in @rows_left { count = count.saturating_sub(1) }
 

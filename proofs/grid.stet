@@ -2,6 +2,19 @@
 
 part of grid
 
+// A number of steps is within a radius just if it's at most the radius's root over the spacing.
+pub proof fn fits_within(squared_radius: u64, spacing: Spacing, count: Int) {
+  claim every steps in 0..count {
+    (steps <= squared_radius.isqrt() / spacing)
+      == ((steps * spacing) * (steps * spacing) <= squared_radius)
+  } by {
+    root = squared_radius.isqrt()
+    quotient_bound(root, spacing, steps)
+    product_grows(steps * spacing, steps * spacing, root, root)
+    product_grows(root + 1, root + 1, steps * spacing, steps * spacing)
+  }
+}
+
 pub proof fn squares_grow(near: Int, far: Int, spacing: Spacing) {
   require near.abs() <= far.abs()
   claim 0 <= (near * spacing) * (near * spacing) <= (far * spacing) * (far * spacing)
@@ -36,17 +49,6 @@ pub proof fn chunk_is_rows(width: Int, height: Int, rows: Int, start: Int, size:
 
   claim start / width * width == start and size / width * width == size
   claim 0 < size / width <= rows and start / width + size / width <= height
-}
-
-// If each band is counted as a full one, they still come to at most twice the grid.
-pub proof fn bands_add_up(width: Int, height: Int, rows: Int) {
-  spec bands = height.ceil_div(max(rows, 1))
-
-  require width > 0, height > 0, rows > 0
-
-  claim (width * height).ceil_div(rows * width) == bands
-  claim (bands - 1) * (rows * width) < width * height
-  claim bands * (min(rows, height) * width) <= 2 * (width * height)
 }
 
 // Where the cell with this index is.

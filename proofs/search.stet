@@ -710,18 +710,3 @@ proof fn band_is_stored(plan: Plan, number: Size) {
     (cell - top * width) % width == cell % width
   }
 }
-
-// The rows beyond each band, and the spare lanes of its last strip, add only a fixed factor.
-proof fn work_adds_up(plan: Plan) {
-  spec (width, height) = (plan.width, plan.height)
-  spec bands = height.ceil_div(plan.band_rows)
-
-  require width > 0, height > 0
-
-  claim 310 * bands * plan.band_work() <= 1150 * (width * height) + 13_000
-  claim (bands + 1) * width.ceil_div(tile_columns) <= 2 * (width * height)
-
-  rows = bands * (min(plan.band_rows, height) + slack)
-  prove 4 * rows <= 13 * height + 155
-  prove 64 * rows * width.ceil_div(lanes) <= (13 * height + 155) * (width + 15)
-}

@@ -14,6 +14,11 @@ spec fn are_reaches(grid: Grid, squared_radius: u64, counts: [u32]) -> Bool {
     and every columns, count in counts { is_reach(grid, squared_radius, columns, count) }
 }
 
+proof fn out_of_reach(grid: Grid, squared_radius: u64, near: Size, far: Size) {
+  require near <= far, grid.squared_offset(near, 0) > squared_radius
+  claim every down in 0..Int(grid.height) { grid.squared_offset(far, down) > squared_radius }
+}
+
 spec fn Wave.suits(self, goal: Spread) -> Bool {
   @source == goal.source
     and are_reaches(goal.grid, goal.squared_radius, @reaches)
