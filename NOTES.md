@@ -1,12 +1,7 @@
 # Notes
 
 ## Open questions about the spec
-The spec is silent on these, so each has an answer for now.
-- **Which output type?** Squared distances and nearest cells are both `u32`. That holds a grid whose far corners are under 65,536 units apart.
-- **What is nearest when nothing is marked?** Nothing is, so measuring is refused, and no number stands for "infinitely far".
-- **Is the edge of the map a wall?** No. There are no cells beyond it, marked or unmarked.
-- **What exactly is the ridge?** Wherever two cells side by side have different walls nearest, it takes the one that's closer to midway. The caller says how far apart two marked cells must be to count as different walls.
-- **Should one slanted wall have a ridge?** It does for now: a branch runs out from each of its steps, though no other wall is near. A wall that drops a row every 8 cells needs a gap of over 8 to lose them, and that also takes the ridge out of corridors up to 7 cells wide. Pruning by the angle between the two nearest cells could tell those apart, but would change `trace_ridge`'s arguments and answers.
+None.
 
 ## Rules that must always hold
 1. Every squared distance is exact: it's the distance to the cell that's named as nearest, and no marked cell is closer.
@@ -15,17 +10,31 @@ The spec is silent on these, so each has an answer for now.
 4. A grid whose distances could overflow is refused, one whose distances can't isn't refused for its size, and a refused call leaves my grids untouched.
 5. Closing cracks never removes a wall, and rounding off never adds one.
 6. The ridge runs midway between walls, and never through one.
-7. The time grows in step with the number of cells, whatever the mask and the radius.
+7. The time grows in step with the number of cells, whatever the mask, the distances and the radius, and even in a maze.
+8. Each reach and each route's clearance is exact: some way is that wide, and none is wider. Regions, reach and routes always agree.
+9. A route is unbroken, and on measured distances no point along it is nearer to a wall's center than its clearance says.
 
 ## Other rules that a user would notice
+- Squared distances and nearest cells are both `u32`. That holds a grid whose far corners are under 65,536 units apart.
+- When nothing is marked, nothing is nearest, so measuring is refused, and no number stands for "infinitely far".
 - An output mask holds only 0 and 1, whichever bytes marked the input.
-- A grid with no cells is accepted, and there's nothing to write.
+- A grid with no cells is accepted, and there's nothing to write. It has no regions, but a route on it is refused, since its start is off the grid.
 - A spacing of 0 is rejected by the crate as a bad argument, before the call begins.
-- If a call could be refused for several reasons, it gives the first of these: the grid could overflow, a slice has the wrong size (the first such argument), and nothing is marked or an index is off the grid.
+- If a call could be refused for several reasons, it gives the first of these: the grid could overflow, a slice has the wrong size (the first such argument), and nothing is marked or an index is off the grid (a route's start before its goal).
 - A grid that could overflow is refused even if this mask's own distances would fit.
-- Since the edge isn't a wall, a full mask never shrinks, and a ridge can run off the map.
+- The edge of the map isn't a wall, and there are no cells beyond it. So a full mask never shrinks, and a ridge can run off the map.
 - No disk is centered beyond the edge, so closing fills the gap between the edge and a wall that runs along it, if it's no wider than the radius.
+- Wherever two cells side by side have different walls nearest, the ridge takes the one that's closer to midway. The caller says how far apart two marked cells must be to count as different walls.
+- One slanted wall has a ridge: a branch runs out from each of its steps, though no other wall is near. A wall that drops a row every 8 cells needs a gap of over 8 to lose them, and that also takes the ridge out of corridors up to 7 cells wide.
 - Two marked cells that touch, even at a corner, are one wall to the ridge, whatever the gap. Being joined through other marked cells doesn't count.
 - Where midway falls exactly between two cells, the ridge takes the upper or left one.
 - `trace_ridge` only checks that its indexes are on the grid. If they aren't what `measure` wrote, its output means nothing.
+- A cell's clearance is the squared distance that's given for it, whatever that is. A body fits where that's more than its radius squared.
+- A way is made of steps up, down, left or right, so nothing slips between walls that touch at a corner. Its clearance is the least of its cells', both ends included.
+- Two cells share a region just when the body fits all along some way between them. Regions are numbered from 1 in the order of their first cells, and 0 is where the body doesn't fit.
+- A cell's reach is the clearance of the widest way to it from any start. A start on a wall is accepted, and reaches nothing.
+- A route is the shortest, in units, of the widest ways. If several remain, each step from the start goes to the topmost, and then leftmost, cell that continues one of them.
+- A route's choke is its cell just after the last one that a wider way from the start reaches, or the start if there's none.
+- If the widest way's clearance is 0, there's no route. That isn't a refusal, and the mask is all zeros.
 - The level-building tool takes a length as plain digits, with or without a point, and uses it exactly. It exits with 1 for any failure, even a closed pipe.
+- The tool's positions count from 0 at the top left, and one that's off the map is a failure. `no route` isn't one. `regions`, `reach` and `route` measure the map first, so they fail on one with no wall, as `distances` does.
