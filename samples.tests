@@ -57,3 +57,26 @@ pub fn squared_distance(grid: Grid, from: Int, to: Int) -> Int {
 pub fn picture(grid: Grid, mask: [u8]) -> Text {
   mask.chunks(grid.width).map(row => row.map(mark => [".", "#"][mark]).join("")).join("\n")
 }
+
+// Two rooms, with a narrow doorway above a wide one.
+pub const two_rooms = """
+  #############
+  #.....#.....#
+  #...........#
+  #.....#.....#
+  #.....#.....#
+  #...........#
+  #...........#
+  #...........#
+  #.....#.....#
+  #############
+  """
+
+// Each cell's squared distance from the nearest mark, the plain way.
+pub fn Sample.clearances(self) -> List<u32> {
+  marked = List.filled_by(@mask.size, cell => cell).filter(cell => @mask[cell] != 0)
+  List.filled_by(@mask.size, cell => {
+    least = marked.map(mark => squared_distance(@grid, cell, mark)).min()
+    u32(least else panic("a sample has a mark"))
+  })
+}
