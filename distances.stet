@@ -7,6 +7,7 @@ import cpu/simd512
 import ./columns
 import ./grid { Grid, Length, Refusal, cell_is_on_grid, is_wrong_size, squares_grow }
 import ./marks { Marks, candidate_fits }
+import ./reach
 import ./regions
 import ./ridge
 import ./runs { Runs }
