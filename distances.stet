@@ -10,6 +10,7 @@ import ./marks { Marks, candidate_fits }
 import ./reach
 import ./regions
 import ./ridge
+import ./route
 import ./runs { Runs }
 import ./search
 import ./shapes

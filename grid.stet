@@ -35,9 +35,9 @@ pub type Refusal =
   | wrong_size(cells: u64, items: Size)
   // The squared distance between the grid's far corners doesn't fit in a u32.
   | could_overflow
-  // The mask has cells, but none is marked, so there's nothing to measure to.
+  // The mask has cells, but none is marked, so there's nothing to measure to or start from.
   | nothing_marked
-  // This index was given as a nearest cell, but it's past the end of the grid.
+  // This index was given as a nearest cell, a start or a goal, but it's past the end of the grid.
   | no_such_cell(u32)
 
 Refusal is Shown {

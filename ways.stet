@@ -17,3 +17,8 @@ pub inline fn Floor.neighbors(self, cell: Int) -> [Int; 4] {
     if cell + width < @squared.size { cell + width } else { cell },
   ]
 }
+
+// The length of the step between two neighbors.
+pub fn Floor.step_length(self, from: Int, to: Int) -> Int {
+  if (to - from).abs() == @grid.width { @grid.spacing_y } else { @grid.spacing_x }
+}
