@@ -4,11 +4,14 @@
 use std::error::Error;
 use std::io::{stderr, stdout, Write};
 use std::process::ExitCode;
-use stet_distances::{self as distances, Grid, Length};
+use stet_distances::{self as distances, Grid, Length, Route};
 
 const USAGE: &str = "usage: levels MAP distances
        levels MAP grow|shrink|close|round RADIUS
-       levels MAP ridge MIN_GAP";
+       levels MAP ridge MIN_GAP
+       levels MAP regions RADIUS
+       levels MAP reach X Y
+       levels MAP route X Y X Y";
 
 type Result<T> = std::result::Result<T, Box<dyn Error>>;
 
@@ -41,14 +44,23 @@ impl Level {
         Ok((squared, nearest))
     }
 
-    /// Draws each floor cell as its distance from a wall, rounded down, or as + from 10 up.
+    /// The index of the cell at a position, which counts from 0 at the top left.
+    fn cell_at(&self, x: &str, y: &str) -> Result<u32> {
+        let Grid { width, height, .. } = self.grid;
+        let below = |text: &str, limit: u32| {
+            let is_digits = text.bytes().all(|byte| byte.is_ascii_digit());
+            text.parse::<u32>().ok().filter(|&number| is_digits && number < limit)
+        };
+        let (Some(column), Some(row)) = (below(x, width), below(y, height)) else {
+            let (right, bottom) = (width - 1, height - 1);
+            return Err(format!("{x} {y} isn't a position from 0 0 to {right} {bottom}").into());
+        };
+        Ok((u64::from(row) * u64::from(width) + u64::from(column)).try_into()?)
+    }
+
     fn draw_distances(&self) -> Result<String> {
         let (squared, _) = self.measure()?;
-        Ok(self.draw(|cell| match (1..=10).take_while(|n| n * n <= squared[cell]).count() {
-            0 => '#',
-            10 => '+',
-            distance => char::from(b'0' + distance as u8),
-        }))
+        Ok(self.draw(|cell| distance_symbol(squared[cell])))
     }
 
     fn draw_ridge(&self, min_gap: &Length) -> Result<String> {
@@ -71,6 +83,45 @@ impl Level {
         Ok(self.draw(|cell| symbol(walls[cell])))
     }
 
+    fn draw_regions(&self, radius: &Length) -> Result<String> {
+        let (squared, _) = self.measure()?;
+        let mut regions = vec![0; squared.len()];
+        let count = distances::find_regions(&self.grid, &squared, radius, &mut regions)?;
+        let picture = self.draw(|cell| match regions[cell] {
+            0 => symbol(self.walls[cell]),
+            number => char::from(b'a' + ((number - 1) % 26) as u8),
+        });
+        Ok(format!("{picture}regions {count}\n"))
+    }
+
+    fn draw_reach(&self, x: &str, y: &str) -> Result<String> {
+        let (squared, _) = self.measure()?;
+        let (mut starts, mut reach) = (vec![0; squared.len()], vec![0; squared.len()]);
+        starts[self.cell_at(x, y)? as usize] = 1;
+        distances::measure_reach(&self.grid, &squared, &starts, &mut reach)?;
+        Ok(self.draw(|cell| match reach[cell] {
+            0 => symbol(self.walls[cell]),
+            clearance => distance_symbol(clearance),
+        }))
+    }
+
+    fn draw_route(&self, x: &str, y: &str, goal_x: &str, goal_y: &str) -> Result<String> {
+        let (squared, _) = self.measure()?;
+        let (start, goal) = (self.cell_at(x, y)?, self.cell_at(goal_x, goal_y)?);
+        let mut way = vec![0; squared.len()];
+        let route = distances::find_route(&self.grid, &squared, start, goal, &mut way)?;
+        let Some(Route { clearance, length, choke }) = route else {
+            return Ok(self.draw(|cell| symbol(self.walls[cell])) + "no route\n");
+        };
+        let picture = self.draw(|cell| match way[cell] {
+            0 => symbol(self.walls[cell]),
+            _ if cell == choke as usize => 'X',
+            _ => 'o',
+        });
+        let (column, row) = (choke % self.grid.width, choke / self.grid.width);
+        Ok(format!("{picture}clearance {clearance} length {length} choke {column} {row}\n"))
+    }
+
     fn draw(&self, symbol_at: impl Fn(usize) -> char) -> String {
         let width = self.grid.width as usize;
         let rows = (0..self.walls.len()).step_by(width);
@@ -83,6 +134,15 @@ fn symbol(wall: u8) -> char {
         '.'
     } else {
         '#'
+    }
+}
+
+/// Shows a squared distance as the distance, rounded down, or as + from 10 up.
+fn distance_symbol(squared: u32) -> char {
+    match (1..=10).take_while(|n| n * n <= squared).count() {
+        0 => '#',
+        10 => '+',
+        distance => char::from(b'0' + distance as u8),
     }
 }
 
@@ -122,6 +182,9 @@ fn run() -> Result<()> {
     let picture = match &words[..] {
         [command] if command == "distances" => read()?.draw_distances(),
         [command, min_gap] if command == "ridge" => read()?.draw_ridge(&parse_length(min_gap)?),
+        [command, radius] if command == "regions" => read()?.draw_regions(&parse_length(radius)?),
+        [command, x, y] if command == "reach" => read()?.draw_reach(x, y),
+        [command, x, y, to_x, to_y] if command == "route" => read()?.draw_route(x, y, to_x, to_y),
         [command, radius] => read()?.draw_reshaped(command, &parse_length(radius)?),
         _ => Err(USAGE.into()),
     }?;

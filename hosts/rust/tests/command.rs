@@ -4,6 +4,7 @@ use std::os::{fd::OwnedFd, unix::ffi::OsStrExt, unix::net::UnixStream};
 use std::{ffi::OsStr, net::Shutdown, process::Command};
 
 const CELLAR: &str = "maps/cellar.txt";
+const TWO_ROOMS: &str = "maps/two_rooms.txt";
 
 fn tool() -> Command {
     Command::new(env!("CARGO_BIN_EXE_levels"))
@@ -37,6 +38,75 @@ fn each_command_draws_the_row_with_the_crack() {
     ] {
         assert_eq!(levels(args).unwrap().lines().nth(3), Some(row), "{args:?}");
     }
+}
+
+/// The two rooms as `route 3 3 9 3`, `regions 2` and `reach 3 3` draw them.
+const PICTURES: [[&str; 3]; 10] = [
+    ["#############", "#############", "#############"],
+    ["#.....#.....#", "#.....#.....#", "#11111#11111#"],
+    ["#...........#", "#...........#", "#12221112221#"],
+    ["#..oo.#.oo..#", "#..a..#..b..#", "#12321#12221#"],
+    ["#...o.#.o...#", "#..a..#..b..#", "#12321#12221#"],
+    ["#...o...o...#", "#..aa...bb..#", "#12321112221#"],
+    ["#...ooXoo...#", "#..aaa.bbb..#", "#12322222221#"],
+    ["#...........#", "#...........#", "#12221112221#"],
+    ["#.....#.....#", "#.....#.....#", "#11111#11111#"],
+    ["#############", "#############", "#############"],
+];
+
+#[test]
+fn the_tool_shows_where_a_body_can_go() {
+    let [route, regions, reach] =
+        [0, 1, 2].map(|column| PICTURES.map(|row| format!("{}\n", row[column])).concat());
+    let run = |command: &str| outcome(tool().arg(TWO_ROOMS).args(command.split(' '))).unwrap();
+    assert_eq!(run("route 3 3 9 3"), route + "clearance 4 length 12 choke 6 6\n");
+    assert_eq!(run("regions 2"), regions + "regions 2\n");
+    assert_eq!(run("reach 3 3"), reach);
+    assert!(run("regions 1.99").ends_with("#\nregions 1\n"));
+    assert!(run("route 9 3 3 2").ends_with("#\nclearance 4 length 13 choke 6 6\n"));
+    assert!(run("route 1 8 3 8").ends_with("#\nclearance 1 length 2 choke 1 8\n"));
+
+    let map = std::fs::read_to_string(TWO_ROOMS).unwrap();
+    assert_eq!(run("regions 3"), format!("{map}regions 0\n"));
+    assert_eq!(run("route 3 3 6 4"), format!("{map}no route\n"));
+    assert_eq!(run("reach 12 9"), map);
+}
+
+/// Runs a command on a map of one row.
+fn on_row(name: &str, row: &str, command: &str) -> Result<String, String> {
+    let path = std::path::Path::new(env!("CARGO_TARGET_TMPDIR")).join(name);
+    std::fs::write(&path, row).unwrap();
+    outcome(tool().arg(path).args(command.split(' ')))
+}
+
+#[test]
+fn regions_start_again_from_a_after_z() {
+    let picture = on_row("closets", &".#".repeat(28), "regions 0").unwrap();
+    assert!(picture.starts_with("a#b#") && picture.ends_with("y#z#a#b#\nregions 28\n"));
+}
+
+#[test]
+fn a_wide_reach_is_a_plus_and_sealed_floor_stays_floor() {
+    assert_eq!(on_row("hall", "..#...........", "reach 13 0").unwrap(), "..#123456789++\n");
+}
+
+#[test]
+fn a_map_with_no_wall_cannot_be_measured_for_a_body() {
+    for command in ["regions 0", "reach 0 0", "route 0 0 1 0"] {
+        assert!(on_row("field", "..", command).unwrap_err().contains("no marked cell"));
+    }
+}
+
+#[test]
+fn a_position_off_the_map_is_a_failure() {
+    for [x, y] in [["13", "0"], ["0", "10"], ["-1", "1"], ["+1", "1"], ["1", "4294967297"]] {
+        let complaint = Err(format!("{x} {y} isn't a position from 0 0 to 12 9\n"));
+        assert_eq!(levels(&[TWO_ROOMS, "reach", x, y]), complaint);
+        assert_eq!(levels(&[TWO_ROOMS, "route", x, y, "3", "3"]), complaint);
+        assert_eq!(levels(&[TWO_ROOMS, "route", "3", "3", x, y]), complaint);
+    }
+    assert!(levels(&[TWO_ROOMS, "reach", "3"]).unwrap_err().starts_with("usage:"));
+    assert!(levels(&[TWO_ROOMS, "route", "3", "3"]).unwrap_err().starts_with("usage:"));
 }
 
 #[test]
