@@ -1,6 +1,7 @@
 //! What a caller in Rust sees of each export.
 
-use stet_distances::{mark_within, measure, stet::Error, Grid, Length, Refusal};
+use stet_distances::{find_regions, find_route, mark_within, measure, measure_reach};
+use stet_distances::{stet::Error, Grid, Length, Refusal, Route};
 
 #[test]
 fn a_grid_says_whether_it_can_be_measured() {
@@ -43,4 +44,22 @@ fn measured_distances_serve_several_radii() {
     assert_eq!(out, [1, 1, 0, 0]);
     mark_within(&[0, 1, 2, 4], &Length::Squared(2), &mut out).unwrap();
     assert_eq!(out, [1, 1, 1, 0]);
+}
+
+#[test]
+fn measured_distances_show_where_a_body_can_go() {
+    let (grid, squared) = (Grid::with_defaults(5, 1), [9, 4, 16, 0, 7]);
+    let (mut numbers, mut way) = ([7; 5], [7; 5]);
+    assert_eq!(find_regions(&grid, &squared, &Length::Units(2), &mut numbers).unwrap(), 3);
+    assert_eq!(numbers, [1, 0, 2, 0, 3]);
+    measure_reach(&grid, &squared, &[1, 0, 0, 0, 0], &mut numbers).unwrap();
+    assert_eq!(numbers, [9, 4, 4, 0, 0]);
+
+    let route = find_route(&grid, &squared, 0, 2, &mut way).unwrap();
+    assert_eq!(route, Some(Route { clearance: 4, length: 2, choke: 1 }));
+    let error = find_route(&grid, &squared, 5, 6, &mut way).unwrap_err();
+    assert!(matches!(error, Error::Failed(Refusal::NoSuchCell(5))));
+    assert_eq!(way, [1, 1, 1, 0, 0]);
+    assert_eq!(find_route(&grid, &squared, 0, 4, &mut way).unwrap(), None);
+    assert_eq!(way, [0; 5]);
 }

@@ -26,3 +26,19 @@ fn several_callers_at_once_get_the_answers_of_one_thread() {
         }
     });
 }
+
+#[test]
+fn several_callers_can_search_one_map_at_once() {
+    let grid = Grid::with_defaults(500, 400);
+    let (squared, _) = measured(&grid, &Terrain::Rooms.generate(&mut Rng(14), &grid));
+    let search = |start: usize| {
+        let regions = regions(&grid, &squared, (start % 7) as u64);
+        (regions, reach(&grid, &squared, &[start]), route(&grid, &squared, start, 0))
+    };
+    let starts = [1000, 77_777, 123_456, 199_999];
+    std::thread::scope(|scope| {
+        for (start, alone) in starts.into_iter().zip(starts.map(search)) {
+            scope.spawn(move || (0..5).for_each(|_| assert!(search(start) == alone)));
+        }
+    });
+}

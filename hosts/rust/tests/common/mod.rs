@@ -5,7 +5,7 @@
 
 pub mod terrain;
 
-use stet_distances::{measure, Grid};
+use stet_distances::{find_regions, find_route, measure, measure_reach, Grid, Length, Route};
 
 /// A xorshift generator, so that each run tries the same maps.
 pub struct Rng(pub u64);
@@ -43,6 +43,23 @@ pub fn measured(grid: &Grid, mask: &[u8]) -> (Vec<u32>, Vec<u32>) {
     let (mut squared, mut nearest) = (vec![7; mask.len()], vec![7; mask.len()]);
     measure(grid, mask, &mut squared, &mut nearest).unwrap();
     (squared, nearest)
+}
+
+pub fn regions(grid: &Grid, squared: &[u32], squared_radius: u64) -> (u32, Vec<u32>) {
+    let mut out = vec![7; squared.len()];
+    (find_regions(grid, squared, &Length::Squared(squared_radius), &mut out).unwrap(), out)
+}
+
+pub fn reach(grid: &Grid, squared: &[u32], starts: &[usize]) -> Vec<u32> {
+    let (mut mask, mut out) = (vec![0; squared.len()], vec![7; squared.len()]);
+    starts.iter().for_each(|&start| mask[start] = (1 + start % 255) as u8);
+    measure_reach(grid, squared, &mask, &mut out).unwrap();
+    out
+}
+
+pub fn route(grid: &Grid, squared: &[u32], start: usize, goal: usize) -> (Option<Route>, Vec<u8>) {
+    let mut out = vec![7; squared.len()];
+    (find_route(grid, squared, start as u32, goal as u32, &mut out).unwrap(), out)
 }
 
 /// A grid of up to 100 cells a side. Some have spacings that use nearly all of a u32's range.
