@@ -28,8 +28,11 @@ pub fn spread(floor: Floor, starts: [u8], edit out: [u32]) {
 
   while queue.pop() is some(Entry { clearance, cell }) {
     // The last to be pushed is the next to be visited, and following a row is kinder to the cache.
-    [up, left, right, down] = floor.neighbors(cell)
-    for next in [up, down, left, right] { arrive(floor, next, clearance, edit queue, edit out) }
+    (up, left, right, down) = floor.neighbors(cell)
+    arrive(floor, up, clearance, edit queue, edit out)
+    arrive(floor, down, clearance, edit queue, edit out)
+    arrive(floor, left, clearance, edit queue, edit out)
+    arrive(floor, right, clearance, edit queue, edit out)
   }
 }
 

@@ -43,12 +43,24 @@ fn flood(
   pending.push(u32(first))
   while pending.pop() is some(cell) {
     // The last to be pushed is the next to be visited, and following a row is kinder to the cache.
-    [up, left, right, down] = floor.neighbors(cell)
-    for next in [up, down, left, right] {
-      if out[next] == 0 and floor.squared[next] >= least {
-        out[next] = number
-        pending.push(u32(next))
-      }
-    }
+    (up, left, right, down) = floor.neighbors(cell)
+    arrive(floor, least, up, number, edit pending, edit out)
+    arrive(floor, least, down, number, edit pending, edit out)
+    arrive(floor, least, left, number, edit pending, edit out)
+    arrive(floor, least, right, number, edit pending, edit out)
+  }
+}
+
+inline fn arrive(
+  floor: Floor,
+  least: Int,
+  cell: Int,
+  number: u32,
+  edit pending: List<u32>,
+  edit out: [u32],
+) {
+  if out[cell] == 0 and floor.squared[cell] >= least {
+    out[cell] = number
+    pending.push(u32(cell))
   }
 }

@@ -18,7 +18,8 @@ pub fn find(floor: Floor, least: Int, start: Int, goal: Int) -> Shortest {
 }
 
 fn next_cell(floor: Floor, lengths: [Int], cell: Int) -> Int {
-  for next in floor.neighbors(cell) {
+  (above, left, right, below) = floor.neighbors(cell)
+  for next in [above, left, right, below] {
     if lengths[next] == lengths[cell] - floor.step_length(cell, next) { return next }
   }
 
@@ -40,12 +41,12 @@ fn lengths_to(floor: Floor, least: Int, goal: Int) -> List<Int> {
     after_across = length_after(lengths, found, across, floor.grid.spacing_x)
     after_down = length_after(lengths, found, down, floor.grid.spacing_y)
     if after_across <= after_down {
-      [_, left, right, _] = floor.neighbors(found[across])
+      (_, left, right, _) = floor.neighbors(found[across])
       arrive(floor, least, left, after_across, edit lengths, edit found)
       arrive(floor, least, right, after_across, edit lengths, edit found)
       across += 1
     } else {
-      [above, _, _, below] = floor.neighbors(found[down])
+      (above, _, _, below) = floor.neighbors(found[down])
       arrive(floor, least, above, after_down, edit lengths, edit found)
       arrive(floor, least, below, after_down, edit lengths, edit found)
       down += 1
