@@ -1,6 +1,7 @@
 #!/bin/sh
-# Runs every call on the largest square that can be measured, which needs 20 GB of memory. Run it in
-# the package's folder, once the crate is built.
+# Runs each call on the largest square that can be measured, or for a route on one of half its side.
+# That needs 20 GB of memory. Run it in the package's folder, once the crate is built.
 set -eu
 
-cargo test --offline --quiet --release --manifest-path hosts/rust/Cargo.toml --test large -- --ignored
+cargo test --offline --quiet --release --manifest-path hosts/rust/Cargo.toml --test large -- \
+  --ignored --test-threads 1

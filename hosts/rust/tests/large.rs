@@ -4,7 +4,7 @@ mod common;
 
 use common::*;
 use std::time::{Duration, Instant};
-use stet_distances::{self as distances, Grid, Length};
+use stet_distances::{self as distances, Grid, Length, Route};
 
 /// Each map takes under half a second. Work that grew with the square of the long side, or with the
 /// radius, would take minutes.
@@ -72,4 +72,46 @@ fn a_large_square() {
 #[ignore = "needs 20 GB of memory, so slow/largest.sh runs it"]
 fn the_largest_square_that_can_be_measured() {
     check_two_posts(46_341);
+}
+
+/// Searches a maze that's one corridor, on a square whose side is 1 more than a multiple of 4.
+fn check_corridor(side: u32, length: u64) {
+    let grid = Grid::with_defaults(side, side);
+    let is_floor = |cell| is_corridor(side, cell % side, cell / side);
+    let walls: Vec<u8> = (0..side * side).map(|cell| u8::from(!is_floor(cell))).collect();
+    let is_just_floor = |cell: usize, value: u32| value + u32::from(walls[cell]) == 1;
+    let (squared, _) = measured(&grid, &walls);
+
+    let (count, numbers) = regions(&grid, &squared, 0);
+    assert_eq!(count, 1);
+    assert!(numbers.into_iter().enumerate().all(|(cell, number)| is_just_floor(cell, number)));
+
+    let reach = reach(&grid, &squared, &[0]);
+    assert!(reach.into_iter().enumerate().all(|(cell, reach)| is_just_floor(cell, reach)));
+
+    let (found, way) = route(&grid, &squared, 0, walls.len() - 1);
+    assert_eq!(found, Some(Route { clearance: 1, length, choke: 0 }));
+    assert!(way.into_iter().enumerate().all(|(cell, mark)| is_just_floor(cell, mark.into())));
+}
+
+#[test]
+fn a_long_corridor() {
+    check_corridor(4001, 8_008_000);
+}
+
+#[test]
+#[ignore = "needs 15 GB of memory, so slow/largest.sh runs it"]
+fn a_corridor_of_over_half_a_billion_cells() {
+    check_corridor(24_001, 288_048_000);
+}
+
+/// A route there would need twice the memory.
+#[test]
+#[ignore = "needs 20 GB of memory, so slow/largest.sh runs it"]
+fn regions_and_reach_on_the_largest_square() {
+    let (side, grid) = (46_341, Grid::with_defaults(46_341, 46_341));
+    let clearance = |cell| u32::from(is_corridor(side, cell % side, cell / side));
+    let squared: Vec<u32> = (0..side * side).map(clearance).collect();
+    assert!(matches!(regions(&grid, &squared, 0), (1, numbers) if numbers == squared));
+    assert!(reach(&grid, &squared, &[squared.len() - 1]) == squared);
 }

@@ -31,6 +31,25 @@ const MAPS: [(&str, u32, Pattern); 9] = [
 const RADII: [(u32, f64); 6] =
     [(0, 0.5), (1, 0.5), (63, 1.5), (128, 5.0), (1000, 5.0), (100_000, 5.0)];
 
+/// The clearance of the cell at (x, y). There's always a way between the far corners.
+type Clearances = fn(&Grid, u32, u32) -> u32;
+
+const FLOORS: [(&str, Clearances); 7] = [
+    ("all equal, so that every way ties", |_, _, _| 5),
+    ("a maze of rows", |grid, x, y| u32::from(is_corridor(grid.width, x, y))),
+    ("a maze of columns", |grid, x, y| u32::from(is_corridor(grid.height, y, x))),
+    ("a region for every other cell", |_, x, y| 1 + (x + y) % 2),
+    ("a new level at every cell", |grid, x, y| u32::MAX - (y * grid.width + x) * 4000),
+    ("each way wider than the shorter ones", |grid, x, y| match x {
+        0 => u32::MAX - y,
+        _ if x % 2 == 1 && y > 0 => 1 + y,
+        _ => u32::MAX - grid.height + y,
+    }),
+    ("noise in every bit", |_, x, y| {
+        1 + Rng(u64::from(y << 16 | x).pow(2) * 5 + 1).below(u32::MAX)
+    }),
+];
+
 /// This thread's CPU time in nanoseconds, which stands still while other programs have the core.
 fn cpu_time() -> f64 {
     extern "C" {
@@ -81,6 +100,27 @@ fn timings(grid: &Grid, is_wall: Pattern) -> Vec<Timing> {
     timings
 }
 
+/// Times regions, a reach from one start and from all of them, and a route between far corners.
+fn search_timings(grid: &Grid, clearance: Clearances) -> Vec<Timing> {
+    let clearance_at = |cell| clearance(grid, cell % grid.width, cell / grid.width);
+    let squared: Vec<u32> = (0..grid.width * grid.height).map(clearance_at).collect();
+    let everywhere: Vec<usize> = (0..squared.len()).collect();
+    let timing = |call: &str, yardsticks, run: &dyn Fn()| Timing {
+        call: call.into(),
+        time: time(grid, run),
+        yardsticks,
+    };
+    vec![
+        timing("find_regions by 0", 10.0, &|| _ = regions(grid, &squared, 0)),
+        timing("find_regions by 1", 10.0, &|| _ = regions(grid, &squared, 1)),
+        timing("measure_reach from a corner", 45.0, &|| _ = reach(grid, &squared, &[0])),
+        timing("measure_reach from every cell", 100.0, &|| _ = reach(grid, &squared, &everywhere)),
+        timing("find_route", 60.0, &|| {
+            assert!(route(grid, &squared, 0, squared.len() - 1).0.is_some())
+        }),
+    ]
+}
+
 /// The time that it takes to work out one distance for each cell, in the plain way.
 fn yardstick(grid: &Grid) -> f64 {
     let distance = |cell| _ = black_box(squared_distance(black_box(grid), cell, 0));
@@ -91,13 +131,13 @@ fn yardstick(grid: &Grid) -> f64 {
 fn assert_quick(
     name: &str,
     grid: &Grid,
-    is_wall: Pattern,
+    timings: impl Fn(&Grid) -> Vec<Timing>,
     allowed: impl Fn(&[Timing]) -> Vec<f64>,
 ) {
     let mut was_quick = HashSet::new();
     let mut slow = Vec::new();
     for _ in 0..8 {
-        let timings = timings(grid, is_wall);
+        let timings = timings(grid);
         slow.clear();
         for (Timing { call, time, .. }, allowed) in timings.iter().zip(allowed(&timings)) {
             if *time <= allowed {
@@ -122,10 +162,11 @@ fn a_cell_costs_the_same_on_a_side_16_times_as_long() {
         for (short, long) in
             [(grid(130, 2000), grid(130, 32_000)), (grid(wide, 64), grid(16 * wide, 64))]
         {
-            assert_quick(name, &long, is_wall, |_| {
+            let timings = |grid: &Grid| timings(grid, is_wall);
+            assert_quick(name, &long, timings, |_| {
                 // Only the short grid fits in the cache, which shows in the quickest calls.
                 let cache_misses = yardstick(&short) / 8.0;
-                timings(&short, is_wall).iter().map(|it| 5.0 * it.time + cache_misses).collect()
+                timings(&short).iter().map(|it| 5.0 * it.time + cache_misses).collect()
             });
         }
     }
@@ -135,9 +176,27 @@ fn a_cell_costs_the_same_on_a_side_16_times_as_long() {
 fn no_mask_or_radius_makes_a_cell_cost_much() {
     for (name, spacing_x, is_wall) in MAPS {
         let grid = Grid { width: 1024, height: 4000, spacing_x, spacing_y: 1 };
-        assert_quick(name, &grid, is_wall, |timings| {
+        let timings = |grid: &Grid| timings(grid, is_wall);
+        assert_quick(name, &grid, timings, |timings| {
             let yardstick = yardstick(&grid);
             timings.iter().map(|it| it.yardsticks * yardstick).collect()
+        });
+    }
+}
+
+/// Work that grew with a side, for each cell, would cost 16 times as much on the larger square.
+#[test]
+fn a_search_costs_the_same_for_each_cell_of_256_times_as_many() {
+    let grid = |side| Grid { width: side, height: side, spacing_x: 2, spacing_y: 3 };
+    let (small, large) = (grid(63), grid(1009));
+    for (name, clearance) in FLOORS {
+        let timings = |grid: &Grid| search_timings(grid, clearance);
+        assert_quick(name, &large, timings, |large_timings| {
+            let (yardstick, small_timings) = (yardstick(&large), timings(&small));
+            let allowed = |(small, large): (&Timing, &Timing)| {
+                f64::min(5.0 * small.time + yardstick, large.yardsticks * yardstick)
+            };
+            small_timings.iter().zip(large_timings).map(allowed).collect()
         });
     }
 }

@@ -62,6 +62,11 @@ pub fn route(grid: &Grid, squared: &[u32], start: usize, goal: usize) -> (Option
     (find_route(grid, squared, start as u32, goal as u32, &mut out).unwrap(), out)
 }
 
+/// Whether a cell is floor in a maze whose odd rows are wall, but for a gap at each end by turns.
+pub fn is_corridor(width: u32, x: u32, y: u32) -> bool {
+    y % 2 == 0 || x == if y % 4 == 1 { width - 1 } else { 0 }
+}
+
 /// A grid of up to 100 cells a side. Some have spacings that use nearly all of a u32's range.
 pub fn random_grid(rng: &mut Rng) -> Grid {
     let (width, height) = (1 + rng.below(100), 1 + rng.below(100));
