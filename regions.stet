@@ -1,7 +1,19 @@
 // Numbers the regions that a body can move about in.
 
-import ./grid { Grid, Length, Refusal }
-import ./ways { Floor }
+part proofs/regions
+
+import ./grid { Grid, Length, Refusal, is_wrong_size }
+import ./ways { Floor, joins_itself, joins_next, joins_through, stays_inside }
+
+// Whether the numbers from 1 to `count` first appear in order, before `end`, and there are no
+// others.
+spec fn is_numbered(numbers: [u32], count: Int, end: Int) -> Bool {
+  end <= numbers.size
+    and (count == 0 or any cell in 0..end { numbers[cell] == count })
+    and every cell, number in numbers {
+      number <= count and (number <= 1 or any earlier in 0..cell { numbers[earlier] == number - 1 })
+    }
+}
 
 // Writes 0 to `out` where a body of this radius doesn't fit, and elsewhere its region's number, and
 // returns how many regions there are.
@@ -11,6 +23,34 @@ import ./ways { Floor }
 // from 1, in the order of each region's first cell.
 export fn find_regions(grid: Grid, squared: [u32], radius: Length, edit out: [u32]) -> u32
     fails Refusal {
+  spec cells = grid.width * grid.height
+  claim succeeds == (not grid.overflows() and squared.size == cells and out.size == cells)
+  claim if fails { out == old out }
+  claim if fails reason {
+    if grid.overflows() {
+      reason is :could_overflow
+    } else {
+      is_wrong_size(reason, cells, [squared.size, out.size])
+    }
+  }
+
+  claim if succeeds {
+    every cell, number in out { (number > 0) == (squared[cell] > radius.square()) }
+  }
+
+  claim if succeeds {
+    every cell, number in out {
+      every other in 0..out.size {
+        (number > 0 and out[other] == number)
+          == Floor { grid, squared }.joins(cell, other, radius.square() + 1)
+      }
+    }
+  }
+
+  claim if succeeds { is_numbered(out, result, out.size) }
+  claim never panics
+  claim terminates
+
   if not grid.is_measurable() { fail :could_overflow }
   grid.check_size(squared.size)
   grid.check_size(out.size)
@@ -20,9 +60,15 @@ export fn find_regions(grid: Grid, squared: [u32], radius: Length, edit out: [u3
   var count = u32(0), pending = List<u32>()
   out.fill(0)
   for cell, clearance in squared {
+    invariant count <= cell and pending.is_empty() and is_numbered(out, count, cell)
+    invariant every other in 0..cell { out[other] > 0 or squared[other] < least }
+    invariant are_whole_regions(floor, least, out)
+
     if clearance >= least and out[cell] == 0 {
+      spec before = out
       count += 1
       flood(floor, least, cell, count, edit pending, edit out)
+      proof adds_region(floor, least, cell, count, before, out)
     }
   }
 
@@ -39,9 +85,26 @@ fn flood(
   edit pending: List<u32>,
   edit out: [u32],
 ) {
+  proved require floor.is_accepted() and out.size == floor.squared.size and pending.is_empty()
+  proved require floor.fits(first, least) and out[first] == 0
+  proved require every other in out { other < number }
+  claim pending.is_empty() and is_flooding(floor, least, first, number, old out, out, [])
+  claim never panics
+  claim terminates
+
+  proof joins_itself(floor, first, least)
   out[first] = number
   pending.push(u32(first))
   while pending.pop() is some(cell) {
+    invariant is_flooding(floor, least, first, number, old out, out, pending)
+    decreases pending.size + out.count(other => other == 0)
+
+    prove every next in 0..out.size {
+      if floor.is_step(cell, next) and floor.fits(next, least) { floor.joins(first, next, least) }
+    } by {
+      joins_next(floor, first, cell, least, next, least)
+    }
+
     // The last to be pushed is the next to be visited, and following a row is kinder to the cache.
     (up, left, right, down) = floor.neighbors(cell)
     arrive(floor, least, up, number, edit pending, edit out)
