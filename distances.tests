@@ -101,3 +101,12 @@ test "distances can only be marked on a mask of their own size" {
   expect mark_within([0], :units(1), edit out) fails :wrong_size(1, 2)
   expect out == [7, 7]
 }
+
+test "marking a reach shows where a body can't get" {
+  var reached = [u32(7); 9], out = [u8(7); 9]
+  squared: [u32] = [9, 4, 16, 2, 25, 7, 0, 8, 3]
+  starts: [u8] = [1, 0, 0, 0, 0, 200, 1, 0, 0]
+  reach.measure_reach(Grid { width: 9, height: 1 }, squared, starts, edit reached)
+  mark_within(reached, :units(2), edit out)
+  expect out == [0, 1, 1, 1, 0, 0, 1, 1, 1]
+}

@@ -1,4 +1,3 @@
-import ./distances { mark_within }
 import ./samples { drawn, two_rooms }
 
 fn reach(grid: Grid, squared: [u32], starts: [u8]) -> List<u32> {
@@ -23,14 +22,10 @@ test "nothing slips between walls that touch at a corner" {
 
 test "a start on a wall reaches nothing" { expect reach_on(".#.", 1) == [0, 0, 0] }
 
-test "any distances and several starts are accepted, and the reach can be marked by a radius" {
+test "any distances and several starts are accepted" {
   grid = Grid { width: 9, height: 1 }
   found = reach(grid, [9, 4, 16, 2, 25, 7, 0, 8, 3], [1, 0, 0, 0, 0, 200, 1, 0, 0])
   expect found == [9, 4, 4, 2, 7, 7, 0, 0, 0]
-
-  var out_of_reach = [u8(7); 9]
-  mark_within(found, :units(2), edit out_of_reach)
-  expect out_of_reach == [0, 1, 1, 1, 0, 0, 1, 1, 1]
 }
 
 test "a reach at the top of the range is exact" {

@@ -1,9 +1,11 @@
 // Finds the widest way between two cells, and where a larger body is stopped on it.
 
-import ./grid { Grid, Refusal }
+part proofs/route
+
+import ./grid { Grid, Refusal, is_wrong_size }
 import ./reach
 import ./shortest
-import ./ways { Floor }
+import ./ways { Cells, Floor, joins_itself, joins_next }
 
 pub data Route {
   // The least of its cells' squared distances.
@@ -15,6 +17,23 @@ pub data Route {
   choke: u32,
 }
 
+// Whether the way is the shortest that's as wide as the route, and has its length and its choke.
+spec fn is_route(floor: Floor, way: [Int], start: Int, goal: Int, route: Route) -> Bool {
+  wider = route.clearance + 1
+  floor.is_way(way, start, goal, route.clearance)
+    and shortest.is_shortest(floor, way, route.clearance, start, goal)
+    and route.length == floor.way_length(way, 0)
+    and any at, cell in way {
+      cell == route.choke
+        and (at == 0 or floor.joins(start, way[at - 1], wider))
+        and every later in at..way.size { not floor.joins(start, way[later], wider) }
+    }
+}
+
+spec fn is_drawn(way: [Int], mask: [u8]) -> Bool {
+  every cell, mark in mask { mark == Int(way.has(cell)) }
+}
+
 // Writes 1 to `out` for each cell on the widest way between the cells with these indexes, ends
 // included, and 0 for the rest. If every way crosses a cell whose squared distance is 0, it writes
 // all zeros and returns none.
@@ -23,6 +42,46 @@ pub data Route {
 // the topmost, and then the leftmost, cell that continues one of them.
 export fn find_route(grid: Grid, squared: [u32], start: u32, goal: u32, edit out: [u8]) -> Route?
     fails Refusal {
+  spec cells = grid.width * grid.height
+  spec given = Floor { grid, squared }
+  spec has_sizes = squared.size == cells and out.size == cells
+  claim succeeds == (not grid.overflows() and has_sizes and start < cells and goal < cells)
+  claim if fails { out == old out }
+  claim if fails reason {
+    if grid.overflows() {
+      reason is :could_overflow
+    } else if has_sizes {
+      reason == :no_such_cell(if start >= cells { start } else { goal })
+    } else {
+      is_wrong_size(reason, cells, [squared.size, out.size])
+    }
+  }
+
+  // Some way is as wide as the route, and none is wider.
+  claim if succeeds {
+    every least in 1..=1 << 32 {
+      given.joins(start, goal, least) == (result is some(route) and least <= route.clearance)
+    }
+  }
+
+  claim if succeeds {
+    if result is some(route) {
+      any way: Cells {
+        is_route(given, way.list, start, goal, route) and is_drawn(way.list, out)
+      }
+    } else {
+      is_drawn([], out)
+    }
+  }
+
+  // The choke is itself too narrow for a larger body, and a route never enters a wall.
+  claim if succeeds and result is some(route) {
+    route.choke < cells and squared[route.choke] == route.clearance > 0
+  }
+
+  claim never panics
+  claim terminates
+
   if not grid.is_measurable() { fail :could_overflow }
   grid.check_size(squared.size)
   grid.check_size(out.size)
@@ -39,14 +98,33 @@ export fn find_route(grid: Grid, squared: [u32], start: u32, goal: u32, edit out
 
   way = shortest.find(floor, clearance, start, goal)
   out.fill(0)
-  for cell in way.cells { out[cell] = 1 }
+  for at, cell in way.cells {
+    invariant is_drawn(way.cells[..at], out)
+
+    out[cell] = 1
+  }
 
   last_wider = way.cells.find_last_where(cell => reached[cell] > clearance)
   choke = if last_wider is some(at) { u32(way.cells[at + 1]) } else { start }
-  Route { clearance, length: way.length, choke }
+  route = Route { clearance, length: way.length, choke }
+  proof is_choked(
+    floor,
+    way.cells,
+    start,
+    goal,
+    route,
+    reached,
+    last_wider.map(at => at + 1) else 0,
+    out,
+  )
+  route
 }
 
 fn reach_from(floor: Floor, start: Int) -> List<u32> {
+  proved require floor.is_accepted() and floor.has(start)
+  claim is_reach_from(floor, start, result)
+  claim never panics
+
   var starts = List.filled(floor.squared.size, u8(0))
   var reached = List.filled(floor.squared.size, u32(0))
   starts[start] = 1

@@ -1,28 +1,67 @@
 // Finds the shortest way over the cells that have enough clearance.
 
-import ./ways { Floor }
+part proofs/shortest
+
+import ./ways { Cells, Floor, stays_inside, step_is_short }
 
 pub data Shortest { cells: List<Int>, length: u64 }
+
+// Whether no other way that has enough clearance is shorter, and any that's as short goes to a
+// higher index where they first part.
+pub spec fn is_shortest(floor: Floor, way: [Int], least: Int, start: Int, goal: Int) -> Bool {
+  opaque
+  every other: Cells {
+    if floor.is_way(other.list, start, goal, least) { beats(floor, way, other.list) }
+  }
+}
+
+spec fn beats(floor: Floor, way: [Int], other: [Int]) -> Bool {
+  (length, other_length) = (floor.way_length(way, 0), floor.way_length(other, 0))
+  length <= other_length and every i in 1..min(way.size, other.size) {
+    if length == other_length and way[..i] == other[..i] { way[i] <= other[i] }
+  }
+}
 
 // The shortest way whose cells all have `least` clearance or more, given that there's one. Of
 // several, each step goes to the cell with the lowest index.
 pub fn find(floor: Floor, least: Int, start: Int, goal: Int) -> Shortest {
+  proved require floor.is_accepted() and floor.joins(start, goal, least)
+  claim floor.is_way(result.cells, start, goal, least)
+    and is_shortest(floor, result.cells, least, start, goal)
+  claim result.length == floor.way_length(result.cells, 0)
+  claim never panics
+  claim terminates
+
   lengths = lengths_to(floor, least, goal)
+  proof start_is_reached(floor, least, start, goal, lengths)
   var cells: List<Int> = [start], cell = start
   while cell != goal {
+    invariant floor.is_way(cells, start, cell, least) and descends(floor, lengths, cells)
+    invariant lengths[cell] + cells.size <= lengths[start] + 1
+    decreases lengths[cell]
+
     cell = next_cell(floor, lengths, cell)
     cells.push(cell)
   }
 
+  proof descent_is_shortest(floor, least, start, goal, lengths, cells)
   Shortest { cells, length: u64(lengths[start]) }
 }
 
 fn next_cell(floor: Floor, lengths: [Int], cell: Int) -> Int {
-  (above, left, right, below) = floor.neighbors(cell)
-  for next in [above, left, right, below] {
-    if lengths[next] == lengths[cell] - floor.step_length(cell, next) { return next }
-  }
+  proved require floor.is_accepted() and floor.has(cell) and lengths.size == floor.squared.size
+  proved require lengths[cell] >= 0
+    and any next in 0..lengths.size { continues(floor, lengths, cell, next) }
+  claim is_next(floor, lengths, cell, result)
+  claim never panics
 
+  (above, left, right, below) = floor.neighbors(cell)
+  after_across = lengths[cell] - floor.grid.spacing_x
+  after_down = lengths[cell] - floor.grid.spacing_y
+  if lengths[above] == after_down { return above }
+  if lengths[left] == after_across { return left }
+  if lengths[right] == after_across { return right }
+  if lengths[below] == after_down { return below }
   panic("a cell's length came from one of its neighbors")
 }
 
@@ -34,18 +73,32 @@ const unreached = Int.max_value()
 // in order of length, and a cursor for each direction says which of them is the next to step that
 // way. The cursor whose step would end nearer to the goal goes first.
 fn lengths_to(floor: Floor, least: Int, goal: Int) -> List<Int> {
+  proved require floor.is_accepted() and floor.fits(goal, least)
+  claim are_lengths(floor, least, goal, result)
+  claim never panics
+  claim terminates
+
   var lengths = List.filled(floor.squared.size, unreached), found: List<u32> = [u32(goal)]
   var across = 0, down = 0
   lengths[goal] = 0
   while across < found.size or down < found.size {
+    invariant are_found(floor, least, goal, lengths, found)
+      and 0 <= across <= found.size
+      and 0 <= down <= found.size
+    invariant is_cursor(floor, least, lengths, found, across, true)
+    invariant is_cursor(floor, least, lengths, found, down, false)
+    decreases 2 * lengths.size - across - down
+
     after_across = length_after(lengths, found, across, floor.grid.spacing_x)
     after_down = length_after(lengths, found, down, floor.grid.spacing_y)
     if after_across <= after_down {
+      proof steps_are_short(floor, found[across])
       (_, left, right, _) = floor.neighbors(found[across])
       arrive(floor, least, left, after_across, edit lengths, edit found)
       arrive(floor, least, right, after_across, edit lengths, edit found)
       across += 1
     } else {
+      proof steps_are_short(floor, found[down])
       (above, _, _, below) = floor.neighbors(found[down])
       arrive(floor, least, above, after_down, edit lengths, edit found)
       arrive(floor, least, below, after_down, edit lengths, edit found)

@@ -37,6 +37,23 @@ pub spec fn Floor.is_step(self, from: Int, to: Int) -> Bool {
     and (to % width - from % width).abs() + (to / width - from / width).abs() == 1
 }
 
+pub spec fn Floor.is_same_row(self, from: Int, to: Int) -> Bool {
+  opaque
+  @grid.width > 0 and from / @grid.width == to / @grid.width
+}
+
+pub spec fn Floor.step_length(self, from: Int, to: Int) -> Int {
+  if @is_same_row(from, to) { @grid.spacing_x } else { @grid.spacing_y }
+}
+
+// The length of a way's steps, from the cell in this position on.
+pub spec fn Floor.way_length(self, way: [Int], from: Int) -> Int {
+  decreases way.size - from
+
+  if from < 0 or from >= way.size - 1 { return 0 }
+  @step_length(way[from], way[from + 1]) + @way_length(way, from + 1)
+}
+
 // Any series of cells, however long.
 pub spec data Cells { list: List<Int> }
 
@@ -77,6 +94,7 @@ pub inline fn Floor.neighbors(self, cell: Int) -> (Int, Int, Int, Int) {
   )
 }
 
+// Whether these are all the cells that are a step away, in the order of their indexes.
 pub spec fn Floor.are_neighbors(
   self,
   cell: Int,
@@ -85,18 +103,18 @@ pub spec fn Floor.are_neighbors(
   right: Int,
   below: Int,
 ) -> Bool {
-  (above == cell or (@is_step(cell, above) and above == cell - @grid.width))
-    and (left == cell or (@is_step(cell, left) and left == cell - 1 and @grid.width > 1))
-    and (right == cell or (@is_step(cell, right) and right == cell + 1 and @grid.width > 1))
-    and (below == cell or (@is_step(cell, below) and below == cell + @grid.width))
+  (above == cell or (@is_step(cell, above) and not @is_same_row(cell, above) and above < left))
+    and (left == cell or (@is_step(cell, left) and @is_same_row(cell, left) and left < cell))
+    and (right == cell or (@is_step(cell, right) and @is_same_row(cell, right) and right > cell))
+    and (below == cell
+      or (@is_step(cell, below) and not @is_same_row(cell, below) and below > right))
     and every other in 0..@squared.size {
       if @is_step(cell, other) {
-        other == above or other == left or other == right or other == below
+        if @is_same_row(cell, other) {
+          other == left or other == right
+        } else {
+          other == above or other == below
+        }
       }
     }
-}
-
-// The length of the step between two neighbors.
-pub fn Floor.step_length(self, from: Int, to: Int) -> Int {
-  if (to - from).abs() == @grid.width { @grid.spacing_y } else { @grid.spacing_x }
 }

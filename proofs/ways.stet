@@ -19,6 +19,9 @@ proof fn neighbors_are_steps(floor: Floor, cell: Int) {
   cell_is_on_grid(width, floor.grid.height, cell)
   prove every other in -width..size + width {
     floor.is_step(cell, other) == is_beside(floor, cell, other)
+      and if floor.is_step(cell, other) {
+        floor.is_same_row(cell, other) == ((other - cell).abs() < width)
+      }
   } by {
     step_is_beside(floor, cell, other)
   }
@@ -39,6 +42,9 @@ proof fn step_is_beside(floor: Floor, cell: Int, other: Int) {
   require floor.is_accepted(), floor.has(cell)
 
   claim floor.is_step(cell, other) == is_beside(floor, cell, other)
+  claim if floor.is_step(cell, other) {
+    floor.is_same_row(cell, other) == ((other - cell).abs() < width)
+  }
 
   cell_is_on_grid(width, floor.grid.height, cell)
   (x, y) = (cell % width, cell / width)
@@ -52,6 +58,17 @@ proof fn step_is_beside(floor: Floor, cell: Int, other: Int) {
 pub proof fn steps_back(floor: Floor, from: Int, to: Int) {
   about floor.is_step(from, to)
   claim floor.is_step(from, to) == floor.is_step(to, from)
+  claim floor.is_same_row(from, to) == floor.is_same_row(to, from)
+}
+
+// A spacing may be any size in a direction that has no steps.
+pub proof fn step_is_short(floor: Floor, from: Int, to: Int) {
+  require floor.is_accepted(), floor.is_step(from, to)
+  claim floor.step_length(from, to) < 65_536
+
+  cell_is_on_grid(floor.grid.width, floor.grid.height, from)
+  cell_is_on_grid(floor.grid.width, floor.grid.height, to)
+  sides_are_short(floor.grid)
 }
 
 pub proof fn way_joins(floor: Floor, way: [Int], from: Int, to: Int, least: Int) {
