@@ -5,7 +5,9 @@ part proofs/distances
 
 import cpu/simd512
 import ./columns
-import ./grid { Grid, Length, Refusal, cell_is_on_grid, is_wrong_size, squares_grow }
+import ./grid {
+  Grid, Length, Refusal, cell_is_on_grid, is_wrong_size, shorter_is_nearer, squares_grow,
+}
 import ./marks { Marks, candidate_fits }
 import ./reach
 import ./regions
@@ -14,6 +16,7 @@ import ./route
 import ./runs { Runs }
 import ./search
 import ./shapes
+import ./ways { Floor }
 
 // Whether `found` is the marked cell that's nearest to `cell`, and has the lowest index of a tie.
 spec fn is_nearest(grid: Grid, mask: [u8], cell: Int, found: Int) -> Bool {
@@ -89,6 +92,51 @@ export fn measure(grid: Grid, mask: [u8], edit squared: [u32], edit nearest: [u3
   }
 
   proof suits_ridge(grid, mask, nearest)
+}
+
+// On the distances that `measure` wrote, no point of a way, such as a route, is nearer to a wall's
+// center than the way's clearance says. The point is `part / parts` of a step on from the cell in
+// position `at`, and every coordinate is multiplied by `parts` to keep it whole.
+pub proof fn keeps_clear(
+  floor: Floor,
+  mask: [u8],
+  nearest: [u32],
+  way: [Int],
+  clearance: Int,
+  at: Int,
+  part: Int,
+  parts: Int,
+  wall: Int,
+) {
+  spec (grid, width) = (floor.grid, Int(floor.grid.width))
+
+  require width > 0,
+    mask.size == nearest.size == floor.squared.size,
+    every cell, found in nearest {
+      is_nearest(grid, mask, cell, found)
+        and floor.squared[cell] == grid.squared_distance(cell, found)
+    }
+
+  require 0 <= at < way.size, floor.is_way(way, way[0], way[way.size - 1], clearance)
+  require 0 <= part <= parts, 0 <= wall < mask.size, mask[wall] != 0
+
+  spec (from, to) = (way[at], way[min(at + 1, way.size - 1)])
+  spec across = (wall % width - from % width) * parts - (to % width - from % width) * part
+  spec down = (wall / width - from / width) * parts - (to / width - from / width) * part
+  claim grid.squared_offset(across, down) >= clearance * (parts * parts)
+
+  prove grid.squared_distance(from, wall) >= clearance
+    and grid.squared_distance(to, wall) >= clearance
+  an_end_is_nearest(
+    grid,
+    wall % width - from % width,
+    wall / width - from / width,
+    to % width - from % width,
+    to / width - from / width,
+    part,
+    parts,
+    clearance,
+  )
 }
 
 // Writes 1 to `out` for each cell whose measured distance is at most `radius`, and 0 for the rest.
