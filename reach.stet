@@ -4,7 +4,7 @@ part proofs/reach
 
 import ./grid { Grid, Refusal, is_wrong_size }
 import ./queue { Entry, Queue }
-import ./ways { Floor, joins_itself, joins_narrower, joins_next, stays_inside }
+import ./ways { Floor, joins_itself, joins_next, stays_inside }
 
 // Whether some way from a start to each cell is as wide as its reach, and none is wider.
 pub spec fn is_reach(floor: Floor, starts: [u8], reach: [u32]) -> Bool {

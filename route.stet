@@ -98,11 +98,7 @@ export fn find_route(grid: Grid, squared: [u32], start: u32, goal: u32, edit out
 
   way = shortest.find(floor, clearance, start, goal)
   out.fill(0)
-  for at, cell in way.cells {
-    invariant is_drawn(way.cells[..at], out)
-
-    out[cell] = 1
-  }
+  for cell in way.cells { out[cell] = 1 }
 
   last_wider = way.cells.find_last_where(cell => reached[cell] > clearance)
   choke = if last_wider is some(at) { u32(way.cells[at + 1]) } else { start }

@@ -74,8 +74,6 @@ proof fn an_end_is_nearest(
   claim grid.squared_offset(across, down) >= least * (parts * parts)
 
   (end_x, end_y) = (nearer_end(x, step_x), nearer_end(y, step_y))
-  end_is_nearer(x, step_x, part, parts)
-  end_is_nearer(y, step_y, part, parts)
   shorter_is_nearer(grid, end_x * parts, end_y * parts, across, down)
   offset_scales(grid, end_x, end_y, parts, least)
 }
@@ -84,14 +82,7 @@ spec fn nearer_end(offset: Int, step: Int) -> Int {
   if (offset - step).abs() < offset.abs() { offset - step } else { offset }
 }
 
-proof fn end_is_nearer(offset: Int, step: Int, part: Int, parts: Int) {
-  require step.abs() <= 1, 0 <= part <= parts
-  claim (nearer_end(offset, step) * parts).abs() <= (offset * parts - step * part).abs()
-}
-
 proof fn offset_scales(grid: Grid, x: Int, y: Int, scale: Int, least: Int) {
   require grid.squared_offset(x, y) >= least
   claim grid.squared_offset(x * scale, y * scale) >= least * (scale * scale)
-
-  prove grid.squared_offset(x * scale, y * scale) == grid.squared_offset(x, y) * (scale * scale)
 }

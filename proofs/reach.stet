@@ -77,7 +77,5 @@ proof fn is_widest(floor: Floor, starts: [u8], queue: Queue, reach: [u32]) {
         if least <= widest and floor.joins(start, cell, widest) { floor.joins(start, cell, least) }
       }
     }
-  } by {
-    joins_narrower(floor, start, cell, widest, least)
   }
 }

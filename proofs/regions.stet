@@ -60,7 +60,6 @@ proof fn adds_region(
   prove every cell in 0..after.size {
     if floor.joins(first, cell, least) { before[cell] == 0 }
   } by {
-    joins_itself(floor, first, least)
     joins_through(floor, first, cell, first, least)
   }
 
@@ -79,7 +78,6 @@ proof fn adds_region(
       if after[cell] == number { (after[other] == number) == floor.joins(cell, other, least) }
     }
   } by {
-    if after[other] == number { joins_through(floor, first, cell, other, least) }
     if floor.joins(cell, other, least) {
       stays_inside(floor, cell, other, least, inner => after.get(inner) is some(n) and n == number)
     }

@@ -36,6 +36,4 @@ proof fn is_choked(
   if at > 0 and floor.fits(way[at], wider) {
     joins_next(floor, start, way[at - 1], wider, way[at], wider)
   }
-
-  prove is_route(floor, Cells { list: way }.list, start, goal, route)
 }

@@ -120,7 +120,6 @@ proof fn is_no_shorter(
 
   if at < way.size - 1 {
     is_no_shorter(floor, least, start, goal, lengths, way, at + 1)
-    prove floor.is_step(way[at + 1], way[at])
   }
 }
 

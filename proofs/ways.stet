@@ -15,44 +15,6 @@ proof fn neighbors_are_steps(floor: Floor, cell: Int) {
     if cell % width < width - 1 { cell + 1 } else { cell },
     if cell + width < size { cell + width } else { cell },
   )
-
-  cell_is_on_grid(width, floor.grid.height, cell)
-  prove every other in -width..size + width {
-    floor.is_step(cell, other) == is_beside(floor, cell, other)
-      and if floor.is_step(cell, other) {
-        floor.is_same_row(cell, other) == ((other - cell).abs() < width)
-      }
-  } by {
-    step_is_beside(floor, cell, other)
-  }
-}
-
-spec fn is_beside(floor: Floor, cell: Int, other: Int) -> Bool {
-  width = Int(floor.grid.width)
-  width > 0
-    and ((other == cell - width and other >= 0)
-      or (other == cell - 1 and cell % width > 0)
-      or (other == cell + 1 and cell % width < width - 1)
-      or (other == cell + width and other < floor.squared.size))
-}
-
-proof fn step_is_beside(floor: Floor, cell: Int, other: Int) {
-  spec width = Int(floor.grid.width)
-
-  require floor.is_accepted(), floor.has(cell)
-
-  claim floor.is_step(cell, other) == is_beside(floor, cell, other)
-  claim if floor.is_step(cell, other) {
-    floor.is_same_row(cell, other) == ((other - cell).abs() < width)
-  }
-
-  cell_is_on_grid(width, floor.grid.height, cell)
-  (x, y) = (cell % width, cell / width)
-  if other == cell - width and other >= 0 { index_splits(y - 1, x, width) }
-  if other == cell - 1 and x > 0 { index_splits(y, x - 1, width) }
-  if other == cell + 1 and x < width - 1 { index_splits(y, x + 1, width) }
-  if other == cell + width { index_splits(y + 1, x, width) }
-  if floor.has(other) { cell_is_on_grid(width, floor.grid.height, other) }
 }
 
 pub proof fn steps_back(floor: Floor, from: Int, to: Int) {
@@ -66,16 +28,12 @@ pub proof fn step_is_short(floor: Floor, from: Int, to: Int) {
   require floor.is_accepted(), floor.is_step(from, to)
   claim floor.step_length(from, to) < 65_536
 
-  cell_is_on_grid(floor.grid.width, floor.grid.height, from)
-  cell_is_on_grid(floor.grid.width, floor.grid.height, to)
   sides_are_short(floor.grid)
 }
 
 pub proof fn way_joins(floor: Floor, way: [Int], from: Int, to: Int, least: Int) {
   require floor.is_way(way, from, to, least)
   claim floor.joins(from, to, least)
-
-  prove floor.is_way(Cells { list: way }.list, from, to, least)
 }
 
 pub proof fn joins_itself(floor: Floor, cell: Int, least: Int) {
@@ -96,17 +54,6 @@ pub proof fn joins_next(floor: Floor, from: Int, to: Int, wide: Int, next: Int, 
     if floor.is_way(way.list, from, to, wide) { floor.joins(from, next, least) }
   } by {
     way_joins(floor, way.list + [next], from, next, least)
-  }
-}
-
-pub proof fn joins_narrower(floor: Floor, from: Int, to: Int, wide: Int, least: Int) {
-  require floor.joins(from, to, wide), least <= wide
-  claim floor.joins(from, to, least)
-
-  prove every way: Cells {
-    if floor.is_way(way.list, from, to, wide) { floor.joins(from, to, least) }
-  } by {
-    way_joins(floor, way.list, from, to, least)
   }
 }
 
@@ -145,7 +92,6 @@ pub proof fn joins_through(floor: Floor, hub: Int, from: Int, to: Int, least: In
   claim floor.joins(from, to, least)
 
   joins_itself(floor, hub, least)
-  joins_itself(floor, from, least)
   prove every cell in 0..floor.squared.size {
     every next in 0..floor.squared.size {
       if floor.is_step(cell, next) and floor.fits(next, least) and floor.joins(from, cell, least) {
