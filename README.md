@@ -1,6 +1,6 @@
 # Exact distances from a mask
 
-A library for Rust, written in Stet. It finds every cell's nearest marked cell in linear time, and grows, shrinks and rounds off shapes by any radius. You keep the maps, and it writes into your slices.
+A library for Rust, written in Stet. It finds every cell's nearest marked cell in linear time, and grows, shrinks and rounds off shapes by any radius. From those distances it shows where a body can go. You keep the maps, and it writes into your slices.
 
 ## Use it
 Build the crate, and add `stet_distances = { path = "dist/rust" }` to your dependencies:
@@ -35,12 +35,15 @@ fn main() -> Result<(), Box<dyn std::error::Error>> {
 | `close_cracks` | The shape grown and then shrunk, which fills the gaps that a disk can't get into. |
 | `round_off` | The shape shrunk and then grown, which removes corners and specks. |
 | `trace_ridge` | The cells midway between walls, from the measured nearest cells. A larger `min_gap` prunes its branches, such as those at the steps of a slanted wall, and cuts it in passages that are no wider. |
+| `find_regions` | A number for each region that a body of some radius can move about in, and 0 where it doesn't fit. It returns how many there are. |
+| `measure_reach` | For each cell, the clearance of the widest way to it from any of the starts. |
+| `find_route` | The cells of the widest way between two cells. It returns the way's clearance, length and choke, or `None`. |
 
 - **Lengths** run between the cells' centers, in the unit of the spacings. `Length::Squared` gives one that isn't whole: `Squared(2)` reaches as far as 1.5 does.
 - **A crack in a thin wall needs a disk with flat sides.** A disk whose radius is a whole number of cells has a one-cell tip, which pokes into a crack from both ends. `Squared(2)` is a 3 by 3 block when the spacings are 1, and seals a crack of one or two cells in any straight wall along a row or a column.
-- **Refusals** leave your outputs untouched. Every call refuses slices of the wrong size. `measure` and `trace_ridge` refuse a grid whose far corners are 65,536 units or more apart, since a squared distance is a `u32`, and `Grid::is_measurable` tells you beforehand. `measure` refuses a mask with no mark, and `trace_ridge` an index that's outside the grid.
+- **Refusals** leave your outputs untouched. Every call refuses slices of the wrong size. `measure`, `trace_ridge`, `find_regions`, `measure_reach` and `find_route` refuse a grid whose far corners are 65,536 units or more apart, since a squared distance is a `u32`, and `Grid::is_measurable` tells you beforehand. `measure` and `measure_reach` refuse a mask with no mark, and `trace_ridge` and `find_route` an index that's outside the grid.
 
-hosts/rust is a small level-building tool that calls the library. Its commands are `distances`, `grow`, `shrink`, `close`, `round` and `ridge`:
+hosts/rust is a small level-building tool that calls the library. Its commands are `distances`, `grow`, `shrink`, `close`, `round`, `ridge`, `regions`, `reach` and `route`:
 
     cd hosts/rust
     cargo run --release maps/cellar.txt distances
@@ -48,9 +51,75 @@ hosts/rust is a small level-building tool that calls the library. Its commands a
     cargo run --release maps/cellar.txt ridge 3
     cargo run --release --example timing
     cargo run --release --example rebuild
+    cargo run --release --example bodies
+
+## Where a body can go
+A cell's **clearance** is its squared distance, and a body fits where that's more than its radius squared. It moves by steps up, down, left and right. A way's clearance is the least of its cells', and the widest way has the greatest. Measure once, and then ask:
+
+```rust
+use stet_distances::{find_regions, find_route, mark_within, measure, measure_reach, Grid, Length};
+
+fn main() -> Result<(), Box<dyn std::error::Error>> {
+    let map = std::fs::read("maps/two_rooms.txt")?;
+    let walls: Vec<u8> = map.iter().filter(|&&c| c != b'\n').map(|&c| (c == b'#').into()).collect();
+    let grid = Grid::with_defaults(13, 10);
+    let (mut squared, mut nearest) = ([0; 130], [0; 130]);
+    measure(&grid, &walls, &mut squared, &mut nearest)?;
+    let (lair, vault, monster) = (3 * 13 + 3, 3 * 13 + 9, Length::Units(2));
+
+    // Can the monster get from one room to the other? No: they're different regions.
+    let mut regions = [0; 130];
+    assert_eq!(find_regions(&grid, &squared, &monster, &mut regions)?, 2);
+    assert_eq!((regions[lair], regions[vault]), (1, 2));
+
+    // One reach serves monsters of every size.
+    let (mut starts, mut reach, mut safe) = ([0; 130], [0; 130], [0; 130]);
+    starts[lair] = 1;
+    measure_reach(&grid, &squared, &starts, &mut reach)?;
+    mark_within(&reach, &monster, &mut safe)?;
+    assert_eq!((reach[vault], safe[vault]), (4, 1));
+
+    // Which doorway stops it? The one at (6, 6).
+    let mut way = [0; 130];
+    let route = find_route(&grid, &squared, lair as u32, vault as u32, &mut way)?.ok_or("sealed")?;
+    assert_eq!((route.clearance, route.length, route.choke), (4, 12, 6 * 13 + 6));
+    Ok(())
+}
+```
+
+- **Any distances are accepted,** so zeroing a doorway's cells locks it.
+- **Of equally wide ways,** a route is the shortest in units. If several remain, each step from the start goes to the topmost, and then leftmost, cell that continues one of them.
+- **The choke** is the route's cell just after the last one that a wider way from the start reaches, or the start if there's none.
+- **No route** is an answer and not a refusal: if the widest way's clearance is 0, you get `None` and a mask of zeros.
+
+The tool draws all three. Its positions count from 0 at the top left, and `X` is the choke:
+
+    cargo run --release maps/two_rooms.txt regions 2
+    cargo run --release maps/two_rooms.txt reach 3 3
+    cargo run --release maps/two_rooms.txt route 3 3 9 3
+
+    #############
+    #.....#.....#
+    #...........#
+    #..oo.#.oo..#
+    #...o.#.o...#
+    #...o...o...#
+    #...ooXoo...#
+    #...........#
+    #.....#.....#
+    #############
+    clearance 4 length 12 choke 6 6
+
+These calls take linear time even in a maze, but run on your own thread, and cost far more than measuring does. A route searches all that its start can reach, however near the goal is. The times are in nanoseconds a cell, for 4096 by 4096 maps on a Xeon server.
+
+| Call | Rooms | Caves | Open ground | Random distances | Scratch memory, in bytes a cell |
+|-|-|-|-|-|-|
+| `find_regions` | 12 | 11 | 12 | 10 | About 1, and up to 4 |
+| `measure_reach` | 22 | 35 | 75 | 150 | 1 to 4 from one start, and about 16 if every cell is one |
+| `find_route` | 50 | 50 | 90 | 180 | About 17 |
 
 ## Speed
-A long call shares its work among one thread for each core, and its answers don't depend on how many there are. To keep it on your own thread, make it inside `stet::Limits::new().loop_threads(1).run(…)`.
+The other calls are much quicker. A long one shares its work among one thread for each core, and its answers don't depend on how many there are. To keep it on your own thread, make it inside `stet::Limits::new().loop_threads(1).run(…)`.
 
 These times are in nanoseconds a cell, for 4096 by 4096 maps of rooms, caves and open ground on a Xeon server. Without AVX-512, measuring and the ridge take about 1.6 times as long, and on an x86 without AVX2 measuring takes about ten times as long. A grid that's only a few cells wide or tall takes more time and memory for each cell.
 
@@ -67,11 +136,15 @@ Two kinds of work go a slower way, mostly on your own thread, and still in linea
 - **A radius of over 63 columns or 127 rows** takes up to 3 ns a cell to grow or shrink by. Closing or rounding off then takes twice that, and a byte a cell. All four need 13 bytes for each column.
 
 ## What's proved, and what's only tested
-Proved of the tuned code itself, for every grid, mask and radius:
+Proved of the tuned code itself, for every grid, mask, radius and set of distances:
 - **Measuring.** Every squared distance is exact. It's to the cell that's named as nearest, no marked cell is closer, and a tie goes to the topmost and then the leftmost.
 - **Shapes.** `grow` marks precisely the cells within the radius of a mark, and `shrink` keeps precisely those with no unmarked cell within it. `mark_within` marks precisely the cells whose given distance is within it.
 - **Closing and rounding off.** `close_cracks` leaves open precisely the cells that a disk of open cells covers, and never removes a wall. `round_off` keeps precisely those that a disk of marked cells covers, and never adds one. A disk is centered on a cell, and may hang over the edge.
 - **The ridge.** Given the nearest cells that `measure` wrote, `trace_ridge` marks precisely the ridge that NOTES.md defines. Wherever two cells side by side have different walls nearest, one of them is on it. Each of its cells is within half a step of the line midway between two such walls, and none is a wall. Given any other indexes on the grid, all that's proved is that it writes ones and zeros.
+- **Regions.** A cell has a number just if the body fits there, and two cells share one just if it fits all along some way between them. The numbers run from 1 to the count, in the order of each region's first cell.
+- **Reach.** Where a cell's reach is above 0, some way from a start is that wide. No way from a start is wider than its reach.
+- **Routes.** There's a route just if some way's clearance is above 0, and otherwise the mask is all zeros. The mask is precisely the cells of an unbroken way from the start to the goal. That way has the clearance and the length that are returned, none is wider, none that's as wide is shorter, and ties and the choke are as described above. The choke's own clearance is the route's. Regions, reach and routes are all proved against one definition of a way, so they agree.
+- **A route keeps clear.** On the distances that `measure` wrote, no point along it, even partway through a step, is nearer to a wall's center than its clearance says.
 - **Refusals.** A call is refused in just the cases above, gives the right reason, and changes no output. On a grid that's accepted for measuring, the squared distance between any two cells fits in a `u32`.
 - **Every call ends, and none panics,** so none leaves your grids half written unless memory runs out or you stop it.
 
@@ -79,7 +152,7 @@ Checked on every call:
 - The search of nearby rows takes a quick square root in floats, which the prover can't follow. So `measure` first tries each root that the grid could need, and would go the slower way if one were wrong. The answers are proved exact either way. That none is wrong is tested, for every spacing.
 
 Only tested:
-- That the time is linear. A cell's cost is compared between short and long grids, and with a fixed yardstick, for each kind of radius and for masks that make the search work hardest. That ordinary maps take the quick ways is only tested too.
-- What lies between the proofs and your program: the Rust crate, the machine code and the threads. The Rust tests compare the built library with a search of all the cells and with plain sweeps, and run several callers at once. They run with and without AVX-512. The machine code for processors that lack AVX2 isn't run by the tests on one that has it.
+- That the time is linear. A cell's cost is compared between short and long grids, and with a fixed yardstick, for each kind of radius and for masks that make the search work hardest. Regions, reach and routes are timed on small and large squares of mazes, ties and noise. That ordinary maps take the quick ways is only tested too.
+- What lies between the proofs and your program: the Rust crate, the machine code and the threads. The Rust tests compare the built library with a search of all the cells and with plain sweeps, and its routes with all the ways on small grids. They run several callers at once, and run with and without AVX-512. The machine code for processors that lack AVX2 isn't run by the tests on one that has it.
 
-Each call's claims are at the top of its function, and the lemmas behind them are in proofs/. `stet prove` checks them. test/hosts.sh runs the Rust tests. slow/largest.sh checks the largest square that can be measured, 46,341 cells a side.
+Each call's claims are at the top of its function, and the lemmas behind them are in proofs/. `stet prove` checks them. test/hosts.sh runs the Rust tests. slow/largest.sh checks the largest square that can be measured, 46,341 cells a side. A route on that would need over 45 GB in all, so it checks one on a square of 24,001.
