@@ -3,6 +3,7 @@
 
 part proofs/distances
 
+import parallel
 import cpu/simd512
 import ./columns
 import ./grid {
@@ -92,6 +93,64 @@ export fn measure(grid: Grid, mask: [u8], edit squared: [u32], edit nearest: [u3
   }
 
   proof suits_ridge(grid, mask, nearest)
+}
+
+// For each cell, writes the index of the nearest cell of the other kind to `nearest`, and the exact
+// squared distance between their centers to `signed`. That's positive for floor, which is unmarked,
+// and negative for a wall. A tie goes to the topmost, and then the leftmost.
+export fn measure_signed(grid: Grid, mask: [u8], edit signed: [i32], edit nearest: [u32])
+    fails Refusal {
+  if not grid.fits_signed() { fail :could_overflow }
+  grid.check_size(mask.size)
+  grid.check_size(signed.size)
+  grid.check_size(nearest.size)
+  if mask.is_empty() { return }
+  if not mask.any(mark => mark != 0) { fail :nothing_marked }
+  if not mask.any(mark => mark == 0) { fail :everything_marked }
+
+  // The floor's answers come first, and the walls' are then measured from the opposite mask.
+  var squared = List.filled(mask.size, u32(0)), floor = List.filled(mask.size, u8(0))
+  measure(grid, mask, edit squared, edit nearest)
+  passes = mask.size.ceil_div(cells_per_pass)
+  parallel.each_index(passes, pass => {
+    store_floor(
+      squared[pass * cells_per_pass..],
+      edit signed.chunk_up_to(pass, cells_per_pass),
+      edit floor.chunk_up_to(pass, cells_per_pass),
+    )
+  })
+
+  var nearest_floor = List.filled(mask.size, u32(0))
+  measure(grid, floor, edit squared, edit nearest_floor)
+  parallel.each_index(passes, pass => {
+    store_walls(
+      squared[pass * cells_per_pass..],
+      nearest_floor[pass * cells_per_pass..],
+      edit signed.chunk_up_to(pass, cells_per_pass),
+      edit nearest.chunk_up_to(pass, cells_per_pass),
+    )
+  })
+}
+
+// Copies the distances from the walls, which are 0 just on a wall, and marks the rest in `floor`.
+simd fn store_floor(squared: [u32], edit signed: [i32], edit floor: [u8]) {
+  require floor.size == signed.size <= squared.size
+
+  for cell in 0..signed.size {
+    signed[cell] = i32(squared[cell])
+    floor[cell] = u8(Int(squared[cell] != 0))
+  }
+}
+
+// Puts in the answers of the cells that are any distance from the floor, which are the walls.
+simd fn store_walls(squared: [u32], found: [u32], edit signed: [i32], edit nearest: [u32]) {
+  require nearest.size == signed.size <= min(squared.size, found.size)
+
+  for cell in 0..signed.size {
+    is_wall = squared[cell] != 0
+    signed[cell] = if is_wall { -i32(squared[cell]) } else { signed[cell] }
+    nearest[cell] = if is_wall { found[cell] } else { nearest[cell] }
+  }
 }
 
 // On the distances that `measure` wrote, no point of a way, such as a route, is nearer to a wall's

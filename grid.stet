@@ -33,12 +33,15 @@ pub fn Length.square_in_u32(self) -> u32 { u32(min(@square(), u32.max_value())) 
 pub type Refusal =
   // An input or an output doesn't have exactly one item for each cell.
   | wrong_size(cells: u64, items: Size)
-  // The squared distance between the grid's far corners doesn't fit in a u32.
+  // The squared distance between the grid's far corners doesn't fit in a u32, or for signed
+  // distances in an i32.
   | could_overflow
   // The mask has cells, but none is marked, so there's nothing to measure to or start from.
   | nothing_marked
   // This index was given as a nearest cell, a start or a goal, but it's past the end of the grid.
   | no_such_cell(u32)
+  // The mask has cells, and every one is marked, so a wall has no floor to measure to.
+  | everything_marked
 
 Refusal is Shown {
   fn text(self) -> Text {
@@ -47,6 +50,7 @@ Refusal is Shown {
       :could_overflow => "the grid's squared distances could overflow 32 bits"
       :nothing_marked => "the mask has no marked cell to measure to"
       :no_such_cell(index) => "the grid has no cell {index}"
+      :everything_marked => "every cell of the mask is marked, so there's no floor to measure to"
     }
   }
 }
@@ -92,6 +96,14 @@ export fn Grid.is_measurable(self) -> Bool {
 pub proof fn no_distance_overflows(grid: Grid, across: Size, down: Size) {
   require grid.is_measurable(), across < grid.width, down < grid.height
   claim grid.squared_offset(across, down) <= 4_294_967_295
+}
+
+// Whether every squared distance on this grid fits in an i32, with either sign.
+pub fn Grid.fits_signed(self) -> Bool {
+  if @width == 0 or @height == 0 { return true }
+  across = u64(@width - 1) * u64(@spacing_x)
+  down = u64(@height - 1) * u64(@spacing_y)
+  @is_measurable() and across * across + down * down < 1 << 31
 }
 
 pub fn Grid.check_size(self, items: Size) fails Refusal {

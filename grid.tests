@@ -17,6 +17,23 @@ test is_measurable {
   most, most, most, most => false
 }
 
+fn fits_signed(width: u32, height: u32, spacing_x: Spacing, spacing_y: Spacing) -> Bool {
+  Grid { width, height, spacing_x, spacing_y }.fits_signed()
+}
+
+test fits_signed {
+  32_768, 32_768, 1, 1   => true
+  32_769, 32_769, 1, 1   => false
+  46_341, 297, 1, 1      => true
+  46_341, 298, 1, 1      => false
+  1, 46_342, 1, 1        => false
+  2, 1, 46_340, most     => true
+  2, 1, 46_341, 1        => false
+  1, 1, most, most       => true
+  0, most, most, most    => true
+  most, most, most, most => false
+}
+
 test "a slice needs one item for each cell" {
   grid = Grid { width: 3, height: 2 }
   expect grid.check_size(6) succeeds
