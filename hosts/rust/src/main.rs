@@ -6,7 +6,7 @@ use std::io::{stderr, stdout, Write};
 use std::process::ExitCode;
 use stet_distances::{self as distances, Grid, Length, Route};
 
-const USAGE: &str = "usage: levels MAP distances
+const USAGE: &str = "usage: levels MAP distances|signed
        levels MAP grow|shrink|close|round RADIUS
        levels MAP ridge MIN_GAP
        levels MAP regions RADIUS
@@ -61,6 +61,12 @@ impl Level {
     fn draw_distances(&self) -> Result<String> {
         let (squared, _) = self.measure()?;
         Ok(self.draw(|cell| distance_symbol(squared[cell])))
+    }
+
+    fn draw_signed(&self) -> Result<String> {
+        let (mut signed, mut nearest) = (vec![0; self.walls.len()], vec![0; self.walls.len()]);
+        distances::measure_signed(&self.grid, &self.walls, &mut signed, &mut nearest)?;
+        Ok(self.draw(|cell| signed_symbol(signed[cell])))
     }
 
     fn draw_ridge(&self, min_gap: &Length) -> Result<String> {
@@ -146,6 +152,15 @@ fn distance_symbol(squared: u32) -> char {
     }
 }
 
+/// Shows floor as `distance_symbol` does, and a wall's depth as a to i, or as # from 10 up.
+fn signed_symbol(signed: i32) -> char {
+    match distance_symbol(signed.unsigned_abs()) {
+        floor if signed > 0 => floor,
+        digit @ '1'..='9' => char::from(digit as u8 - b'1' + b'a'),
+        _ => '#',
+    }
+}
+
 /// Reads a number of cells, such as 2 or 1.5.
 fn parse_length(text: &str) -> Result<Length> {
     let (whole, fraction) = text.split_once('.').unwrap_or((text, ""));
@@ -181,6 +196,7 @@ fn run() -> Result<()> {
     let words: Vec<_> = words.iter().map(|word| word.to_string_lossy()).collect();
     let picture = match &words[..] {
         [command] if command == "distances" => read()?.draw_distances(),
+        [command] if command == "signed" => read()?.draw_signed(),
         [command, min_gap] if command == "ridge" => read()?.draw_ridge(&parse_length(min_gap)?),
         [command, radius] if command == "regions" => read()?.draw_regions(&parse_length(radius)?),
         [command, x, y] if command == "reach" => read()?.draw_reach(x, y),

@@ -16,7 +16,8 @@ fn outcome(command: &mut Command) -> Result<String, String> {
     let text = |bytes| String::from_utf8(bytes).unwrap();
     match output.status.code() {
         Some(0) => Ok(text(output.stdout)),
-        Some(1) => Err(text(output.stderr)),
+        Some(1) if output.stdout.is_empty() => Err(text(output.stderr)),
+        Some(1) => panic!("the tool failed, but printed {}", text(output.stdout)),
         _ => panic!("the tool crashed: {}", text(output.stderr)),
     }
 }
@@ -72,29 +73,66 @@ fn the_tool_shows_where_a_body_can_go() {
     assert_eq!(run("reach 12 9"), map);
 }
 
-/// Runs a command on a map of one row.
-fn on_row(name: &str, row: &str, command: &str) -> Result<String, String> {
+/// Runs a command on a map, which it saves under this name.
+fn on_map(name: &str, map: &str, command: &str) -> Result<String, String> {
     let path = std::path::Path::new(env!("CARGO_TARGET_TMPDIR")).join(name);
-    std::fs::write(&path, row).unwrap();
+    std::fs::write(&path, map).unwrap();
     outcome(tool().arg(path).args(command.split(' ')))
 }
 
 #[test]
 fn regions_start_again_from_a_after_z() {
-    let picture = on_row("closets", &".#".repeat(28), "regions 0").unwrap();
+    let picture = on_map("closets", &".#".repeat(28), "regions 0").unwrap();
     assert!(picture.starts_with("a#b#") && picture.ends_with("y#z#a#b#\nregions 28\n"));
 }
 
 #[test]
 fn a_wide_reach_is_a_plus_and_sealed_floor_stays_floor() {
-    assert_eq!(on_row("hall", "..#...........", "reach 13 0").unwrap(), "..#123456789++\n");
+    assert_eq!(on_map("hall", "..#...........", "reach 13 0").unwrap(), "..#123456789++\n");
 }
 
 #[test]
 fn a_map_with_no_wall_cannot_be_measured_for_a_body() {
     for command in ["regions 0", "reach 0 0", "route 0 0 1 0"] {
-        assert!(on_row("field", "..", command).unwrap_err().contains("no marked cell"));
+        assert!(on_map("field", "..", command).unwrap_err().contains("no marked cell"));
     }
+}
+
+#[test]
+fn signed_draws_how_deep_each_wall_is() {
+    let rows = [
+        ["###########", "cbbbbbbbbbc"],
+        ["###########", "cbaaaaaaabc"],
+        ["###.....###", "cba11111abb"],
+        ["###.....###", "cba12221aaa"],
+        ["###........", "cba12221111"],
+        ["###.....###", "cba11111aaa"],
+        ["###########", "cbaaaaaaabb"],
+    ];
+    let [map, picture] = [0, 1].map(|column| rows.map(|row| format!("{}\n", row[column])).concat());
+    assert_eq!(on_map("vault", &map, "signed"), Ok(picture));
+}
+
+#[test]
+fn deep_rock_is_a_hash_and_wide_floor_a_plus() {
+    assert_eq!(on_map("rock", "###########.", "signed").unwrap(), "##ihgfedcba1\n");
+    assert_eq!(on_map("plain", "#...........", "signed").unwrap(), "a123456789++\n");
+}
+
+#[test]
+fn signed_needs_both_wall_and_floor() {
+    assert!(on_map("all floor", "..\n..", "signed").unwrap_err().contains("no marked cell"));
+    assert_eq!(
+        on_map("all wall", "##\n##", "signed").unwrap_err(),
+        "every cell of the mask is marked, so there's no floor to measure to\n"
+    );
+}
+
+#[test]
+fn signed_takes_a_row_only_while_its_ends_cannot_overflow() {
+    let tunnel = |walls| on_map("tunnel", &("#".repeat(walls) + "."), "signed");
+    assert!(tunnel(46_340) == Ok("#".repeat(46_331) + "ihgfedcba1\n"));
+    assert!(tunnel(46_341).unwrap_err().contains("could overflow"));
 }
 
 #[test]
