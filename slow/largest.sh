@@ -1,5 +1,5 @@
 #!/bin/sh
-# Runs each call on the largest square that can be measured, or for a route on one of half its side.
+# Runs each call on the largest square that it can measure, or for a route on one of half that side.
 # That needs 20 GB of memory. Run it in the package's folder, once the crate is built.
 set -eu
 

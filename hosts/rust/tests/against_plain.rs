@@ -85,6 +85,23 @@ fn measuring_a_games_maps() {
 }
 
 #[test]
+fn signed_distances_of_a_games_maps() {
+    let grid = Grid { width: 601, height: 333, spacing_x: 2, spacing_y: 3 };
+    for terrain in Terrain::ALL {
+        let mask = terrain.generate(&mut Rng(16), &grid);
+        let (signed, nearest) = measured_signed(&grid, &mask);
+        let to_wall = plain_sweeps(&grid, |cell| mask[cell] != 0);
+        let to_floor = plain_sweeps(&grid, |cell| mask[cell] == 0);
+        for cell in 0..mask.len() {
+            let (sign, other) = if mask[cell] == 0 { (1, &to_wall) } else { (-1, &to_floor) };
+            let expected = other[cell].map(|(squared, found)| (sign * squared as i128, found));
+            let answer = (i128::from(signed[cell]), nearest[cell] as usize);
+            assert_eq!(Some(answer), expected, "cell {cell} of {terrain:?}");
+        }
+    }
+}
+
+#[test]
 fn shaping_a_games_maps() {
     let mut rng = Rng(9);
     for (width, height, spacing_x, spacing_y, limit) in

@@ -49,6 +49,31 @@ fn measuring_the_widest_and_tallest_grids() {
     }
 }
 
+#[test]
+fn signed_distances_of_generated_maps() {
+    let mut rng = Rng(15);
+    for _ in 0..100 {
+        // The longest spacings are cut down to what an i32 has room for.
+        let mut grid = random_grid(&mut rng);
+        grid.spacing_x = grid.spacing_x.min(32_767 / (grid.width - 1).max(1));
+        grid.spacing_y = grid.spacing_y.min(32_767 / (grid.height - 1).max(1));
+        let mask = random_mask(&mut rng, &grid);
+        let (walls, floor): (Vec<_>, Vec<_>) = (0..mask.len()).partition(|&cell| mask[cell] != 0);
+        if floor.is_empty() {
+            continue;
+        }
+
+        let (signed, nearest) = measured_signed(&grid, &mask);
+        for (own, others, sign) in [(&floor, &walls, 1), (&walls, &floor, -1)] {
+            for &cell in own {
+                let (squared, found) = search(&grid, others, cell).unwrap();
+                let answer = (i128::from(signed[cell]), nearest[cell] as usize);
+                assert_eq!(answer, (sign * squared as i128, found), "cell {cell} of {grid:?}");
+            }
+        }
+    }
+}
+
 /// Whether each cell has one of `sources` within the radius.
 fn near(grid: &Grid, sources: &[usize], squared_radius: u64) -> Vec<bool> {
     let is_near = |cell, source| squared_distance(grid, cell, source) <= squared_radius.into();

@@ -1,6 +1,8 @@
 //! What a caller in Rust sees of each export.
 
-use stet_distances::{find_regions, find_route, mark_within, measure, measure_reach};
+use stet_distances::{
+    find_regions, find_route, mark_within, measure, measure_reach, measure_signed,
+};
 use stet_distances::{stet::Error, Grid, Length, Refusal, Route};
 
 #[test]
@@ -35,6 +37,22 @@ fn a_spacing_of_zero_is_rejected_untouched() {
     let error = measure(&grid, &[1, 0], &mut squared, &mut nearest).unwrap_err();
     assert!(matches!(error, Error::Call(_)));
     assert_eq!((squared, nearest), ([7; 2], [8; 2]));
+}
+
+#[test]
+fn signed_distances_are_negative_in_a_wall() {
+    let (grid, mut signed, mut nearest) = (Grid::with_defaults(7, 1), [7; 7], [7; 7]);
+    measure_signed(&grid, &[0, 0, 2, 128, 255, 0, 0], &mut signed, &mut nearest).unwrap();
+    assert_eq!((signed, nearest), ([4, 1, -1, -4, -1, 1, 4], [2, 2, 1, 1, 5, 4, 4]));
+    measure_signed(&Grid::with_defaults(0, 5), &[], &mut [], &mut []).unwrap();
+}
+
+#[test]
+fn a_map_with_no_floor_is_refused_untouched() {
+    let (grid, mut signed, mut nearest) = (Grid::with_defaults(2, 2), [7; 4], [8; 4]);
+    let error = measure_signed(&grid, &[1; 4], &mut signed, &mut nearest).unwrap_err();
+    assert!(matches!(error, Error::Failed(Refusal::EverythingMarked)));
+    assert_eq!((signed, nearest), ([7; 4], [8; 4]));
 }
 
 #[test]

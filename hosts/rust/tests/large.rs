@@ -74,6 +74,34 @@ fn the_largest_square_that_can_be_measured() {
     check_two_posts(46_341);
 }
 
+#[test]
+fn a_large_square_that_is_half_rock() {
+    let grid = Grid::with_defaults(4096, 4096);
+    let mask: Vec<u8> = (0..cells(&grid)).map(|cell| u8::from(cell % 4096 < 2048)).collect();
+    let (signed, nearest) = measured_signed(&grid, &mask);
+    for row in (0..mask.len()).step_by(4096) {
+        let answer = |x: usize| (signed[row + x], nearest[row + x] as usize - row);
+        assert_eq!([answer(0), answer(4095)], [(-4_194_304, 2048), (4_194_304, 2047)]);
+        assert_eq!([answer(2047), answer(2048)], [(-1, 2048), (1, 2047)]);
+    }
+}
+
+/// The first cell is the only one of its kind, so the last is as far from it as any can be.
+#[test]
+#[ignore = "needs 20 GB of memory, so slow/largest.sh runs it"]
+fn signed_distances_on_the_largest_square_that_has_them() {
+    let grid = Grid::with_defaults(32_768, 32_768);
+    for (mark, sign) in [(0, 1), (1, -1)] {
+        let mut mask = vec![mark; cells(&grid)];
+        mask[0] = 1 - mark;
+        let (signed, nearest) = measured_signed(&grid, &mask);
+        assert_eq!((signed[0], nearest[0]), (-sign, 1));
+        assert_eq!(signed[mask.len() - 1], sign * 2_147_352_578);
+        let is_exact = |cell| signed[cell] == sign * squared_distance(&grid, cell, 0) as i32;
+        assert!((1..mask.len()).all(|cell| is_exact(cell) && nearest[cell] == 0));
+    }
+}
+
 /// Searches a maze that's one corridor, on a square whose side is 1 more than a multiple of 4.
 fn check_corridor(side: u32, length: u64) {
     let grid = Grid::with_defaults(side, side);

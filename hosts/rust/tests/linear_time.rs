@@ -100,6 +100,16 @@ fn timings(grid: &Grid, is_wall: Pattern) -> Vec<Timing> {
     timings
 }
 
+/// Times signed distances. They need some floor, so the second cell always is.
+fn signed_timings(grid: &Grid, is_wall: Pattern) -> Vec<Timing> {
+    let wall_at = |cell| u8::from(is_wall(cell % grid.width, cell / grid.width));
+    let mut mask: Vec<u8> = (0..grid.width * grid.height).map(wall_at).collect();
+    mask[1] = 0;
+    let (mut signed, mut nearest) = (vec![7; mask.len()], vec![7; mask.len()]);
+    let measure = || distances::measure_signed(grid, &mask, &mut signed, &mut nearest).unwrap();
+    vec![Timing { call: "measure_signed".into(), time: time(grid, measure), yardsticks: 20.0 }]
+}
+
 /// Times regions, a reach from one start and from all of them, and a route between far corners.
 fn search_timings(grid: &Grid, clearance: Clearances) -> Vec<Timing> {
     let clearance_at = |cell| clearance(grid, cell % grid.width, cell / grid.width);
@@ -181,6 +191,24 @@ fn no_mask_or_radius_makes_a_cell_cost_much() {
             let yardstick = yardstick(&grid);
             timings.iter().map(|it| it.yardsticks * yardstick).collect()
         });
+    }
+}
+
+/// The long grids are about as long as an i32 allows.
+#[test]
+fn a_signed_distance_costs_the_same_on_a_side_16_times_as_long() {
+    for (name, spacing_x, is_wall) in MAPS {
+        let grid = |width, height| Grid { width, height, spacing_x, spacing_y: 1 };
+        let wide = 2800 / spacing_x;
+        for (short, long) in
+            [(grid(64, 2800), grid(64, 44_800)), (grid(wide, 64), grid(16 * wide, 64))]
+        {
+            let timings = |grid: &Grid| signed_timings(grid, is_wall);
+            assert_quick(name, &long, timings, |long_timings| {
+                let most = long_timings[0].yardsticks * yardstick(&short);
+                vec![f64::min(5.0 * timings(&short)[0].time, most)]
+            });
+        }
     }
 }
 

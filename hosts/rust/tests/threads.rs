@@ -28,6 +28,19 @@ fn several_callers_at_once_get_the_answers_of_one_thread() {
 }
 
 #[test]
+fn several_callers_at_once_get_the_signed_distances_of_one_thread() {
+    let grid = &Grid::with_defaults(1000, 700);
+    std::thread::scope(|scope| {
+        for terrain in Terrain::ALL {
+            let walls = terrain.generate(&mut Rng(17), grid);
+            let signed = move || measured_signed(grid, &walls);
+            let alone = Limits::new().loop_threads(1).run(&signed);
+            scope.spawn(move || (0..5).for_each(|_| assert!(signed() == alone)));
+        }
+    });
+}
+
+#[test]
 fn several_callers_can_search_one_map_at_once() {
     let grid = Grid::with_defaults(500, 400);
     let (squared, _) = measured(&grid, &Terrain::Rooms.generate(&mut Rng(14), &grid));

@@ -5,7 +5,8 @@
 
 pub mod terrain;
 
-use stet_distances::{find_regions, find_route, measure, measure_reach, Grid, Length, Route};
+use stet_distances::{find_regions, find_route, measure, measure_reach, measure_signed};
+use stet_distances::{Grid, Length, Route};
 
 /// A xorshift generator, so that each run tries the same maps.
 pub struct Rng(pub u64);
@@ -43,6 +44,12 @@ pub fn measured(grid: &Grid, mask: &[u8]) -> (Vec<u32>, Vec<u32>) {
     let (mut squared, mut nearest) = (vec![7; mask.len()], vec![7; mask.len()]);
     measure(grid, mask, &mut squared, &mut nearest).unwrap();
     (squared, nearest)
+}
+
+pub fn measured_signed(grid: &Grid, mask: &[u8]) -> (Vec<i32>, Vec<u32>) {
+    let (mut signed, mut nearest) = (vec![7; mask.len()], vec![7; mask.len()]);
+    measure_signed(grid, mask, &mut signed, &mut nearest).unwrap();
+    (signed, nearest)
 }
 
 pub fn regions(grid: &Grid, squared: &[u32], squared_radius: u64) -> (u32, Vec<u32>) {
