@@ -98,12 +98,32 @@ pub proof fn no_distance_overflows(grid: Grid, across: Size, down: Size) {
   claim grid.squared_offset(across, down) <= 4_294_967_295
 }
 
+// Whether some two cells are too far apart for an i32 to hold their squared distance.
+pub spec fn Grid.overflows_signed(self) -> Bool {
+  @width > 0 and @height > 0 and @squared_offset(@width - 1, @height - 1) > 2_147_483_647
+}
+
 // Whether every squared distance on this grid fits in an i32, with either sign.
 pub fn Grid.fits_signed(self) -> Bool {
+  claim result == not @overflows_signed()
+  claim never panics
+
   if @width == 0 or @height == 0 { return true }
   across = u64(@width - 1) * u64(@spacing_x)
   down = u64(@height - 1) * u64(@spacing_y)
   @is_measurable() and across * across + down * down < 1 << 31
+}
+
+// Likewise, no two cells of a grid that's accepted for signed distances are too far apart.
+pub proof fn no_signed_distance_overflows(grid: Grid, from: Size, to: Size) {
+  require grid.fits_signed(), from < grid.width * grid.height, to < grid.width * grid.height
+  claim grid.squared_distance(from, to) <= 2_147_483_647
+
+  width = Int(grid.width)
+  cell_is_on_grid(width, grid.height, from)
+  cell_is_on_grid(width, grid.height, to)
+  (across, down) = (to % width - from % width, to / width - from / width)
+  shorter_is_nearer(grid, across, down, width - 1, grid.height - 1)
 }
 
 pub fn Grid.check_size(self, items: Size) fails Refusal {

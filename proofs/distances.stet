@@ -55,6 +55,43 @@ proof fn only_itself_is_at_0(grid: Grid, cell: Size, other: Size) {
   squares_grow(0, other / width - cell / width, grid.spacing_y)
 }
 
+// Measured distances fit in an i32 if the grid does, and are 0 just on the marks.
+proof fn suits_signs(grid: Grid, mask: [u8], squared: [u32], nearest: [u32]) {
+  require grid.fits_signed(),
+    squared.size == nearest.size == mask.size == grid.width * grid.height,
+    every cell, found in nearest {
+      is_nearest(grid, mask, cell, found) and squared[cell] == grid.squared_distance(cell, found)
+    }
+
+  claim every cell, distance in squared { distance <= i32.max_value() } by {
+    no_signed_distance_overflows(grid, cell, nearest[cell])
+  }
+
+  claim every cell, distance in squared { (distance == 0) == (mask[cell] != 0) } by {
+    only_itself_is_at_0(grid, cell, nearest[cell])
+  }
+}
+
+spec fn are_opposite(mask: [u8], floor: [u8]) -> Bool {
+  floor.size == mask.size and every cell in 0..mask.size { (floor[cell] != 0) == (mask[cell] == 0) }
+}
+
+proof fn opposite_has_mark(mask: [u8], floor: [u8]) {
+  require are_opposite(mask, floor), mask.any(mark => mark == 0)
+  claim floor.any(mark => mark != 0)
+}
+
+proof fn either_is_unlike(grid: Grid, mask: [u8], floor: [u8], cell: Size, found: Int) {
+  require are_opposite(mask, floor), cell < mask.size
+  require if mask[cell] == 0 {
+    is_nearest(grid, mask, cell, found)
+  } else {
+    is_nearest(grid, floor, cell, found)
+  }
+
+  claim is_nearest_unlike(grid, mask, cell, found)
+}
+
 // A wall's center is never level with the inside of a step, so one of the step's ends is nearest.
 proof fn an_end_is_nearest(
   grid: Grid,
