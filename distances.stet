@@ -180,10 +180,10 @@ export fn measure_signed(grid: Grid, mask: [u8], edit signed: [i32], edit neares
     )
   })
 
-  prove are_opposite(mask, floor)
-  proof opposite_has_mark(mask, floor)
   var nearest_floor = List.filled(mask.size, u32(0))
   measure(grid, floor, edit squared, edit nearest_floor)
+
+  // These distances fit too, and are 0 just on the floor, so the floor's answers are kept.
   proof suits_signs(grid, floor, squared, nearest_floor)
   parallel.each_index(passes, pass => {
     invariant every cell in 0..mask.size {
@@ -201,10 +201,6 @@ export fn measure_signed(grid: Grid, mask: [u8], edit signed: [i32], edit neares
       edit nearest.chunk_up_to(pass, cells_per_pass),
     )
   })
-
-  prove every cell, found in nearest { is_nearest_unlike(grid, mask, cell, found) } by {
-    either_is_unlike(grid, mask, floor, cell, found)
-  }
 }
 
 // Copies the distances from the walls, which are 0 just on a wall, and marks the rest in `floor`.

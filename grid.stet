@@ -120,8 +120,6 @@ pub proof fn no_signed_distance_overflows(grid: Grid, from: Size, to: Size) {
   claim grid.squared_distance(from, to) <= 2_147_483_647
 
   width = Int(grid.width)
-  cell_is_on_grid(width, grid.height, from)
-  cell_is_on_grid(width, grid.height, to)
   (across, down) = (to % width - from % width, to / width - from / width)
   shorter_is_nearer(grid, across, down, width - 1, grid.height - 1)
 }

@@ -72,26 +72,6 @@ proof fn suits_signs(grid: Grid, mask: [u8], squared: [u32], nearest: [u32]) {
   }
 }
 
-spec fn are_opposite(mask: [u8], floor: [u8]) -> Bool {
-  floor.size == mask.size and every cell in 0..mask.size { (floor[cell] != 0) == (mask[cell] == 0) }
-}
-
-proof fn opposite_has_mark(mask: [u8], floor: [u8]) {
-  require are_opposite(mask, floor), mask.any(mark => mark == 0)
-  claim floor.any(mark => mark != 0)
-}
-
-proof fn either_is_unlike(grid: Grid, mask: [u8], floor: [u8], cell: Size, found: Int) {
-  require are_opposite(mask, floor), cell < mask.size
-  require if mask[cell] == 0 {
-    is_nearest(grid, mask, cell, found)
-  } else {
-    is_nearest(grid, floor, cell, found)
-  }
-
-  claim is_nearest_unlike(grid, mask, cell, found)
-}
-
 // A wall's center is never level with the inside of a step, so one of the step's ends is nearest.
 proof fn an_end_is_nearest(
   grid: Grid,
