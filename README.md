@@ -29,6 +29,7 @@ fn main() -> Result<(), Box<dyn std::error::Error>> {
 | Call | What it writes |
 |-|-|
 | `measure` | Each cell's squared distance and nearest marked cell. A tie goes to the topmost, and then the leftmost. |
+| `measure_signed` | The same to the nearest cell of the other kind, as an `i32` that's negative in a wall. |
 | `mark_within` | The cells whose measured distance is at most a radius, so that one measurement serves many radii. |
 | `grow` | The same cells, straight from the mask. |
 | `shrink` | The cells that are more than a radius from every unmarked cell. |
@@ -41,9 +42,9 @@ fn main() -> Result<(), Box<dyn std::error::Error>> {
 
 - **Lengths** run between the cells' centers, in the unit of the spacings. `Length::Squared` gives one that isn't whole: `Squared(2)` reaches as far as 1.5 does.
 - **A crack in a thin wall needs a disk with flat sides.** A disk whose radius is a whole number of cells has a one-cell tip, which pokes into a crack from both ends. `Squared(2)` is a 3 by 3 block when the spacings are 1, and seals a crack of one or two cells in any straight wall along a row or a column.
-- **Refusals** leave your outputs untouched. Every call refuses slices of the wrong size. `measure`, `trace_ridge`, `find_regions`, `measure_reach` and `find_route` refuse a grid whose far corners are 65,536 units or more apart, since a squared distance is a `u32`, and `Grid::is_measurable` tells you beforehand. `measure` and `measure_reach` refuse a mask with no mark, and `trace_ridge` and `find_route` an index that's outside the grid.
+- **Refusals** leave your outputs untouched. Every call refuses slices of the wrong size. `measure`, `trace_ridge`, `find_regions`, `measure_reach` and `find_route` refuse a grid whose far corners are 65,536 units or more apart, since a squared distance is a `u32`, and `Grid::is_measurable` tells you beforehand. `measure` and `measure_reach` refuse a mask with no mark, and `trace_ridge` and `find_route` an index that's outside the grid. `measure_signed` has [its own limits](#inside-the-walls).
 
-hosts/rust is a small level-building tool that calls the library. Its commands are `distances`, `grow`, `shrink`, `close`, `round`, `ridge`, `regions`, `reach` and `route`:
+hosts/rust is a small level-building tool that calls the library. Its commands are `distances`, `signed`, `grow`, `shrink`, `close`, `round`, `ridge`, `regions`, `reach` and `route`:
 
     cd hosts/rust
     cargo run --release maps/cellar.txt distances
@@ -52,6 +53,30 @@ hosts/rust is a small level-building tool that calls the library. Its commands a
     cargo run --release --example timing
     cargo run --release --example rebuild
     cargo run --release --example bodies
+
+## Inside the walls
+`measure_signed` tells how deep in the rock something is, and which way to push it out. Floor, which is unmarked, gets its squared distance to the nearest wall. A wall gets minus its squared distance to the nearest floor. No cell gets 0, and the edge of the map is neither wall nor floor.
+
+```rust
+use stet_distances::{measure_signed, Grid};
+
+fn main() -> Result<(), Box<dyn std::error::Error>> {
+    let (grid, walls) = (Grid::with_defaults(7, 1), [0, 0, 1, 1, 1, 0, 0]);
+    let (mut signed, mut nearest) = ([0; 7], [0; 7]);
+    measure_signed(&grid, &walls, &mut signed, &mut nearest)?;
+    assert_eq!(signed, [4, 1, -1, -4, -1, 1, 4]);
+    assert_eq!(nearest, [2, 2, 1, 1, 5, 4, 4]); // A crate in cell 3 comes out at cell 1.
+    Ok(())
+}
+```
+
+- **An `i32` holds less than a `u32`.** A grid whose far corners' squared distance is over 2,147,483,647 is refused with `CouldOverflow`, even if `is_measurable` is true of it. So the corners can be about 46,341 units apart, and the largest square has 32,768 cells a side.
+- **A map needs both kinds of cell.** After the grid and the slices' sizes are checked, one with no wall is refused with `NothingMarked`, and one with no floor with `EverythingMarked`. A grid with no cells is accepted.
+- **It costs three to four times what `measure` does,** since it measures twice and merges the answers. On 4096 by 4096 maps of rooms, caves and open ground, it took 3.2 ns a cell on four cores and 8 on one, where `measure` took 0.8 and 2.6. It needs 9 bytes a cell of scratch memory more than `measure`. Rock that's far from any floor goes [the slower way](#speed), as floor that's far from any wall does.
+
+The tool's `signed` draws floor as `distances` does, and a wall by its distance from the floor, rounded down: `a` to `i` for 1 to 9, and `#` from 10 up.
+
+    cargo run --release maps/cellar.txt signed
 
 ## Where a body can go
 A cell's **clearance** is its squared distance, and a body fits where that's more than its radius squared. It moves by steps up, down, left and right. A way's clearance is the least of its cells', and the widest way has the greatest. Measure once, and then ask:
@@ -138,6 +163,7 @@ Two kinds of work go a slower way, mostly on your own thread, and still in linea
 ## What's proved, and what's only tested
 Proved of the tuned code itself, for every grid, mask, radius and set of distances:
 - **Measuring.** Every squared distance is exact. It's to the cell that's named as nearest, no marked cell is closer, and a tie goes to the topmost and then the leftmost.
+- **Signed distances.** Floor is always above 0, and a wall below 0. The cell that's named is of the other kind, none of that kind is closer, and a tie goes to the topmost and then the leftmost. Without its sign, the number is the exact squared distance to that cell.
 - **Shapes.** `grow` marks precisely the cells within the radius of a mark, and `shrink` keeps precisely those with no unmarked cell within it. `mark_within` marks precisely the cells whose given distance is within it.
 - **Closing and rounding off.** `close_cracks` leaves open precisely the cells that a disk of open cells covers, and never removes a wall. `round_off` keeps precisely those that a disk of marked cells covers, and never adds one. A disk is centered on a cell, and may hang over the edge.
 - **The ridge.** Given the nearest cells that `measure` wrote, `trace_ridge` marks precisely the ridge that NOTES.md defines. Wherever two cells side by side have different walls nearest, one of them is on it. Each of its cells is within half a step of the line midway between two such walls, and none is a wall. Given any other indexes on the grid, all that's proved is that it writes ones and zeros.
@@ -145,14 +171,14 @@ Proved of the tuned code itself, for every grid, mask, radius and set of distanc
 - **Reach.** Where a cell's reach is above 0, some way from a start is that wide. No way from a start is wider than its reach.
 - **Routes.** There's a route just if some way's clearance is above 0, and otherwise the mask is all zeros. The mask is precisely the cells of an unbroken way from the start to the goal. That way has the clearance and the length that are returned, none is wider, none that's as wide is shorter, and ties and the choke are as described above. The choke's own clearance is the route's. Regions, reach and routes are all proved against one definition of a way, so they agree.
 - **A route keeps clear.** On the distances that `measure` wrote, no point along it, even partway through a step, is nearer to a wall's center than its clearance says.
-- **Refusals.** A call is refused in just the cases above, gives the right reason, and changes no output. On a grid that's accepted for measuring, the squared distance between any two cells fits in a `u32`.
+- **Refusals.** A call is refused in just the cases above, gives the right reason, and changes no output. On a grid that's accepted for measuring, the squared distance between any two cells fits in a `u32`, and on one that's accepted for signed distances it fits in an `i32`.
 - **Every call ends, and none panics,** so none leaves your grids half written unless memory runs out or you stop it.
 
 Checked on every call:
 - The search of nearby rows takes a quick square root in floats, which the prover can't follow. So `measure` first tries each root that the grid could need, and would go the slower way if one were wrong. The answers are proved exact either way. That none is wrong is tested, for every spacing.
 
 Only tested:
-- That the time is linear. A cell's cost is compared between short and long grids, and with a fixed yardstick, for each kind of radius and for masks that make the search work hardest. Regions, reach and routes are timed on small and large squares of mazes, ties and noise. That ordinary maps take the quick ways is only tested too.
+- That the time is linear. A cell's cost is compared between short and long grids, and with a fixed yardstick, for each kind of radius and for masks that make the search work hardest. Signed distances are timed on the same masks. Regions, reach and routes are timed on small and large squares of mazes, ties and noise. That ordinary maps take the quick ways is only tested too.
 - What lies between the proofs and your program: the Rust crate, the machine code and the threads. The Rust tests compare the built library with a search of all the cells and with plain sweeps, and its routes with all the ways on small grids. They run several callers at once, and run with and without AVX-512. The machine code for processors that lack AVX2 isn't run by the tests on one that has it.
 
-Each call's claims are at the top of its function, and the lemmas behind them are in proofs/. `stet prove` checks them. test/hosts.sh runs the Rust tests. slow/largest.sh checks the largest square that can be measured, 46,341 cells a side. A route on that would need over 45 GB in all, so it checks one on a square of 24,001.
+Each call's claims are at the top of its function, and the lemmas behind them are in proofs/. `stet prove` checks them. test/hosts.sh runs the Rust tests. slow/largest.sh checks the largest square that can be measured, 46,341 cells a side, or 32,768 for signed distances. A route on the first would need over 45 GB in all, so it checks one on a square of 24,001.

@@ -34,9 +34,10 @@ fn main() {
     let grid = Grid::with_defaults(side, side);
     let cells = side as usize * side as usize;
     let (mut squared, mut nearest, mut out) = (vec![0; cells], vec![0; cells], vec![0; cells]);
+    let mut signed = vec![0; cells];
     let (small, large) = (Length::Units(3), Length::Units(1000));
 
-    println!("ns a cell  measure   within   grow 3  grow 1k   shrink    close    ridge");
+    println!("ns a cell  measure   within   grow 3  grow 1k   shrink    close    ridge   signed");
     for (name, is_wall) in MAPS {
         let side = u64::from(side);
         let mask: Vec<u8> =
@@ -49,6 +50,7 @@ fn main() {
         time(cells, || distances::shrink(&grid, &mask, &small, &mut out).unwrap());
         time(cells, || distances::close_cracks(&grid, &mask, &small, &mut out).unwrap());
         time(cells, || distances::trace_ridge(&grid, &nearest, &small, &mut out).unwrap());
+        time(cells, || distances::measure_signed(&grid, &mask, &mut signed, &mut nearest).unwrap());
         println!();
     }
 }
