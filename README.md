@@ -161,24 +161,27 @@ Two kinds of work go a slower way, mostly on your own thread, and still in linea
 - **A radius of over 63 columns or 127 rows** takes up to 3 ns a cell to grow or shrink by. Closing or rounding off then takes twice that, and a byte a cell. All four need 13 bytes for each column.
 
 ## What's proved, and what's only tested
-Proved of the tuned code itself, for every grid, mask, radius and set of distances:
+Proved of the library's Stet code, for every grid, mask, radius and set of distances:
 - **Measuring.** Every squared distance is exact. It's to the cell that's named as nearest, no marked cell is closer, and a tie goes to the topmost and then the leftmost.
 - **Signed distances.** Floor is always above 0, and a wall below 0. The cell that's named is of the other kind, none of that kind is closer, and a tie goes to the topmost and then the leftmost. Without its sign, the number is the exact squared distance to that cell.
 - **Shapes.** `grow` marks precisely the cells within the radius of a mark, and `shrink` keeps precisely those with no unmarked cell within it. `mark_within` marks precisely the cells whose given distance is within it.
 - **Closing and rounding off.** `close_cracks` leaves open precisely the cells that a disk of open cells covers, and never removes a wall. `round_off` keeps precisely those that a disk of marked cells covers, and never adds one. A disk is centered on a cell, and may hang over the edge.
-- **The ridge.** Given the nearest cells that `measure` wrote, `trace_ridge` marks precisely the ridge that NOTES.md defines. Wherever two cells side by side have different walls nearest, one of them is on it. Each of its cells is within half a step of the line midway between two such walls, and none is a wall. Given any other indexes on the grid, all that's proved is that it writes ones and zeros.
-- **Regions.** A cell has a number just if the body fits there, and two cells share one just if it fits all along some way between them. The numbers run from 1 to the count, in the order of each region's first cell.
+- **The ridge.** Wherever two cells side by side have different walls nearest, `trace_ridge` marks the one that's closer to midway, and it marks nothing else. Each ridge cell is within half a step of the line midway between two such walls, and none is a wall. Two marked cells count as different walls if they don't touch and are more than `min_gap` apart, even if they're parts of one slanted wall. All this needs the nearest cells that `measure` wrote. Given others, such as those from `measure_signed`, it's only proved to write ones and zeros.
+- **Regions.** Precisely the cells where the body fits have a number. Two cells share one if it fits all along some way between them, and otherwise they don't. The numbers run from 1 to the count, in the order of each region's first cell.
 - **Reach.** Where a cell's reach is above 0, some way from a start is that wide. No way from a start is wider than its reach.
-- **Routes.** There's a route just if some way's clearance is above 0, and otherwise the mask is all zeros. The mask is precisely the cells of an unbroken way from the start to the goal. That way has the clearance and the length that are returned, none is wider, none that's as wide is shorter, and ties and the choke are as described above. The choke's own clearance is the route's. Regions, reach and routes are all proved against one definition of a way, so they agree.
+- **Routes.** If some way's clearance is above 0, you get a route, and otherwise `None` and a mask of zeros. A route's mask is precisely the cells of an unbroken way from the start to the goal, with the clearance and the length that are returned. No way is wider, and none that's as wide is shorter. Ties and the choke are as [described above](#where-a-body-can-go). The choke's own clearance is the route's. Regions, reach and routes are all proved against one definition of a way, so they agree.
 - **A route keeps clear.** On the distances that `measure` wrote, no point along it, even partway through a step, is nearer to a wall's center than its clearance says.
-- **Refusals.** A call is refused in just the cases above, gives the right reason, and changes no output. On a grid that's accepted for measuring, the squared distance between any two cells fits in a `u32`, and on one that's accepted for signed distances it fits in an `i32`.
-- **Every call ends, and none panics,** so none leaves your grids half written unless memory runs out or you stop it.
+- **Refusals.** A call is refused in precisely the cases that this page lists. It then gives the right reason, and changes no output. On a grid that's accepted for measuring, the squared distance between any two cells fits in a `u32`, and on one that's accepted for signed distances it fits in an `i32`.
+- **Every call ends, and none panics,** so none leaves your grids half written unless memory runs out or you stop it, as `Limits::memory` does.
+
+All of these measure between the cells' centers, and the edge of the map isn't a wall. So a body that fits can still overlap a wall's square, or hang off a map that has no wall around it.
 
 Checked on every call:
-- The search of nearby rows takes a quick square root in floats, which the prover can't follow. So `measure` first tries each root that the grid could need, and would go the slower way if one were wrong. The answers are proved exact either way. That none is wrong is tested, for every spacing.
+- The quick way of measuring takes square roots in floats, which the prover can't follow. So each measurement first checks every root that its grid could need, and would go the slower way if one were wrong. The answers are proved exact either way, and tests find no wrong root for any spacing.
 
 Only tested:
 - That the time is linear. A cell's cost is compared between short and long grids, and with a fixed yardstick, for each kind of radius and for masks that make the search work hardest. Signed distances are timed on the same masks. Regions, reach and routes are timed on small and large squares of mazes, ties and noise. That ordinary maps take the quick ways is only tested too.
-- What lies between the proofs and your program: the Rust crate, the machine code and the threads. The Rust tests compare the built library with a search of all the cells and with plain sweeps, and its routes with all the ways on small grids. They run several callers at once, and run with and without AVX-512. The machine code for processors that lack AVX2 isn't run by the tests on one that has it.
+- What lies between the proofs and your program: the Rust crate, the machine code and the threads. It's the crate that rejects a spacing of 0, as a bad argument. The Rust tests compare the built library with a search of all the cells and with plain sweeps, and its routes with all the ways on small grids. They run several callers at once, and run with and without AVX-512. The machine code for processors that lack AVX2 isn't run by the tests on one that has it.
+- The level-building tool: how it reads maps, lengths and positions, and what it draws.
 
 Each call's claims are at the top of its function, and the lemmas behind them are in proofs/. `stet prove` checks them. The two scripts in test/ run the Rust tests. slow/largest.sh checks the largest square that can be measured, 46,341 cells a side, or 32,768 for signed distances. A route on the first would need over 45 GB in all, so it checks one on a square of 24,001.
