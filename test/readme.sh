@@ -1,0 +1,18 @@
+#!/bin/sh
+# Runs each Rust program of README.md just as it's shown there. It runs in the package's folder.
+set -eu
+
+copy=$(mktemp -d)
+trap 'rm -rf "$copy"' EXIT
+mkdir "$copy/hosts"
+cp -R hosts/readme "$copy/hosts/"
+package=$copy/hosts/readme
+mkdir -p "$package/src/bin"
+cp -R hosts/rust/maps "$package/"
+awk -v folder="$package/src/bin" -f test/programs.awk README.md
+stet build --lib rust distances.stet -o "$copy/dist/rust"
+
+cd "$package"
+for program in src/bin/*.rs; do
+  cargo run --offline --quiet --release --bin "$(basename "$program" .rs)"
+done
