@@ -18,8 +18,11 @@ cd "$copy/hosts/plugin"
 ulimit -c 0
 rustc --edition 2021 editor.rs
 if [ -f ../../programs/in_a_plugin.rs ]; then cp ../../programs/in_a_plugin.rs build.rs; fi
-cargo build --offline --quiet --release --target-dir target
+cargo build --offline --quiet --target-dir target
+cargo build --offline --quiet --target-dir target --release
 
-for case in all-threads one-thread; do
-  ./editor target/release/libplugin.so $case
+for build in debug release; do
+  for case in all-threads one-thread reloads; do
+    ./editor target/$build/libplugin.so $case
+  done
 done

@@ -37,6 +37,12 @@ impl Plugin {
             unsafe { transmute(self.find(c"far_corner")) };
         assert_eq!(far_corner(side, one_thread), 2 * (side - 1).pow(2));
     }
+
+    fn calls(&self) -> u32 {
+        // SAFETY: that's the function's type in src/lib.rs.
+        let calls: extern "C" fn() -> u32 = unsafe { transmute(self.find(c"calls")) };
+        calls()
+    }
 }
 
 impl Drop for Plugin {
@@ -44,6 +50,26 @@ impl Drop for Plugin {
         // SAFETY: the handle is open, and none of our calls is under way.
         assert_eq!(unsafe { dlclose(self.0) }, 0);
     }
+}
+
+/// Several threads each load a copy under a new name, and unload it after a call of some size. Each
+/// then loads that name again, and gets the same copy back, which still works.
+fn reload(path: &str) {
+    thread::scope(|scope| {
+        for side in [1, 2, 64, 500, 2048] {
+            for one_thread in [false, true] {
+                scope.spawn(move || {
+                    let copy = format!("{path}.{side}.{one_thread}");
+                    std::fs::copy(path, &copy).unwrap();
+                    for calls in 0..3 {
+                        let plugin = Plugin::load(&copy);
+                        assert_eq!(plugin.calls(), calls);
+                        plugin.measure(side, one_thread);
+                    }
+                });
+            }
+        }
+    });
 }
 
 fn main() {
@@ -54,6 +80,7 @@ fn main() {
         "one-thread" => {
             thread::spawn(move || Plugin::load(&path).measure(2048, true)).join().unwrap()
         }
+        "reloads" => reload(&path),
         case => panic!("there's no case {case}"),
     }
 
