@@ -15,6 +15,7 @@ None.
 9. A route is unbroken, and on measured distances no point along it is nearer to a wall's center than its clearance says.
 10. A cell's signed distance always tells floor from wall: it's above 0 on floor, and below 0 on a wall.
 11. The cell that's named with a signed distance is always of the other kind, and none of that kind is closer.
+12. README.md's programs run as shown, and give the answers that it says.
 
 ## Other rules that a user would notice
 - Squared distances and nearest cells are both `u32`. That holds a grid whose far corners are under 65,536 units apart.

@@ -54,6 +54,19 @@ hosts/rust is a small level-building tool that calls the library. Its commands a
     cargo run --release --example rebuild
     cargo run --release --example bodies
 
+## In a plugin
+**Unloading a plugin that has this crate in it crashes the host,** as an editor's hot reload would. The crate's helper threads outlive a call, and a thread that has called it runs its code again as it ends. So the host dies of a segmentation fault some time after `dlclose`, even if each call was kept to one thread.
+
+On Linux, link the plugin with `-z nodelete`, and the host carries on. Put this build.rs beside the Cargo.toml that says `crate-type = ["cdylib"]`:
+
+```rust
+fn main() {
+    println!("cargo:rustc-link-arg-cdylib=-Wl,-z,nodelete");
+}
+```
+
+The plugin then stays in memory until the host exits, and loading the same path again gives you the old code. So for a hot reload, copy each build to a new name and load that. On other systems, never unload it.
+
 ## Inside the walls
 `measure_signed` tells how deep in the rock something is, and which way to push it out. Floor, which is unmarked, gets its squared distance to the nearest wall. A wall gets minus its squared distance to the nearest floor. No cell gets 0, and the edge of the map is neither wall nor floor.
 
@@ -182,6 +195,7 @@ Checked on every call:
 Only tested:
 - That the time is linear. A cell's cost is compared between short and long grids, and with a fixed yardstick, for each kind of radius and for masks that make the search work hardest. Signed distances are timed on the same masks. Regions, reach and routes are timed on small and large squares of mazes, ties and noise. That ordinary maps take the quick ways is only tested too.
 - What lies between the proofs and your program: the Rust crate, the machine code and the threads. It's the crate that rejects a spacing of 0, as a bad argument. The Rust tests compare the built library with a search of all the cells and with plain sweeps, and its routes with all the ways on small grids. They run several callers at once, and run with and without AVX-512. The machine code for processors that lack AVX2 isn't run by the tests on one that has it.
+- That a host on Linux outlives a plugin that's built [as above](#in-a-plugin), and that this page's programs run as shown.
 - The level-building tool: how it reads maps, lengths and positions, and what it draws.
 
-Each call's claims are at the top of its function, and the lemmas behind them are in proofs/. `stet prove` checks them. The two scripts in test/ run the Rust tests. slow/largest.sh checks the largest square that can be measured, 46,341 cells a side, or 32,768 for signed distances. A route on the first would need over 45 GB in all, so it checks one on a square of 24,001.
+Each call's claims are at the top of its function, and the lemmas behind them are in proofs/. `stet prove` checks them. The scripts in test/ run the Rust tests. slow/largest.sh checks the largest square that can be measured, 46,341 cells a side, or 32,768 for signed distances. A route on the first would need over 45 GB in all, so it checks one on a square of 24,001.

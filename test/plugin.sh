@@ -17,7 +17,17 @@ stet build --lib rust distances.stet -o "$copy/dist/rust"
 cd "$copy/hosts/plugin"
 ulimit -c 0
 rustc --edition 2021 editor.rs
-if [ -f ../../programs/in_a_plugin.rs ]; then cp ../../programs/in_a_plugin.rs build.rs; fi
+
+# The danger is real, so the cases below don't pass by luck. 139 is a segmentation fault.
+cargo build --offline --quiet --target-dir target
+status=0
+./editor target/debug/libplugin.so one-thread || status=$?
+if [ $status != 139 ]; then
+  echo "without README.md's setting the editor should crash, but it exited with $status" >&2
+  exit 1
+fi
+
+cp "$copy/programs/in_a_plugin.rs" build.rs
 cargo build --offline --quiet --target-dir target
 cargo build --offline --quiet --target-dir target --release
 
