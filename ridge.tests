@@ -1,10 +1,17 @@
-import ./distances { measure }
+import ./distances { measure, measure_signed }
 import ./samples { Outline, Sample, drawn }
 
 fn nearest_cells(sample: Sample) -> List<u32> {
   var squared = List.filled(sample.mask.size, u32(0))
   var nearest = List.filled(sample.mask.size, u32(0))
   measure(sample.grid, sample.mask, edit squared, edit nearest)
+  nearest
+}
+
+fn signed_nearest_cells(sample: Sample) -> List<u32> {
+  var signed = List.filled(sample.mask.size, i32(0))
+  var nearest = List.filled(sample.mask.size, u32(0))
+  measure_signed(sample.grid, sample.mask, edit signed, edit nearest)
   nearest
 }
 
@@ -63,6 +70,22 @@ test "a refused call leaves the output as it was" {
   expect trace_ridge(grid, [0, 0], :units(0), edit out[..1]) fails :wrong_size(2, 1)
   expect trace_ridge(grid, [0, 2], :units(0), edit out) fails :no_such_cell(2)
   expect out == [7, 7]
+}
+
+test "the nearest cells of signed distances are refused, whatever the gap" {
+  (row, gap) = (drawn(each("..###..", "#.....#")), Length.units(each(0, 3, u32.max_value())))
+  var out = [u8(7); 7]
+  expect trace_ridge(row.grid, signed_nearest_cells(row), gap, edit out) fails _
+  expect out == [7; 7]
+}
+
+test "the same rows have a ridge from plain measuring" {
+  (rock, hall) = (drawn("..###.."), drawn("#.....#"))
+  expect signed_nearest_cells(rock) == [2, 2, 1, 1, 5, 4, 4]
+  expect nearest_cells(rock) == [2, 2, 2, 3, 4, 4, 4] and traced(rock, :units(0)) == [0; 7]
+  expect signed_nearest_cells(hall) == [1, 0, 0, 0, 6, 6, 5]
+  expect nearest_cells(hall) == [0, 0, 0, 0, 6, 6, 6]
+  expect traced(hall, :units(0)) == [0, 0, 0, 1, 0, 0, 0]
 }
 
 test "a grid with no cells has no ridge" {
