@@ -16,6 +16,8 @@ None.
 10. A cell's signed distance always tells floor from wall: it's above 0 on floor, and below 0 on a wall.
 11. The cell that's named with a signed distance is always of the other kind, and none of that kind is closer.
 12. README.md's programs run as shown, and give the answers that it says.
+13. The ridge always refuses the nearest cells of signed distances, on a grid that has cells, and leaves my output untouched.
+14. The ridge never refuses the nearest cells that measuring wrote for that grid.
 
 ## Other rules that a user would notice
 - Squared distances and nearest cells are both `u32`. That holds a grid whose far corners are under 65,536 units apart.
@@ -24,7 +26,7 @@ None.
 - An output mask holds only 0 and 1, whichever bytes marked the input.
 - A grid with no cells is accepted, and there's nothing to write. It has no regions, but a route on it is refused, since its start is off the grid.
 - A spacing of 0 is rejected by the crate as a bad argument, before the call begins.
-- If a call could be refused for several reasons, it gives the first of these: the grid could overflow, a slice has the wrong size (the first such argument), and nothing is marked, every cell is marked or an index is off the grid (a route's start before its goal).
+- If a call could be refused for several reasons, it gives the first of these: the grid could overflow, a slice has the wrong size (the first such argument), then nothing is marked, every cell is marked or an index is off the grid (a route's start before its goal), and last, no cell names itself as its nearest.
 - A grid that could overflow is refused even if this mask's own distances would fit.
 - The edge of the map is neither wall nor floor, and there are no cells beyond it. So a full mask never shrinks, and a ridge can run off the map.
 - No disk is centered beyond the edge, so closing fills the gap between the edge and a wall that runs along it, if it's no wider than the radius.
@@ -32,7 +34,7 @@ None.
 - One slanted wall has a ridge: a branch runs out from each of its steps, though no other wall is near. A wall that drops a row every 8 cells needs a gap of over 8 to lose them, and that also takes the ridge out of corridors up to 7 cells wide.
 - Two marked cells that touch, even at a corner, are one wall to the ridge, whatever the gap. Being joined through other marked cells doesn't count.
 - Where midway falls exactly between two cells, the ridge takes the upper or left one.
-- `trace_ridge` only checks that its indexes are on the grid. If they aren't what `measure` wrote, its output means nothing.
+- `trace_ridge` only checks that its indexes are on the grid, and that some cell names itself. If they pass, but aren't what `measure` wrote, its output means nothing.
 - A cell's clearance is the squared distance that's given for it, whatever that is. A body fits where that's more than its radius squared.
 - A way is made of steps up, down, left or right, so nothing slips between walls that touch at a corner. Its clearance is the least of its cells', both ends included.
 - Two cells share a region just when the body fits all along some way between them. Regions are numbered from 1 in the order of their first cells, and 0 is where the body doesn't fit.

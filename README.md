@@ -42,7 +42,7 @@ fn main() -> Result<(), Box<dyn std::error::Error>> {
 
 - **Lengths** run between the cells' centers, in the unit of the spacings. `Length::Squared` gives one that isn't whole: `Squared(2)` reaches as far as 1.5 does.
 - **A crack in a thin wall needs a disk with flat sides.** A disk whose radius is a whole number of cells has a one-cell tip, which pokes into a crack from both ends. `Squared(2)` is a 3 by 3 block when the spacings are 1, and seals a crack of one or two cells in any straight wall along a row or a column.
-- **Refusals** leave your outputs untouched. Every call refuses slices of the wrong size. `measure`, `trace_ridge`, `find_regions`, `measure_reach` and `find_route` refuse a grid whose far corners are 65,536 units or more apart, since a squared distance is a `u32`, and `Grid::is_measurable` tells you beforehand. `measure` and `measure_reach` refuse a mask with no mark, and `trace_ridge` and `find_route` an index that's outside the grid. `measure_signed` has [its own limits](#inside-the-walls).
+- **Refusals** leave your outputs untouched. Every call refuses slices of the wrong size. `measure`, `trace_ridge`, `find_regions`, `measure_reach` and `find_route` refuse a grid whose far corners are 65,536 units or more apart, since a squared distance is a `u32`, and `Grid::is_measurable` tells you beforehand. `measure` and `measure_reach` refuse a mask with no mark, and `trace_ridge` and `find_route` an index that's outside the grid. `trace_ridge` also refuses [nearest cells of which none names itself](#inside-the-walls). `measure_signed` has [its own limits](#inside-the-walls).
 
 hosts/rust is a small level-building tool that calls the library. Its commands are `distances`, `signed`, `grow`, `shrink`, `close`, `round`, `ridge`, `regions`, `reach` and `route`:
 
@@ -85,6 +85,7 @@ fn main() -> Result<(), Box<dyn std::error::Error>> {
 
 - **An `i32` holds less than a `u32`.** A grid whose far corners' squared distance is over 2,147,483,647 is refused with `CouldOverflow`, even if `is_measurable` is true of it. So the corners can be about 46,341 units apart, and the largest square has 32,768 cells a side.
 - **A map needs both kinds of cell.** After the grid and the slices' sizes are checked, one with no wall is refused with `NothingMarked`, and one with no floor with `EverythingMarked`. A grid with no cells is accepted.
+- **The ridge needs the nearest cells from `measure`.** There a wall names itself, and here no cell does. So after its other checks, `trace_ridge` refuses a grid that has cells with `NoCellNamesItself` if none names itself. That doesn't catch every wrong input: one cell that names itself is enough, so nearest cells that are stale, edited or from another map can still give a ridge through a wall.
 - **It costs three to four times what `measure` does,** since it measures twice and merges the answers. On 4096 by 4096 maps of rooms, caves and open ground, it took 3.2 ns a cell on four cores and 8 on one, where `measure` took 0.8 and 2.6. It needs 9 bytes a cell of scratch memory more than `measure`. Rock that's far from any floor goes [the slower way](#speed), as floor that's far from any wall does.
 
 The tool's `signed` draws floor as `distances` does, and a wall by its distance from the floor, rounded down: `a` to `i` for 1 to 9, and `#` from 10 up.
@@ -179,7 +180,7 @@ Proved of the library's Stet code, for every grid, mask, radius and set of dista
 - **Signed distances.** Floor is always above 0, and a wall below 0. The cell that's named is of the other kind, none of that kind is closer, and a tie goes to the topmost and then the leftmost. Without its sign, the number is the exact squared distance to that cell.
 - **Shapes.** `grow` marks precisely the cells within the radius of a mark, and `shrink` keeps precisely those with no unmarked cell within it. `mark_within` marks precisely the cells whose given distance is within it.
 - **Closing and rounding off.** `close_cracks` leaves open precisely the cells that a disk of open cells covers, and never removes a wall. `round_off` keeps precisely those that a disk of marked cells covers, and never adds one. A disk is centered on a cell, and may hang over the edge.
-- **The ridge.** Wherever two cells side by side have different walls nearest, `trace_ridge` marks the one that's closer to midway, and it marks nothing else. Each ridge cell is within half a step of the line midway between two such walls, and none is a wall. Two marked cells count as different walls if they don't touch and are more than `min_gap` apart, even if they're parts of one slanted wall. All this needs the nearest cells that `measure` wrote. Given others, such as those from `measure_signed`, it's only proved to write ones and zeros.
+- **The ridge.** Wherever two cells side by side have different walls nearest, `trace_ridge` marks the one that's closer to midway, and it marks nothing else. Each ridge cell is within half a step of the line midway between two such walls, and none is a wall. Two marked cells count as different walls if they don't touch and are more than `min_gap` apart, even if they're parts of one slanted wall. All this needs the nearest cells that `measure` wrote. It never refuses those, and always refuses those from `measure_signed` on a grid that has cells. Given any others that it accepts, it's only proved to write ones and zeros.
 - **Regions.** Precisely the cells where the body fits have a number. Two cells share one if it fits all along some way between them, and otherwise they don't. The numbers run from 1 to the count, in the order of each region's first cell.
 - **Reach.** Where a cell's reach is above 0, some way from a start is that wide. No way from a start is wider than its reach.
 - **Routes.** If some way's clearance is above 0, you get a route, and otherwise `None` and a mask of zeros. A route's mask is precisely the cells of an unbroken way from the start to the goal, with the clearance and the length that are returned. No way is wider, and none that's as wide is shorter. Ties and the choke are as [described above](#where-a-body-can-go). The choke's own clearance is the route's. Regions, reach and routes are all proved against one definition of a way, so they agree.
@@ -198,4 +199,4 @@ Only tested:
 - That a host on Linux outlives a plugin that's built [as above](#in-a-plugin), and that this page's programs run as shown.
 - The level-building tool: how it reads maps, lengths and positions, and what it draws.
 
-Each call's claims are at the top of its function, and the lemmas behind them are in proofs/. `stet prove` checks them. The scripts in test/ run the Rust tests. slow/largest.sh checks the largest square that can be measured, 46,341 cells a side, or 32,768 for signed distances. A route on the first would need over 45 GB in all, so it checks one on a square of 24,001.
+Each call's claims are at the top of its function, those about two calls in a row are in proved.stet, and the lemmas behind them are in proofs/. `stet prove` checks them. The scripts in test/ run the Rust tests. slow/largest.sh checks the largest square that can be measured, 46,341 cells a side, or 32,768 for signed distances. A route on the first would need over 45 GB in all, so it checks one on a square of 24,001.

@@ -42,6 +42,9 @@ pub type Refusal =
   | no_such_cell(u32)
   // The mask has cells, and every one is marked, so a wall has no floor to measure to.
   | everything_marked
+  // The grid has cells, but none names itself as its nearest, as a marked cell does after
+  // `measure`. The nearest cells from `measure_signed` are like that.
+  | no_cell_names_itself
 
 Refusal is Shown {
   fn text(self) -> Text {
@@ -51,6 +54,7 @@ Refusal is Shown {
       :nothing_marked => "the mask has no marked cell to measure to"
       :no_such_cell(index) => "the grid has no cell {index}"
       :everything_marked => "every cell of the mask is marked, so there's no floor to measure to"
+      :no_cell_names_itself => "no cell names itself, so use the nearest cells from plain measuring"
     }
   }
 }

@@ -22,6 +22,11 @@ pub spec data Ridge { grid: Grid, nearest: List<u32>, squared_min_gap: u64 }
     not grid.overflows(),
     nearest.size == grid.width * grid.height
 
+// Whether some cell is its own nearest, as a wall is.
+pub spec fn has_wall(nearest: [u32]) -> Bool {
+  any cell, found in nearest { found == cell }
+}
+
 // Whether no cell is nearer to another cell's wall than to its own. `measure` claims this.
 pub spec fn are_measured(grid: Grid, nearest: [u32]) -> Bool {
   opaque
@@ -101,7 +106,8 @@ pub proof fn runs_midway(goal: Ridge, x: Int, y: Int, other_x: Int, other_y: Int
 }
 
 // Writes 1 to `out` for each cell on the ridge, and 0 for the rest, given the nearest cells that
-// `measure` wrote.
+// `measure` wrote. It refuses them if no cell names itself, which catches those of
+// `measure_signed`, but not every wrong input.
 //
 // The ridge passes between two cells that share a side if their nearest marked cells belong to
 // different walls: they don't touch, even at a corner, and are more than `min_gap` apart. It takes
@@ -110,19 +116,23 @@ pub proof fn runs_midway(goal: Ridge, x: Int, y: Int, other_x: Int, other_y: Int
 // narrow passages too.
 export fn trace_ridge(grid: Grid, nearest: [u32], min_gap: Length, edit out: [u8]) fails Refusal {
   spec cells = grid.width * grid.height
+  spec are_on_grid = nearest.all(cell => cell < cells)
   claim succeeds
     == (not grid.overflows()
       and nearest.size == cells
       and out.size == cells
-      and nearest.all(cell => cell < cells))
+      and are_on_grid
+      and (cells == 0 or has_wall(nearest)))
   claim if fails { out == old out }
   claim if fails reason {
     if grid.overflows() {
       reason is :could_overflow
-    } else if nearest.size == cells and out.size == cells {
+    } else if nearest.size != cells or out.size != cells {
+      is_wrong_size(reason, cells, [nearest.size, out.size])
+    } else if not are_on_grid {
       reason is :no_such_cell(index) and index >= cells and nearest.has(index)
     } else {
-      is_wrong_size(reason, cells, [nearest.size, out.size])
+      reason is :no_cell_names_itself
     }
   }
 
@@ -157,24 +167,32 @@ export fn trace_ridge(grid: Grid, nearest: [u32], min_gap: Length, edit out: [u8
   band_rows = max(cells_per_band.ceil_div(width), min_band_rows)
   var ridge = List.filled(stride * height, u8(0))
   var highests = List.filled(height.ceil_div(band_rows), u32(0))
+  var saw_wall = List.filled(highests.size, false)
   parallel.each_index(highests.size, band => {
     invariant every cell in 0..min(band * band_rows, height) * width {
       any other in 0..band { nearest[cell] <= highests[other] }
     }
 
     invariant every other in 0..band { highests[other] == 0 or nearest.has(highests[other]) }
+    invariant every other in 0..band { not saw_wall[other] or has_wall(nearest) }
+    invariant every cell in 0..min(band * band_rows, height) * width {
+      nearest[cell] != cell or any other in 0..band { saw_wall[other] }
+    }
+
     invariant goal.has_rows(ridge, 0, min(band * band_rows, height))
 
     proof band_is_stored(stride, height, band_rows, band)
     spec before = ridge
     edit rows = ridge.chunk_up_to(band, band_rows * stride)
     top = band * band_rows
-    highests[band] = judge.trace_band(nearest, top, min(top + band_rows, height), edit rows)
-    proof adds_band(goal, before, ridge, top, min(top + band_rows, height))
+    bottom = min(top + band_rows, height)
+    (highests[band], saw_wall[band]) = judge.trace_band(nearest, top, bottom, edit rows)
+    proof adds_band(goal, before, ridge, top, bottom)
   })
 
   highest = highests.max() else panic("a grid with cells has a band")
   if highest >= nearest.size { fail :no_such_cell(highest) }
+  if not saw_wall.has(true) { fail :no_cell_names_itself }
 
   out.parallel_chunks(band_rows * width, (start, edit chunk) => {
     invariant every cell in 0..min(start, out.size) { out[cell] <= 1 }
@@ -207,6 +225,20 @@ const prefetch_cells = 1024
 const block = 16
 
 fn bytes_per_row(width: Size) -> Size { width.ceil_div(64) * 8 }
+
+// Whether some cell from `from` up to `to` names itself.
+simd fn finds_wall(nearest: [u32], from: Size, to: Size) -> Bool {
+  require from < to <= nearest.size <= 1 << 32
+  claim result == any cell in from..to { nearest[cell] == cell }
+  claim never panics
+
+  simd512.enable()
+  for cell in from..to {
+    if nearest[cell] == u32(cell) { return true }
+  }
+
+  false
+}
 
 // A row's last word runs on into the next row, which is then written over it.
 simd fn store_rows(
@@ -390,23 +422,45 @@ fn Judge.new(grid: Grid, squared_min_gap: u32, goal: ProofOnly<Ridge>) -> Judge 
 }
 
 // Writes the bits of the rows from `top` up to `bottom`, and returns the highest index that it
-// read.
-fn Judge.trace_band(self, nearest: [u32], top: Size, bottom: Size, edit ridge: [u8]) -> u32 {
+// read, and whether it came across a cell that names itself.
+fn Judge.trace_band(
+  self,
+  nearest: [u32],
+  top: Size,
+  bottom: Size,
+  edit ridge: [u8],
+) -> (u32, Bool) {
   require nearest.size == @grid.width * @grid.height, top < bottom <= @grid.height
   proved require nearest == @goal.nearest
     and ridge.size == (bottom - top) * bytes_per_row(@grid.width)
   claim @goal.has_rows(ridge, top, bottom - top)
   claim never panics
-  claim every cell in top * @grid.width..bottom * @grid.width { nearest[cell] <= result }
-  claim result == 0 or nearest.has(result)
+  claim every cell in top * @grid.width..bottom * @grid.width { nearest[cell] <= result.0 }
+  claim result.0 == 0 or nearest.has(result.0)
+  claim if result.1 {
+    has_wall(nearest)
+  } else {
+    every cell in top * @grid.width..bottom * @grid.width { nearest[cell] != cell }
+  }
 
   width = Size(@grid.width)
   stride = bytes_per_row(width)
   splitter = Splitter.new(@grid.width)
   var above = Line.new(width), line = Line.new(width)
   var highest: u32 = 0
+  prove nearest.size <= 1 << 32 by { sides_are_short(@grid) }
+
+  // A measured cell always names a wall, so only other input has to be searched for one.
+  first = nearest[top * width]
+  var saw_wall = first < nearest.size and nearest[first] == first
   for y in max(top - 1, 0)..bottom + 1 {
     invariant every cell in top * width..min(y, bottom) * width { nearest[cell] <= highest }
+    invariant if saw_wall {
+      has_wall(nearest)
+    } else {
+      every cell in top * width..min(y, bottom) * width { nearest[cell] != cell }
+    }
+
     invariant above.has_size(width)
       and line.has_size(width)
       and @goal.has_rows(ridge, top, y - 1 - top)
@@ -415,6 +469,7 @@ fn Judge.trace_band(self, nearest: [u32], top: Size, bottom: Size, edit ridge: [
 
     if y < @grid.height {
       highest = max(highest, line.load(splitter, nearest[y * width..]))
+      saw_wall = saw_wall or finds_wall(nearest, y * width, y * width + width)
       proof loads_line(@goal, splitter, line, y)
       @judge_row(u32(y), has_above: y >= max(top, 1), edit above, edit line)
     }
@@ -428,7 +483,7 @@ fn Judge.trace_band(self, nearest: [u32], top: Size, bottom: Size, edit ridge: [
     swap(edit above, edit line)
   }
 
-  highest
+  (highest, saw_wall)
 }
 
 // The walls of the cells on one side of a row of pairs.

@@ -75,7 +75,7 @@ test "a refused call leaves the output as it was" {
 test "the nearest cells of signed distances are refused, whatever the gap" {
   (row, gap) = (drawn(each("..###..", "#.....#")), Length.units(each(0, 3, u32.max_value())))
   var out = [u8(7); 7]
-  expect trace_ridge(row.grid, signed_nearest_cells(row), gap, edit out) fails _
+  expect trace_ridge(row.grid, signed_nearest_cells(row), gap, edit out) fails :no_cell_names_itself
   expect out == [7; 7]
 }
 
@@ -88,19 +88,37 @@ test "the same rows have a ridge from plain measuring" {
   expect traced(hall, :units(0)) == [0, 0, 0, 1, 0, 0, 0]
 }
 
+test "that no cell names itself is the last reason, and any one that does is enough" {
+  var out = [u8(7); 3]
+  (grid, gap) = (Grid { width: 3, height: 1 }, Length.units(0))
+  too_wide = Grid { ..grid, spacing_x: 65_536 }
+  expect trace_ridge(grid, [1, 0, 0], gap, edit out) fails :no_cell_names_itself
+  expect trace_ridge(too_wide, [1, 0, 0], gap, edit out) fails :could_overflow
+  expect trace_ridge(grid, [1, 0, 0], gap, edit out[..2]) fails :wrong_size(3, 2)
+  expect trace_ridge(grid, [1, 0, 7], gap, edit out) fails :no_such_cell(7)
+  expect trace_ridge(grid, [7, 0, 0], gap, edit out) fails :no_such_cell(7)
+  expect out == [7; 3]
+
+  trace_ridge(grid, [1, 0, 2], gap, edit out)
+  expect out == [0, 1, 0]
+  expect traced(drawn("#"), gap) == [0]
+}
+
 test "a grid with no cells has no ridge" {
-  expect traced(Sample { grid: Grid { width: 0, height: 3 }, mask: [] }, :units(0)) == []
+  grid = Grid { width: 0, height: each(3, 5) }
+  expect traced(Sample { grid, mask: [] }, :units(0)) == []
 }
 
 test "nearest cells that weren't measured cause no panic" (cells: [u8; 12], gap: u8) {
   var out = [u8(7); 12]
-  trace_ridge(
-    Grid { width: 4, height: 3 },
-    cells.map(cell => u32(cell % 12)),
-    :squared(gap),
-    edit out,
-  )
-  expect out.all(mark => mark <= 1)
+  (grid, nearest) = (Grid { width: 4, height: 3 }, cells.map(cell => u32(cell % 12)))
+  if List.filled_by(12, cell => nearest[cell] == cell).has(true) {
+    trace_ridge(grid, nearest, :squared(gap), edit out)
+    expect out.all(mark => mark <= 1)
+  } else {
+    expect trace_ridge(grid, nearest, :squared(gap), edit out) fails :no_cell_names_itself
+    expect out == [7; 12]
+  }
 }
 
 fn splits(width: u32, x: u32, y: u32) -> Bool {

@@ -113,6 +113,33 @@ fn a_bad_index_anywhere_in_a_large_grid_is_refused_untouched() {
     }
 }
 
+#[test]
+fn the_signed_nearest_cells_of_a_games_maps_are_refused_untouched() {
+    let (grid, mut rng) = (Grid::with_defaults(1031, 400), Rng(12));
+    for terrain in Terrain::ALL {
+        let (_, nearest) = measured_signed(&grid, &terrain.generate(&mut rng, &grid));
+        let mut out = vec![7; cells(&grid)];
+        let error = trace_ridge(&grid, &nearest, &Length::Units(3), &mut out).unwrap_err();
+        assert!(matches!(error, Error::Failed(Refusal::NoCellNamesItself)));
+        let advice = "no cell names itself, so use the nearest cells from plain measuring";
+        assert_eq!(error.to_string(), advice);
+        assert!(out.iter().all(|&mark| mark == 7));
+    }
+}
+
+/// No other cell names it, so it can only be found where it is.
+#[test]
+fn one_cell_that_names_itself_is_enough_anywhere_in_a_large_grid() {
+    let grid = Grid::with_defaults(1001, 700);
+    let row_ends = (1..=50).flat_map(|row| [row * 1001 - 1, row * 1001]);
+    for cell in (2..cells(&grid)).step_by(9973).chain(row_ends).chain([cells(&grid) - 1]) {
+        let (mut nearest, mut out) = (vec![0; cells(&grid)], vec![7; cells(&grid)]);
+        (nearest[0], nearest[cell]) = (1, cell as u32);
+        trace_ridge(&grid, &nearest, &Length::Units(3), &mut out).unwrap();
+        assert!(out.iter().all(|&mark| mark <= 1));
+    }
+}
+
 /// In 16 bits, the two ends of the longest sides are next to each other.
 #[test]
 fn the_ridge_between_the_ends_of_the_longest_sides() {
