@@ -1,10 +1,12 @@
 #!/bin/sh
-# Runs each Rust program of README.md just as it's shown there. It runs in the package's folder.
+# Runs each Rust program of README.md just as it's shown there, and then tries its functions on
+# other maps. It runs in the package's folder.
 set -eu
 
 copy=$(mktemp -d)
 trap 'rm -rf "$copy"' EXIT
-mkdir "$copy/hosts"
+mkdir -p "$copy/hosts/rust/tests"
+cp -R hosts/rust/tests/common "$copy/hosts/rust/tests/"
 cp -R hosts/readme "$copy/hosts/"
 package=$copy/hosts/readme
 mkdir -p "$package/src/bin"
@@ -16,3 +18,5 @@ cd "$package"
 for program in src/bin/*.rs; do
   cargo run --offline --quiet --release --bin "$(basename "$program" .rs)"
 done
+
+cargo test --offline --quiet --release

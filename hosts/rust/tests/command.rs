@@ -66,6 +66,7 @@ fn the_tool_shows_where_a_body_can_go() {
     assert!(run("regions 1.99").ends_with("#\nregions 1\n"));
     assert!(run("route 9 3 3 2").ends_with("#\nclearance 4 length 13 choke 6 6\n"));
     assert!(run("route 1 8 3 8").ends_with("#\nclearance 1 length 2 choke 1 8\n"));
+    assert!(run("route 1 3 9 3").ends_with("#\nclearance 1 length 10 choke 1 3\n"));
 
     let map = std::fs::read_to_string(TWO_ROOMS).unwrap();
     assert_eq!(run("regions 3"), format!("{map}regions 0\n"));

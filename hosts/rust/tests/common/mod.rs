@@ -24,6 +24,13 @@ pub fn cells(grid: &Grid) -> usize {
     grid.width as usize * grid.height as usize
 }
 
+/// Reads a picture in which # is a wall.
+pub fn drawn(picture: &str) -> (Grid, Vec<u8>) {
+    let walls: Vec<u8> = picture.lines().flat_map(str::bytes).map(|c| (c == b'#').into()).collect();
+    let height = picture.lines().count();
+    (Grid::with_defaults((walls.len() / height) as u32, height as u32), walls)
+}
+
 pub fn squared_distance(grid: &Grid, from: usize, to: usize) -> u128 {
     let width = grid.width as usize;
     let across = (from % width).abs_diff(to % width) as u128 * u128::from(grid.spacing_x);
