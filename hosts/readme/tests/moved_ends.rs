@@ -18,3 +18,40 @@ fn moved_ends_show_the_doorway_that_stops_the_monster() {
     let found = route(&grid, &squared, start, goal).0.unwrap();
     assert_eq!((found.clearance, found.length, found.choke), (4, 12, 6 * 13 + 6));
 }
+
+#[test]
+fn an_end_may_move_beyond_a_wall() {
+    let (grid, walls) = drawn("#..#.....#");
+    assert_eq!(nearest_fit(&grid, &measured(&grid, &walls).0, &Length::Units(2)).unwrap()[2], 6);
+}
+
+#[test]
+fn an_end_moves_to_the_nearest_fit_and_is_never_what_stops_the_body() {
+    let (mut rng, mut stopped, mut too_large) = (Rng(21), 0, 0);
+    for _ in 0..1000 {
+        let grid = random_grid(&mut rng);
+        let (squared, _) = measured(&grid, &random_mask(&mut rng, &grid));
+        let mut any_cell = || rng.below(grid.width * grid.height) as usize;
+        let squared_radius = squared[any_cell()];
+        let fits: Vec<_> = (0..cells(&grid)).filter(|&it| squared[it] > squared_radius).collect();
+        let fit = nearest_fit(&grid, &squared, &Length::Squared(squared_radius.into()));
+        if fits.is_empty() {
+            assert_eq!(fit.unwrap_err().to_string(), "the mask has no marked cell to measure to");
+            too_large += 1;
+            continue;
+        }
+
+        let (fit, ends) = (fit.unwrap(), [any_cell(), any_cell()]);
+        let moved = ends.map(|end| fit[end] as usize);
+        assert_eq!(moved, ends.map(|end| search(&grid, &fits, end).unwrap().1), "{grid:?}");
+
+        let (_, numbers) = regions(&grid, &squared, squared_radius.into());
+        let Some(found) = route(&grid, &squared, moved[0], moved[1]).0 else { continue };
+        assert_eq!(found.clearance > squared_radius, numbers[moved[0]] == numbers[moved[1]]);
+        if found.clearance <= squared_radius {
+            assert!(!fits.contains(&(found.choke as usize)), "{grid:?}");
+            stopped += 1;
+        }
+    }
+    assert!(stopped > 20 && too_large > 20, "too few maps of some kind");
+}
