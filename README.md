@@ -129,6 +129,7 @@ fn main() -> Result<(), Box<dyn std::error::Error>> {
 - **Any distances are accepted,** so zeroing a doorway's cells locks it.
 - **Of equally wide ways,** a route is the shortest in units. If several remain, each step from the start goes to the topmost, and then leftmost, cell that continues one of them.
 - **The choke** is the route's cell just after the last one that a wider way from the start reaches, or the start if there's none.
+- **Both ends count** toward a route's clearance, so [one beside a wall](#an-end-beside-a-wall) hides the doorway.
 - **No route** is an answer and not a refusal: if the widest way's clearance is 0, you get `None` and a mask of zeros.
 
 The tool draws all three. Its positions count from 0 at the top left, and `X` is the choke:
@@ -156,6 +157,46 @@ These calls take linear time even in a maze, but run on your own thread, and cos
 | `find_regions` | 12 | 11 | 12 | 10 | About 1, and up to 4 |
 | `measure_reach` | 22 | 35 | 75 | 150 | 1 to 4 from one start, and about 16 if every cell is one |
 | `find_route` | 50 | 50 | 90 | 180 | About 17 |
+
+### An end beside a wall
+**A route is no wider than its ends,** and it isn't told the body's size. From a cell beside a wall, every way ties and the shortest wins. So on the two rooms, `route 1 3 9 3` takes the narrowest doorway, and its choke is the start. That's common, above all in caves. To find the doorway that stops a body, first move each end to the nearest cell where it fits:
+
+```rust
+use std::error::Error;
+use stet_distances::{find_route, mark_within, measure, Grid, Length};
+
+/// For each cell, the nearest one where the body fits.
+fn nearest_fit(grid: &Grid, squared: &[u32], radius: &Length) -> Result<Vec<u32>, Box<dyn Error>> {
+    let mut too_tight = vec![0; squared.len()];
+    mark_within(squared, radius, &mut too_tight)?;
+    let fits: Vec<u8> = too_tight.iter().map(|mark| 1 - mark).collect();
+    let (mut moved_by, mut fit) = (vec![0; squared.len()], vec![0; squared.len()]);
+    measure(grid, &fits, &mut moved_by, &mut fit)?; // `NothingMarked` if it fits nowhere.
+    Ok(fit)
+}
+
+fn main() -> Result<(), Box<dyn Error>> {
+    let map = std::fs::read("maps/two_rooms.txt")?;
+    let walls: Vec<u8> = map.iter().filter(|&&c| c != b'\n').map(|&c| (c == b'#').into()).collect();
+    let grid = Grid::with_defaults(13, 10);
+    let (mut squared, mut nearest) = ([0; 130], [0; 130]);
+    measure(&grid, &walls, &mut squared, &mut nearest)?;
+
+    // For a radius of 2, the ends (1, 3) and (11, 3) move to (3, 3) and (9, 3).
+    let fit = nearest_fit(&grid, &squared, &Length::Units(2))?;
+    let (start, goal) = (fit[3 * 13 + 1], fit[3 * 13 + 11]);
+    assert_eq!((start, goal), (3 * 13 + 3, 3 * 13 + 9));
+
+    let mut way = [0; 130];
+    let route = find_route(&grid, &squared, start, goal, &mut way)?.ok_or("sealed")?;
+    assert_eq!((route.clearance, route.length, route.choke), (4, 12, 6 * 13 + 6));
+    Ok(())
+}
+```
+
+If that route's clearance is more than the radius squared, the body gets through. Otherwise its choke is a cell where the body doesn't fit.
+
+**The nearest cell where the body fits may be beyond a wall,** since it's nearest in a straight line. On `#..#.....#` with a radius of 2, an end in the closet moves to the middle of the next room, and the route then says nothing about getting out of the closet.
 
 ## Speed
 The other calls are much quicker. A long one shares its work among one thread for each core, and its answers don't depend on how many there are. To keep it on your own thread, make it inside `stet::Limits::new().loop_threads(1).run(…)`.

@@ -40,6 +40,8 @@ spec fn is_drawn(way: [Int], mask: [u8]) -> Bool {
 //
 // Of equally wide ways, it takes the shortest. If several remain, each step from the start goes to
 // the topmost, and then the leftmost, cell that continues one of them.
+//
+// No way is wider than its ends. To find what stops a body, first move each end to where it fits.
 export fn find_route(grid: Grid, squared: [u32], start: u32, goal: u32, edit out: [u8]) -> Route?
     fails Refusal {
   spec cells = grid.width * grid.height
