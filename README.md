@@ -96,9 +96,22 @@ The tool's `signed` draws floor as `distances` does, and a wall by its distance 
 A cell's **clearance** is its squared distance, and a body fits where that's more than its radius squared. It moves by steps up, down, left and right. A way's clearance is the least of its cells', and the widest way has the greatest. Measure once, and then ask:
 
 ```rust
+use std::error::Error;
 use stet_distances::{find_regions, find_route, mark_within, measure, measure_reach, Grid, Length};
 
-fn main() -> Result<(), Box<dyn std::error::Error>> {
+/// Marks the floor that a body with this reach can't touch.
+fn safe_floor(
+    _grid: &Grid,
+    walls: &[u8],
+    reach: &[u32],
+    radius: &Length,
+) -> Result<Vec<u8>, Box<dyn Error>> {
+    let mut safe = vec![0; walls.len()];
+    mark_within(reach, radius, &mut safe)?;
+    Ok(safe)
+}
+
+fn main() -> Result<(), Box<dyn Error>> {
     let map = std::fs::read("maps/two_rooms.txt")?;
     let walls: Vec<u8> = map.iter().filter(|&&c| c != b'\n').map(|&c| (c == b'#').into()).collect();
     let grid = Grid::with_defaults(13, 10);
@@ -112,10 +125,10 @@ fn main() -> Result<(), Box<dyn std::error::Error>> {
     assert_eq!((regions[lair], regions[vault]), (1, 2));
 
     // One reach serves monsters of every size.
-    let (mut starts, mut reach, mut safe) = ([0; 130], [0; 130], [0; 130]);
+    let (mut starts, mut reach) = ([0; 130], [0; 130]);
     starts[lair] = 1;
     measure_reach(&grid, &squared, &starts, &mut reach)?;
-    mark_within(&reach, &monster, &mut safe)?;
+    let safe = safe_floor(&grid, &walls, &reach, &monster)?;
     assert_eq!((reach[vault], safe[vault]), (4, 1));
 
     // Which doorway stops it? The one at (6, 6).

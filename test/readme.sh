@@ -19,4 +19,4 @@ for program in src/bin/*.rs; do
   cargo run --offline --quiet --release --bin "$(basename "$program" .rs)"
 done
 
-cargo test --offline --quiet --release
+cargo test --offline --quiet --release --test '*'
