@@ -31,3 +31,40 @@ fn the_cells_under_the_monster_are_not_safe() {
     assert_eq!([(2, 3), (6, 6), (1, 1), (9, 3)].map(|(x, y)| safe[y * 13 + x]), [0, 0, 1, 1]);
     assert!(safe.into_iter().eq(TOUCHED.concat().bytes().map(|cell| u8::from(cell == b'.'))));
 }
+
+/// The cells that a body's center can walk to, a step at a time.
+fn walked(grid: &Grid, squared: &[u32], squared_radius: u32, start: usize) -> Vec<usize> {
+    let width = grid.width as usize;
+    let (mut seen, mut pending) = (vec![0; squared.len()], vec![start]);
+    while let Some(cell) = pending.pop() {
+        if cell < seen.len() && seen[cell] == 0 && squared[cell] > squared_radius {
+            seen[cell] = 1;
+            pending.push(cell + width);
+            pending.extend(cell.checked_sub(width));
+            pending.extend((cell % width > 0).then(|| cell - 1));
+            pending.extend((cell % width < width - 1).then_some(cell + 1));
+        }
+    }
+    marked_cells(&seen)
+}
+
+#[test]
+fn the_safe_cells_are_just_the_floor_that_the_body_never_covers() {
+    let mut rng = Rng(22);
+    for _ in 0..300 {
+        let grid = random_grid(&mut rng);
+        let walls = random_mask(&mut rng, &grid);
+        let (squared, _) = measured(&grid, &walls);
+        let [lair, other] = [(); 2].map(|_| rng.below(grid.width * grid.height) as usize);
+        let squared_radius = squared[other] / (1 + rng.below(4));
+
+        let centers = walked(&grid, &squared, squared_radius, lair);
+        let is_covered = |cell| {
+            centers.iter().any(|&it| squared_distance(&grid, it, cell) <= squared_radius.into())
+        };
+        let expected = (0..walls.len()).map(|cell| u8::from(walls[cell] == 0 && !is_covered(cell)));
+        let radius = Length::Squared(squared_radius.into());
+        let safe = safe_floor(&grid, &walls, &reach(&grid, &squared, &[lair]), &radius).unwrap();
+        assert!(safe.into_iter().eq(expected), "{grid:?}");
+    }
+}
