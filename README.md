@@ -93,22 +93,25 @@ The tool's `signed` draws floor as `distances` does, and a wall by its distance 
     cargo run --release maps/cellar.txt signed
 
 ## Where a body can go
-A cell's **clearance** is its squared distance, and a body fits where that's more than its radius squared. It moves by steps up, down, left and right. A way's clearance is the least of its cells', and the widest way has the greatest. Measure once, and then ask:
+A cell's **clearance** is its squared distance, and a body fits where that's more than its radius squared. It moves by steps up, down, left and right. A way's clearance is the least of its cells', and the widest way has the greatest. Measure once, and then ask. The programs here read their map from hosts/rust, so run them there:
 
 ```rust
 use std::error::Error;
-use stet_distances::{find_regions, find_route, mark_within, measure, measure_reach, Grid, Length};
+use stet_distances::{find_regions, find_route, grow, mark_within, measure, measure_reach};
+use stet_distances::{Grid, Length};
 
 /// Marks the floor that a body with this reach can't touch.
 fn safe_floor(
-    _grid: &Grid,
+    grid: &Grid,
     walls: &[u8],
     reach: &[u32],
     radius: &Length,
 ) -> Result<Vec<u8>, Box<dyn Error>> {
-    let mut safe = vec![0; walls.len()];
-    mark_within(reach, radius, &mut safe)?;
-    Ok(safe)
+    let (mut out_of_reach, mut touched) = (vec![0; walls.len()], vec![0; walls.len()]);
+    mark_within(reach, radius, &mut out_of_reach)?; // Where its center can't get.
+    let centers: Vec<u8> = out_of_reach.iter().map(|mark| 1 - mark).collect();
+    grow(grid, &centers, radius, &mut touched)?; // Its body covers more.
+    Ok(walls.iter().zip(touched).map(|(&wall, touch)| u8::from(wall == 0 && touch == 0)).collect())
 }
 
 fn main() -> Result<(), Box<dyn Error>> {
@@ -130,6 +133,8 @@ fn main() -> Result<(), Box<dyn Error>> {
     measure_reach(&grid, &squared, &starts, &mut reach)?;
     let safe = safe_floor(&grid, &walls, &reach, &monster)?;
     assert_eq!((reach[vault], safe[vault]), (4, 1));
+    assert_eq!((safe[3 * 13 + 2], safe[6 * 13 + 6]), (0, 0)); // It can touch (2, 3) and (6, 6).
+    assert_eq!(safe[13 + 1], 1); // It can't get into the corner at (1, 1).
 
     // Which doorway stops it? The one at (6, 6).
     let mut way = [0; 130];
@@ -139,6 +144,7 @@ fn main() -> Result<(), Box<dyn Error>> {
 }
 ```
 
+- **A reach is about a body's center.** The body can touch every cell within its radius of one that its center can reach, and only the rest of the floor is safe. From a start where it doesn't fit, it reaches nothing and all the floor looks safe, so [move such a start](#an-end-beside-a-wall) first.
 - **Any distances are accepted,** so zeroing a doorway's cells locks it.
 - **Of equally wide ways,** a route is the shortest in units. If several remain, each step from the start goes to the topmost, and then leftmost, cell that continues one of them.
 - **The choke** is the route's cell just after the last one that a wider way from the start reaches, or the start if there's none.
@@ -250,7 +256,7 @@ Checked on every call:
 Only tested:
 - That the time is linear. A cell's cost is compared between short and long grids, and with a fixed yardstick, for each kind of radius and for masks that make the search work hardest. Signed distances are timed on the same masks. Regions, reach and routes are timed on small and large squares of mazes, ties and noise. That ordinary maps take the quick ways is only tested too.
 - What lies between the proofs and your program: the Rust crate, the machine code and the threads. It's the crate that rejects a spacing of 0, as a bad argument. The Rust tests compare the built library with a search of all the cells and with plain sweeps, and its routes with all the ways on small grids. They run several callers at once, and run with and without AVX-512. The machine code for processors that lack AVX2 isn't run by the tests on one that has it.
-- That a host on Linux outlives a plugin that's built [as above](#in-a-plugin), and that this page's programs run as shown.
+- That a host on Linux outlives a plugin that's built [as above](#in-a-plugin), and that this page's programs run as shown. Their `safe_floor` and `nearest_fit` are also compared with plain searches.
 - The level-building tool: how it reads maps, lengths and positions, and what it draws.
 
 Each call's claims are at the top of its function, those about two calls in a row are in proved.stet, and the lemmas behind them are in proofs/. `stet prove` checks them. The scripts in test/ run the Rust tests. slow/largest.sh checks the largest square that can be measured, 46,341 cells a side, or 32,768 for signed distances. A route on the first would need over 45 GB in all, so it checks one on a square of 24,001.

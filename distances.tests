@@ -199,7 +199,7 @@ test "distances can only be marked on a mask of their own size" {
   expect out == [7, 7]
 }
 
-test "marking a reach shows where a body can't get" {
+test "marking a reach shows where a body's center can't get" {
   var reached = [u32(7); 9], out = [u8(7); 9]
   squared: [u32] = [9, 4, 16, 2, 25, 7, 0, 8, 3]
   starts: [u8] = [1, 0, 0, 0, 0, 200, 1, 0, 0]

@@ -18,7 +18,8 @@ pub spec fn is_reach(floor: Floor, starts: [u8], reach: [u32]) -> Bool {
 
 // Writes to `out`, for each cell, the clearance of the widest way to it from any cell that `starts`
 // marks. A way's clearance is the least of its cells' squared distances, both ends included, so
-// walls and sealed floor get 0. `mark_within` on the output shows where a body can't get.
+// walls and sealed floor get 0. `mark_within` on the output shows where a body's center can't
+// get. The body itself also covers the cells within its radius of the others, which `grow` marks.
 export fn measure_reach(grid: Grid, squared: [u32], starts: [u8], edit out: [u32]) fails Refusal {
   spec cells = grid.width * grid.height
   spec has_sizes = squared.size == cells and starts.size == cells and out.size == cells
