@@ -1,7 +1,7 @@
 # Notes
 
 ## Open questions about the spec
-None.
+- Should `close 1` on the two rooms fill (5, 1), (7, 1), (5, 8) and (7, 8)? A ticket's case says so, but it also says that no answer changes. They're beside doorways, so a disk of open cells covers each, such as the one on (5, 2). Closing keeps its rule, and fills only (1, 1), (11, 1), (1, 8) and (11, 8).
 
 ## Rules that must always hold
 1. Every squared distance is exact: it's the distance to the cell that's named as nearest, and no marked cell is closer. For a signed distance, rule 11 says which cells count.

@@ -8,6 +8,7 @@ trap 'rm -rf "$copy"' EXIT
 mkdir -p "$copy/hosts/rust/tests"
 cp -R hosts/rust/tests/common "$copy/hosts/rust/tests/"
 cp -R hosts/readme "$copy/hosts/"
+cp README.md "$copy/"
 package=$copy/hosts/readme
 mkdir -p "$package/src/bin"
 cp -R hosts/rust/maps "$package/"

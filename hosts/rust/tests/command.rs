@@ -74,6 +74,32 @@ fn the_tool_shows_where_a_body_can_go() {
     assert_eq!(run("reach 12 9"), map);
 }
 
+#[test]
+fn rounding_off_removes_thin_walls() {
+    assert_eq!(levels(&[TWO_ROOMS, "round", "1.5"]).unwrap(), ".............\n".repeat(10));
+
+    // Only the cellar's thick inner walls are left, and one of those reaches the edge at each end.
+    let cellar = levels(&[CELLAR, "round", "1.5"]).unwrap();
+    let rows: Vec<_> = cellar.lines().collect();
+    assert!(rows.iter().all(|row| row.starts_with('.') && row.ends_with('.')));
+    assert_eq!([rows[0], rows[12]], ["..............###...................."; 2]);
+}
+
+#[test]
+fn closing_rounds_a_rooms_inner_corners() {
+    let map = std::fs::read_to_string(TWO_ROOMS).unwrap();
+    let mut rows: Vec<_> = map.split_inclusive('\n').collect();
+
+    // The corners beside a doorway stay open, since the disk fits below or above them.
+    (rows[1], rows[8]) = ("##....#....##\n", "##....#....##\n");
+    assert_eq!(levels(&[TWO_ROOMS, "close", "1"]).unwrap(), rows.concat());
+
+    // The disk of 1.5 is a square, so it fits in a corner.
+    let room = "#####\n#...#\n#...#\n#...#\n#####\n";
+    assert_eq!(on_map("room", room, "close 1").unwrap(), "#####\n##.##\n#...#\n##.##\n#####\n");
+    assert_eq!(on_map("room", room, "close 1.5").unwrap(), room);
+}
+
 /// Runs a command on a map, which it saves under this name.
 fn on_map(name: &str, map: &str, command: &str) -> Result<String, String> {
     let path = std::path::Path::new(env!("CARGO_TARGET_TMPDIR")).join(name);
