@@ -67,6 +67,35 @@ test "rounding off takes a block's corners, and a speck" {
     """
 }
 
+// A wall of whole rows, or of whole columns if it's upright, on a map that's 20 cells across it.
+fn straight_wall(is_upright: Bool, spacing: u32, from: Int, thickness: Int) -> Sample {
+  grid = if is_upright {
+    Grid { width: 20, height: 3, spacing_x: spacing, spacing_y: 2 }
+  } else {
+    Grid { width: 3, height: 20, spacing_x: 2, spacing_y: spacing }
+  }
+
+  mask = List.filled_by(60, cell => {
+    across = if is_upright { cell % 20 } else { cell / 3 }
+    u8(Int(from <= across < from + thickness))
+  })
+
+  Sample { grid, mask }
+}
+
+test "rounding off keeps all of a straight wall that's thick enough, and none of a thinner one" {
+  (is_upright, spacing, from) = (each(false, true), u32(each(1, 2, 3)), each(0, 1, 4))
+  for squared_radius in 0..26 {
+    cells = squared_radius.isqrt() / spacing
+    least = if from == 0 { cells + 1 } else { 2 * cells + 1 }
+    for thickness in 1..=12 {
+      wall = straight_wall(is_upright, spacing, from, thickness)
+      expect applied(:round_off, wall, :squared(u64(squared_radius)))
+        == if thickness >= least { wall.mask } else { List.filled(60, u8(0)) }
+    }
+  }
+}
+
 test "closing or rounding off a second time changes nothing" {
   operation = each(Operation.close_cracks, Operation.round_off)
   for seed in 0..30 {
