@@ -33,8 +33,8 @@ fn main() -> Result<(), Box<dyn std::error::Error>> {
 | `mark_within` | The cells whose measured distance is at most a radius, so that one measurement serves many radii. |
 | `grow` | The same cells, straight from the mask. |
 | `shrink` | The cells that are more than a radius from every unmarked cell. |
-| `close_cracks` | The shape grown and then shrunk, which fills the gaps that a disk can't get into. |
-| `round_off` | The shape shrunk and then grown, which removes corners and specks. |
+| `close_cracks` | The shape grown and then shrunk, which fills the gaps that a disk can't get into. That rounds a room's inner corners too, and removes no wall. |
+| `round_off` | The shape shrunk and then grown, which removes corners, specks and [any wall that's too thin for the disk](#rounding-off-thin-walls). |
 | `trace_ridge` | The cells midway between walls, from the measured nearest cells. A larger `min_gap` prunes its branches, such as those at the steps of a slanted wall, and cuts it in passages that are no wider. |
 | `find_regions` | A number for each region that a body of some radius can move about in, and 0 where it doesn't fit. It returns how many there are. |
 | `measure_reach` | For each cell, the clearance of the widest way to it from any of the starts. |
@@ -53,6 +53,20 @@ hosts/rust is a small level-building tool that calls the library. Its commands a
     cargo run --release --example timing
     cargo run --release --example rebuild
     cargo run --release --example bodies
+
+## Rounding off thin walls
+**`round_off` removes any wall that's too thin for the disk, which can open up a level.** `round 1.5` leaves no wall at all in the two rooms, and takes the cellar's whole outer wall.
+
+Divide the radius by the spacing across a wall, round down, and call that n. A straight wall along a row or a column must be 2n + 1 cells thick, or all of it goes. One that lies along the map's edge needs only n + 1, since the disk may hang over. A wall that's thick enough can still lose its corners. With spacings of 1, the least thicknesses are:
+
+| Radius | With floor on both sides | Along the edge |
+|-|-|-|
+| 1 | 3 | 2 |
+| 1.5 | 3 | 2 |
+| 2 | 5 | 3 |
+| 3 | 7 | 4 |
+
+To round a room's inner corners, use `close_cracks`, which removes no wall. `close 1` fills (1, 1), (11, 1), (1, 8) and (11, 8) in the two rooms. It leaves a corner that the disk can get into, such as (5, 1) beside the doorway, or any square corner if the radius is 1.5, whose disk is a square. It also fills a doorway that the disk can't get into.
 
 ## In a plugin
 **Unloading a plugin that has this crate in it crashes the host,** as an editor's hot reload would. The crate's helper threads outlive a call, and a thread that has called it runs its code again as it ends. So the host dies of a segmentation fault some time after `dlclose`, even if each call was kept to one thread.
@@ -256,6 +270,7 @@ Checked on every call:
 Only tested:
 - That the time is linear. A cell's cost is compared between short and long grids, and with a fixed yardstick, for each kind of radius and for masks that make the search work hardest. Signed distances are timed on the same masks. Regions, reach and routes are timed on small and large squares of mazes, ties and noise. That ordinary maps take the quick ways is only tested too.
 - What lies between the proofs and your program: the Rust crate, the machine code and the threads. It's the crate that rejects a spacing of 0, as a bad argument. The Rust tests compare the built library with a search of all the cells and with plain sweeps, and its routes with all the ways on small grids. They run several callers at once, and run with and without AVX-512. The machine code for processors that lack AVX2 isn't run by the tests on one that has it.
+- How thick a straight wall must be to survive rounding off.
 - That a host on Linux outlives a plugin that's built [as above](#in-a-plugin), and that this page's programs run as shown. Their `safe_floor` and `nearest_fit` are also compared with plain searches.
 - The level-building tool: how it reads maps, lengths and positions, and what it draws.
 

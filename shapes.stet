@@ -69,7 +69,7 @@ export fn shrink(grid: Grid, mask: [u8], radius: Length, edit out: [u8]) fails R
 }
 
 // Fills each gap that a disk of this radius can't get into, by growing the shape and then shrinking
-// it. No marked cell is lost.
+// it. That rounds a room's inner corners too. No marked cell is lost.
 export fn close_cracks(grid: Grid, mask: [u8], radius: Length, edit out: [u8]) fails Refusal {
   claim succeeds == sizes_match(grid, mask, old out)
   claim if fails reason { out == old out and explains(reason, grid, mask, out) }
@@ -90,7 +90,8 @@ export fn close_cracks(grid: Grid, mask: [u8], radius: Length, edit out: [u8]) f
 }
 
 // Removes the corners, spikes and specks that a disk of this radius doesn't fit in, by shrinking
-// the shape and then growing it. No cell is newly marked.
+// the shape and then growing it. That takes the whole of any wall that's too thin for the disk. No
+// cell is newly marked.
 export fn round_off(grid: Grid, mask: [u8], radius: Length, edit out: [u8]) fails Refusal {
   claim succeeds == sizes_match(grid, mask, old out)
   claim if fails reason { out == old out and explains(reason, grid, mask, out) }
