@@ -53,6 +53,14 @@ test "a gap prunes the branches into a room's corners" {
     == ".........\n".repeat(3) + "...###...\n" + ".........\n".repeat(2) + "........."
 }
 
+test "the spacings decide where the ridge runs" {
+  corners = "#...\n....\n...#"
+  expect ridge_picture(corners) == "..#.\n.#..\n.#.."
+
+  tall = drawn(corners, spacing_y: 3)
+  expect samples.picture(tall.grid, traced(tall, :units(0))) == "....\n####\n...."
+}
+
 test "the ridge is never on a wall" {
   outline = each(Outline.all)
   for seed in 0..30 {
@@ -70,6 +78,13 @@ test "a refused call leaves the output as it was" {
   expect trace_ridge(grid, [0, 0], :units(0), edit out[..1]) fails :wrong_size(2, 1)
   expect trace_ridge(grid, [0, 2], :units(0), edit out) fails :no_such_cell(2)
   expect out == [7, 7]
+}
+
+test "of several indexes that are off the grid, the highest is named" {
+  var out = [u8(7); 3]
+  (grid, first) = (Grid { width: 3, height: 1 }, u32(each(5, 9)))
+  expect trace_ridge(grid, [first, 1, 14 - first], :units(0), edit out) fails :no_such_cell(9)
+  expect out == [7; 3]
 }
 
 test "the nearest cells of signed distances are refused, whatever the gap" {

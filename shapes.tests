@@ -123,6 +123,17 @@ test "the largest spacings and radii don't overflow" {
   expect redrawn(:grow, drawn("#.\n.."), :squared(u64.max_value())) == "##\n##"
 }
 
+test "a row that's too long to measure can still be shaped" {
+  row = drawn("#.#..", 65_536)
+  expect not row.grid.is_measurable()
+  for operation in Operation.all { expect redrawn(operation, row, :units(65_535)) == "#.#.." }
+
+  expect redrawn(:grow, row, :units(65_536)) == "####."
+  expect redrawn(:close_cracks, row, :units(65_536)) == "###.."
+  expect redrawn(:shrink, row, :units(65_536)) == "....."
+  expect redrawn(:round_off, row, :units(65_536)) == "....."
+}
+
 test "a refused call leaves the output as it was" {
   operation = each(Operation.all)
   grid = Grid { width: 2, height: 1 }

@@ -1,9 +1,8 @@
 //! What a caller in Rust sees of each export.
 
-use stet_distances::{
-    find_regions, find_route, mark_within, measure, measure_reach, measure_signed,
-};
-use stet_distances::{stet::Error, Grid, Length, Refusal, Route};
+use stet_distances::stet::{Error, ErrorKind};
+use stet_distances::{close_cracks, grow, mark_within, measure, measure_signed, trace_ridge};
+use stet_distances::{find_regions, find_route, measure_reach, Grid, Length, Refusal, Route};
 
 #[test]
 fn a_grid_says_whether_it_can_be_measured() {
@@ -37,6 +36,34 @@ fn a_spacing_of_zero_is_rejected_untouched() {
     let error = measure(&grid, &[1, 0], &mut squared, &mut nearest).unwrap_err();
     assert!(matches!(error, Error::Call(_)));
     assert_eq!((squared, nearest), ([7; 2], [8; 2]));
+}
+
+#[test]
+fn the_other_calls_reject_a_spacing_of_zero_untouched() {
+    let grid = &Grid { width: 2, height: 1, spacing_x: 1, spacing_y: 0 };
+    let (mask, squared, radius) = (&[1, 0], &[0, 1], &Length::Units(1));
+    let (mut signed, mut numbers, mut out) = ([7; 2], [8; 2], [9; 2]);
+    for error in [
+        measure_signed(grid, mask, &mut signed, &mut numbers).unwrap_err(),
+        grow(grid, mask, radius, &mut out).unwrap_err(),
+        close_cracks(grid, mask, radius, &mut out).unwrap_err(),
+        trace_ridge(grid, &[0, 0], radius, &mut out).unwrap_err(),
+        find_regions(grid, squared, radius, &mut numbers).unwrap_err(),
+        measure_reach(grid, squared, mask, &mut numbers).unwrap_err(),
+        find_route(grid, squared, 0, 1, &mut out).unwrap_err(),
+    ] {
+        assert!(matches!(error, Error::Call(call) if call.kind == ErrorKind::InvalidArgument));
+    }
+    assert_eq!((signed, numbers, out), ([7; 2], [8; 2], [9; 2]));
+}
+
+#[test]
+fn a_refusal_names_the_wrong_size_or_cell() {
+    let (grid, mut out) = (Grid::with_defaults(3, 2), [7; 6]);
+    let error = grow(&grid, &[1; 5], &Length::Units(1), &mut out).unwrap_err();
+    assert_eq!(error.to_string(), "the grid has 6 cells, but a slice has 5 items");
+    let error = find_route(&grid, &[1; 6], 0, 6, &mut out).unwrap_err();
+    assert_eq!(error.to_string(), "the grid has no cell 6");
 }
 
 #[test]

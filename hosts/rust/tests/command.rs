@@ -108,6 +108,44 @@ fn on_map(name: &str, map: &str, command: &str) -> Result<String, String> {
 }
 
 #[test]
+fn a_line_may_end_in_cr_lf_and_the_last_needs_no_ending() {
+    for map in ["#..\n...\n", "#..\r\n...\r\n", "#..\n...", "#..\r\n..."] {
+        assert_eq!(on_map("endings", map, "distances").unwrap(), "#12\n112\n", "{map:?}");
+    }
+}
+
+#[test]
+fn a_short_line_or_a_blank_first_line_is_a_failure() {
+    let complaint = |map| on_map("ragged", map, "distances").unwrap_err();
+    assert_eq!(complaint("#..\n..\n"), "line 2 should be 3 cells of # or .\n");
+    assert_eq!(complaint("\n#..\n...\n"), "the map's first line is empty\n");
+}
+
+#[test]
+fn a_diagonal_corridor_is_closed_to_a_body_that_could_slide_along_it() {
+    let picture = |middle: fn(u8) -> char| -> String {
+        let symbol = move |x: u8, y| match x.abs_diff(y) {
+            0 => middle(x),
+            1 | 2 => '.',
+            _ => '#',
+        };
+        (0..12).flat_map(|y| (0..12).map(move |x| symbol(x, y)).chain(['\n'])).collect()
+    };
+    let run = |command| on_map("diagonal", &picture(|_| '.'), command).unwrap();
+    assert_eq!(run("regions 2"), picture(|x| char::from(b'a' + x)) + "regions 12\n");
+    assert!(run("route 0 0 11 11").ends_with("\nclearance 2 length 22 choke 2 1\n"));
+}
+
+#[test]
+fn a_gap_at_the_edge_counts_as_twice_as_wide() {
+    let floor = ".......\n".repeat(3);
+    let run = |command| on_map("edge", &format!("{floor}#####..\n{floor}"), command).unwrap();
+    assert!(run("regions 1.9").ends_with("\nregions 1\n"));
+    assert!(run("regions 2").ends_with("\nregions 2\n"));
+    assert!(run("route 0 0 0 6").ends_with("\nclearance 4 length 18 choke 6 3\n"));
+}
+
+#[test]
 fn regions_start_again_from_a_after_z() {
     let picture = on_map("closets", &".#".repeat(28), "regions 0").unwrap();
     assert!(picture.starts_with("a#b#") && picture.ends_with("y#z#a#b#\nregions 28\n"));

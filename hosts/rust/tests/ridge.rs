@@ -114,6 +114,18 @@ fn a_bad_index_anywhere_in_a_large_grid_is_refused_untouched() {
 }
 
 #[test]
+fn the_highest_bad_index_is_named_wherever_it_is() {
+    let grid = Grid::with_defaults(1001, 700);
+    for indexes in [(800_000, 900_000), (900_000, 800_000)] {
+        let (mut nearest, mut out) = (vec![0; cells(&grid)], vec![7; cells(&grid)]);
+        (nearest[5], nearest[700_695]) = indexes;
+        let error = trace_ridge(&grid, &nearest, &Length::Units(0), &mut out).unwrap_err();
+        assert!(matches!(error, Error::Failed(Refusal::NoSuchCell(900_000))));
+        assert!(out.iter().all(|&mark| mark == 7));
+    }
+}
+
+#[test]
 fn the_signed_nearest_cells_of_a_games_maps_are_refused_untouched() {
     let (grid, mut rng) = (Grid::with_defaults(1031, 400), Rng(12));
     for terrain in Terrain::ALL {
