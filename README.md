@@ -7,6 +7,7 @@ Build the crate, and add `stet_distances = { path = "dist/rust" }` to your depen
 
     stet release distances.stet --lib rust -o dist/rust
 
+<!-- use_it.rs -->
 ```rust
 use stet_distances::{grow, measure, Grid, Length};
 
@@ -73,6 +74,7 @@ To round a room's inner corners, use `close_cracks`, which removes no wall. `clo
 
 On Linux, link the plugin with `-z nodelete`, and the host carries on. Put this build.rs beside the Cargo.toml that says `crate-type = ["cdylib"]`:
 
+<!-- plugin_build.rs -->
 ```rust
 fn main() {
     println!("cargo:rustc-link-arg-cdylib=-Wl,-z,nodelete");
@@ -84,6 +86,7 @@ The plugin then stays in memory until the host exits, and loading the same path 
 ## Inside the walls
 `measure_signed` tells how deep in the rock something is, and which way to push it out. Floor, which is unmarked, gets its squared distance to the nearest wall. A wall gets minus its squared distance to the nearest floor. No cell gets 0, and the edge of the map is neither wall nor floor.
 
+<!-- signed.rs -->
 ```rust
 use stet_distances::{measure_signed, Grid};
 
@@ -109,6 +112,7 @@ The tool's `signed` draws floor as `distances` does, and a wall by its distance 
 ## Where a body can go
 A cell's **clearance** is its squared distance, and a body fits where that's more than its radius squared. It moves by steps up, down, left and right. A way's clearance is the least of its cells', and the widest way has the greatest. Measure once, and then ask. The programs here read their map from hosts/rust, so run them there:
 
+<!-- safe_floor.rs -->
 ```rust
 use std::error::Error;
 use stet_distances::{find_regions, find_route, grow, mark_within, measure, measure_reach};
@@ -194,6 +198,7 @@ These calls take linear time even in a maze, but run on your own thread, and cos
 ### An end beside a wall
 **A route is no wider than its ends,** and it isn't told the body's size. From a cell beside a wall, every way ties and the shortest wins. So on the two rooms, `route 1 3 9 3` takes the narrowest doorway, and its choke is the start. That's common, above all in caves. To find the doorway that stops a body, first move each end to the nearest cell where it fits:
 
+<!-- moved_ends.rs -->
 ```rust
 use std::error::Error;
 use stet_distances::{find_route, mark_within, measure, Grid, Length};

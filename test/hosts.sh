@@ -1,6 +1,7 @@
 #!/bin/sh
-# Builds the crate, and runs the Rust caller's tests. It runs in the package's folder.
+# Runs the Rust caller's tests.
 set -eu
+. test/support/workspace.sh
 
-stet build --lib rust distances.stet -o dist/rust
-cargo test --offline --quiet --release --manifest-path hosts/rust/Cargo.toml
+enter_workspace
+cargo test --offline --quiet --release --manifest-path rust/Cargo.toml

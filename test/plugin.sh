@@ -1,20 +1,15 @@
 #!/bin/sh
-# Builds a plugin as README.md says, and has an editor unload it. It runs in the package's folder.
+# Builds a plugin as README.md says, and has an editor unload it.
 set -eu
+. test/support/workspace.sh
 
 if [ "$(uname)" != Linux ]; then
   echo "README.md's build setting for a plugin is for Linux" > "$SKIP_FILE"
   exit 0
 fi
 
-copy=$(mktemp -d)
-trap 'rm -rf "$copy"' EXIT
-mkdir "$copy/hosts" "$copy/programs"
-cp -R hosts/plugin "$copy/hosts/"
-awk -v folder="$copy/programs" -f test/programs.awk README.md
-stet build --lib rust distances.stet -o "$copy/dist/rust"
-
-cd "$copy/hosts/plugin"
+enter_workspace
+cd plugin
 ulimit -c 0
 rustc --edition 2021 editor.rs
 
@@ -27,7 +22,7 @@ if [ $status != 139 ]; then
   exit 1
 fi
 
-cp "$copy/programs/in_a_plugin.rs" build.rs
+cp ../readme/src/bin/plugin_build.rs build.rs
 cargo build --offline --quiet --target-dir target
 cargo build --offline --quiet --target-dir target --release
 

@@ -1,6 +1,8 @@
 //! README.md's way to move a route's ends to where a body fits.
 
-include!("../src/bin/an_end_beside_a_wall.rs");
+// This file isn't in the repository. It's the program that README.md gives this name, and
+// test/readme.sh saves it in a copy of this package before it runs these tests.
+include!("../src/bin/moved_ends.rs");
 
 #[path = "../../rust/tests/common/mod.rs"]
 mod common;
@@ -9,7 +11,7 @@ use common::*;
 
 #[test]
 fn moved_ends_show_the_doorway_that_stops_the_monster() {
-    let (grid, walls) = drawn(include_str!("../maps/two_rooms.txt"));
+    let (grid, walls) = drawn(include_str!("../../rust/maps/two_rooms.txt"));
     let (squared, _) = measured(&grid, &walls);
     let fit = nearest_fit(&grid, &squared, &Length::Units(2)).unwrap();
     let (start, goal) = (fit[3 * 13 + 1] as usize, fit[3 * 13 + 11] as usize);

@@ -1,6 +1,8 @@
 //! README.md's way to find the floor that a monster can't touch.
 
-include!("../src/bin/where_a_body_can_go.rs");
+// This file isn't in the repository. It's the program that README.md gives this name, and
+// test/readme.sh saves it in a copy of this package before it runs these tests.
+include!("../src/bin/safe_floor.rs");
 
 #[path = "../../rust/tests/common/mod.rs"]
 mod common;
@@ -23,7 +25,7 @@ const TOUCHED: [&str; 10] = [
 
 #[test]
 fn the_cells_under_the_monster_are_not_safe() {
-    let (grid, walls) = drawn(include_str!("../maps/two_rooms.txt"));
+    let (grid, walls) = drawn(include_str!("../../rust/maps/two_rooms.txt"));
     let reach = reach(&grid, &measured(&grid, &walls).0, &[3 * 13 + 3]);
     assert_eq!(reach.iter().filter(|&&clearance| clearance > 4).count(), 7);
 
