@@ -33,7 +33,7 @@ fn an_end_moves_to_the_nearest_fit_and_is_never_what_stops_the_body() {
     for _ in 0..1000 {
         let grid = random_grid(&mut rng);
         let (squared, _) = measured(&grid, &random_mask(&mut rng, &grid));
-        let mut any_cell = || rng.below(grid.width * grid.height) as usize;
+        let mut any_cell = || random_cell(&mut rng, &grid);
         let squared_radius = squared[any_cell()];
         let fits: Vec<_> = (0..cells(&grid)).filter(|&it| squared[it] > squared_radius).collect();
         let fit = nearest_fit(&grid, &squared, &Length::Squared(squared_radius.into()));

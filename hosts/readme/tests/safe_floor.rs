@@ -57,7 +57,7 @@ fn the_safe_cells_are_just_the_floor_that_the_body_never_covers() {
         let grid = random_grid(&mut rng);
         let walls = random_mask(&mut rng, &grid);
         let (squared, _) = measured(&grid, &walls);
-        let [lair, other] = [(); 2].map(|_| rng.below(grid.width * grid.height) as usize);
+        let [lair, other] = [(); 2].map(|_| random_cell(&mut rng, &grid));
         let squared_radius = squared[other] / (1 + rng.below(4));
 
         let centers = walked(&grid, &squared, squared_radius, lair);

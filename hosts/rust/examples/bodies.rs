@@ -2,20 +2,11 @@
 
 #[path = "../tests/common/mod.rs"]
 mod common;
+mod support;
 
 use common::{terrain::Terrain, *};
-use std::time::Instant;
 use stet_distances::{find_regions, find_route, measure_reach, Grid, Length};
-
-/// Prints the best of three times, in nanoseconds a cell.
-fn time(cells: usize, mut call: impl FnMut()) {
-    let times = (0..3).map(|_| {
-        let start = Instant::now();
-        call();
-        start.elapsed()
-    });
-    print!("{:9.1}", times.min().unwrap().as_secs_f64() * 1e9 / cells as f64);
-}
+use support::{square_grid, time};
 
 fn time_calls(name: &str, grid: &Grid, squared: &[u32]) {
     // The ends are the widest cells near the top and the bottom.
@@ -33,15 +24,14 @@ fn time_calls(name: &str, grid: &Grid, squared: &[u32]) {
 }
 
 fn main() {
-    let side: u32 = std::env::args().nth(1).map_or(4096, |arg| arg.parse().expect("a side"));
-    let (grid, mut rng) = (Grid::with_defaults(side, side), Rng(1));
+    let (grid, mut rng) = (square_grid(), Rng(1));
 
     println!("ns a cell  regions    reach    route");
     for terrain in Terrain::ALL {
         let (squared, _) = measured(&grid, &terrain.generate(&mut rng, &grid));
         time_calls(&format!("{terrain:?}"), &grid, &squared);
     }
-    let post: Vec<u8> = (0..cells(&grid)).map(|cell| u8::from(cell == 0)).collect();
+    let post = mask_of(&grid, |x, y| x + y == 0);
     time_calls("One post", &grid, &measured(&grid, &post).0);
     time_calls("All equal", &grid, &vec![5; cells(&grid)]);
     let noise: Vec<u32> = (0..cells(&grid)).map(|_| rng.below(u32::MAX)).collect();

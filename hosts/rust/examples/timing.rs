@@ -1,10 +1,12 @@
 //! Times each call on several kinds of square map: `timing [SIDE]`.
 
-use std::time::Instant;
-use stet_distances::{self as distances, Grid, Length};
+#[path = "../tests/common/mod.rs"]
+mod common;
+mod support;
 
-/// Whether the cell at (x, y) is a wall.
-type Pattern = fn(u64, u64) -> bool;
+use common::{cells, mask_of, Pattern};
+use stet_distances::{self as distances, Length};
+use support::{square_grid, time};
 
 const MAPS: [(&str, Pattern); 5] = [
     ("rooms", |x, y| (x % 97 < 3 && y % 50 > 10) || (y % 61 < 3 && x % 70 > 10)),
@@ -14,34 +16,21 @@ const MAPS: [(&str, Pattern); 5] = [
     ("20% noise", |x, y| scramble(x, y) % 100 < 20),
 ];
 
-fn scramble(x: u64, y: u64) -> u64 {
+fn scramble(x: u32, y: u32) -> u64 {
     let mix = |n: u64| (n ^ n >> 29).wrapping_mul(0x9e37_79b9_7f4a_7c15);
-    mix(mix(y << 32 | x)) >> 32
-}
-
-/// Prints the best of three times, in nanoseconds a cell.
-fn time(cells: usize, mut call: impl FnMut()) {
-    let times = (0..3).map(|_| {
-        let start = Instant::now();
-        call();
-        start.elapsed()
-    });
-    print!("{:9.2}", times.min().unwrap().as_secs_f64() * 1e9 / cells as f64);
+    mix(mix(u64::from(y) << 32 | u64::from(x))) >> 32
 }
 
 fn main() {
-    let side: u32 = std::env::args().nth(1).map_or(4096, |arg| arg.parse().expect("a side"));
-    let grid = Grid::with_defaults(side, side);
-    let cells = side as usize * side as usize;
+    let grid = square_grid();
+    let cells = cells(&grid);
     let (mut squared, mut nearest, mut out) = (vec![0; cells], vec![0; cells], vec![0; cells]);
     let mut signed = vec![0; cells];
     let (small, large) = (Length::Units(3), Length::Units(1000));
 
     println!("ns a cell  measure   within   grow 3  grow 1k   shrink    close    ridge   signed");
     for (name, is_wall) in MAPS {
-        let side = u64::from(side);
-        let mask: Vec<u8> =
-            (0..side * side).map(|cell| u8::from(is_wall(cell % side, cell / side))).collect();
+        let mask = mask_of(&grid, is_wall);
         print!("{name:9}");
         time(cells, || distances::measure(&grid, &mask, &mut squared, &mut nearest).unwrap());
         time(cells, || distances::mark_within(&squared, &small, &mut out).unwrap());

@@ -122,7 +122,7 @@ fn shaping_by_disks_on_each_side_of_the_largest_in_bits() {
         let grid = Grid { width, height: 500, spacing_x, spacing_y: 1 };
         for wall in [0, 1] {
             let mut mask = vec![1 - wall; cells(&grid)];
-            (0..5).for_each(|_| mask[rng.below(width * grid.height) as usize] = wall);
+            (0..5).for_each(|_| mask[random_cell(&mut rng, &grid)] = wall);
             assert_shapes(&grid, &mask, radius * radius);
         }
     }
@@ -142,7 +142,7 @@ fn measuring_posts_about_as_far_apart_as_the_search_goes() {
         };
         let grid = Grid { width, height, spacing_x, spacing_y };
         let mut mask = vec![0; cells(&grid)];
-        (0..1 + rng.below(5)).for_each(|_| mask[rng.below(width * height) as usize] = 1);
+        (0..1 + rng.below(5)).for_each(|_| mask[random_cell(&mut rng, &grid)] = 1);
         assert_measures(&grid, &mask);
     }
 }

@@ -40,7 +40,7 @@ fn measuring_the_widest_and_tallest_grids() {
     for (width, height) in [(65_536, 363), (363, 65_536), (65_536, 1), (1, 65_536)] {
         let grid = Grid::with_defaults(width, height);
         let last = cells(&grid) - 1;
-        let scattered = (0..2000).map(|_| rng.below(width * height) as usize).collect();
+        let scattered = (0..2000).map(|_| random_cell(&mut rng, &grid)).collect();
         for marks in [vec![0], vec![last], scattered] {
             let mut mask = vec![0; cells(&grid)];
             marks.into_iter().for_each(|cell| mask[cell] = 1);
@@ -90,7 +90,7 @@ fn growing_and_shrinking_generated_maps() {
         let unmarked: Vec<usize> = (0..mask.len()).filter(|&cell| mask[cell] == 0).collect();
 
         // A radius that some cell is exactly at, or only just outside.
-        let some_distance = squared[rng.below(grid.width * grid.height) as usize];
+        let some_distance = squared[random_cell(&mut rng, &grid)];
         let limit = u64::from(some_distance.saturating_sub(rng.below(2)));
         let radius = Length::Squared(limit);
         let grown = near(&grid, &marked_cells(&mask), limit).into_iter().map(u8::from);

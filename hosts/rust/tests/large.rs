@@ -10,12 +10,10 @@ use stet_distances::{self as distances, Grid, Length, Route};
 /// radius, would take minutes.
 #[test]
 fn long_grids_take_linear_time() {
-    let patterns: [fn(u32, u32) -> bool; 3] =
-        [|_, _| true, |x, y| x == 0 || y == 0, |x, y| (x + y) % 64 == 0];
+    let patterns: [Pattern; 3] = [|_, _| true, |x, y| x == 0 || y == 0, |x, y| (x + y) % 64 == 0];
     for grid in [Grid::with_defaults(64, 60_000), Grid::with_defaults(60_000, 64)] {
         for is_wall in patterns {
-            let wall_at = |cell| u8::from(is_wall(cell % grid.width, cell / grid.width));
-            let mask: Vec<u8> = (0..grid.width * grid.height).map(wall_at).collect();
+            let mask = mask_of(&grid, is_wall);
             let (mut out, radius) = (vec![0; mask.len()], Length::Units(30_000));
 
             let start = Instant::now();
@@ -77,7 +75,7 @@ fn the_largest_square_that_can_be_measured() {
 #[test]
 fn a_large_square_that_is_half_rock() {
     let grid = Grid::with_defaults(4096, 4096);
-    let mask: Vec<u8> = (0..cells(&grid)).map(|cell| u8::from(cell % 4096 < 2048)).collect();
+    let mask = mask_of(&grid, |x, _| x < 2048);
     let (signed, nearest) = measured_signed(&grid, &mask);
     for row in (0..mask.len()).step_by(4096) {
         let answer = |x: usize| (signed[row + x], nearest[row + x] as usize - row);
@@ -105,8 +103,7 @@ fn signed_distances_on_the_largest_square_that_has_them() {
 /// Searches a maze that's one corridor, on a square whose side is 1 more than a multiple of 4.
 fn check_corridor(side: u32, length: u64) {
     let grid = Grid::with_defaults(side, side);
-    let is_floor = |cell| is_corridor(side, cell % side, cell / side);
-    let walls: Vec<u8> = (0..side * side).map(|cell| u8::from(!is_floor(cell))).collect();
+    let walls = mask_of(&grid, |x, y| !is_corridor(side, x, y));
     let is_just_floor = |cell: usize, value: u32| value + u32::from(walls[cell]) == 1;
     let (squared, _) = measured(&grid, &walls);
 
@@ -137,9 +134,8 @@ fn a_corridor_of_over_half_a_billion_cells() {
 #[test]
 #[ignore = "needs 20 GB of memory, so slow/largest.sh runs it"]
 fn regions_and_reach_on_the_largest_square() {
-    let (side, grid) = (46_341, Grid::with_defaults(46_341, 46_341));
-    let clearance = |cell| u32::from(is_corridor(side, cell % side, cell / side));
-    let squared: Vec<u32> = (0..side * side).map(clearance).collect();
+    let grid = Grid::with_defaults(46_341, 46_341);
+    let squared = filled(&grid, |x, y| u32::from(is_corridor(grid.width, x, y)));
     assert!(matches!(regions(&grid, &squared, 0), (1, numbers) if numbers == squared));
     assert!(reach(&grid, &squared, &[squared.len() - 1]) == squared);
 }

@@ -9,9 +9,6 @@ use common::*;
 use std::{collections::HashSet, ffi::c_long, hint::black_box};
 use stet_distances::{self as distances, stet::Limits, Grid, Length};
 
-/// Whether the cell at (x, y) is a wall.
-type Pattern = fn(u32, u32) -> bool;
-
 /// Each comes with the spacing of its columns. With rows 1 apart, the search of nearby rows gives
 /// up at 471 units from a mark.
 const MAPS: [(&str, u32, Pattern); 9] = [
@@ -79,8 +76,7 @@ struct Timing {
 
 /// Times each call, and each radius of those that take one.
 fn timings(grid: &Grid, is_wall: Pattern) -> Vec<Timing> {
-    let wall_at = |cell| u8::from(is_wall(cell % grid.width, cell / grid.width));
-    let mask: Vec<u8> = (0..grid.width * grid.height).map(wall_at).collect();
+    let mask = mask_of(grid, is_wall);
     let (mut squared, mut nearest) = (vec![7; mask.len()], vec![7; mask.len()]);
     let mut out = vec![7; mask.len()];
 
@@ -102,8 +98,7 @@ fn timings(grid: &Grid, is_wall: Pattern) -> Vec<Timing> {
 
 /// Times signed distances. They need some floor, so the second cell always is.
 fn signed_timings(grid: &Grid, is_wall: Pattern) -> Vec<Timing> {
-    let wall_at = |cell| u8::from(is_wall(cell % grid.width, cell / grid.width));
-    let mut mask: Vec<u8> = (0..grid.width * grid.height).map(wall_at).collect();
+    let mut mask = mask_of(grid, is_wall);
     mask[1] = 0;
     let (mut signed, mut nearest) = (vec![7; mask.len()], vec![7; mask.len()]);
     let measure = || distances::measure_signed(grid, &mask, &mut signed, &mut nearest).unwrap();
@@ -112,8 +107,7 @@ fn signed_timings(grid: &Grid, is_wall: Pattern) -> Vec<Timing> {
 
 /// Times regions, a reach from one start and from all of them, and a route between far corners.
 fn search_timings(grid: &Grid, clearance: Clearances) -> Vec<Timing> {
-    let clearance_at = |cell| clearance(grid, cell % grid.width, cell / grid.width);
-    let squared: Vec<u32> = (0..grid.width * grid.height).map(clearance_at).collect();
+    let squared = filled(grid, |x, y| clearance(grid, x, y));
     let everywhere: Vec<usize> = (0..squared.len()).collect();
     let timing = |call: &str, yardsticks, run: &dyn Fn()| Timing {
         call: call.into(),

@@ -63,7 +63,7 @@ fn the_ridge_between_two_posts_is_unbroken_and_midway() {
     let mut rng = Rng(7);
     for _ in 0..500 {
         let grid = random_grid(&mut rng);
-        let [a, b] = [(); 2].map(|_| rng.below(grid.width * grid.height) as usize);
+        let [a, b] = [(); 2].map(|_| random_cell(&mut rng, &grid));
         if squared_distance(&Grid::with_defaults(grid.width, grid.height), a, b) <= 2 {
             continue;
         }

@@ -105,10 +105,6 @@ fn random_clearances(rng: &mut Rng, grid: &Grid) -> Vec<u32> {
     (0..cells(grid)).map(|_| clearance()).collect()
 }
 
-fn random_cell(rng: &mut Rng, grid: &Grid) -> usize {
-    rng.below(grid.width * grid.height) as usize
-}
-
 #[test]
 fn a_route_on_a_small_grid_is_the_best_of_all_the_ways() {
     let mut rng = Rng(21);

@@ -24,6 +24,24 @@ pub fn cells(grid: &Grid) -> usize {
     grid.width as usize * grid.height as usize
 }
 
+pub fn random_cell(rng: &mut Rng, grid: &Grid) -> usize {
+    rng.below(grid.width * grid.height) as usize
+}
+
+/// Each cell's value, row by row, from its x and y.
+pub fn filled<T>(grid: &Grid, value_at: impl Fn(u32, u32) -> T) -> Vec<T> {
+    (0..grid.width * grid.height)
+        .map(|cell| value_at(cell % grid.width, cell / grid.width))
+        .collect()
+}
+
+/// Whether the cell at (x, y) is a wall.
+pub type Pattern = fn(u32, u32) -> bool;
+
+pub fn mask_of(grid: &Grid, is_wall: impl Fn(u32, u32) -> bool) -> Vec<u8> {
+    filled(grid, |x, y| u8::from(is_wall(x, y)))
+}
+
 /// Reads a picture in which # is a wall.
 pub fn drawn(picture: &str) -> (Grid, Vec<u8>) {
     let walls: Vec<u8> = picture.lines().flat_map(str::bytes).map(|c| (c == b'#').into()).collect();
@@ -109,6 +127,6 @@ pub fn random_mask(rng: &mut Rng, grid: &Grid) -> Vec<u8> {
             mask.push(if is_marked { 1 + rng.below(255) as u8 } else { 0 });
         }
     }
-    mask[rng.below(grid.width * grid.height) as usize] = 1;
+    mask[random_cell(rng, grid)] = 1;
     mask
 }

@@ -1,6 +1,6 @@
 //! Maps like a game's.
 
-use super::{cells, Rng};
+use super::{cells, random_cell, Rng};
 use stet_distances::Grid;
 
 #[derive(Clone, Copy, Debug, PartialEq)]
@@ -24,7 +24,7 @@ impl Terrain {
             Terrain::Caves => map.add_caves(rng),
             Terrain::Open => map.add_rocks_and_fences(rng),
         }
-        map.mask[rng.below(grid.width * grid.height) as usize] = 1;
+        map.mask[random_cell(rng, grid)] = 1;
         map.mask
     }
 }
