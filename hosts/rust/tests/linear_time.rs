@@ -7,7 +7,8 @@ mod common;
 
 use common::*;
 use std::{collections::HashSet, ffi::c_long, hint::black_box};
-use stet_distances::{self as distances, stet::Limits, Grid, Length};
+use stet_distances::stet::{Error, Limits};
+use stet_distances::{self as distances, Grid, Length, Refusal};
 
 /// Each comes with the spacing of its columns. With rows 1 apart, the search of nearby rows gives
 /// up at 471 units from a mark.
@@ -27,6 +28,11 @@ const MAPS: [(&str, u32, Pattern); 9] = [
 /// comes with the yardsticks that shaping by it may take.
 const RADII: [(u32, f64); 6] =
     [(0, 0.5), (1, 0.5), (63, 1.5), (128, 5.0), (1000, 5.0), (100_000, 5.0)];
+
+type Reshape = fn(&Grid, &[u8], &Length, &mut [u8]) -> Result<(), Error<Refusal>>;
+
+const SHAPING: [(&str, Reshape); 2] =
+    [("close_cracks", distances::close_cracks), ("shrink", distances::shrink)];
 
 /// The clearance of the cell at (x, y). There's always a way between the far corners.
 type Clearances = fn(&Grid, u32, u32) -> u32;
@@ -74,46 +80,45 @@ struct Timing {
     yardsticks: f64,
 }
 
-/// Times each call, and each radius of those that take one.
-fn timings(grid: &Grid, is_wall: Pattern) -> Vec<Timing> {
-    let mask = mask_of(grid, is_wall);
+impl Timing {
+    fn of(grid: &Grid, call: &str, yardsticks: f64, run: impl FnOnce()) -> Timing {
+        Timing { call: call.into(), time: time(grid, run), yardsticks }
+    }
+}
+
+/// Times measuring, and then the ridge and shaping by each radius.
+fn timings(grid: &Grid, mask: Vec<u8>) -> Vec<Timing> {
     let (mut squared, mut nearest) = (vec![7; mask.len()], vec![7; mask.len()]);
     let mut out = vec![7; mask.len()];
 
-    let mut timings = Vec::new();
-    let mut add = |call, yardsticks, time| timings.push(Timing { call, time, yardsticks });
     let measure = || distances::measure(grid, &mask, &mut squared, &mut nearest).unwrap();
-    add("measure".into(), 14.0, time(grid, measure));
+    let mut timings = vec![Timing::of(grid, "measure", 14.0, measure)];
     for (units, yardsticks) in RADII {
         let radius = Length::Units(units);
         let ridge = || distances::trace_ridge(grid, &nearest, &radius, &mut out).unwrap();
-        add(format!("trace_ridge by {units}"), 2.5, time(grid, ridge));
-        let close = || distances::close_cracks(grid, &mask, &radius, &mut out).unwrap();
-        add(format!("close_cracks by {units}"), yardsticks, time(grid, close));
-        let shrink = || distances::shrink(grid, &mask, &radius, &mut out).unwrap();
-        add(format!("shrink by {units}"), yardsticks, time(grid, shrink));
+        timings.push(Timing::of(grid, &format!("trace_ridge by {units}"), 2.5, ridge));
+        for (call, reshape) in SHAPING {
+            let run = || reshape(grid, &mask, &radius, &mut out).unwrap();
+            timings.push(Timing::of(grid, &format!("{call} by {units}"), yardsticks, run));
+        }
     }
     timings
 }
 
-/// Times signed distances. They need some floor, so the second cell always is.
-fn signed_timings(grid: &Grid, is_wall: Pattern) -> Vec<Timing> {
-    let mut mask = mask_of(grid, is_wall);
+/// Signed distances are timed apart, since they refuse the longest grids above. They need some
+/// floor, so the second cell always is.
+fn signed_timings(grid: &Grid, mut mask: Vec<u8>) -> Vec<Timing> {
     mask[1] = 0;
     let (mut signed, mut nearest) = (vec![7; mask.len()], vec![7; mask.len()]);
     let measure = || distances::measure_signed(grid, &mask, &mut signed, &mut nearest).unwrap();
-    vec![Timing { call: "measure_signed".into(), time: time(grid, measure), yardsticks: 20.0 }]
+    vec![Timing::of(grid, "measure_signed", 20.0, measure)]
 }
 
 /// Times regions, a reach from one start and from all of them, and a route between far corners.
 fn search_timings(grid: &Grid, clearance: Clearances) -> Vec<Timing> {
     let squared = filled(grid, |x, y| clearance(grid, x, y));
     let everywhere: Vec<usize> = (0..squared.len()).collect();
-    let timing = |call: &str, yardsticks, run: &dyn Fn()| Timing {
-        call: call.into(),
-        time: time(grid, run),
-        yardsticks,
-    };
+    let timing = |call, yardsticks, run: &dyn Fn()| Timing::of(grid, call, yardsticks, run);
     vec![
         timing("find_regions by 0", 10.0, &|| _ = regions(grid, &squared, 0)),
         timing("find_regions by 1", 10.0, &|| _ = regions(grid, &squared, 1)),
@@ -157,52 +162,58 @@ fn assert_quick(
     panic!("{name}, on {grid:?}: {slow:#?}");
 }
 
+/// Times each map on a tall grid and a wide one, and again with the long side 16 times as long.
 /// Work that grew with the square of a side would cost 16 times as much for each cell.
-#[test]
-fn a_cell_costs_the_same_on_a_side_16_times_as_long() {
+///
+/// The tall grid is `tall` cells across and down, and the wide one is `wide` units across. `allowed`
+/// says what a call may take on the longer grid, from its timing and the yardstick on the shorter.
+fn assert_linear(
+    tall: (u32, u32),
+    wide: u32,
+    timings: fn(&Grid, Vec<u8>) -> Vec<Timing>,
+    allowed: fn(&Timing, f64) -> f64,
+) {
     for (name, spacing_x, is_wall) in MAPS {
         let grid = |width, height| Grid { width, height, spacing_x, spacing_y: 1 };
-        let wide = 4000 / spacing_x;
-        for (short, long) in
-            [(grid(130, 2000), grid(130, 32_000)), (grid(wide, 64), grid(16 * wide, 64))]
-        {
-            let timings = |grid: &Grid| timings(grid, is_wall);
+        let timings = |grid: &Grid| timings(grid, mask_of(grid, is_wall));
+        let ((width, height), columns) = (tall, wide / spacing_x);
+        for (short, long) in [
+            (grid(width, height), grid(width, 16 * height)),
+            (grid(columns, 64), grid(16 * columns, 64)),
+        ] {
             assert_quick(name, &long, timings, |_| {
-                // Only the short grid fits in the cache, which shows in the quickest calls.
-                let cache_misses = yardstick(&short) / 8.0;
-                timings(&short).iter().map(|it| 5.0 * it.time + cache_misses).collect()
+                let yardstick = yardstick(&short);
+                timings(&short).iter().map(|timing| allowed(timing, yardstick)).collect()
             });
         }
     }
+}
+
+/// Only the short grid fits in the cache, which shows in the quickest calls. So each is allowed a
+/// little more, for cache misses.
+#[test]
+fn a_cell_costs_the_same_on_a_side_16_times_as_long() {
+    let allowed = |short: &Timing, yardstick: f64| 5.0 * short.time + yardstick / 8.0;
+    assert_linear((130, 2000), 4000, timings, allowed);
+}
+
+/// The long grids are about as long as an i32 allows.
+#[test]
+fn a_signed_distance_costs_the_same_on_a_side_16_times_as_long() {
+    let allowed =
+        |short: &Timing, yardstick: f64| f64::min(5.0 * short.time, short.yardsticks * yardstick);
+    assert_linear((64, 2800), 2800, signed_timings, allowed);
 }
 
 #[test]
 fn no_mask_or_radius_makes_a_cell_cost_much() {
     for (name, spacing_x, is_wall) in MAPS {
         let grid = Grid { width: 1024, height: 4000, spacing_x, spacing_y: 1 };
-        let timings = |grid: &Grid| timings(grid, is_wall);
+        let timings = |grid: &Grid| timings(grid, mask_of(grid, is_wall));
         assert_quick(name, &grid, timings, |timings| {
             let yardstick = yardstick(&grid);
             timings.iter().map(|it| it.yardsticks * yardstick).collect()
         });
-    }
-}
-
-/// The long grids are about as long as an i32 allows.
-#[test]
-fn a_signed_distance_costs_the_same_on_a_side_16_times_as_long() {
-    for (name, spacing_x, is_wall) in MAPS {
-        let grid = |width, height| Grid { width, height, spacing_x, spacing_y: 1 };
-        let wide = 2800 / spacing_x;
-        for (short, long) in
-            [(grid(64, 2800), grid(64, 44_800)), (grid(wide, 64), grid(16 * wide, 64))]
-        {
-            let timings = |grid: &Grid| signed_timings(grid, is_wall);
-            assert_quick(name, &long, timings, |long_timings| {
-                let most = long_timings[0].yardsticks * yardstick(&short);
-                vec![f64::min(5.0 * timings(&short)[0].time, most)]
-            });
-        }
     }
 }
 

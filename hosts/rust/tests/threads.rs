@@ -14,44 +14,43 @@ fn rebuilt(grid: &Grid, walls: &[u8]) -> ([Vec<u8>; 3], [Vec<u32>; 2]) {
     ([closed, near, ridge], [squared, nearest])
 }
 
-#[test]
-fn several_callers_at_once_get_the_answers_of_one_thread() {
-    let grid = Grid::with_defaults(2000, 1500);
+/// Gives each input a thread that makes the call over and over, all at the same time. Every answer
+/// has to be the one that the call gave by itself, on one thread.
+fn assert_same_at_once<Input: Sync, Answer: PartialEq + Send>(
+    inputs: &[Input],
+    rounds: usize,
+    call: impl Fn(&Input) -> Answer + Sync,
+) {
+    let on_one_thread = |input| Limits::new().loop_threads(1).run(|| call(input));
+    let answers: Vec<Answer> = inputs.iter().map(on_one_thread).collect();
+    let call = &call;
     std::thread::scope(|scope| {
-        for terrain in Terrain::ALL {
-            let walls = terrain.generate(&mut Rng(13), &grid);
-            let alone = Limits::new().loop_threads(1).run(|| rebuilt(&grid, &walls));
-            let grid = &grid;
-            scope.spawn(move || (0..20).for_each(|_| assert!(rebuilt(grid, &walls) == alone)));
+        for (input, alone) in inputs.iter().zip(answers) {
+            scope.spawn(move || (0..rounds).for_each(|_| assert!(call(input) == alone)));
         }
     });
 }
 
 #[test]
+fn several_callers_at_once_get_the_answers_of_one_thread() {
+    let grid = Grid::with_defaults(2000, 1500);
+    let maps = Terrain::ALL.map(|terrain| terrain.generate(&mut Rng(13), &grid));
+    assert_same_at_once(&maps, 20, |walls| rebuilt(&grid, walls));
+}
+
+#[test]
 fn several_callers_at_once_get_the_signed_distances_of_one_thread() {
-    let grid = &Grid::with_defaults(1000, 700);
-    std::thread::scope(|scope| {
-        for terrain in Terrain::ALL {
-            let walls = terrain.generate(&mut Rng(17), grid);
-            let signed = move || measured_signed(grid, &walls);
-            let alone = Limits::new().loop_threads(1).run(&signed);
-            scope.spawn(move || (0..5).for_each(|_| assert!(signed() == alone)));
-        }
-    });
+    let grid = Grid::with_defaults(1000, 700);
+    let maps = Terrain::ALL.map(|terrain| terrain.generate(&mut Rng(17), &grid));
+    assert_same_at_once(&maps, 5, |walls| measured_signed(&grid, walls));
 }
 
 #[test]
 fn several_callers_can_search_one_map_at_once() {
     let grid = Grid::with_defaults(500, 400);
     let (squared, _) = measured(&grid, &Terrain::Rooms.generate(&mut Rng(14), &grid));
-    let search = |start: usize| {
+    assert_same_at_once(&[1000, 77_777, 123_456, 199_999], 5, |&start| {
         let regions = regions(&grid, &squared, (start % 7) as u64);
         (regions, reach(&grid, &squared, &[start]), route(&grid, &squared, start, 0))
-    };
-    let starts = [1000, 77_777, 123_456, 199_999];
-    std::thread::scope(|scope| {
-        for (start, alone) in starts.into_iter().zip(starts.map(search)) {
-            scope.spawn(move || (0..5).for_each(|_| assert!(search(start) == alone)));
-        }
     });
 }
