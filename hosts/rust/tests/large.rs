@@ -3,28 +3,7 @@
 mod common;
 
 use common::*;
-use std::time::{Duration, Instant};
 use stet_distances::{self as distances, Grid, Length, Route};
-
-/// Each map takes under half a second. Work that grew with the square of the long side, or with the
-/// radius, would take minutes.
-#[test]
-fn long_grids_take_linear_time() {
-    let patterns: [Pattern; 3] = [|_, _| true, |x, y| x == 0 || y == 0, |x, y| (x + y) % 64 == 0];
-    for grid in [Grid::with_defaults(64, 60_000), Grid::with_defaults(60_000, 64)] {
-        for is_wall in patterns {
-            let mask = mask_of(&grid, is_wall);
-            let (mut out, radius) = (vec![0; mask.len()], Length::Units(30_000));
-
-            let start = Instant::now();
-            let (_, nearest) = measured(&grid, &mask);
-            distances::trace_ridge(&grid, &nearest, &Length::Units(0), &mut out).unwrap();
-            distances::close_cracks(&grid, &mask, &radius, &mut out).unwrap();
-            distances::round_off(&grid, &mask, &radius, &mut out).unwrap();
-            assert!(start.elapsed() < Duration::from_secs(15), "{grid:?}");
-        }
-    }
-}
 
 /// Puts a post in each of two far corners of a square, and checks a sample of each call's cells.
 fn check_two_posts(side: u32) {

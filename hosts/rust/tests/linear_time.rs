@@ -31,8 +31,11 @@ const RADII: [(u32, f64); 6] =
 
 type Reshape = fn(&Grid, &[u8], &Length, &mut [u8]) -> Result<(), Error<Refusal>>;
 
-const SHAPING: [(&str, Reshape); 2] =
-    [("close_cracks", distances::close_cracks), ("shrink", distances::shrink)];
+const SHAPING: [(&str, Reshape); 3] = [
+    ("close_cracks", distances::close_cracks),
+    ("round_off", distances::round_off),
+    ("shrink", distances::shrink),
+];
 
 /// The clearance of the cell at (x, y). There's always a way between the far corners.
 type Clearances = fn(&Grid, u32, u32) -> u32;
@@ -165,8 +168,9 @@ fn assert_quick(
 /// Times each map on a tall grid and a wide one, and again with the long side 16 times as long.
 /// Work that grew with the square of a side would cost 16 times as much for each cell.
 ///
-/// The tall grid is `tall` cells across and down, and the wide one is `wide` units across. `allowed`
-/// says what a call may take on the longer grid, from its timing and the yardstick on the shorter.
+/// The tall grid is `tall` cells across and down, and the wide one is `wide` units across.
+/// `allowed` gives a call's limit on the longer grid, from its timing and the yardstick on the
+/// shorter one.
 fn assert_linear(
     tall: (u32, u32),
     wide: u32,
