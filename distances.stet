@@ -5,20 +5,20 @@ part proofs/distances
 
 import parallel
 import cpu/simd512
-import ./columns
+import ./measuring/columns
 import ./grid {
   Grid, Length, Refusal, cell_is_on_grid, is_wrong_size, no_signed_distance_overflows,
   shorter_is_nearer, squares_grow,
 }
-import ./marks { Marks, candidate_fits }
-import ./reach
-import ./regions
-import ./ridge
-import ./route
-import ./runs { Runs }
-import ./search
-import ./shapes
-import ./ways { Floor }
+import ./measuring/marks { Marks, candidate_fits }
+import ./bodies/reach
+import ./bodies/regions
+import ./ridge/ridge
+import ./bodies/route
+import ./measuring/runs { Runs }
+import ./measuring/search
+import ./shaping/shapes
+import ./bodies/ways { Floor }
 
 // Whether `found` is the marked cell that's nearest to `cell`, and has the lowest index of a tie.
 spec fn is_nearest(grid: Grid, mask: [u8], cell: Int, found: Int) -> Bool {

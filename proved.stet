@@ -2,7 +2,7 @@
 
 import ./distances { measure, measure_signed }
 import ./grid { Grid, Length }
-import ./ridge { trace_ridge }
+import ./ridge/ridge { trace_ridge }
 
 // The ridge never refuses the nearest cells that `measure` wrote, and keeps off that mask's walls.
 pub fn ridge_takes_measured(grid: Grid, mask: [u8], min_gap: Length) -> Bool {

@@ -13,7 +13,7 @@ part proofs/search
 import masks
 import parallel
 import cpu/simd512
-import ./grid { Grid, row_is_stored, squares_grow }
+import ../grid { Grid, row_is_stored, squares_grow }
 import ./keys { Key, Scale }
 import ./marks { Marks, candidate_fits, index_fits }
 import ./runs { Block, Run, Runs, block_rows, finds_nearest, run_cells }

@@ -2,7 +2,7 @@
 
 part proofs/regions
 
-import ./grid { Grid, Length, Refusal, is_wrong_size }
+import ../grid { Grid, Length, Refusal, is_wrong_size }
 import ./ways { Floor, joins_itself, joins_next, joins_through, stays_inside }
 
 // Whether the numbers from 1 to `count` first appear in order, before `end`, and there are no

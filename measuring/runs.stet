@@ -5,7 +5,7 @@ part proofs/runs
 
 import masks
 import cpu/simd512
-import ./grid { Grid, cell_is_on_grid, chunk_is_rows, row_is_stored, sides_are_short }
+import ../grid { Grid, cell_is_on_grid, chunk_is_rows, row_is_stored, sides_are_short }
 import ./marks { Marks, max_side }
 
 pub const run_cells = 32

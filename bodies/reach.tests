@@ -1,4 +1,4 @@
-import ./samples { drawn, two_rooms }
+import ../samples { drawn, two_rooms }
 
 fn reach(grid: Grid, squared: [u32], starts: [u8]) -> List<u32> {
   var out = List.filled(squared.size, u32(7))

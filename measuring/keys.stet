@@ -5,8 +5,8 @@
 
 part proofs/keys
 
-import ./grid { Grid, squares_grow }
-import ./packed { squared_gap, wrapped, wrapped_product }
+import ../grid { Grid, squares_grow }
+import ../packed { squared_gap, wrapped, wrapped_product }
 import ./runs { Run }
 
 pub type Key = u32

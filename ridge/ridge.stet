@@ -8,12 +8,12 @@ part proofs/ridge
 import masks
 import parallel
 import cpu/simd512
-import ./bits { first_bits, store_word }
-import ./grid {
+import ../bits { first_bits, store_word }
+import ../grid {
   Grid, Length, Refusal, cell_is_on_grid, chunk_is_rows, is_wrong_size, offset_fits, row_is_stored,
   shorter_is_nearer, sides_are_short, squares_grow,
 }
-import ./packed { wrapped, wrapped_product }
+import ../packed { wrapped, wrapped_product }
 
 // What the ridge is, given each cell's nearest wall.
 pub spec data Ridge { grid: Grid, nearest: List<u32>, squared_min_gap: u64 }

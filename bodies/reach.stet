@@ -2,7 +2,7 @@
 
 part proofs/reach
 
-import ./grid { Grid, Refusal, is_wrong_size }
+import ../grid { Grid, Refusal, is_wrong_size }
 import ./queue { Entry, Queue }
 import ./ways { Floor, joins_itself, joins_next, stays_inside }
 

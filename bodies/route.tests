@@ -1,4 +1,4 @@
-import ./samples { Sample, drawn, two_rooms }
+import ../samples { Sample, drawn, two_rooms }
 
 // The route as the level-building tool draws it, with slashes between the rows.
 fn routed(sample: Sample, squared: [u32], from: (Int, Int), to: (Int, Int)) -> Text {

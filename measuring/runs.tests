@@ -1,7 +1,7 @@
 // The runs are compared with the sweep in rows.stet, which writes out each cell's nearest column.
 
-import ./rows
-import ./samples { Outline, Sample }
+import ../shaping/rows
+import ../samples { Outline, Sample }
 
 fn agrees(sample: Sample) -> Bool {
   Sample { grid, mask } = sample

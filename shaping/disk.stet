@@ -7,8 +7,8 @@
 part proofs/disk
 
 import cpu/simd512
-import ./bits { first_bits, load_word, store_word }
-import ./grid { Grid, chunk_is_rows, fits_within, row_is_stored, shorter_is_nearer }
+import ../bits { first_bits, load_word, store_word }
+import ../grid { Grid, chunk_is_rows, fits_within, row_is_stored, shorter_is_nearer }
 import ./spread { Source, Spread }
 
 // A shift has to stay within the next word.

@@ -7,7 +7,7 @@
 part proofs/spread
 
 import cpu/simd
-import ./grid { Grid, fits_within, row_is_stored, shorter_is_nearer }
+import ../grid { Grid, fits_within, row_is_stored, shorter_is_nearer }
 import ./rows
 
 const lanes = 8

@@ -5,7 +5,7 @@
 part proofs/shapes
 
 import ./disk { Disk }
-import ./grid {
+import ../grid {
   Grid, Length, Refusal, cell_is_on_grid, is_wrong_size, row_is_stored, shorter_is_nearer,
 }
 import ./spread { Source, Spread, spread }

@@ -3,7 +3,7 @@
 // Each row that has a mark offers a column one candidate, and a cell's answer is the best of its
 // column's. distances.stet proves that this is the nearest of all the marks.
 
-import ./grid { Grid, cell_is_on_grid, offset_fits, sides_are_short }
+import ../grid { Grid, cell_is_on_grid, offset_fits, sides_are_short }
 
 // No side of a measurable grid has more cells than this.
 pub const max_side = 65_536

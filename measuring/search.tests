@@ -1,7 +1,7 @@
 // The search is compared with the envelopes, which have no limit on the distance.
 
 import ./columns
-import ./samples { Outline, Sample }
+import ../samples { Outline, Sample }
 
 // Returns the columns in which the search gave up, having checked all the others.
 fn searched(sample: Sample) -> List<(Size, Size)> {

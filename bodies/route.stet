@@ -2,7 +2,7 @@
 
 part proofs/route
 
-import ./grid { Grid, Refusal, is_wrong_size }
+import ../grid { Grid, Refusal, is_wrong_size }
 import ./reach
 import ./shortest
 import ./ways { Cells, Floor, joins_itself, joins_next }

@@ -1,4 +1,4 @@
-import ./samples { Outline, Sample, drawn }
+import ../samples { Outline, Sample, drawn }
 
 type Operation = grow | shrink | close_cracks | round_off
 

@@ -1,6 +1,6 @@
 // Spreading in bits is compared with the countdown, which has no limit on the radius.
 
-import ./samples { Outline, Sample }
+import ../samples { Outline, Sample }
 import ./spread
 
 fn counted_down(grid: Grid, mask: [u8], source: Source, squared_radius: u64) -> List<u8> {

@@ -9,9 +9,9 @@ part proofs/columns
 
 import masks
 import ./envelope { Candidate, Envelope, first_row, is_added, is_convex, owner }
-import ./grid { Grid, offset_fits, row_is_stored, sides_are_short }
+import ../grid { Grid, offset_fits, row_is_stored, sides_are_short }
 import ./marks { Marks, candidate_fits }
-import ./packed { column_of, pack, row_of, squared_between, squared_gap }
+import ../packed { column_of, pack, row_of, squared_between, squared_gap }
 import ./runs { Runs, block_rows, finds_nearest, run_cells }
 
 const lanes = run_cells

@@ -1,5 +1,5 @@
-import ./distances { measure, measure_signed }
-import ./samples { Outline, Sample, drawn }
+import ../distances { measure, measure_signed }
+import ../samples { Outline, Sample, drawn }
 
 fn nearest_cells(sample: Sample) -> List<u32> {
   var squared = List.filled(sample.mask.size, u32(0))

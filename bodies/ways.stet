@@ -2,7 +2,7 @@
 
 part proofs/ways
 
-import ./grid { Grid, sides_are_short }
+import ../grid { Grid, sides_are_short }
 
 // A grid that was accepted, and each cell's clearance.
 pub data Floor { grid: Grid, squared: [u32] }
