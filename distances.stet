@@ -4,11 +4,9 @@
 part proofs/distances
 
 import parallel
-import cpu/simd512
 import ./measuring/columns
 import ./grid {
-  Grid, Length, Refusal, cell_is_on_grid, is_wrong_size, no_signed_distance_overflows,
-  shorter_is_nearer, squares_grow,
+  Grid, Refusal, cell_is_on_grid, is_wrong_size, no_signed_distance_overflows, squares_grow,
 }
 import ./measuring/marks { Marks, candidate_fits }
 import ./bodies/reach
@@ -18,10 +16,10 @@ import ./bodies/route
 import ./measuring/runs { Runs }
 import ./measuring/search
 import ./shaping/shapes
-import ./bodies/ways { Floor }
+import ./shaping/within
 
 // Whether `found` is the marked cell that's nearest to `cell`, and has the lowest index of a tie.
-spec fn is_nearest(grid: Grid, mask: [u8], cell: Int, found: Int) -> Bool {
+pub spec fn is_nearest(grid: Grid, mask: [u8], cell: Int, found: Int) -> Bool {
   least = grid.squared_distance(cell, found)
   0 <= found < mask.size and mask[found] != 0 and every other, mark in mask {
     if mark != 0 {
@@ -240,94 +238,5 @@ simd fn store_walls(squared: [u32], found: [u32], edit signed: [i32], edit neare
   }
 }
 
-// On the distances that `measure` wrote, no point of a way, such as a route, is nearer to a wall's
-// center than the way's clearance says. The point is `part / parts` of a step on from the cell in
-// position `at`, and every coordinate is multiplied by `parts` to keep it whole.
-pub proof fn keeps_clear(
-  floor: Floor,
-  mask: [u8],
-  nearest: [u32],
-  way: [Int],
-  clearance: Int,
-  at: Int,
-  part: Int,
-  parts: Int,
-  wall: Int,
-) {
-  spec (grid, width) = (floor.grid, Int(floor.grid.width))
-
-  require width > 0,
-    mask.size == nearest.size == floor.squared.size,
-    every cell, found in nearest {
-      is_nearest(grid, mask, cell, found)
-        and floor.squared[cell] == grid.squared_distance(cell, found)
-    }
-
-  require 0 <= at < way.size, floor.is_way(way, way[0], way[way.size - 1], clearance)
-  require 0 <= part <= parts, 0 <= wall < mask.size, mask[wall] != 0
-
-  spec (from, to) = (way[at], way[min(at + 1, way.size - 1)])
-  spec across = (wall % width - from % width) * parts - (to % width - from % width) * part
-  spec down = (wall / width - from / width) * parts - (to / width - from / width) * part
-  claim grid.squared_offset(across, down) >= clearance * (parts * parts)
-
-  prove grid.squared_distance(from, wall) >= clearance
-    and grid.squared_distance(to, wall) >= clearance
-  an_end_is_nearest(
-    grid,
-    wall % width - from % width,
-    wall / width - from / width,
-    to % width - from % width,
-    to / width - from / width,
-    part,
-    parts,
-    clearance,
-  )
-}
-
-// Writes 1 to `out` for each cell whose measured distance is at most `radius`, and 0 for the rest.
-// That grows the measured shape, so one call of `measure` serves any number of radii.
-export fn mark_within(squared: [u32], radius: Length, edit out: [u8]) fails Refusal {
-  claim succeeds == (out.size == squared.size)
-  claim if fails reason {
-    out == old out and is_wrong_size(reason, squared.size, [out.size])
-  }
-
-  claim if succeeds {
-    every cell, distance in squared {
-      out[cell] == if distance <= radius.square() { 1 } else { 0 }
-    }
-  }
-
-  claim never panics
-  claim terminates
-
-  if out.size != squared.size { fail :wrong_size(u64(squared.size), out.size) }
-
-  limit = radius.square_in_u32()
-  out.parallel_chunks(cells_per_pass, (start, edit chunk) => {
-    mark_at_most(squared[start..start + chunk.size], limit, edit chunk)
-  })
-}
-
+// Each thread takes this many cells at once.
 const cells_per_pass = 1 << 15
-
-// The processor's own prefetching stops at the end of each page.
-const prefetch_cells = 1024
-
-simd fn mark_at_most(squared: [u32], limit: u32, edit out: [u8]) {
-  require out.size == squared.size
-  claim every cell, distance in squared { out[cell] == Int(distance <= limit) }
-  claim never panics
-
-  simd512.enable()
-  blocks = out.size / 64
-  for block in 0..blocks {
-    at = block * 64
-    for line in 0..4 { squared.prefetch(at + prefetch_cells + line * 16) }
-    out.prefetch(at + prefetch_cells)
-    for k in 0..64 { out[at + k] = u8(Int(squared[at + k] <= limit)) }
-  }
-
-  for cell in blocks * 64..out.size { out[cell] = u8(Int(squared[cell] <= limit)) }
-}

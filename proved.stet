@@ -1,7 +1,11 @@
-// Rules about two calls in a row. Each function makes the calls, and says whether its rule held.
+// Rules about two calls in a row. A function makes the calls, and says whether its rule held. A
+// lemma starts from what the calls claim.
 
-import ./distances { measure, measure_signed }
-import ./grid { Grid, Length }
+part proofs/proved
+
+import ./bodies/ways { Floor }
+import ./distances { is_nearest, measure, measure_signed }
+import ./grid { Grid, Length, shorter_is_nearer }
 import ./ridge/ridge { trace_ridge }
 
 // The ridge never refuses the nearest cells that `measure` wrote, and keeps off that mask's walls.
@@ -30,4 +34,49 @@ pub fn ridge_refuses_signed(grid: Grid, mask: [u8], min_gap: Length, before: [u8
   var out = copy before
   trace_ridge(grid, nearest, min_gap, edit out) catch _ { return out == before }
   mask.is_empty()
+}
+
+// On the distances that `measure` wrote, no point of a way, such as a route, is nearer to a wall's
+// center than the way's clearance says. The point is `part / parts` of a step on from the cell in
+// position `at`, and every coordinate is multiplied by `parts` to keep it whole.
+pub proof fn keeps_clear(
+  floor: Floor,
+  mask: [u8],
+  nearest: [u32],
+  way: [Int],
+  clearance: Int,
+  at: Int,
+  part: Int,
+  parts: Int,
+  wall: Int,
+) {
+  spec (grid, width) = (floor.grid, Int(floor.grid.width))
+
+  require width > 0,
+    mask.size == nearest.size == floor.squared.size,
+    every cell, found in nearest {
+      is_nearest(grid, mask, cell, found)
+        and floor.squared[cell] == grid.squared_distance(cell, found)
+    }
+
+  require 0 <= at < way.size, floor.is_way(way, way[0], way[way.size - 1], clearance)
+  require 0 <= part <= parts, 0 <= wall < mask.size, mask[wall] != 0
+
+  spec (from, to) = (way[at], way[min(at + 1, way.size - 1)])
+  spec across = (wall % width - from % width) * parts - (to % width - from % width) * part
+  spec down = (wall / width - from / width) * parts - (to / width - from / width) * part
+  claim grid.squared_offset(across, down) >= clearance * (parts * parts)
+
+  prove grid.squared_distance(from, wall) >= clearance
+    and grid.squared_distance(to, wall) >= clearance
+  an_end_is_nearest(
+    grid,
+    wall % width - from % width,
+    wall / width - from / width,
+    to % width - from % width,
+    to / width - from / width,
+    part,
+    parts,
+    clearance,
+  )
 }
