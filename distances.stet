@@ -1,242 +1,16 @@
 // Exact distances from the marked cells of a mask. A mask has a byte for each cell, and any byte
 // but 0 marks it.
 
-part proofs/distances
+// The crate is built from this file, and has each `export fn` of the modules that it imports. That
+// is all that these imports are for. A module's helpers are in its folder, apart from grid.stet,
+// bits.stet and packed.stet, which the folders share.
 
-import parallel
-import ./measuring/columns
-import ./grid {
-  Grid, Refusal, cell_is_on_grid, is_wrong_size, no_signed_distance_overflows, squares_grow,
-}
-import ./measuring/marks { Marks, candidate_fits }
-import ./bodies/reach
-import ./bodies/regions
-import ./ridge/ridge
-import ./bodies/route
-import ./measuring/runs { Runs }
-import ./measuring/search
-import ./shaping/shapes
-import ./shaping/within
-
-// Whether `found` is the marked cell that's nearest to `cell`, and has the lowest index of a tie.
-pub spec fn is_nearest(grid: Grid, mask: [u8], cell: Int, found: Int) -> Bool {
-  least = grid.squared_distance(cell, found)
-  0 <= found < mask.size and mask[found] != 0 and every other, mark in mask {
-    if mark != 0 {
-      (least, found) <= (grid.squared_distance(cell, other), other)
-    }
-  }
-}
-
-// For each cell, writes the index of the nearest marked cell to `nearest`, and the exact squared
-// distance between their centers to `squared`. Of several that are equally near, it takes the
-// topmost, and then the leftmost.
-export fn measure(grid: Grid, mask: [u8], edit squared: [u32], edit nearest: [u32]) fails Refusal {
-  spec cells = grid.width * grid.height
-  claim succeeds
-    == (not grid.overflows()
-      and mask.size == cells
-      and squared.size == cells
-      and nearest.size == cells
-      and (cells == 0 or mask.any(mark => mark != 0)))
-  claim if fails { squared == old squared and nearest == old nearest }
-  claim if fails reason {
-    if grid.overflows() {
-      reason is :could_overflow
-    } else if mask.size == cells and squared.size == cells and nearest.size == cells {
-      reason is :nothing_marked
-    } else {
-      is_wrong_size(reason, cells, [mask.size, squared.size, nearest.size])
-    }
-  }
-
-  claim if succeeds {
-    every cell, found in nearest {
-      is_nearest(grid, mask, cell, found) and squared[cell] == grid.squared_distance(cell, found)
-    }
-  }
-
-  // This is what `trace_ridge` counts on.
-  claim if succeeds {
-    ridge.are_measured(grid, nearest)
-      and every cell, mark in mask { (nearest[cell] == cell) == (mark != 0) }
-  }
-
-  claim never panics
-  claim terminates
-
-  if not grid.is_measurable() { fail :could_overflow }
-  grid.check_size(mask.size)
-  grid.check_size(squared.size)
-  grid.check_size(nearest.size)
-  if mask.is_empty() { return }
-  if not mask.any(mark => mark != 0) { fail :nothing_marked }
-
-  runs = Runs.sweep(grid, mask)
-  unfinished = search.sweep(grid, runs, edit squared, edit nearest)
-  for i, (from, to) in unfinished {
-    invariant every cell in 0..mask.size {
-      runs.marks.is_answer_at(cell, squared[cell], nearest[cell])
-        or any later in i..unfinished.size {
-          unfinished[later].0 <= cell % grid.width < unfinished[later].1
-        }
-    }
-
-    columns.sweep(grid, runs, from, to, edit squared, edit nearest)
-  }
-
-  prove every cell, found in nearest {
-    is_nearest(grid, mask, cell, found) and squared[cell] == grid.squared_distance(cell, found)
-  } by {
-    answer_is_nearest(runs.marks, cell, squared[cell], found)
-  }
-
-  proof suits_ridge(grid, mask, nearest)
-}
-
-// Whether one of the two cells is a wall and the other is floor.
-spec fn are_unlike(mask: [u8], cell: Int, other: Int) -> Bool {
-  0 <= cell < mask.size and 0 <= other < mask.size and (mask[cell] == 0) != (mask[other] == 0)
-}
-
-// Whether `found` is the cell of the other kind that's nearest to `cell`, and has the lowest index
-// of a tie.
-spec fn is_nearest_unlike(grid: Grid, mask: [u8], cell: Int, found: Int) -> Bool {
-  least = grid.squared_distance(cell, found)
-  are_unlike(mask, cell, found) and every other in 0..mask.size {
-    if are_unlike(mask, cell, other) {
-      (least, found) <= (grid.squared_distance(cell, other), other)
-    }
-  }
-}
-
-// For each cell, writes the index of the nearest cell of the other kind to `nearest`, and the exact
-// squared distance between their centers to `signed`. That's positive for floor, which is unmarked,
-// and negative for a wall. A tie goes to the topmost, and then the leftmost.
-export fn measure_signed(grid: Grid, mask: [u8], edit signed: [i32], edit nearest: [u32])
-    fails Refusal {
-  spec cells = grid.width * grid.height
-  spec sizes_match = mask.size == cells and signed.size == cells and nearest.size == cells
-  spec has_wall = mask.any(mark => mark != 0)
-  spec has_floor = mask.any(mark => mark == 0)
-  claim succeeds
-    == (not grid.overflows_signed() and sizes_match and (cells == 0 or (has_wall and has_floor)))
-  claim if fails { signed == old signed and nearest == old nearest }
-  claim if fails reason {
-    if grid.overflows_signed() {
-      reason is :could_overflow
-    } else if not sizes_match {
-      is_wrong_size(reason, cells, [mask.size, signed.size, nearest.size])
-    } else if has_wall {
-      reason is :everything_marked
-    } else {
-      reason is :nothing_marked
-    }
-  }
-
-  claim if succeeds {
-    every cell, found in nearest {
-      is_nearest_unlike(grid, mask, cell, found)
-        and Int(signed[cell]).abs() == grid.squared_distance(cell, found)
-    }
-  }
-
-  // No floor is ever taken for rock, or rock for floor, and no cell gets 0.
-  claim if succeeds {
-    every cell, mark in mask {
-      if mark == 0 { signed[cell] > 0 } else { signed[cell] < 0 }
-    }
-  }
-
-  claim never panics
-  claim terminates
-
-  if not grid.fits_signed() { fail :could_overflow }
-  grid.check_size(mask.size)
-  grid.check_size(signed.size)
-  grid.check_size(nearest.size)
-  if mask.is_empty() { return }
-  if not mask.any(mark => mark != 0) { fail :nothing_marked }
-  if not mask.any(mark => mark == 0) { fail :everything_marked }
-
-  // The floor's answers come first, and the walls' are then measured from the opposite mask.
-  var squared = List.filled(mask.size, u32(0)), floor = List.filled(mask.size, u8(0))
-  measure(grid, mask, edit squared, edit nearest)
-  proof suits_signs(grid, mask, squared, nearest)
-  spec to_wall = squared
-  spec nearest_wall = nearest
-  passes = mask.size.ceil_div(cells_per_pass)
-  parallel.each_index(passes, pass => {
-    invariant every cell in 0..min(pass * cells_per_pass, mask.size) {
-      signed[cell] == squared[cell] and floor[cell] == Int(squared[cell] != 0)
-    }
-
-    store_floor(
-      squared[pass * cells_per_pass..],
-      edit signed.chunk_up_to(pass, cells_per_pass),
-      edit floor.chunk_up_to(pass, cells_per_pass),
-    )
-  })
-
-  var nearest_floor = List.filled(mask.size, u32(0))
-  measure(grid, floor, edit squared, edit nearest_floor)
-
-  // These distances fit too, and are 0 just on the floor, so the floor's answers are kept.
-  proof suits_signs(grid, floor, squared, nearest_floor)
-  parallel.each_index(passes, pass => {
-    invariant every cell in 0..mask.size {
-      if cell < pass * cells_per_pass and squared[cell] != 0 {
-        signed[cell] == -Int(squared[cell]) and nearest[cell] == nearest_floor[cell]
-      } else {
-        signed[cell] == to_wall[cell] and nearest[cell] == nearest_wall[cell]
-      }
-    }
-
-    store_walls(
-      squared[pass * cells_per_pass..],
-      nearest_floor[pass * cells_per_pass..],
-      edit signed.chunk_up_to(pass, cells_per_pass),
-      edit nearest.chunk_up_to(pass, cells_per_pass),
-    )
-  })
-}
-
-// Copies the distances from the walls, which are 0 just on a wall, and marks the rest in `floor`.
-simd fn store_floor(squared: [u32], edit signed: [i32], edit floor: [u8]) {
-  require floor.size == signed.size <= squared.size
-  proved require every distance in squared { distance <= i32.max_value() }
-  claim every cell in 0..signed.size {
-    signed[cell] == squared[cell] and floor[cell] == Int(squared[cell] != 0)
-  }
-
-  claim never panics
-
-  for cell in 0..signed.size {
-    signed[cell] = i32(squared[cell])
-    floor[cell] = u8(Int(squared[cell] != 0))
-  }
-}
-
-// Puts in the answers of the cells that are any distance from the floor, which are the walls.
-simd fn store_walls(squared: [u32], found: [u32], edit signed: [i32], edit nearest: [u32]) {
-  require nearest.size == signed.size <= min(squared.size, found.size)
-  proved require every distance in squared { distance <= i32.max_value() }
-  claim every cell in 0..signed.size {
-    if squared[cell] != 0 {
-      signed[cell] == -Int(squared[cell]) and nearest[cell] == found[cell]
-    } else {
-      signed[cell] == (old signed)[cell] and nearest[cell] == (old nearest)[cell]
-    }
-  }
-
-  claim never panics
-
-  for cell in 0..signed.size {
-    is_wall = squared[cell] != 0
-    signed[cell] = if is_wall { -i32(squared[cell]) } else { signed[cell] }
-    nearest[cell] = if is_wall { found[cell] } else { nearest[cell] }
-  }
-}
-
-// Each thread takes this many cells at once.
-const cells_per_pass = 1 << 15
+import ./grid               // Grid.is_measurable
+import ./measuring/measure  // measure
+import ./measuring/signed   // measure_signed
+import ./shaping/shapes     // grow, shrink, close_cracks and round_off
+import ./shaping/within     // mark_within
+import ./ridge/ridge        // trace_ridge
+import ./bodies/regions     // find_regions
+import ./bodies/reach       // measure_reach
+import ./bodies/route       // find_route

@@ -4,8 +4,9 @@
 part proofs/proved
 
 import ./bodies/ways { Floor }
-import ./distances { is_nearest, measure, measure_signed }
 import ./grid { Grid, Length, shorter_is_nearer }
+import ./measuring/measure { is_nearest, measure }
+import ./measuring/signed { measure_signed }
 import ./ridge/ridge { trace_ridge }
 
 // The ridge never refuses the nearest cells that `measure` wrote, and keeps off that mask's walls.

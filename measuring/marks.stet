@@ -1,7 +1,7 @@
 // What measuring has to find, in the terms that its sweeps work in. None of this is compiled.
 //
 // Each row that has a mark offers a column one candidate, and a cell's answer is the best of its
-// column's. distances.stet proves that this is the nearest of all the marks.
+// column's. measure.stet proves that this is the nearest of all the marks.
 
 import ../grid { Grid, cell_is_on_grid, offset_fits, sides_are_short }
 

@@ -72,3 +72,15 @@ pub proof fn offset_fits(grid: Grid, across: Int, down: Int) {
 
   shorter_is_nearer(grid, across, down, grid.width - 1, grid.height - 1)
 }
+
+pub proof fn only_itself_is_at_0(grid: Grid, cell: Size, other: Size) {
+  spec width = Int(grid.width)
+
+  require width > 0
+
+  claim grid.squared_distance(cell, cell) == 0
+    and (other == cell or grid.squared_distance(cell, other) > 0)
+
+  squares_grow(0, other % width - cell % width, grid.spacing_x)
+  squares_grow(0, other / width - cell / width, grid.spacing_y)
+}

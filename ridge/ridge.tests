@@ -1,4 +1,5 @@
-import ../distances { measure, measure_signed }
+import ../measuring/measure { measure }
+import ../measuring/signed { measure_signed }
 import ../samples { Outline, Sample, drawn }
 
 fn nearest_cells(sample: Sample) -> List<u32> {

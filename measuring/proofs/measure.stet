@@ -1,6 +1,6 @@
 // Why the best of a column's candidates is the nearest of all the marks.
 
-part of distances
+part of measure
 
 proof fn answer_is_nearest(marks: Marks, cell: Int, squared: Int, found: Int) {
   spec (grid, width) = (marks.grid, Int(marks.grid.width))
@@ -39,35 +39,6 @@ proof fn suits_ridge(grid: Grid, mask: [u8], nearest: [u32]) {
     every cell, found in nearest { is_nearest(grid, mask, cell, found) }
   claim ridge.are_measured(grid, nearest)
   claim every cell, mark in mask { (nearest[cell] == cell) == (mark != 0) } by {
-    only_itself_is_at_0(grid, cell, nearest[cell])
-  }
-}
-
-proof fn only_itself_is_at_0(grid: Grid, cell: Size, other: Size) {
-  spec width = Int(grid.width)
-
-  require width > 0
-
-  claim grid.squared_distance(cell, cell) == 0
-    and (other == cell or grid.squared_distance(cell, other) > 0)
-
-  squares_grow(0, other % width - cell % width, grid.spacing_x)
-  squares_grow(0, other / width - cell / width, grid.spacing_y)
-}
-
-// Measured distances fit in an i32 if the grid does, and are 0 just on the marks.
-proof fn suits_signs(grid: Grid, mask: [u8], squared: [u32], nearest: [u32]) {
-  require grid.fits_signed(),
-    squared.size == nearest.size == mask.size == grid.width * grid.height,
-    every cell, found in nearest {
-      is_nearest(grid, mask, cell, found) and squared[cell] == grid.squared_distance(cell, found)
-    }
-
-  claim every cell, distance in squared { distance <= i32.max_value() } by {
-    no_signed_distance_overflows(grid, cell, nearest[cell])
-  }
-
-  claim every cell, distance in squared { (distance == 0) == (mask[cell] != 0) } by {
     only_itself_is_at_0(grid, cell, nearest[cell])
   }
 }
