@@ -71,41 +71,86 @@ export fn measure_signed(grid: Grid, mask: [u8], edit signed: [i32], edit neares
   if not mask.any(mark => mark != 0) { fail :nothing_marked }
   if not mask.any(mark => mark == 0) { fail :everything_marked }
 
-  // The floor's answers come first, and the walls' are then measured from the opposite mask.
-  var squared = List.filled(mask.size, u32(0)), floor = List.filled(mask.size, u8(0))
-  measure(grid, mask, edit squared, edit nearest)
-  proof suits_signs(grid, mask, squared, nearest)
-  spec to_wall = squared
-  spec nearest_wall = nearest
-  passes = mask.size.ceil_div(cells_per_pass)
-  parallel.each_index(passes, pass => {
-    invariant every cell in 0..min(pass * cells_per_pass, mask.size) {
-      signed[cell] == squared[cell] and floor[cell] == Int(squared[cell] != 0)
+  // The two measurements take turns with one list for their distances.
+  var scratch = List.filled(mask.size, u32(0)), floor = List.filled(mask.size, u8(0))
+  answer_floor(grid, mask, edit scratch, edit floor, edit signed, edit nearest)
+  answer_walls(grid, floor, edit scratch, edit signed, edit nearest)
+}
+
+// Each thread takes this many cells at once.
+const cells_per_pass = 1 << 15
+
+// Writes the floor's answers by measuring to the walls, and marks the floor in `floor`.
+fn answer_floor(
+  grid: Grid,
+  walls: [u8],
+  edit to_wall: [u32],
+  edit floor: [u8],
+  edit signed: [i32],
+  edit nearest: [u32],
+) fails Refusal {
+  proved require can_measure(grid, walls)
+  proved require to_wall.size == floor.size == signed.size == nearest.size == walls.size
+  claim succeeds
+  claim every cell, mark in walls { floor[cell] == Int(mark == 0) }
+  claim every cell, mark in walls {
+    if mark == 0 { is_answer(grid, walls, cell, signed[cell], nearest[cell]) }
+  }
+
+  claim never panics
+  claim terminates
+
+  measure(grid, walls, edit to_wall, edit nearest)
+  proof suits_signs(grid, walls, to_wall, nearest)
+  parallel.each_index(walls.size.ceil_div(cells_per_pass), pass => {
+    invariant every cell in 0..min(pass * cells_per_pass, walls.size) {
+      signed[cell] == to_wall[cell] and floor[cell] == Int(to_wall[cell] != 0)
     }
 
     store_floor(
-      squared[pass * cells_per_pass..],
+      to_wall[pass * cells_per_pass..],
       edit signed.chunk_up_to(pass, cells_per_pass),
       edit floor.chunk_up_to(pass, cells_per_pass),
     )
   })
+}
 
-  var nearest_floor = List.filled(mask.size, u32(0))
-  measure(grid, floor, edit squared, edit nearest_floor)
+// Writes the walls' answers by measuring to the floor, and keeps the floor's own.
+fn answer_walls(
+  grid: Grid,
+  floor: [u8],
+  edit to_floor: [u32],
+  edit signed: [i32],
+  edit nearest: [u32],
+) fails Refusal {
+  proved require can_measure(grid, floor)
+  proved require to_floor.size == signed.size == nearest.size == floor.size
+  claim succeeds
+  claim every cell, mark in floor {
+    if mark == 0 {
+      is_answer(grid, floor, cell, -Int(signed[cell]), nearest[cell])
+    } else {
+      signed[cell] == (old signed)[cell] and nearest[cell] == (old nearest)[cell]
+    }
+  }
 
-  // These distances fit too, and are 0 just on the floor, so the floor's answers are kept.
-  proof suits_signs(grid, floor, squared, nearest_floor)
-  parallel.each_index(passes, pass => {
-    invariant every cell in 0..mask.size {
-      if cell < pass * cells_per_pass and squared[cell] != 0 {
-        signed[cell] == -Int(squared[cell]) and nearest[cell] == nearest_floor[cell]
+  claim never panics
+  claim terminates
+
+  var nearest_floor = List.filled(floor.size, u32(0))
+  measure(grid, floor, edit to_floor, edit nearest_floor)
+  proof suits_signs(grid, floor, to_floor, nearest_floor)
+  parallel.each_index(floor.size.ceil_div(cells_per_pass), pass => {
+    invariant every cell in 0..floor.size {
+      if cell < pass * cells_per_pass and to_floor[cell] != 0 {
+        signed[cell] == -Int(to_floor[cell]) and nearest[cell] == nearest_floor[cell]
       } else {
-        signed[cell] == to_wall[cell] and nearest[cell] == nearest_wall[cell]
+        signed[cell] == (old signed)[cell] and nearest[cell] == (old nearest)[cell]
       }
     }
 
     store_walls(
-      squared[pass * cells_per_pass..],
+      to_floor[pass * cells_per_pass..],
       nearest_floor[pass * cells_per_pass..],
       edit signed.chunk_up_to(pass, cells_per_pass),
       edit nearest.chunk_up_to(pass, cells_per_pass),
@@ -114,28 +159,33 @@ export fn measure_signed(grid: Grid, mask: [u8], edit signed: [i32], edit neares
 }
 
 // Copies the distances from the walls, which are 0 just on a wall, and marks the rest in `floor`.
-simd fn store_floor(squared: [u32], edit signed: [i32], edit floor: [u8]) {
-  require floor.size == signed.size <= squared.size
-  proved require every distance in squared { distance <= i32.max_value() }
+simd fn store_floor(to_wall: [u32], edit signed: [i32], edit floor: [u8]) {
+  require floor.size == signed.size <= to_wall.size
+  proved require every distance in to_wall { distance <= i32.max_value() }
   claim every cell in 0..signed.size {
-    signed[cell] == squared[cell] and floor[cell] == Int(squared[cell] != 0)
+    signed[cell] == to_wall[cell] and floor[cell] == Int(to_wall[cell] != 0)
   }
 
   claim never panics
 
   for cell in 0..signed.size {
-    signed[cell] = i32(squared[cell])
-    floor[cell] = u8(Int(squared[cell] != 0))
+    signed[cell] = i32(to_wall[cell])
+    floor[cell] = u8(Int(to_wall[cell] != 0))
   }
 }
 
 // Puts in the answers of the cells that are any distance from the floor, which are the walls.
-simd fn store_walls(squared: [u32], found: [u32], edit signed: [i32], edit nearest: [u32]) {
-  require nearest.size == signed.size <= min(squared.size, found.size)
-  proved require every distance in squared { distance <= i32.max_value() }
+simd fn store_walls(
+  to_floor: [u32],
+  nearest_floor: [u32],
+  edit signed: [i32],
+  edit nearest: [u32],
+) {
+  require nearest.size == signed.size <= min(to_floor.size, nearest_floor.size)
+  proved require every distance in to_floor { distance <= i32.max_value() }
   claim every cell in 0..signed.size {
-    if squared[cell] != 0 {
-      signed[cell] == -Int(squared[cell]) and nearest[cell] == found[cell]
+    if to_floor[cell] != 0 {
+      signed[cell] == -Int(to_floor[cell]) and nearest[cell] == nearest_floor[cell]
     } else {
       signed[cell] == (old signed)[cell] and nearest[cell] == (old nearest)[cell]
     }
@@ -144,11 +194,8 @@ simd fn store_walls(squared: [u32], found: [u32], edit signed: [i32], edit neare
   claim never panics
 
   for cell in 0..signed.size {
-    is_wall = squared[cell] != 0
-    signed[cell] = if is_wall { -i32(squared[cell]) } else { signed[cell] }
-    nearest[cell] = if is_wall { found[cell] } else { nearest[cell] }
+    is_wall = to_floor[cell] != 0
+    signed[cell] = if is_wall { -i32(to_floor[cell]) } else { signed[cell] }
+    nearest[cell] = if is_wall { nearest_floor[cell] } else { nearest[cell] }
   }
 }
-
-// Each thread takes this many cells at once.
-const cells_per_pass = 1 << 15
