@@ -47,11 +47,11 @@ export fn measure_reach(grid: Grid, squared: [u32], starts: [u8], edit out: [u32
   if starts.is_empty() { return }
   if not starts.any(mark => mark != 0) { fail :nothing_marked }
 
-  spread(Floor { grid, squared }, starts, edit out)
+  expand(Floor { grid, squared }, starts, edit out)
 }
 
-// The widest cell is always the next to spread, so the first way to get to a cell is its widest.
-pub fn spread(floor: Floor, starts: [u8], edit out: [u32]) {
+// The widest cell is always the next to be expanded, so the first way to a cell is its widest.
+pub fn expand(floor: Floor, starts: [u8], edit out: [u32]) {
   proved require floor.is_accepted() and starts.size == out.size == floor.squared.size
   claim is_reach(floor, starts, out)
   claim never panics
@@ -60,7 +60,7 @@ pub fn spread(floor: Floor, starts: [u8], edit out: [u32]) {
   var queue = Queue.new()
   out.fill(0)
   for cell, mark in starts {
-    invariant queue.level == u32.max_value() and is_spreading(floor, starts, queue, out, -1)
+    invariant queue.level == u32.max_value() and is_expanding(floor, starts, queue, out, -1)
     invariant has_starts(floor, starts, cell, out)
 
     proof joins_itself(floor, cell, floor.squared[cell])
@@ -68,11 +68,11 @@ pub fn spread(floor: Floor, starts: [u8], edit out: [u32]) {
   }
 
   while queue.pop() is some(Entry { clearance, cell }) {
-    invariant is_spreading(floor, starts, queue, out, -1)
+    invariant is_expanding(floor, starts, queue, out, -1)
       and has_starts(floor, starts, starts.size, out)
     decreases queue.size() + out.count(reach => reach == 0)
 
-    prove is_spreading(floor, starts, queue, out, cell)
+    prove is_expanding(floor, starts, queue, out, cell)
     proof leads_on(floor, starts, cell, clearance)
 
     // The last to be pushed is the next to be visited, and following a row is kinder to the cache.

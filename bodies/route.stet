@@ -126,6 +126,6 @@ fn reach_from(floor: Floor, start: Int) -> List<u32> {
   var starts = List.filled(floor.squared.size, u8(0))
   var reached = List.filled(floor.squared.size, u32(0))
   starts[start] = 1
-  reach.spread(floor, starts, edit reached)
+  reach.expand(floor, starts, edit reached)
   reached
 }

@@ -190,8 +190,8 @@ type Plan {
   length: ProofOnly<Int>,
   limit: Key,
   // No candidate is tried from more rows away than this.
-  reach: Size,
-  // The keys' parts for each offset in rows, from `-reach` to `reach`.
+  horizon: Size,
+  // The keys' parts for each offset in rows, from `-horizon` to `horizon`.
   downs: List<Key>,
 }
   claim @width == @scale.grid.width and @height == @scale.grid.height
@@ -199,8 +199,8 @@ type Plan {
   claim @length > 0 and @limit == keys.lowest_key(@length)
   claim @length + long_step / 2 * @scale.grid.spacing_y <= @scale.columns * @scale.grid.spacing_x
   claim slack < @scale.rows and @length <= (@scale.rows - slack) * @scale.grid.spacing_y
-  claim @reach == min(@scale.rows, @height + slack) and @downs.size == 2 * @reach + 1
-  claim every i, part in @downs { part == @scale.down_part(i - @reach) }
+  claim @horizon == min(@scale.rows, @height + slack) and @downs.size == 2 * @horizon + 1
+  claim every i, part in @downs { part == @scale.down_part(i - @horizon) }
 
 // A cell is within a long step of the rows that narrow its search, and rows are tried a block at a
 // time.
@@ -227,7 +227,7 @@ fn Plan.of(grid: Grid) -> Plan? {
   )
 
   if length <= 0 { return none }
-  reach = min(scale.rows, Int(grid.height) + slack)
+  horizon = min(scale.rows, Int(grid.height) + slack)
   Plan {
     width: grid.width,
     height: grid.height,
@@ -235,8 +235,8 @@ fn Plan.of(grid: Grid) -> Plan? {
     scale,
     length: proof_only(length),
     limit: keys.lowest_at(u32(length)),
-    reach,
-    downs: List.filled_by(2 * reach + 1, i => scale.down(i - reach)),
+    horizon,
+    downs: List.filled_by(2 * horizon + 1, i => scale.down(i - horizon)),
   }
 }
 
@@ -258,8 +258,8 @@ fn Band.new(plan: Plan, top: Size) -> Band {
   claim never panics
 
   rows = min(plan.band_rows, plan.height - top)
-  first_row = max(top - plan.reach, 0).round_down(block_rows)
-  end_row = min(top + plan.band_rows + plan.reach, plan.height).round_up(block_rows)
+  first_row = max(top - plan.horizon, 0).round_down(block_rows)
+  end_row = min(top + plan.band_rows + plan.horizon, plan.height).round_up(block_rows)
   strip_size = rows.round_up(short_step) + 1
   Band {
     top,
@@ -365,7 +365,7 @@ simd fn Strip.search(
   true
 }
 
-// The first row's search spreads both ways, until no row that's left could win.
+// The first row's search goes up and down, until no row that's left could win.
 inline fn Strip.search_around(
   self,
   plan: Plan,
@@ -380,33 +380,33 @@ inline fn Strip.search_around(
   claim if result { goal.can_go_on(goal.top, best, offers, end) }
   claim never panics
 
-  (reach, downs) = (plan.reach, plan.downs[..])
+  (horizon, downs) = (plan.horizon, plan.downs[..])
   top = end
   var start = top
   loop {
     invariant 0 <= start <= top <= end <= offers.size
       and start % block_rows == 0
       and end % block_rows == 0
-    invariant top - start < reach and end - top < reach
+    invariant top - start < horizon and end - top < horizon
     invariant goal.has_offers(offers, start, end) and goal.are_lowest(top, start, end, best)
     decreases start + offers.size - end
 
-    looks_up = start > 0 and any_above(best, downs[reach + start - 1 - top])
-    looks_down = end < offers.size and any_above(best, downs[reach + end - top])
+    looks_up = start > 0 and any_above(best, downs[horizon + start - 1 - top])
+    looks_down = end < offers.size and any_above(best, downs[horizon + end - top])
     if not looks_up and not looks_down { break }
-    if max(top - start, end - top) + block_rows >= reach { return false }
+    if max(top - start, end - top) + block_rows >= horizon { return false }
     if looks_up {
       start -= block_rows
       @offer_block(plan.scale, runs, start, edit offers, proof_only(goal))
       spec before = best
-      best = lowest_in_block(best, offers[start..], downs[reach + start - top..])
+      best = lowest_in_block(best, offers[start..], downs[horizon + start - top..])
       proof adds_block(goal, offers, top, start + block_rows, end, start, before, best)
     }
 
     if looks_down {
       @offer_block(plan.scale, runs, end, edit offers, proof_only(goal))
       spec before = best
-      best = lowest_in_block(best, offers[end..], downs[reach + end - top..])
+      best = lowest_in_block(best, offers[end..], downs[horizon + end - top..])
       proof adds_block(goal, offers, top, start, end, end, before, best)
       end += block_rows
     }
@@ -445,30 +445,30 @@ inline fn Strip.search_down(
 
   claim never panics
 
-  (reach, downs) = (plan.reach, plan.downs[..])
+  (horizon, downs) = (plan.horizon, plan.downs[..])
   spec first = block_start(from)
   prove 0 <= first < end
     and goal.has_offers(offers, first, end)
-    and lower - reach <= first < lower + reach - block_rows
+    and lower - horizon <= first < lower + horizon - block_rows
   prove every k in 0..lanes { from <= goal.winner(k, lower) } by {
     winners_descend(goal, k, upper, lower)
   }
 
   best = [u32.max_value(); lanes]
   var row = from.round_down(block_rows)
-  while row < offers.size and (row <= lower or any_above(best, downs[reach + row - lower])) {
+  while row < offers.size and (row <= lower or any_above(best, downs[horizon + row - lower])) {
     invariant first <= row <= end <= offers.size and row % block_rows == 0 and end % block_rows == 0
-    invariant row - lower < reach
+    invariant row - lower < horizon
     invariant goal.has_offers(offers, first, end) and goal.are_lowest(lower, first, row, best)
 
-    if row - lower + block_rows >= reach { return false }
+    if row - lower + block_rows >= horizon { return false }
     if row == end {
       @offer_block(plan.scale, runs, end, edit offers, proof_only(goal))
       end += block_rows
     }
 
     spec before = best
-    best = lowest_in_block(best, offers[row..], downs[reach + row - lower..])
+    best = lowest_in_block(best, offers[row..], downs[horizon + row - lower..])
     proof adds_block(goal, offers, lower, first, row, row, before, best)
     row += block_rows
   }
@@ -502,18 +502,21 @@ inline fn search_between(
     and found.size % short_step == 0
     and goal.are_found(upper, found[0])
   proved require goal.are_anchors(upper, lower) and goal.has_winners(upper, lower, from, to)
-  proved require upper + long_step - plan.reach
+  proved require upper + long_step - plan.horizon
     <= from
     < to
-    <= min(upper + plan.reach, goal.bottom())
+    <= min(upper + plan.horizon, goal.bottom())
   claim every i, row in found { goal.are_found(upper + i, row) }
   claim never panics
 
-  (reach, downs) = (plan.reach, plan.downs[..])
+  (horizon, downs) = (plan.horizon, plan.downs[..])
   steps = found.size / short_step
   var ends = [(from, to); 5]
-  middles =
-    lowest_between<3>(offers[from..to], downs[reach + from - upper - 3 * short_step..], short_step)
+  middles = lowest_between<3>(
+    offers[from..to],
+    downs[horizon + from - upper - 3 * short_step..],
+    short_step,
+  )
   for i in 0..3 {
     invariant every j in 0..5 { from <= ends[j].0 and ends[j].1 <= to }
     invariant every j in 0..steps {
@@ -535,7 +538,7 @@ inline fn search_between(
         y,
         from,
         to,
-        reach + from - upper - 3 * short_step,
+        horizon + from - upper - 3 * short_step,
         (2 - i) * short_step,
         middles[i],
       )
@@ -556,7 +559,7 @@ inline fn search_between(
     y = upper + i * short_step
     (first, last) = ends[i]
     proof brackets(goal, y, y + short_step, first, last)
-    rest = lowest_between<7>(offers[first..last], downs[reach + first - y - 7..], 1)
+    rest = lowest_between<7>(offers[first..last], downs[horizon + first - y - 7..], 1)
     prove every r in 0..7 { goal.are_found(y + 1 + r, rest[r]) } by {
       finds_between(
         goal,
@@ -566,7 +569,7 @@ inline fn search_between(
         y + 1 + r,
         first,
         last,
-        reach + first - y - 7,
+        horizon + first - y - 7,
         6 - r,
         rest[r],
       )

@@ -23,7 +23,7 @@ type Words = [u64; lanes]
 // Each thread takes bands of at least this many cells.
 const cells_per_band = 1 << 17
 
-// For each number of columns from the center, how many rows the disk reaches above and below it.
+// For each number of columns from the center, how many rows the disk extends above and below it.
 pub type Disk { heights: List<u8>, squared_radius: ProofOnly<u64> }
   where 1 <= heights.size <= max_columns + 1
 
@@ -173,7 +173,7 @@ simd fn Band.load(edit self, mask: [u8], source: Source, goal: ProofOnly<Spread>
 
 // Makes sources of the cells that aren't.
 simd fn Band.invert(edit self, goal: ProofOnly<Spread>) {
-  proved require @is_valid() and @has_reached(goal) and goal.mask.size == @grid.width * @grid.height
+  proved require @is_valid() and @has_covered(goal) and goal.mask.size == @grid.width * @grid.height
   claim @is_like(old self) and @has_sources(goal.back())
   claim never panics
 
@@ -190,7 +190,7 @@ simd fn Band.invert(edit self, goal: ProofOnly<Spread>) {
       }
     }
 
-    proof unreached_are_sources(goal, y)
+    proof uncovered_are_sources(goal, y)
 
     clear_spare_bits(edit @row(y), if 0 <= y < @grid.height { Size(@grid.width) } else { 0 })
   }
@@ -200,7 +200,7 @@ simd fn Band.invert(edit self, goal: ProofOnly<Spread>) {
 // next row, which is then written over it.
 simd fn Band.store(self, sources_are_marked: Bool, edit out: [u8], goal: ProofOnly<Spread>) {
   proved require @is_valid()
-    and @has_reached(goal)
+    and @has_covered(goal)
     and sources_are_marked == (goal.source is :marked)
   proved require 0 <= @top and @top + @rows <= @grid.height and out.size == @rows * @grid.width
   claim every cell, mark in out { mark == goal.value(@top * @grid.width + cell) }
@@ -232,14 +232,14 @@ simd fn Band.store(self, sources_are_marked: Bool, edit out: [u8], goal: ProofOn
   }
 }
 
-// Spreads the sources, and drops the rows at each end that the disk reaches from outside the band.
+// Spreads the sources, and drops the rows at each end that a source outside the band could cover.
 // The result is written in place, behind the words that are still to be read.
 simd fn Band.spread(edit self, disk: Disk, goal: ProofOnly<Spread>) {
   proved require @is_valid() and @has_room(disk) and @start <= 1 and @rows > 2 * disk.rows()
   proved require @has_sources(goal) and disk.suits(@grid, goal.squared_radius)
   claim @grid == old @grid and @start == old @start + 1
   claim @top == old @top + disk.rows() and @rows == old @rows - 2 * disk.rows()
-  claim @is_valid() and @has_room(disk) and @has_reached(goal)
+  claim @is_valid() and @has_room(disk) and @has_covered(goal)
   claim never panics
 
   simd512.enable()

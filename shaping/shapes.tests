@@ -147,8 +147,8 @@ test "a refused call leaves the output as it was" {
 fn plain_spread(grid: Grid, mask: [u8], value: u8, squared_radius: Int) -> List<u8> {
   sources = List.filled_by(mask.size, cell => cell).filter(cell => min(mask[cell], 1) == value)
   List.filled_by(mask.size, cell => {
-    is_reached = sources.any(other => samples.squared_distance(grid, cell, other) <= squared_radius)
-    if is_reached { value } else { 1 - value }
+    is_covered = sources.any(other => samples.squared_distance(grid, cell, other) <= squared_radius)
+    if is_covered { value } else { 1 - value }
   })
 }
 

@@ -1,7 +1,7 @@
 // Spreads a mask's marked cells, or its unmarked ones, over everything within a radius of any size.
 //
 // This has the same two sweeps as measuring, but only asks whether a distance is within the radius.
-// The row sweep's distance fixes how many rows a candidate reaches, so a column needs just a
+// The row sweep's distance fixes how many rows a candidate covers, so a column needs just a
 // countdown. No squared distance is stored, so none can overflow.
 
 part proofs/spread
@@ -29,24 +29,26 @@ pub spec fn Spread.has_source(self, x: Int, y: Int) -> Bool {
     and (@mask[y * @grid.width + x] != 0) == (@source is :marked)
 }
 
-pub spec fn Spread.covers(self, across: Int, down: Int) -> Bool {
+pub spec fn Spread.is_within(self, across: Int, down: Int) -> Bool {
   opaque
   @grid.squared_offset(across, down) <= @squared_radius
 }
 
-// Whether a source in row y reaches the cells of column x that are `down` rows from it.
-pub spec fn Spread.row_reaches(self, y: Int, x: Int, down: Int) -> Bool {
-  any other in 0..Int(@grid.width) { @has_source(other, y) and @covers((other - x).abs(), down) }
+// Whether a source in row y covers the cells of column x that are `down` rows from it.
+pub spec fn Spread.row_covers(self, y: Int, x: Int, down: Int) -> Bool {
+  any other in 0..Int(@grid.width) {
+    @has_source(other, y) and @is_within((other - x).abs(), down)
+  }
 }
 
-pub spec fn Spread.reaches(self, x: Int, y: Int) -> Bool {
-  any other in 0..Int(@grid.height) { @row_reaches(other, x, (other - y).abs()) }
+pub spec fn Spread.covers(self, x: Int, y: Int) -> Bool {
+  any other in 0..Int(@grid.height) { @row_covers(other, x, (other - y).abs()) }
 }
 
 // What the cell with this index holds after the spread.
 pub spec fn Spread.value(self, cell: Int) -> u8 {
   if @grid.width == 0 { return 0 }
-  if @reaches(cell % @grid.width, cell / @grid.width) == (@source is :marked) { 1 } else { 0 }
+  if @covers(cell % @grid.width, cell / @grid.width) == (@source is :marked) { 1 } else { 0 }
 }
 
 pub spec fn Spread.values(self) -> [u8] {
@@ -77,7 +79,7 @@ pub fn spread(grid: Grid, mask: [u8], source: Source, squared_radius: u64, edit 
   width = Size(grid.width)
   var wave = Wave {
     source,
-    reaches: reaches(grid, squared_radius),
+    spans: spans(grid, squared_radius),
     rows_left: List.filled(width, u32(0)),
     nearest: List.filled(width, u32(0)),
     inverted: List.filled(width, u8(0)),
@@ -106,18 +108,18 @@ pub fn spread(grid: Grid, mask: [u8], source: Source, squared_radius: u64, edit 
   }
 }
 
-// For each number of columns from a source, how many rows it reaches in one direction, counting
-// its own.
-fn reaches(grid: Grid, squared_radius: u64) -> List<u32> {
+// A source's span at each number of columns from it, which is how many rows it covers there in one
+// direction, counting its own.
+fn spans(grid: Grid, squared_radius: u64) -> List<u32> {
   require grid.height > 0
-  claim are_reaches(grid, squared_radius, result)
+  claim are_spans(grid, squared_radius, result)
 
   var counts = List.filled(grid.width, u32(0))
   radius = squared_radius.isqrt()
   for columns, edit count in counts {
     if u64(columns) * u64(grid.spacing_x) > radius {
-      prove every other in columns..grid.width { is_reach(grid, squared_radius, other, 0) } by {
-        out_of_reach(grid, squared_radius, columns, other)
+      prove every other in columns..grid.width { is_span(grid, squared_radius, other, 0) } by {
+        beyond_radius(grid, squared_radius, columns, other)
       }
 
       break
@@ -132,8 +134,8 @@ fn reaches(grid: Grid, squared_radius: u64) -> List<u32> {
 // The spread as it moves down or up the grid, a row at a time.
 type Wave {
   source: Source,
-  reaches: List<u32>,
-  // For each column, how many more rows are reached, counting the current one.
+  spans: List<u32>,
+  // For each column, how many more rows are covered, counting the current one.
   rows_left: List<u32>,
   // Scratch space for the current row.
   nearest: List<u32>,
@@ -156,12 +158,12 @@ simd fn Wave.advance(edit self, row: [u8], goal: ProofOnly<Spread>, y: ProofOnly
   }
 
   prove every x in 0..row.size {
-    goal.row_reaches_just(y, x, if has_source { @reaches[(x - @nearest[x]).abs()] } else { 0 })
+    goal.row_covers_just(y, x, if has_source { @spans[(x - @nearest[x]).abs()] } else { 0 })
   } by {
-    if has_source { nearest_reaches_furthest(goal, @reaches, y, x, @nearest[x]) }
+    if has_source { nearest_covers_most(goal, @spans, y, x, @nearest[x]) }
   }
 
-  if has_source { renew(@reaches, @nearest, edit @rows_left) }
+  if has_source { renew(@spans, @nearest, edit @rows_left) }
 }
 
 simd fn invert(row: [u8], edit inverted: [u8]) {
@@ -171,35 +173,35 @@ simd fn invert(row: [u8], edit inverted: [u8]) {
   for x, mark in row { inverted[x] = u8(Int(mark == 0)) }
 }
 
-// Raises each column's countdown to the reach of its nearest source in this row.
-simd fn renew(reaches: [u32], nearest: [u32], edit rows_left: [u32]) {
-  require nearest.size == rows_left.size, reaches.size == rows_left.size
+// Raises each column's countdown to the span of its nearest source in this row.
+simd fn renew(spans: [u32], nearest: [u32], edit rows_left: [u32]) {
+  require nearest.size == rows_left.size, spans.size == rows_left.size
   proved require rows_left.size <= u32.max_value()
     and every column in nearest { column < nearest.size }
   claim every x, column in nearest {
-    rows_left[x] == max((old rows_left)[x], reaches[(x - column).abs()])
+    rows_left[x] == max((old rows_left)[x], spans[(x - column).abs()])
   }
 
   claim never panics
 
   simd.enable_gathers()
   blocks = rows_left.size / lanes
-  var gaps = [u32(0); lanes], reach = [u32(0); lanes]
+  var gaps = [u32(0); lanes], span = [u32(0); lanes]
   for block in 0..blocks {
     at = block * lanes
     for k in 0..lanes { gaps[k] = gap(u32.wrap(at + k), nearest[at + k]) }
-    for k in 0..lanes { reach[k] = reaches[gaps[k]] }
-    for k in 0..lanes { rows_left[at + k] = max(rows_left[at + k], reach[k]) }
+    for k in 0..lanes { span[k] = spans[gaps[k]] }
+    for k in 0..lanes { rows_left[at + k] = max(rows_left[at + k], span[k]) }
   }
 
   for x in blocks * lanes..rows_left.size {
-    rows_left[x] = max(rows_left[x], reaches[gap(u32(x), nearest[x])])
+    rows_left[x] = max(rows_left[x], spans[gap(u32(x), nearest[x])])
   }
 }
 
 inline fn gap(a: u32, b: u32) -> u32 { max(a, b) - min(a, b) }
 
-// On the way down, notes which cells are reached from above.
+// On the way down, notes which cells are covered from above.
 simd fn Wave.start_row(self, edit out: [u8]) {
   require out.size == @rows_left.size
   claim every x, count in @rows_left { out[x] == Int(count > 0) }
@@ -207,7 +209,7 @@ simd fn Wave.start_row(self, edit out: [u8]) {
   for x, count in @rows_left { out[x] = u8(Int(count > 0)) }
 }
 
-// On the way up, adds those that are reached from below, and gives them all the source's value.
+// On the way up, adds those that are covered from below, and gives them all the source's value.
 simd fn Wave.finish_row(self, edit out: [u8]) {
   require out.size == @rows_left.size
   proved require every mark in out { mark <= 1 }

@@ -12,9 +12,9 @@ spec fn has_starts(floor: Floor, starts: [u8], end: Int, reach: [u32]) -> Bool {
     and every cell in 0..end { starts[cell] == 0 or reach[cell] == floor.squared[cell] }
 }
 
-// Whether each reach so far is that of some way, and no way that's still to spread could widen it.
-// A cell has spread to its neighbors unless it's in the queue, or is the current one.
-spec fn is_spreading(floor: Floor, starts: [u8], queue: Queue, reach: [u32], current: Int) -> Bool {
+// Whether each reach so far is that of some way, and no way that's still to come could widen it.
+// A cell has been expanded to its neighbors unless it's in the queue, or is the current one.
+spec fn is_expanding(floor: Floor, starts: [u8], queue: Queue, reach: [u32], current: Int) -> Bool {
   reach.size == floor.squared.size < 1 << 32
     and every entry: Entry {
       if queue.has(entry) {
@@ -50,7 +50,7 @@ proof fn leads_on(floor: Floor, starts: [u8], cell: Int, clearance: Int) {
 }
 
 proof fn is_widest(floor: Floor, starts: [u8], queue: Queue, reach: [u32]) {
-  require is_spreading(floor, starts, queue, reach, -1),
+  require is_expanding(floor, starts, queue, reach, -1),
     has_starts(floor, starts, starts.size, reach)
   require every entry: Entry { not queue.has(entry) }
   claim is_reach(floor, starts, reach)

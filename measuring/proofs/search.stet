@@ -192,7 +192,7 @@ proof fn sums_are_keys(
     0 <= k < lanes
   require 0 <= at,
     0 <= shift,
-    at + shift == goal.plan.reach + from - y,
+    at + shift == goal.plan.horizon + from - y,
     at + shift + count <= goal.plan.downs.size
   decreases count
   claim lowest_sum(offers[from..to], goal.plan.downs[at..], shift, k, count)
@@ -215,7 +215,7 @@ proof fn adds_block(
   before: Keys,
   after: Keys,
 ) {
-  spec parts = goal.plan.reach + at - y
+  spec parts = goal.plan.horizon + at - y
 
   require from <= to,
     at == to or at + block_rows == from,
@@ -394,14 +394,14 @@ proof fn finds_between(
   shift: Int,
   row: Keys,
 ) {
-  spec reach = goal.plan.reach
+  spec horizon = goal.plan.horizon
 
   require goal.is_valid(),
     goal.has_offers(offers, from, to),
     goal.are_anchors(upper, lower),
     upper <= y <= lower <= upper + long_step
   require goal.starts_by(y, from), goal.ends_by(y, to), to <= goal.bottom()
-  require 0 <= at, 0 <= shift, at + shift == reach + from - y, to - y <= reach
+  require 0 <= at, 0 <= shift, at + shift == horizon + from - y, to - y <= horizon
   require are_lowest_sums(offers[from..to], goal.plan.downs[at..], shift, to - from, row)
 
   claim goal.are_found(y, row) and every k in 0..lanes { goal.is_best(k, y, row[k]) }
@@ -554,8 +554,9 @@ spec fn Band.suits(self, plan: Plan) -> Bool {
     and @top % long_step == 0
     and @rows == min(plan.band_rows, plan.height - @top)
     and @strip_size == @rows.ceil_div(short_step) * short_step + 1
-    and @first_row == block_start(max(@top - plan.reach, 0))
-    and @first_row + @offers.size == block_end(min(@top + plan.band_rows + plan.reach, plan.height))
+    and @first_row == block_start(max(@top - plan.horizon, 0))
+    and @first_row + @offers.size
+      == block_end(min(@top + plan.band_rows + plan.horizon, plan.height))
     and @found.size == min(plan.width, tile_columns).ceil_div(lanes) * @strip_size
 }
 

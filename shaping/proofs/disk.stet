@@ -1,4 +1,4 @@
-// Why the shifts and merges reach just the cells within the radius.
+// Why the shifts and merges cover just the cells within the radius.
 
 part of disk
 
@@ -89,17 +89,17 @@ spec fn Band.has_sources(self, goal: Spread) -> Bool {
 }
 
 // Whether the word is right for the cells that are on the grid.
-spec fn is_reached_word(goal: Spread, i: Int, y: Int, word: u64) -> Bool {
+spec fn is_covered_word(goal: Spread, i: Int, y: Int, word: u64) -> Bool {
   every k in 0..64 {
     if 0 <= y < goal.grid.height and i * 64 + k < goal.grid.width {
-      has_bit(word, k) == goal.reaches(i * 64 + k, y)
+      has_bit(word, k) == goal.covers(i * 64 + k, y)
     }
   }
 }
 
-spec fn Band.has_reached(self, goal: Spread) -> Bool {
+spec fn Band.has_covered(self, goal: Spread) -> Bool {
   goal.grid == @grid and every y in @top..@top + @rows {
-    every i in 0..@stride { is_reached_word(goal, i, y, @word(i, y)) }
+    every i in 0..@stride { is_covered_word(goal, i, y, @word(i, y)) }
   }
 }
 
@@ -117,10 +117,10 @@ proof fn rows_are_apart(band: Band, y: Int) {
   }
 }
 
-proof fn unreached_are_sources(goal: Spread, y: Int) {
+proof fn uncovered_are_sources(goal: Spread, y: Int) {
   require goal.mask.size == goal.grid.width * goal.grid.height
   claim every x in 0..Int(goal.grid.width) {
-    goal.back().has_source(x, y) == (0 <= y < goal.grid.height and not goal.reaches(x, y))
+    goal.back().has_source(x, y) == (0 <= y < goal.grid.height and not goal.covers(x, y))
   }
 }
 
@@ -314,25 +314,25 @@ spec fn sides_have_source(goal: Spread, heights: [u8], x: Int, y: Int, columns: 
       or column_has_source(goal, x + columns, y, heights[columns]))
 }
 
-proof fn disk_reaches(goal: Spread, heights: [u8], x: Int, y: Int) {
+proof fn disk_covers(goal: Spread, heights: [u8], x: Int, y: Int) {
   require are_heights(goal.grid, goal.squared_radius, heights),
     0 <= x < goal.grid.width,
     0 <= y < goal.grid.height
-  claim goal.reaches(x, y)
+  claim goal.covers(x, y)
     == any columns in 0..heights.size { sides_have_source(goal, heights, x, y, columns) }
 }
 
-proof fn bit_is_reached(band: Band, disk: Disk, goal: Spread, y: Int, i: Int, k: Int) {
+proof fn bit_is_covered(band: Band, disk: Disk, goal: Spread, y: Int, i: Int, k: Int) {
   require can_spread(band, disk, goal, y),
     0 <= k < 64,
     0 <= i * 64 + k < band.grid.width,
     0 <= y < band.grid.height
 
   spec at = band.result_row(disk, y) + i
-  claim has_bit(band.plane(disk).result(at), k) == goal.reaches(i * 64 + k, y)
+  claim has_bit(band.plane(disk).result(at), k) == goal.covers(i * 64 + k, y)
 
   result_bits(band.plane(disk), at, k)
-  disk_reaches(goal, disk.heights, i * 64 + k, y)
+  disk_covers(goal, disk.heights, i * 64 + k, y)
   prove every columns in 0..disk.heights.size {
     band.plane(disk).shift_has(at, k, columns)
       == sides_have_source(goal, disk.heights, i * 64 + k, y, columns)
@@ -351,17 +351,17 @@ proof fn spreads_sources(before: Band, after: Band, disk: Disk, goal: Spread) {
     word_or_0(after.words, after.start + i) == before.plane(disk).result(i)
   }
 
-  claim after.has_reached(goal)
+  claim after.has_covered(goal)
 
   prove every y in after.top..after.top + after.rows {
-    every i in 0..after.stride { is_reached_word(goal, i, y, after.word(i, y)) }
+    every i in 0..after.stride { is_covered_word(goal, i, y, after.word(i, y)) }
   } by {
     prove every k in 0..64 {
       if 0 <= y < goal.grid.height and i * 64 + k < goal.grid.width {
-        has_bit(after.word(i, y), k) == goal.reaches(i * 64 + k, y)
+        has_bit(after.word(i, y), k) == goal.covers(i * 64 + k, y)
       }
     } by {
-      bit_is_reached(before, disk, goal, y, i, k)
+      bit_is_covered(before, disk, goal, y, i, k)
     }
   }
 }

@@ -17,32 +17,32 @@ spec fn reshaped(
   }
 }
 
-proof fn covers_is_within(goal: Spread, cell: Int, other: Int) {
+proof fn is_within_by_index(goal: Spread, cell: Int, other: Int) {
   spec width = Int(goal.grid.width)
 
   require width > 0
 
-  claim goal.covers((other % width - cell % width).abs(), (other / width - cell / width).abs())
+  claim goal.is_within((other % width - cell % width).abs(), (other / width - cell / width).abs())
     == (goal.grid.squared_distance(cell, other) <= goal.squared_radius)
 }
 
-proof fn reaches_is_near(goal: Spread, radius: Length, cell: Int) {
+proof fn covers_is_near(goal: Spread, radius: Length, cell: Int) {
   spec (grid, width) = (goal.grid, Int(goal.grid.width))
 
   require goal.squared_radius == radius.square(), 0 <= cell < goal.mask.size == width * grid.height
 
   claim width > 0
-    and goal.reaches(cell % width, cell / width)
+    and goal.covers(cell % width, cell / width)
       == is_near(grid, goal.mask, cell, radius, goal.source is :marked)
 
   (x, y) = (cell % width, cell / width)
   prove every other, mark in goal.mask {
     if (mark != 0) == (goal.source is :marked)
         and grid.squared_distance(cell, other) <= goal.squared_radius {
-      goal.reaches(x, y)
+      goal.covers(x, y)
     }
   } by {
-    covers_is_within(goal, cell, other)
+    is_within_by_index(goal, cell, other)
   }
 }
 
@@ -55,10 +55,10 @@ proof fn spreads_reshape(goal: Spread, radius: Length, and_back: Bool, cell: Int
   claim goal.last(and_back).value(cell)
     == reshaped(grid, goal.mask, cell, radius, is_marked, and_back)
 
-  reaches_is_near(goal.back(), radius, cell)
+  covers_is_near(goal.back(), radius, cell)
   prove every center, mark in goal.values() {
     ((mark != 0) == is_marked) == is_near(grid, goal.mask, center, radius, is_marked)
   } by {
-    reaches_is_near(goal, radius, center)
+    covers_is_near(goal, radius, center)
   }
 }

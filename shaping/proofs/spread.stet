@@ -1,27 +1,27 @@
-// Why the countdowns reach just the cells within the radius.
+// Why the countdowns cover just the cells within the radius.
 
 part of spread
 
-// Whether a source this many columns to the side reaches just `count` rows, counting its own.
-spec fn is_reach(grid: Grid, squared_radius: u64, columns: Int, count: Int) -> Bool {
+// Whether a source this many columns to the side covers just `count` rows, counting its own.
+spec fn is_span(grid: Grid, squared_radius: u64, columns: Int, count: Int) -> Bool {
   every down in 0..Int(grid.height) {
     (down < count) == (grid.squared_offset(columns, down) <= squared_radius)
   }
 }
 
-spec fn are_reaches(grid: Grid, squared_radius: u64, counts: [u32]) -> Bool {
+spec fn are_spans(grid: Grid, squared_radius: u64, counts: [u32]) -> Bool {
   counts.size == grid.width
-    and every columns, count in counts { is_reach(grid, squared_radius, columns, count) }
+    and every columns, count in counts { is_span(grid, squared_radius, columns, count) }
 }
 
-proof fn out_of_reach(grid: Grid, squared_radius: u64, near: Size, far: Size) {
+proof fn beyond_radius(grid: Grid, squared_radius: u64, near: Size, far: Size) {
   require near <= far, grid.squared_offset(near, 0) > squared_radius
   claim every down in 0..Int(grid.height) { grid.squared_offset(far, down) > squared_radius }
 }
 
 spec fn Wave.suits(self, goal: Spread) -> Bool {
   @source == goal.source
-    and are_reaches(goal.grid, goal.squared_radius, @reaches)
+    and are_spans(goal.grid, goal.squared_radius, @spans)
     and @rows_left.size == goal.grid.width
     and @nearest.size == goal.grid.width
     and @inverted.size == goal.grid.width
@@ -38,18 +38,18 @@ spec fn Spread.is_nearest_source(self, y: Int, x: Int, found: Int) -> Bool {
   }
 }
 
-// Whether row y's sources reach just `count` rows of column x.
-spec fn Spread.row_reaches_just(self, y: Int, x: Int, count: Int) -> Bool {
-  every down in 0..Int(@grid.height) { (down < count) == @row_reaches(y, x, down) }
+// Whether row y's sources cover just `count` rows of column x.
+spec fn Spread.row_covers_just(self, y: Int, x: Int, count: Int) -> Bool {
+  every down in 0..Int(@grid.height) { (down < count) == @row_covers(y, x, down) }
 }
 
-proof fn nearest_reaches_furthest(goal: Spread, counts: [u32], y: Int, x: Int, found: Int) {
+proof fn nearest_covers_most(goal: Spread, counts: [u32], y: Int, x: Int, found: Int) {
   require 0 <= x < goal.grid.width, goal.is_nearest_source(y, x, found)
-  require are_reaches(goal.grid, goal.squared_radius, counts)
-  claim goal.row_reaches_just(y, x, counts[(x - found).abs()])
+  require are_spans(goal.grid, goal.squared_radius, counts)
+  claim goal.row_covers_just(y, x, counts[(x - found).abs()])
 
   prove every down in 0..Int(goal.grid.height) {
-    goal.row_reaches(y, x, down) == goal.covers((found - x).abs(), down)
+    goal.row_covers(y, x, down) == goal.is_within((found - x).abs(), down)
   }
 }
 
@@ -57,34 +57,34 @@ proof fn nearest_reaches_furthest(goal: Spread, counts: [u32], y: Int, x: Int, f
 spec fn Spread.is_advanced(self, before: [u32], after: [u32], y: Int) -> Bool {
   before.size == @grid.width and after.size == @grid.width and every x, count in after {
     every down in 0..Int(@grid.height) {
-      (down < count) == (down + 1 < before[x] or @row_reaches(y, x, down))
+      (down < count) == (down + 1 < before[x] or @row_covers(y, x, down))
     }
   }
 }
 
-// Whether a source in the rows from `top` up to `bottom` reaches the cell at (x, y).
-spec fn Spread.rows_reach(self, top: Int, bottom: Int, x: Int, y: Int) -> Bool {
-  any other in top..bottom { @row_reaches(other, x, (other - y).abs()) }
+// Whether a source in the rows from `top` up to `bottom` covers the cell at (x, y).
+spec fn Spread.rows_cover(self, top: Int, bottom: Int, x: Int, y: Int) -> Bool {
+  any other in top..bottom { @row_covers(other, x, (other - y).abs()) }
 }
 
-// Whether the countdowns at row y say which rows below are reached from that row or above.
+// Whether the countdowns at row y say which rows below are covered from that row or above.
 spec fn Spread.counts_down(self, counts: [u32], y: Int) -> Bool {
   every x, count in counts {
-    every to in max(y, 0)..Int(@grid.height) { (to - y < count) == @rows_reach(0, y + 1, x, to) }
+    every to in max(y, 0)..Int(@grid.height) { (to - y < count) == @rows_cover(0, y + 1, x, to) }
   }
 }
 
 spec fn Spread.counts_up(self, counts: [u32], y: Int) -> Bool {
   every x, count in counts {
     every to in 0..min(y + 1, @grid.height) {
-      (y - to < count) == @rows_reach(y, @grid.height, x, to)
+      (y - to < count) == @rows_cover(y, @grid.height, x, to)
     }
   }
 }
 
 spec fn Spread.value_from_above(self, cell: Int) -> Int {
   if @grid.width == 0 { return 0 }
-  Int(@rows_reach(0, cell / @grid.width + 1, cell % @grid.width, cell / @grid.width))
+  Int(@rows_cover(0, cell / @grid.width + 1, cell % @grid.width, cell / @grid.width))
 }
 
 proof fn advances_down(goal: Spread, before: [u32], after: [u32], y: Int) {
@@ -92,7 +92,7 @@ proof fn advances_down(goal: Spread, before: [u32], after: [u32], y: Int) {
     goal.counts_down(before, y - 1),
     goal.is_advanced(before, after, y)
   claim goal.counts_down(after, y)
-  claim every x, count in after { (count > 0) == goal.rows_reach(0, y + 1, x, y) }
+  claim every x, count in after { (count > 0) == goal.rows_cover(0, y + 1, x, y) }
 }
 
 proof fn advances_up(goal: Spread, before: [u32], after: [u32], y: Int) {
@@ -101,6 +101,6 @@ proof fn advances_up(goal: Spread, before: [u32], after: [u32], y: Int) {
     goal.is_advanced(before, after, y)
   claim goal.counts_up(after, y)
   claim every x, count in after {
-    goal.reaches(x, y) == (count > 0 or goal.rows_reach(0, y + 1, x, y))
+    goal.covers(x, y) == (count > 0 or goal.rows_cover(0, y + 1, x, y))
   }
 }

@@ -43,9 +43,9 @@ fn plain_sweeps(grid: &Grid, is_source: impl Fn(usize) -> bool) -> Vec<Option<(u
 
 /// The mask after the cells that are `value` have spread over the radius.
 fn plain_spread(grid: &Grid, mask: &[u8], value: u8, squared_radius: u64) -> Vec<u8> {
-    let is_reached = |(squared, _)| squared <= squared_radius.into();
+    let is_covered = |(squared, _)| squared <= squared_radius.into();
     let found = plain_sweeps(grid, |cell| u8::from(mask[cell] != 0) == value);
-    found.into_iter().map(|it| if it.is_some_and(is_reached) { value } else { 1 - value }).collect()
+    found.into_iter().map(|it| if it.is_some_and(is_covered) { value } else { 1 - value }).collect()
 }
 
 fn assert_measures(grid: &Grid, mask: &[u8]) {
