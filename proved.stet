@@ -3,7 +3,7 @@
 
 part proofs/proved
 
-import ./bodies/ways { Floor }
+import ./bodies/ways { DistanceField }
 import ./grid { Grid, Length, shorter_is_nearer }
 import ./measuring/measure { is_nearest, measure }
 import ./measuring/signed { measure_signed }
@@ -41,7 +41,7 @@ pub fn ridge_refuses_signed(grid: Grid, mask: [u8], min_gap: Length, before: [u8
 // center than the way's clearance says. The point is `part / parts` of a step on from the cell in
 // position `at`, and every coordinate is multiplied by `parts` to keep it whole.
 pub proof fn keeps_clear(
-  floor: Floor,
+  field: DistanceField,
   mask: [u8],
   nearest: [u32],
   way: [Int],
@@ -51,16 +51,16 @@ pub proof fn keeps_clear(
   parts: Int,
   wall: Int,
 ) {
-  spec (grid, width) = (floor.grid, Int(floor.grid.width))
+  spec (grid, width) = (field.grid, Int(field.grid.width))
 
   require width > 0,
-    mask.size == nearest.size == floor.squared.size,
+    mask.size == nearest.size == field.squared.size,
     every cell, found in nearest {
       is_nearest(grid, mask, cell, found)
-        and floor.squared[cell] == grid.squared_distance(cell, found)
+        and field.squared[cell] == grid.squared_distance(cell, found)
     }
 
-  require 0 <= at < way.size, floor.is_way(way, way[0], way[way.size - 1], clearance)
+  require 0 <= at < way.size, field.is_way(way, way[0], way[way.size - 1], clearance)
   require 0 <= part <= parts, 0 <= wall < mask.size, mask[wall] != 0
 
   spec (from, to) = (way[at], way[min(at + 1, way.size - 1)])

@@ -4,14 +4,14 @@ part proofs/reach
 
 import ../grid { Grid, Refusal, is_wrong_size }
 import ./queue { Entry, Queue }
-import ./ways { Floor, joins_itself, joins_next, stays_inside }
+import ./ways { DistanceField, joins_itself, joins_next, stays_inside }
 
 // Whether some way from a start to each cell is as wide as its reach, and none is wider.
-pub spec fn is_reach(floor: Floor, starts: [u8], reach: [u32]) -> Bool {
+pub spec fn is_reach(field: DistanceField, starts: [u8], reach: [u32]) -> Bool {
   every cell, widest in reach {
     every least in 1..=1 << 32 {
       (least <= widest)
-        == any start, mark in starts { mark != 0 and floor.joins(start, cell, least) }
+        == any start, mark in starts { mark != 0 and field.joins(start, cell, least) }
     }
   }
 }
@@ -36,7 +36,7 @@ export fn measure_reach(grid: Grid, squared: [u32], starts: [u8], edit out: [u32
     }
   }
 
-  claim if succeeds { is_reach(Floor { grid, squared }, starts, out) }
+  claim if succeeds { is_reach(DistanceField { grid, squared }, starts, out) }
   claim never panics
   claim terminates
 
@@ -47,49 +47,49 @@ export fn measure_reach(grid: Grid, squared: [u32], starts: [u8], edit out: [u32
   if starts.is_empty() { return }
   if not starts.any(mark => mark != 0) { fail :nothing_marked }
 
-  expand(Floor { grid, squared }, starts, edit out)
+  expand(DistanceField { grid, squared }, starts, edit out)
 }
 
 // The widest cell is always the next to be expanded, so the first way to a cell is its widest.
-pub fn expand(floor: Floor, starts: [u8], edit out: [u32]) {
-  proved require floor.is_accepted() and starts.size == out.size == floor.squared.size
-  claim is_reach(floor, starts, out)
+pub fn expand(field: DistanceField, starts: [u8], edit out: [u32]) {
+  proved require field.is_accepted() and starts.size == out.size == field.squared.size
+  claim is_reach(field, starts, out)
   claim never panics
   claim terminates
 
   var queue = Queue.new()
   out.fill(0)
   for cell, mark in starts {
-    invariant queue.level == u32.max_value() and is_expanding(floor, starts, queue, out, -1)
-    invariant has_starts(floor, starts, cell, out)
+    invariant queue.level == u32.max_value() and is_expanding(field, starts, queue, out, -1)
+    invariant has_starts(field, starts, cell, out)
 
-    proof joins_itself(floor, cell, floor.squared[cell])
-    if mark != 0 { arrive(floor, cell, u32.max_value(), edit queue, edit out) }
+    proof joins_itself(field, cell, field.squared[cell])
+    if mark != 0 { arrive(field, cell, u32.max_value(), edit queue, edit out) }
   }
 
   while queue.pop() is some(Entry { clearance, cell }) {
-    invariant is_expanding(floor, starts, queue, out, -1)
-      and has_starts(floor, starts, starts.size, out)
+    invariant is_expanding(field, starts, queue, out, -1)
+      and has_starts(field, starts, starts.size, out)
     decreases queue.size() + out.count(reach => reach == 0)
 
-    prove is_expanding(floor, starts, queue, out, cell)
-    proof leads_on(floor, starts, cell, clearance)
+    prove is_expanding(field, starts, queue, out, cell)
+    proof leads_on(field, starts, cell, clearance)
 
     // The last to be pushed is the next to be visited, and following a row is kinder to the cache.
-    (up, left, right, down) = floor.neighbors(cell)
-    arrive(floor, up, clearance, edit queue, edit out)
-    arrive(floor, down, clearance, edit queue, edit out)
-    arrive(floor, left, clearance, edit queue, edit out)
-    arrive(floor, right, clearance, edit queue, edit out)
+    (up, left, right, down) = field.neighbors(cell)
+    arrive(field, up, clearance, edit queue, edit out)
+    arrive(field, down, clearance, edit queue, edit out)
+    arrive(field, left, clearance, edit queue, edit out)
+    arrive(field, right, clearance, edit queue, edit out)
   }
 
-  proof is_widest(floor, starts, queue, out)
+  proof is_widest(field, starts, queue, out)
 }
 
 // Steps onto the cell from a way that's this wide, unless it's a wall or has been reached already.
-inline fn arrive(floor: Floor, cell: Int, so_far: u32, edit queue: Queue, edit out: [u32]) {
-  if out[cell] == 0 and floor.squared[cell] > 0 {
-    clearance = min(so_far, floor.squared[cell])
+inline fn arrive(field: DistanceField, cell: Int, so_far: u32, edit queue: Queue, edit out: [u32]) {
+  if out[cell] == 0 and field.squared[cell] > 0 {
+    clearance = min(so_far, field.squared[cell])
     out[cell] = clearance
     queue.push(Entry { clearance, cell: u32(cell) })
   }

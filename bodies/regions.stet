@@ -3,7 +3,7 @@
 part proofs/regions
 
 import ../grid { Grid, Length, Refusal, is_wrong_size }
-import ./ways { Floor, joins_itself, joins_next, joins_through, stays_inside }
+import ./ways { DistanceField, joins_itself, joins_next, joins_through, stays_inside }
 
 // Whether the numbers from 1 to `count` first appear in order, before `end`, and there are no
 // others.
@@ -42,7 +42,7 @@ export fn find_regions(grid: Grid, squared: [u32], radius: Length, edit out: [u3
     every cell, number in out {
       every other in 0..out.size {
         (number > 0 and out[other] == number)
-          == Floor { grid, squared }.joins(cell, other, radius.square() + 1)
+          == DistanceField { grid, squared }.joins(cell, other, radius.square() + 1)
       }
     }
   }
@@ -55,20 +55,20 @@ export fn find_regions(grid: Grid, squared: [u32], radius: Length, edit out: [u3
   grid.check_size(squared.size)
   grid.check_size(out.size)
 
-  floor = Floor { grid, squared }
+  field = DistanceField { grid, squared }
   least = Int(radius.square_in_u32()) + 1
   var count = u32(0), pending = List<u32>()
   out.fill(0)
   for cell, clearance in squared {
     invariant count <= cell and pending.is_empty() and is_numbered(out, count, cell)
     invariant every other in 0..cell { out[other] > 0 or squared[other] < least }
-    invariant are_whole_regions(floor, least, out)
+    invariant are_whole_regions(field, least, out)
 
     if clearance >= least and out[cell] == 0 {
       spec before = out
       count += 1
-      flood(floor, least, cell, count, edit pending, edit out)
-      proof adds_region(floor, least, cell, count, before, out)
+      flood(field, least, cell, count, edit pending, edit out)
+      proof adds_region(field, least, cell, count, before, out)
     }
   }
 
@@ -78,51 +78,51 @@ export fn find_regions(grid: Grid, squared: [u32], radius: Length, edit out: [u3
 // Gives the number to every cell that's joined to `first`. The caller keeps `pending`, so that each
 // small region needn't allocate one.
 fn flood(
-  floor: Floor,
+  field: DistanceField,
   least: Int,
   first: Int,
   number: u32,
   edit pending: List<u32>,
   edit out: [u32],
 ) {
-  proved require floor.is_accepted() and out.size == floor.squared.size and pending.is_empty()
-  proved require floor.fits(first, least) and out[first] == 0
+  proved require field.is_accepted() and out.size == field.squared.size and pending.is_empty()
+  proved require field.fits(first, least) and out[first] == 0
   proved require every other in out { other < number }
-  claim pending.is_empty() and is_flooding(floor, least, first, number, old out, out, [])
+  claim pending.is_empty() and is_flooding(field, least, first, number, old out, out, [])
   claim never panics
   claim terminates
 
-  proof joins_itself(floor, first, least)
+  proof joins_itself(field, first, least)
   out[first] = number
   pending.push(u32(first))
   while pending.pop() is some(cell) {
-    invariant is_flooding(floor, least, first, number, old out, out, pending)
+    invariant is_flooding(field, least, first, number, old out, out, pending)
     decreases pending.size + out.count(other => other == 0)
 
     prove every next in 0..out.size {
-      if floor.is_step(cell, next) and floor.fits(next, least) { floor.joins(first, next, least) }
+      if field.is_step(cell, next) and field.fits(next, least) { field.joins(first, next, least) }
     } by {
-      joins_next(floor, first, cell, least, next, least)
+      joins_next(field, first, cell, least, next, least)
     }
 
     // The last to be pushed is the next to be visited, and following a row is kinder to the cache.
-    (up, left, right, down) = floor.neighbors(cell)
-    arrive(floor, least, up, number, edit pending, edit out)
-    arrive(floor, least, down, number, edit pending, edit out)
-    arrive(floor, least, left, number, edit pending, edit out)
-    arrive(floor, least, right, number, edit pending, edit out)
+    (up, left, right, down) = field.neighbors(cell)
+    arrive(field, least, up, number, edit pending, edit out)
+    arrive(field, least, down, number, edit pending, edit out)
+    arrive(field, least, left, number, edit pending, edit out)
+    arrive(field, least, right, number, edit pending, edit out)
   }
 }
 
 inline fn arrive(
-  floor: Floor,
+  field: DistanceField,
   least: Int,
   cell: Int,
   number: u32,
   edit pending: List<u32>,
   edit out: [u32],
 ) {
-  if out[cell] == 0 and floor.squared[cell] >= least {
+  if out[cell] == 0 and field.squared[cell] >= least {
     out[cell] = number
     pending.push(u32(cell))
   }

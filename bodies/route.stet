@@ -5,7 +5,7 @@ part proofs/route
 import ../grid { Grid, Refusal, is_wrong_size }
 import ./reach
 import ./shortest
-import ./ways { Cells, Floor, joins_itself, joins_next }
+import ./ways { Cells, DistanceField, joins_itself, joins_next }
 
 pub data Route {
   // The least of its cells' squared distances.
@@ -18,15 +18,15 @@ pub data Route {
 }
 
 // Whether the way is the shortest that's as wide as the route, and has its length and its choke.
-spec fn is_route(floor: Floor, way: [Int], start: Int, goal: Int, route: Route) -> Bool {
+spec fn is_route(field: DistanceField, way: [Int], start: Int, goal: Int, route: Route) -> Bool {
   wider = route.clearance + 1
-  floor.is_way(way, start, goal, route.clearance)
-    and shortest.is_shortest(floor, way, route.clearance, start, goal)
-    and route.length == floor.way_length(way, 0)
+  field.is_way(way, start, goal, route.clearance)
+    and shortest.is_shortest(field, way, route.clearance, start, goal)
+    and route.length == field.way_length(way, 0)
     and any at, cell in way {
       cell == route.choke
-        and (at == 0 or floor.joins(start, way[at - 1], wider))
-        and every later in at..way.size { not floor.joins(start, way[later], wider) }
+        and (at == 0 or field.joins(start, way[at - 1], wider))
+        and every later in at..way.size { not field.joins(start, way[later], wider) }
     }
 }
 
@@ -45,7 +45,7 @@ spec fn is_drawn(way: [Int], mask: [u8]) -> Bool {
 export fn find_route(grid: Grid, squared: [u32], start: u32, goal: u32, edit out: [u8]) -> Route?
     fails Refusal {
   spec cells = grid.width * grid.height
-  spec given = Floor { grid, squared }
+  spec given = DistanceField { grid, squared }
   spec has_sizes = squared.size == cells and out.size == cells
   claim succeeds == (not grid.overflows() and has_sizes and start < cells and goal < cells)
   claim if fails { out == old out }
@@ -90,15 +90,15 @@ export fn find_route(grid: Grid, squared: [u32], start: u32, goal: u32, edit out
   if start >= squared.size { fail :no_such_cell(start) }
   if goal >= squared.size { fail :no_such_cell(goal) }
 
-  floor = Floor { grid, squared }
-  reached = reach_from(floor, start)
+  field = DistanceField { grid, squared }
+  reached = reach_from(field, start)
   clearance = reached[goal]
   if clearance == 0 {
     out.fill(0)
     return none
   }
 
-  way = shortest.find(floor, clearance, start, goal)
+  way = shortest.find(field, clearance, start, goal)
   out.fill(0)
   for cell in way.cells { out[cell] = 1 }
 
@@ -106,7 +106,7 @@ export fn find_route(grid: Grid, squared: [u32], start: u32, goal: u32, edit out
   choke = if last_wider is some(at) { u32(way.cells[at + 1]) } else { start }
   route = Route { clearance, length: way.length, choke }
   proof is_choked(
-    floor,
+    field,
     way.cells,
     start,
     goal,
@@ -118,14 +118,14 @@ export fn find_route(grid: Grid, squared: [u32], start: u32, goal: u32, edit out
   route
 }
 
-fn reach_from(floor: Floor, start: Int) -> List<u32> {
-  proved require floor.is_accepted() and floor.has(start)
-  claim is_reach_from(floor, start, result)
+fn reach_from(field: DistanceField, start: Int) -> List<u32> {
+  proved require field.is_accepted() and field.has(start)
+  claim is_reach_from(field, start, result)
   claim never panics
 
-  var starts = List.filled(floor.squared.size, u8(0))
-  var reached = List.filled(floor.squared.size, u32(0))
+  var starts = List.filled(field.squared.size, u8(0))
+  var reached = List.filled(field.squared.size, u32(0))
   starts[start] = 1
-  reach.expand(floor, starts, edit reached)
+  reach.expand(field, starts, edit reached)
   reached
 }

@@ -2,21 +2,27 @@
 
 part proofs/shortest
 
-import ./ways { Cells, Floor, stays_inside, step_is_short }
+import ./ways { Cells, DistanceField, stays_inside, step_is_short }
 
 pub data Shortest { cells: List<Int>, length: u64 }
 
 // Whether no other way that has enough clearance is shorter, and any that's as short goes to a
 // higher index where they first part.
-pub spec fn is_shortest(floor: Floor, way: [Int], least: Int, start: Int, goal: Int) -> Bool {
+pub spec fn is_shortest(
+  field: DistanceField,
+  way: [Int],
+  least: Int,
+  start: Int,
+  goal: Int,
+) -> Bool {
   opaque
   every other: Cells {
-    if floor.is_way(other.list, start, goal, least) { beats(floor, way, other.list) }
+    if field.is_way(other.list, start, goal, least) { beats(field, way, other.list) }
   }
 }
 
-spec fn beats(floor: Floor, way: [Int], other: [Int]) -> Bool {
-  (length, other_length) = (floor.way_length(way, 0), floor.way_length(other, 0))
+spec fn beats(field: DistanceField, way: [Int], other: [Int]) -> Bool {
+  (length, other_length) = (field.way_length(way, 0), field.way_length(other, 0))
   length <= other_length and every i in 1..min(way.size, other.size) {
     if length == other_length and way[..i] == other[..i] { way[i] <= other[i] }
   }
@@ -24,40 +30,40 @@ spec fn beats(floor: Floor, way: [Int], other: [Int]) -> Bool {
 
 // The shortest way whose cells all have `least` clearance or more, given that there's one. Of
 // several, each step goes to the cell with the lowest index.
-pub fn find(floor: Floor, least: Int, start: Int, goal: Int) -> Shortest {
-  proved require floor.is_accepted() and floor.joins(start, goal, least)
-  claim floor.is_way(result.cells, start, goal, least)
-    and is_shortest(floor, result.cells, least, start, goal)
-  claim result.length == floor.way_length(result.cells, 0)
+pub fn find(field: DistanceField, least: Int, start: Int, goal: Int) -> Shortest {
+  proved require field.is_accepted() and field.joins(start, goal, least)
+  claim field.is_way(result.cells, start, goal, least)
+    and is_shortest(field, result.cells, least, start, goal)
+  claim result.length == field.way_length(result.cells, 0)
   claim never panics
   claim terminates
 
-  lengths = lengths_to(floor, least, goal)
-  proof start_is_reached(floor, least, start, goal, lengths)
+  lengths = lengths_to(field, least, goal)
+  proof start_is_reached(field, least, start, goal, lengths)
   var cells: List<Int> = [start], cell = start
   while cell != goal {
-    invariant floor.is_way(cells, start, cell, least) and descends(floor, lengths, cells)
+    invariant field.is_way(cells, start, cell, least) and descends(field, lengths, cells)
     invariant lengths[cell] + cells.size <= lengths[start] + 1
     decreases lengths[cell]
 
-    cell = next_cell(floor, lengths, cell)
+    cell = next_cell(field, lengths, cell)
     cells.push(cell)
   }
 
-  proof descent_is_shortest(floor, least, start, goal, lengths, cells)
+  proof descent_is_shortest(field, least, start, goal, lengths, cells)
   Shortest { cells, length: u64(lengths[start]) }
 }
 
-fn next_cell(floor: Floor, lengths: [Int], cell: Int) -> Int {
-  proved require floor.is_accepted() and floor.has(cell) and lengths.size == floor.squared.size
+fn next_cell(field: DistanceField, lengths: [Int], cell: Int) -> Int {
+  proved require field.is_accepted() and field.has(cell) and lengths.size == field.squared.size
   proved require lengths[cell] >= 0
-    and any next in 0..lengths.size { continues(floor, lengths, cell, next) }
-  claim is_next(floor, lengths, cell, result)
+    and any next in 0..lengths.size { continues(field, lengths, cell, next) }
+  claim is_next(field, lengths, cell, result)
   claim never panics
 
-  (above, left, right, below) = floor.neighbors(cell)
-  after_across = lengths[cell] - floor.grid.spacing_x
-  after_down = lengths[cell] - floor.grid.spacing_y
+  (above, left, right, below) = field.neighbors(cell)
+  after_across = lengths[cell] - field.grid.spacing_x
+  after_down = lengths[cell] - field.grid.spacing_y
   if lengths[above] == after_down { return above }
   if lengths[left] == after_across { return left }
   if lengths[right] == after_across { return right }
@@ -72,36 +78,36 @@ const unreached = Int.max_value()
 // This is Dijkstra's search, but steps only have two lengths, so it needs no heap. Cells are found
 // in order of length, and a cursor for each direction says which of them is the next to step that
 // way. The cursor whose step would end nearer to the goal goes first.
-fn lengths_to(floor: Floor, least: Int, goal: Int) -> List<Int> {
-  proved require floor.is_accepted() and floor.fits(goal, least)
-  claim are_lengths(floor, least, goal, result)
+fn lengths_to(field: DistanceField, least: Int, goal: Int) -> List<Int> {
+  proved require field.is_accepted() and field.fits(goal, least)
+  claim are_lengths(field, least, goal, result)
   claim never panics
   claim terminates
 
-  var lengths = List.filled(floor.squared.size, unreached), found: List<u32> = [u32(goal)]
+  var lengths = List.filled(field.squared.size, unreached), found: List<u32> = [u32(goal)]
   var across = 0, down = 0
   lengths[goal] = 0
   while across < found.size or down < found.size {
-    invariant are_found(floor, least, goal, lengths, found)
+    invariant are_found(field, least, goal, lengths, found)
       and 0 <= across <= found.size
       and 0 <= down <= found.size
-    invariant is_cursor(floor, least, lengths, found, across, true)
-    invariant is_cursor(floor, least, lengths, found, down, false)
+    invariant is_cursor(field, least, lengths, found, across, true)
+    invariant is_cursor(field, least, lengths, found, down, false)
     decreases 2 * lengths.size - across - down
 
-    after_across = length_after(lengths, found, across, floor.grid.spacing_x)
-    after_down = length_after(lengths, found, down, floor.grid.spacing_y)
+    after_across = length_after(lengths, found, across, field.grid.spacing_x)
+    after_down = length_after(lengths, found, down, field.grid.spacing_y)
     if after_across <= after_down {
-      proof steps_are_short(floor, found[across])
-      (_, left, right, _) = floor.neighbors(found[across])
-      arrive(floor, least, left, after_across, edit lengths, edit found)
-      arrive(floor, least, right, after_across, edit lengths, edit found)
+      proof steps_are_short(field, found[across])
+      (_, left, right, _) = field.neighbors(found[across])
+      arrive(field, least, left, after_across, edit lengths, edit found)
+      arrive(field, least, right, after_across, edit lengths, edit found)
       across += 1
     } else {
-      proof steps_are_short(floor, found[down])
-      (above, _, _, below) = floor.neighbors(found[down])
-      arrive(floor, least, above, after_down, edit lengths, edit found)
-      arrive(floor, least, below, after_down, edit lengths, edit found)
+      proof steps_are_short(field, found[down])
+      (above, _, _, below) = field.neighbors(found[down])
+      arrive(field, least, above, after_down, edit lengths, edit found)
+      arrive(field, least, below, after_down, edit lengths, edit found)
       down += 1
     }
   }
@@ -114,14 +120,14 @@ inline fn length_after(lengths: [Int], found: [u32], cursor: Int, spacing: u32) 
 }
 
 inline fn arrive(
-  floor: Floor,
+  field: DistanceField,
   least: Int,
   cell: Int,
   length: Int,
   edit lengths: [Int],
   edit found: List<u32>,
 ) {
-  if lengths[cell] == unreached and floor.squared[cell] >= least {
+  if lengths[cell] == unreached and field.squared[cell] >= least {
     lengths[cell] = length
     found.push(u32(cell))
   }

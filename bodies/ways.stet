@@ -4,10 +4,10 @@ part proofs/ways
 
 import ../grid { Grid, sides_are_short }
 
-// A grid that was accepted, and each cell's clearance.
-pub data Floor { grid: Grid, squared: [u32] }
+// A grid that was accepted, and the clearance of each of its cells, walls included.
+pub data DistanceField { grid: Grid, squared: [u32] }
 
-pub spec fn Floor.is_accepted(self) -> Bool {
+pub spec fn DistanceField.is_accepted(self) -> Bool {
   opaque
 
   claim if result { @squared.size < 1 << 32 } by {
@@ -17,15 +17,15 @@ pub spec fn Floor.is_accepted(self) -> Bool {
   not @grid.overflows() and @squared.size == @grid.width * @grid.height
 }
 
-pub spec fn Floor.has(self, cell: Int) -> Bool { 0 <= cell < @squared.size }
+pub spec fn DistanceField.has(self, cell: Int) -> Bool { 0 <= cell < @squared.size }
 
 // Whether the cell is on the grid, and has at least this clearance.
-pub spec fn Floor.fits(self, cell: Int, least: Int) -> Bool {
+pub spec fn DistanceField.fits(self, cell: Int, least: Int) -> Bool {
   @has(cell) and @squared[cell] >= least
 }
 
 // Whether one cell is just above, below, left of or right of the other.
-pub spec fn Floor.is_step(self, from: Int, to: Int) -> Bool {
+pub spec fn DistanceField.is_step(self, from: Int, to: Int) -> Bool {
   opaque
 
   claim if result { @has(from) and @has(to) and from != to }
@@ -37,17 +37,17 @@ pub spec fn Floor.is_step(self, from: Int, to: Int) -> Bool {
     and (to % width - from % width).abs() + (to / width - from / width).abs() == 1
 }
 
-pub spec fn Floor.is_same_row(self, from: Int, to: Int) -> Bool {
+pub spec fn DistanceField.is_same_row(self, from: Int, to: Int) -> Bool {
   opaque
   @grid.width > 0 and from / @grid.width == to / @grid.width
 }
 
-pub spec fn Floor.step_length(self, from: Int, to: Int) -> Int {
+pub spec fn DistanceField.step_length(self, from: Int, to: Int) -> Int {
   if @is_same_row(from, to) { @grid.spacing_x } else { @grid.spacing_y }
 }
 
 // The length of a way's steps, from the cell in this position on.
-pub spec fn Floor.way_length(self, way: [Int], from: Int) -> Int {
+pub spec fn DistanceField.way_length(self, way: [Int], from: Int) -> Int {
   decreases way.size - from
 
   if from < 0 or from >= way.size - 1 { return 0 }
@@ -58,7 +58,7 @@ pub spec fn Floor.way_length(self, way: [Int], from: Int) -> Int {
 pub spec data Cells { list: List<Int> }
 
 // Whether these cells lead from one to the other by steps, and all have at least this clearance.
-pub spec fn Floor.is_way(self, way: [Int], from: Int, to: Int, least: Int) -> Bool {
+pub spec fn DistanceField.is_way(self, way: [Int], from: Int, to: Int, least: Int) -> Bool {
   way.size > 0
     and way[0] == from
     and way[way.size - 1] == to
@@ -68,7 +68,7 @@ pub spec fn Floor.is_way(self, way: [Int], from: Int, to: Int, least: Int) -> Bo
 
 // Whether some way between the two cells has at least this clearance. Regions, reach and routes are
 // all stated in terms of this, which is why they agree.
-pub spec fn Floor.joins(self, from: Int, to: Int, least: Int) -> Bool {
+pub spec fn DistanceField.joins(self, from: Int, to: Int, least: Int) -> Bool {
   opaque
 
   claim if result { @fits(from, least) and @fits(to, least) }
@@ -78,7 +78,7 @@ pub spec fn Floor.joins(self, from: Int, to: Int, least: Int) -> Bool {
 
 // The cells above, left of, right of and below this one, which is the order of their indexes. Where
 // the grid ends, the cell itself stands in, since every search has already been there.
-pub inline fn Floor.neighbors(self, cell: Int) -> (Int, Int, Int, Int) {
+pub inline fn DistanceField.neighbors(self, cell: Int) -> (Int, Int, Int, Int) {
   proved require @is_accepted() and @has(cell)
   claim @are_neighbors(cell, result.0, result.1, result.2, result.3)
   claim never panics
@@ -95,7 +95,7 @@ pub inline fn Floor.neighbors(self, cell: Int) -> (Int, Int, Int, Int) {
 }
 
 // Whether these are all the cells that are a step away, in the order of their indexes.
-pub spec fn Floor.are_neighbors(
+pub spec fn DistanceField.are_neighbors(
   self,
   cell: Int,
   above: Int,

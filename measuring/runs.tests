@@ -1,6 +1,6 @@
-// The runs are compared with the sweep in rows.stet, which writes out each cell's nearest column.
+// The runs are compared with shaping's own row sweep, which writes out each cell's nearest column.
 
-import ../shaping/rows
+import ../shaping/nearest_in_row
 import ../samples { Outline, Sample }
 
 fn agrees(sample: Sample) -> Bool {
@@ -8,7 +8,7 @@ fn agrees(sample: Sample) -> Bool {
   runs = Runs.sweep(grid, mask)
   var nearest = List.filled(grid.width, u32(0))
   for y in 0..Int(grid.height) {
-    has_mark = rows.sweep(mask.chunk(y, grid.width), edit nearest)
+    has_mark = nearest_in_row.sweep(mask.chunk(y, grid.width), edit nearest)
     for x, column in nearest {
       run = runs.block_at(x, y)[y % block_rows]
       (left, right) = (Int(run.to_left(u32(x % run_cells))), Int(run.to_right(u32(x % run_cells))))

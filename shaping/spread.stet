@@ -8,7 +8,7 @@ part proofs/spread
 
 import cpu/simd
 import ../grid { Grid, fits_within, row_is_stored, shorter_is_nearer }
-import ./rows
+import ./nearest_in_row
 
 const lanes = 8
 
@@ -150,10 +150,10 @@ simd fn Wave.advance(edit self, row: [u8], goal: ProofOnly<Spread>, y: ProofOnly
   for edit count in @rows_left { count = count.saturating_sub(1) }
 
   has_source = match @source {
-    :marked => rows.sweep(row, edit @nearest)
+    :marked => nearest_in_row.sweep(row, edit @nearest)
     :unmarked => {
       invert(row, edit @inverted)
-      rows.sweep(@inverted, edit @nearest)
+      nearest_in_row.sweep(@inverted, edit @nearest)
     }
   }
 

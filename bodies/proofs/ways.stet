@@ -2,13 +2,13 @@
 
 part of ways
 
-proof fn neighbors_are_steps(floor: Floor, cell: Int) {
-  spec (width, size) = (Int(floor.grid.width), floor.squared.size)
+proof fn neighbors_are_steps(field: DistanceField, cell: Int) {
+  spec (width, size) = (Int(field.grid.width), field.squared.size)
 
-  require floor.is_accepted(), floor.has(cell)
+  require field.is_accepted(), field.has(cell)
 
   claim width > 0
-  claim floor.are_neighbors(
+  claim field.are_neighbors(
     cell,
     if cell >= width { cell - width } else { cell },
     if cell % width > 0 { cell - 1 } else { cell },
@@ -17,61 +17,68 @@ proof fn neighbors_are_steps(floor: Floor, cell: Int) {
   )
 }
 
-pub proof fn steps_back(floor: Floor, from: Int, to: Int) {
-  about floor.is_step(from, to)
-  claim floor.is_step(from, to) == floor.is_step(to, from)
-  claim floor.is_same_row(from, to) == floor.is_same_row(to, from)
+pub proof fn steps_back(field: DistanceField, from: Int, to: Int) {
+  about field.is_step(from, to)
+  claim field.is_step(from, to) == field.is_step(to, from)
+  claim field.is_same_row(from, to) == field.is_same_row(to, from)
 }
 
 // A spacing may be any size in a direction that has no steps.
-pub proof fn step_is_short(floor: Floor, from: Int, to: Int) {
-  require floor.is_accepted(), floor.is_step(from, to)
-  claim floor.step_length(from, to) < 65_536
+pub proof fn step_is_short(field: DistanceField, from: Int, to: Int) {
+  require field.is_accepted(), field.is_step(from, to)
+  claim field.step_length(from, to) < 65_536
 
-  sides_are_short(floor.grid)
+  sides_are_short(field.grid)
 }
 
-pub proof fn way_joins(floor: Floor, way: [Int], from: Int, to: Int, least: Int) {
-  require floor.is_way(way, from, to, least)
-  claim floor.joins(from, to, least)
+pub proof fn way_joins(field: DistanceField, way: [Int], from: Int, to: Int, least: Int) {
+  require field.is_way(way, from, to, least)
+  claim field.joins(from, to, least)
 }
 
-pub proof fn joins_itself(floor: Floor, cell: Int, least: Int) {
-  claim floor.joins(cell, cell, least) == floor.fits(cell, least)
+pub proof fn joins_itself(field: DistanceField, cell: Int, least: Int) {
+  claim field.joins(cell, cell, least) == field.fits(cell, least)
 
-  if floor.fits(cell, least) { way_joins(floor, [cell], cell, cell, least) }
+  if field.fits(cell, least) { way_joins(field, [cell], cell, cell, least) }
 }
 
 // A way can go a step further, and serves any body that's no larger.
-pub proof fn joins_next(floor: Floor, from: Int, to: Int, wide: Int, next: Int, least: Int) {
-  require floor.joins(from, to, wide),
-    floor.is_step(to, next),
-    floor.fits(next, least),
+pub proof fn joins_next(
+  field: DistanceField,
+  from: Int,
+  to: Int,
+  wide: Int,
+  next: Int,
+  least: Int,
+) {
+  require field.joins(from, to, wide),
+    field.is_step(to, next),
+    field.fits(next, least),
     least <= wide
-  claim floor.joins(from, next, least)
+  claim field.joins(from, next, least)
 
   prove every way: Cells {
-    if floor.is_way(way.list, from, to, wide) { floor.joins(from, next, least) }
+    if field.is_way(way.list, from, to, wide) { field.joins(from, next, least) }
   } by {
-    way_joins(floor, way.list + [next], from, next, least)
+    way_joins(field, way.list + [next], from, next, least)
   }
 }
 
 // If no step leads out of some cells, no way does.
 pub proof fn stays_inside(
-  floor: Floor,
+  field: DistanceField,
   from: Int,
   to: Int,
   least: Int,
   is_inside: fn(Int) -> Bool,
 ) {
-  require floor.joins(from, to, least), is_inside(from)
-  require every cell in 0..floor.squared.size {
-    every next in 0..floor.squared.size {
+  require field.joins(from, to, least), is_inside(from)
+  require every cell in 0..field.squared.size {
+    every next in 0..field.squared.size {
       if is_inside(cell)
-          and floor.is_step(cell, next)
-          and floor.fits(cell, least)
-          and floor.fits(next, least) {
+          and field.is_step(cell, next)
+          and field.fits(cell, least)
+          and field.fits(next, least) {
         is_inside(next)
       }
     }
@@ -80,31 +87,31 @@ pub proof fn stays_inside(
   claim is_inside(to)
 
   prove every way: Cells {
-    if floor.is_way(way.list, from, to, least) { is_inside(to) }
+    if field.is_way(way.list, from, to, least) { is_inside(to) }
   } by {
     prove every i in 0..way.list.size { is_inside(way.list[i]) }
   }
 }
 
 // Two cells that are joined to a third are joined to each other.
-pub proof fn joins_through(floor: Floor, hub: Int, from: Int, to: Int, least: Int) {
-  require floor.joins(hub, from, least), floor.joins(hub, to, least)
-  claim floor.joins(from, to, least)
+pub proof fn joins_through(field: DistanceField, hub: Int, from: Int, to: Int, least: Int) {
+  require field.joins(hub, from, least), field.joins(hub, to, least)
+  claim field.joins(from, to, least)
 
-  joins_itself(floor, hub, least)
-  prove every cell in 0..floor.squared.size {
-    every next in 0..floor.squared.size {
-      if floor.is_step(cell, next) and floor.fits(next, least) and floor.joins(from, cell, least) {
-        floor.joins(from, next, least)
+  joins_itself(field, hub, least)
+  prove every cell in 0..field.squared.size {
+    every next in 0..field.squared.size {
+      if field.is_step(cell, next) and field.fits(next, least) and field.joins(from, cell, least) {
+        field.joins(from, next, least)
       }
     }
   } by {
-    joins_next(floor, from, cell, least, next, least)
+    joins_next(field, from, cell, least, next, least)
   }
 
-  if not floor.joins(from, hub, least) {
-    stays_inside(floor, hub, from, least, cell => not floor.joins(from, cell, least))
+  if not field.joins(from, hub, least) {
+    stays_inside(field, hub, from, least, cell => not field.joins(from, cell, least))
   }
 
-  stays_inside(floor, hub, to, least, cell => floor.joins(from, cell, least))
+  stays_inside(field, hub, to, least, cell => field.joins(from, cell, least))
 }

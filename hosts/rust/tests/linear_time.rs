@@ -40,7 +40,7 @@ const SHAPING: [(&str, Reshape); 3] = [
 /// The clearance of the cell at (x, y). There's always a way between the far corners.
 type Clearances = fn(&Grid, u32, u32) -> u32;
 
-const FLOORS: [(&str, Clearances); 7] = [
+const FIELDS: [(&str, Clearances); 7] = [
     ("all equal, so that every way ties", |_, _, _| 5),
     ("a maze of rows", |grid, x, y| u32::from(is_corridor(grid.width, x, y))),
     ("a maze of columns", |grid, x, y| u32::from(is_corridor(grid.height, y, x))),
@@ -226,7 +226,7 @@ fn no_mask_or_radius_makes_a_cell_cost_much() {
 fn a_search_costs_the_same_for_each_cell_of_256_times_as_many() {
     let grid = |side| Grid { width: side, height: side, spacing_x: 2, spacing_y: 3 };
     let (small, large) = (grid(63), grid(1009));
-    for (name, clearance) in FLOORS {
+    for (name, clearance) in FIELDS {
         let timings = |grid: &Grid| search_timings(grid, clearance);
         assert_quick(name, &large, timings, |large_timings| {
             let (yardstick, small_timings) = (yardstick(&large), timings(&small));

@@ -1,7 +1,7 @@
-// The row sweep for spread.stet, which takes a row of any length and writes an answer for each
-// cell.
+// Finds each cell's nearest mark within its row, for spread.stet. Unlike measuring's row sweep, it
+// takes a row of any length, and writes an answer for each cell.
 
-part proofs/rows
+part proofs/nearest_in_row
 
 // Whether `found` is the marked column that's nearest to column x, and the left one of a tie.
 pub spec fn is_nearest_in_row(marks: [u8], x: Int, found: Int) -> Bool {

@@ -1,6 +1,6 @@
 // Why the row sweep finds each cell's nearest mark.
 
-part of rows
+part of nearest_in_row
 
 // Whether `found` is the closest mark at or before column x, or else the row's first.
 spec fn is_mark_before(marks: [u8], x: Int, found: Int) -> Bool {
