@@ -9,11 +9,6 @@ pub spec data Ridge { grid: Grid, nearest: List<u32>, squared_min_gap: u64 }
     not grid.overflows(),
     nearest.size == grid.width * grid.height
 
-// Whether some cell is its own nearest, as a wall is.
-pub spec fn has_wall(nearest: [u32]) -> Bool {
-  any cell, found in nearest { found == cell }
-}
-
 // Whether no cell is nearer to another cell's wall than to its own. `measure` claims this.
 pub spec fn are_measured(grid: Grid, nearest: [u32]) -> Bool {
   opaque

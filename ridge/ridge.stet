@@ -1,7 +1,8 @@
 // Traces the ridge that runs midway between walls.
 //
 // definition.stet says what the ridge is. This file goes through the grid in bands, loads each row
-// into a Line, and has a Judge decide each pair of cells that share a side.
+// into a Line, and has a Judge decide each pair of cells that share a side. A Survey of the
+// nearest cells then says whether the answer may be written.
 
 part definition, judge, line
 part proofs/definition, proofs/judge, proofs/line, proofs/ridge
@@ -16,6 +17,7 @@ import ../grid {
 }
 import ../packed { wrapped, wrapped_product }
 import ./splitter { Splitter, splits_exactly }
+import ./survey { Survey, some_cell_names_itself }
 
 // Writes 1 to `out` for each cell on the ridge, and 0 for the rest, given the nearest cells that
 // `measure` wrote. It refuses them if no cell names itself, which catches those of
@@ -34,7 +36,7 @@ export fn trace_ridge(grid: Grid, nearest: [u32], min_gap: Length, edit out: [u8
       and nearest.size == cells
       and out.size == cells
       and are_on_grid
-      and (cells == 0 or has_wall(nearest)))
+      and (cells == 0 or some_cell_names_itself(nearest)))
   claim if fails { out == old out }
   claim if fails reason {
     if grid.overflows() {
@@ -72,52 +74,12 @@ export fn trace_ridge(grid: Grid, nearest: [u32], min_gap: Length, edit out: [u8
   if nearest.is_empty() { return }
 
   // The ridge is kept in bits until every index has been checked, so that `nearest` is read once.
-  (width, height) = (Size(grid.width), Size(grid.height))
-  stride = bytes_per_row(width)
   goal = ridge_of(grid, nearest, min_gap)
   judge = Judge.new(grid, min_gap.square_in_u32(), goal)
-  band_rows = max(cells_per_band.ceil_div(width), min_band_rows)
-  var ridge = List.filled(stride * height, u8(0))
-  var highests = List.filled(height.ceil_div(band_rows), u32(0))
-  var saw_wall = List.filled(highests.size, false)
-  parallel.each_index(highests.size, band => {
-    invariant every cell in 0..min(band * band_rows, height) * width {
-      any other in 0..band { nearest[cell] <= highests[other] }
-    }
-
-    invariant every other in 0..band { highests[other] == 0 or nearest.has(highests[other]) }
-    invariant every other in 0..band { not saw_wall[other] or has_wall(nearest) }
-    invariant every cell in 0..min(band * band_rows, height) * width {
-      nearest[cell] != cell or any other in 0..band { saw_wall[other] }
-    }
-
-    invariant goal.has_rows(ridge, 0, min(band * band_rows, height))
-
-    proof band_is_stored(stride, height, band_rows, band)
-    spec before = ridge
-    edit rows = ridge.chunk_up_to(band, band_rows * stride)
-    top = band * band_rows
-    bottom = min(top + band_rows, height)
-    (highests[band], saw_wall[band]) = judge.trace_band(nearest, top, bottom, edit rows)
-    proof adds_band(goal, before, ridge, top, bottom)
-  })
-
-  highest = highests.max() else panic("a grid with cells has a band")
-  if highest >= nearest.size { fail :no_such_cell(highest) }
-  if not saw_wall.has(true) { fail :no_cell_names_itself }
-
-  out.parallel_chunks(band_rows * width, (start, edit chunk) => {
-    invariant every cell in 0..min(start, out.size) { out[cell] <= 1 }
-    invariant if goal.is_measured() {
-      every cell in 0..min(start, out.size) { out[cell] == goal.value(cell) }
-    }
-
-    proof chunk_is_rows(width, height, band_rows, start, chunk.size)
-
-    // Without this, the proof takes a long search.
-    prove chunk.size == chunk.size / width * width
-    store_rows(ridge, width, start / width, chunk.size / width, edit chunk, goal)
-  })
+  var ridge = List.filled(bytes_per_row(grid.width) * grid.height, u8(0))
+  survey = trace_bands(judge, nearest, edit ridge)
+  survey.check(nearest)
+  store_bands(grid, ridge, edit out, goal)
 
   prove every cell, found in nearest {
     if goal.is_measured() and found == cell { goal.value(cell) == 0 }
@@ -130,85 +92,117 @@ export fn trace_ridge(grid: Grid, nearest: [u32], min_gap: Length, edit out: [u8
 const cells_per_band = 1 << 13
 const min_band_rows = 24
 
+fn rows_per_band(width: Size) -> Size {
+  require width > 0
+
+  max(cells_per_band.ceil_div(width), min_band_rows)
+}
+
 fn bytes_per_row(width: Size) -> Size { width.ceil_div(64) * 8 }
 
-// Writes the bits of the rows from `top` up to `bottom`, and returns the highest index that it
-// read, and whether it came across a cell that names itself.
-fn Judge.trace_band(
-  self,
-  nearest: [u32],
-  top: Size,
-  bottom: Size,
-  edit ridge: [u8],
-) -> (u32, Bool) {
-  require nearest.size == @grid.width * @grid.height, top < bottom <= @grid.height
-  proved require nearest == @goal.nearest
-    and ridge.size == (bottom - top) * bytes_per_row(@grid.width)
-  claim @goal.has_rows(ridge, top, bottom - top)
+// Writes a bit for each cell, and returns the survey of them all.
+fn trace_bands(judge: Judge, nearest: [u32], edit ridge: [u8]) -> Survey {
+  spec goal = judge.goal
+  proved require nearest == goal.nearest
+    and ridge.size == bytes_per_row(goal.grid.width) * goal.grid.height
+  claim goal.has_rows(ridge, 0, goal.grid.height)
+  claim result.describes(nearest, 0, nearest.size)
   claim never panics
-  claim every cell in top * @grid.width..bottom * @grid.width { nearest[cell] <= result.0 }
-  claim result.0 == 0 or nearest.has(result.0)
-  claim if result.1 {
-    has_wall(nearest)
-  } else {
-    every cell in top * @grid.width..bottom * @grid.width { nearest[cell] != cell }
-  }
 
-  width = Size(@grid.width)
-  stride = bytes_per_row(width)
-  splitter = Splitter.new(@grid.width)
-  var above = Line.new(width), line = Line.new(width)
-  var highest: u32 = 0
-  prove nearest.size <= 1 << 32 by { sides_are_short(@grid) }
-
-  // A measured cell always names a wall, so only other input has to be searched for one.
-  first = nearest[top * width]
-  var saw_wall = first < nearest.size and nearest[first] == first
-  for y in max(top - 1, 0)..bottom + 1 {
-    invariant every cell in top * width..min(y, bottom) * width { nearest[cell] <= highest }
-    invariant if saw_wall {
-      has_wall(nearest)
-    } else {
-      every cell in top * width..min(y, bottom) * width { nearest[cell] != cell }
+  (width, height) = (Size(judge.grid.width), Size(judge.grid.height))
+  (stride, band_rows) = (bytes_per_row(width), rows_per_band(width))
+  var surveys = List.filled(height.ceil_div(band_rows), Survey {})
+  parallel.each_index(surveys.size, band => {
+    invariant every other in 0..band { surveys[other].is_true_of(nearest) }
+    invariant every cell in 0..min(band * band_rows, height) * width {
+      any other in 0..band { surveys[other].includes(nearest, cell) }
     }
 
+    invariant goal.has_rows(ridge, 0, min(band * band_rows, height))
+
+    proof band_is_stored(stride, height, band_rows, band)
+    spec before = ridge
+    edit rows = ridge.chunk_up_to(band, band_rows * stride)
+    top = band * band_rows
+    bottom = min(top + band_rows, height)
+    surveys[band] = trace_band(judge, nearest, top, bottom, edit rows)
+    proof adds_band(goal, before, ridge, top, bottom)
+  })
+
+  Survey.merged(surveys)
+}
+
+// The same for the rows from `top` up to `bottom`.
+fn trace_band(judge: Judge, nearest: [u32], top: Size, bottom: Size, edit ridge: [u8]) -> Survey {
+  spec goal = judge.goal
+  spec grid = judge.grid
+  require nearest.size == judge.grid.width * judge.grid.height, top < bottom <= judge.grid.height
+  proved require nearest == goal.nearest
+    and ridge.size == (bottom - top) * bytes_per_row(grid.width)
+  claim goal.has_rows(ridge, top, bottom - top)
+  claim result.describes(nearest, top * grid.width, bottom * grid.width)
+  claim never panics
+
+  width = Size(judge.grid.width)
+  stride = bytes_per_row(width)
+  splitter = Splitter.new(judge.grid.width)
+  var above = Line.new(width), line = Line.new(width)
+  var survey = Survey.start(nearest, top * width)
+  prove nearest.size <= 1 << 32 by { sides_are_short(grid) }
+
+  for y in max(top - 1, 0)..bottom + 1 {
+    invariant survey.describes(nearest, top * width, min(y, bottom) * width)
     invariant above.has_size(width)
       and line.has_size(width)
-      and @goal.has_rows(ridge, top, y - 1 - top)
-    invariant if max(top, 1) <= y <= @grid.height { @goal.has_line(above, y - 1) }
-    invariant if top < y <= @grid.height { @goal.has_bits(above.ridge, y - 1, false) }
+      and goal.has_rows(ridge, top, y - 1 - top)
+    invariant if max(top, 1) <= y <= grid.height { goal.has_line(above, y - 1) }
+    invariant if top < y <= grid.height { goal.has_bits(above.ridge, y - 1, false) }
 
-    if y < @grid.height {
-      highest = max(highest, line.load(splitter, nearest[y * width..]))
-      saw_wall = saw_wall or finds_wall(nearest, y * width, y * width + width)
-      proof loads_line(@goal, splitter, line, y)
-      @judge_row(u32(y), has_above: y >= max(top, 1), edit above, edit line)
+    if y < judge.grid.height {
+      highest = line.load(splitter, nearest[y * width..])
+      survey.add(nearest, y * width, y * width + width, highest)
+      proof loads_line(goal, splitter, line, y)
+      judge.judge_row(u32(y), has_above: y >= max(top, 1), edit above, edit line)
     }
 
     if y > top {
       spec before = ridge
       ridge.chunk(y - 1 - top, stride).copy_from(above.ridge[..stride])
-      proof adds_row(@goal, before, ridge, above.ridge, top, y - 1 - top)
+      proof adds_row(goal, before, ridge, above.ridge, top, y - 1 - top)
     }
 
     swap(edit above, edit line)
   }
 
-  (highest, saw_wall)
+  survey
 }
 
-// Whether some cell from `from` up to `to` names itself.
-simd fn finds_wall(nearest: [u32], from: Size, to: Size) -> Bool {
-  require from < to <= nearest.size <= 1 << 32
-  claim result == any cell in from..to { nearest[cell] == cell }
-  claim never panics
-
-  simd512.enable()
-  for cell in from..to {
-    if nearest[cell] == u32(cell) { return true }
+// Writes a byte for each of the ridge's bits.
+fn store_bands(grid: Grid, ridge: [u8], edit out: [u8], goal: ProofOnly<Ridge>) {
+  proved require grid == goal.grid and out.size == grid.width * grid.height
+  proved require ridge.size == bytes_per_row(grid.width) * grid.height
+    and goal.has_rows(ridge, 0, grid.height)
+  claim every mark in out { mark <= 1 }
+  claim if goal.is_measured() {
+    every cell, mark in out { mark == goal.value(cell) }
   }
 
-  false
+  claim never panics
+
+  width = Size(grid.width)
+  band_rows = rows_per_band(width)
+  out.parallel_chunks(band_rows * width, (start, edit chunk) => {
+    invariant every cell in 0..min(start, out.size) { out[cell] <= 1 }
+    invariant if goal.is_measured() {
+      every cell in 0..min(start, out.size) { out[cell] == goal.value(cell) }
+    }
+
+    proof chunk_is_rows(width, grid.height, band_rows, start, chunk.size)
+
+    // Without this, the proof takes a long search.
+    prove chunk.size == chunk.size / width * width
+    store_rows(ridge, width, start / width, chunk.size / width, edit chunk, goal)
+  })
 }
 
 // A row's last word runs on into the next row, which is then written over it.
