@@ -8,6 +8,15 @@ part of ridge
 // How many pairs are judged in full at once.
 const block = 16
 
+// How many columns are given the quick test before any are judged in full. A u64 then has a bit for
+// each of their blocks.
+const stretch = 64 * block
+
+// The quick test doubles a number of columns or rows in 16 bits, so it has to stay under 32,768.
+// This is just a round number below that. Walls that are further apart are judged in full, so the
+// choice changes no answer.
+const max_sure_cells = 1000
+
 type Judge {
   grid: Grid,
   squared_min_gap: u32,
@@ -17,8 +26,8 @@ type Judge {
   goal: ProofOnly<Ridge>,
 }
   claim @grid == @goal.grid and @squared_min_gap == min(@goal.squared_min_gap, u32.max_value())
-  claim @sure_columns <= min(1000, 65_536 - @grid.width)
-    and @sure_rows <= min(1000, 65_536 - @grid.height)
+  claim @sure_columns <= min(max_sure_cells, 65_536 - @grid.width)
+    and @sure_rows <= min(max_sure_cells, 65_536 - @grid.height)
   claim max(@sure_columns, @sure_rows) <= 1
     or @grid.squared_offset(@sure_columns, @sure_rows) <= @squared_min_gap
 
@@ -30,8 +39,8 @@ fn Judge.new(grid: Grid, squared_min_gap: u32, goal: ProofOnly<Ridge>) -> Judge 
   proof sides_are_short(grid)
 
   // This is about the largest box that fits within the gap.
-  columns = min((squared_min_gap / 2).isqrt() / grid.spacing_x, 1000)
-  rows = min(grid.rows_within(u64(squared_min_gap), columns), 1000)
+  columns = min((squared_min_gap / 2).isqrt() / grid.spacing_x, max_sure_cells)
+  rows = min(grid.rows_within(u64(squared_min_gap), columns), max_sure_cells)
   (across, down) = if columns >= 1 and rows >= 1 { (columns, rows) } else { (1, 1) }
 
   // On the very longest sides, a larger box would wrap around to the far end in 16 bits.
@@ -66,12 +75,12 @@ simd fn Judge.judge_row(self, y: u32, has_above: Bool, edit above: Line, edit li
   prove if @goal.is_measured() { @goal.are_pairs(own, right, y, false) }
   prove if @goal.is_measured() and has_above { @goal.are_pairs(upper, own, y - 1, true) }
 
-  edit ridge = line.ridge[..size / 8 + 2]
+  edit ridge = line.ridge[..size / 8 + spare_bytes]
   edit upper_ridge = above.ridge[..size / 8]
   spec upper_before = upper_ridge
 
   var across = [u32(0); 32], down = [u32(0); 32]
-  for left in 0..size by 1024 {
+  for left in 0..size by stretch {
     invariant if @goal.is_measured() {
       every x in 0..Int(@grid.width) {
         bit_at(ridge, 0, x)
@@ -122,7 +131,7 @@ inline fn Judge.judge_across(
   spec is_right = @goal.are_pairs(own, right, y, false)
   proved require own.has_size(@grid.width)
     and right.has_size(@grid.width)
-    and ridge.size == own.columns.size / 8 + 2
+    and ridge.size == own.columns.size / 8 + spare_bytes
   proved require are_blocks(blocks, left, own.columns.size)
   claim if is_right { @goal.adds_across(old ridge, ridge, y, left, blocks, 0) }
   claim never panics

@@ -5,7 +5,11 @@ part of ridge
 // The processor's own prefetching stops at the end of each page.
 const prefetch_cells = 1024
 
-// Its lists run on past the grid's edge, with numbers that mean nothing.
+// Judging a block also writes to the next one's bits, since its last pair's second cell is there.
+// So a row's bits end with a spare block.
+const spare_bytes = block / 8
+
+// A row of cells. Its lists run on past the grid's edge, with numbers that mean nothing.
 type Line {
   // Where each cell's nearest wall is.
   columns: List<u16>,
@@ -17,10 +21,11 @@ type Line {
 fn Line.new(width: Size) -> Line {
   claim result.has_size(width)
 
+  // The walls are tested 32 at a time, each with the one to its right.
   Line {
     columns: List.filled(width.round_up(32) + 1, u16(0)),
     rows: List.filled(width.round_up(32) + 1, u16(0)),
-    ridge: List.filled(bytes_per_row(width) + 2, u8(0)),
+    ridge: List.filled(bytes_per_row(width) + spare_bytes, u8(0)),
   }
 }
 

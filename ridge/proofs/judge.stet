@@ -210,9 +210,9 @@ spec fn block_column(left: Int, bit: Int) -> Int { left + bit % 32 * 32 + bit / 
 spec fn is_in_blocks(blocks: u64, left: Int, x: Int) -> Bool {
   opaque
 
-  claim if result { blocks != 0 and left <= x < left + 1024 }
+  claim if result { blocks != 0 and left <= x < left + stretch }
 
-  left <= x < left + 1024 and has_bit(blocks, (x - left) / 32 + (x - left) / block % 2 * 32)
+  left <= x < left + stretch and has_bit(blocks, (x - left) / 32 + (x - left) / block % 2 * 32)
 }
 
 spec fn are_blocks(blocks: u64, left: Int, size: Int) -> Bool {
@@ -246,7 +246,7 @@ proof fn skips_no_ridge(
     every bit in 0..64 { has_bit(blocks, bit) == is_doubtful(same, runs, bit) }
 
   claim are_blocks(blocks, left, firsts.columns.size)
-  claim every x in left..min(left + 1024, goal.grid.width) {
+  claim every x in left..min(left + stretch, goal.grid.width) {
     if goal.are_pairs(firsts, seconds, y, is_down) and not is_in_blocks(blocks, left, x) {
       not goal.takes_first(x, y, is_down) and not goal.takes_second(x, y, is_down)
     }

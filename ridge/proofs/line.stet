@@ -5,7 +5,7 @@ part of ridge
 spec fn Line.has_size(self, width: Int) -> Bool {
   @columns.size == width.ceil_div(32) * 32 + 1
     and @rows.size == @columns.size
-    and @ridge.size == width.ceil_div(64) * 8 + 2
+    and @ridge.size == width.ceil_div(64) * 8 + spare_bytes
 }
 
 spec fn Line.has_walls(self, splitter: Splitter, indexes: [u32]) -> Bool {
