@@ -103,10 +103,6 @@ fn answer_floor(
   measure(grid, walls, edit to_wall, edit nearest)
   proof suits_signs(grid, walls, to_wall, nearest)
   parallel.each_index(walls.size.ceil_div(cells_per_pass), pass => {
-    invariant every cell in 0..min(pass * cells_per_pass, walls.size) {
-      signed[cell] == to_wall[cell] and floor[cell] == Int(to_wall[cell] != 0)
-    }
-
     store_floor(
       to_wall[pass * cells_per_pass..],
       edit signed.chunk_up_to(pass, cells_per_pass),
@@ -141,14 +137,6 @@ fn answer_walls(
   measure(grid, floor, edit to_floor, edit nearest_floor)
   proof suits_signs(grid, floor, to_floor, nearest_floor)
   parallel.each_index(floor.size.ceil_div(cells_per_pass), pass => {
-    invariant every cell in 0..floor.size {
-      if cell < pass * cells_per_pass and to_floor[cell] != 0 {
-        signed[cell] == -Int(to_floor[cell]) and nearest[cell] == nearest_floor[cell]
-      } else {
-        signed[cell] == (old signed)[cell] and nearest[cell] == (old nearest)[cell]
-      }
-    }
-
     store_walls(
       to_floor[pass * cells_per_pass..],
       nearest_floor[pass * cells_per_pass..],

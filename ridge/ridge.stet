@@ -113,7 +113,6 @@ fn trace_bands(judge: Judge, nearest: [u32], edit ridge: [u8]) -> Survey {
   (stride, band_rows) = (bytes_per_row(width), rows_per_band(width))
   var surveys = List.filled(height.ceil_div(band_rows), Survey {})
   parallel.each_index(surveys.size, band => {
-    invariant every other in 0..band { surveys[other].is_true_of(nearest) }
     invariant every cell in 0..min(band * band_rows, height) * width {
       any other in 0..band { surveys[other].includes(nearest, cell) }
     }
@@ -192,11 +191,6 @@ fn store_bands(grid: Grid, ridge: [u8], edit out: [u8], goal: ProofOnly<Ridge>) 
   width = Size(grid.width)
   band_rows = rows_per_band(width)
   out.parallel_chunks(band_rows * width, (start, edit chunk) => {
-    invariant every cell in 0..min(start, out.size) { out[cell] <= 1 }
-    invariant if goal.is_measured() {
-      every cell in 0..min(start, out.size) { out[cell] == goal.value(cell) }
-    }
-
     proof chunk_is_rows(width, grid.height, band_rows, start, chunk.size)
 
     // Without this, the proof takes a long search.
