@@ -1,6 +1,6 @@
 //! What a caller in Rust sees of each export.
 
-use stet_distances::stet::{Error, ErrorKind};
+use stet_distances::stet::{Error, ErrorKind, Limits};
 use stet_distances::{close_cracks, grow, mark_within, measure, measure_signed, trace_ridge};
 use stet_distances::{find_regions, find_route, measure_reach, Grid, Length, Refusal, Route};
 
@@ -80,6 +80,18 @@ fn a_map_with_no_floor_is_refused_untouched() {
     let error = measure_signed(&grid, &[1; 4], &mut signed, &mut nearest).unwrap_err();
     assert!(matches!(error, Error::Failed(Refusal::EverythingMarked)));
     assert_eq!((signed, nearest), ([7; 4], [8; 4]));
+}
+
+/// README.md warns of this. There's room to measure the floor, but not the walls.
+#[test]
+fn a_call_that_a_memory_limit_stops_can_leave_outputs_that_look_finished() {
+    const CELLS: usize = 1024 * 1024;
+    let (grid, mask) = (Grid::with_defaults(1024, 1024), [1, 0].repeat(CELLS / 2));
+    let (mut signed, mut nearest) = (vec![7; CELLS], vec![7; CELLS]);
+    let limits = Limits::new().loop_threads(1).memory(7 * CELLS as u64);
+    let error = limits.run(|| measure_signed(&grid, &mask, &mut signed, &mut nearest)).unwrap_err();
+    assert!(matches!(error, Error::Call(call) if call.kind == ErrorKind::TooLarge));
+    assert!(signed == [0, 1].repeat(CELLS / 2));
 }
 
 #[test]
